@@ -1,0 +1,8 @@
+// What an inspector records on a face.
+import ./grid { Area }
+import ./names { Name }
+
+// A check says that the inspector examined those areas, and drew all the damage found there.
+pub type Finding = check(areas: List<Area>)
+
+pub data Entry { face: Name, finding: Finding }

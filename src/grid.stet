@@ -1,0 +1,18 @@
+// Places on the gridded drawing of one face. Column 0 is at the left, and row 0 is at the top.
+
+pub const max_side = 10_000
+
+pub type Coordinate = Int where 0 <= it < max_side
+
+pub data Point { x: Coordinate, y: Coordinate }
+
+// A rectangle of cells, which includes both corners.
+pub data Area { first: Point, last: Point } where first.x <= last.x and first.y <= last.y
+
+// The area that has these two opposite corners.
+pub fn Area.between(a: Point, b: Point) -> Area {
+  Area {
+    first: Point { x: min(a.x, b.x), y: min(a.y, b.y) },
+    last: Point { x: max(a.x, b.x), y: max(a.y, b.y) },
+  }
+}

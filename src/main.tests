@@ -1,0 +1,92 @@
+// These tests run the real main on a simulated network, disk and clock.
+import server/scenarios { checkpoint, close, power_loss, send_sigterm, start, wait, write_bytes }
+
+with scenarios
+
+const tokens = "TOKENS=ann:ann-0123456789abcdef,bob:bob-0123456789abcdef,cy:cy-0123456789abcdef"
+
+fn with_server(scenario: fn()) {
+  scenarios.run(main, settings: ["--listen", "127.0.0.1:8090", tokens], scenario)
+}
+
+// Sends a request on the named connection, which stays open. Returns all that arrives, which is
+// nothing if there's no reply.
+fn send(connection: Str, request: Str) -> Text {
+  write_bytes(connection, "{request}\n", 10s).bytes().utf8_lossy().trim_end()
+}
+
+// Opens a connection that's named after the inspector.
+fn sign_in(inspector: Str) {
+  expect send(inspector, "HELLO {inspector}-0123456789abcdef").starts_with("OK {inspector} ")
+}
+
+test "nothing runs until a tablet has signed in" {
+  with_server(() => {
+    for (first_line, refusal) in [("HELLO guess", "token"), ("CHECK 1 a web 0,0", "hello")] {
+      reply = write_bytes(refusal, "{first_line}\nCHECK 1 b web 0,0\n", 1s)
+      expect reply.bytes() == "ERR {refusal}\n" and reply.is_closed()
+    }
+
+    expect send("ann", "HELLO ann-0123456789abcdef") == "OK ann 1"
+    expect send("ann", "CHECK 1 c web 0,0") == "OK 1"
+  })
+}
+
+test "a bad request is told why, and changes nothing" {
+  with_server(() => {
+    sign_in("ann")
+    for (request, rejection) in [
+      ("CHECK 1 a web", "bad"),
+      ("CHECK one a web 0,0", "bad"),
+      ("CHECK 1 a,b web 0,0", "bad"),
+      ("CHECK 1 a web 0", "bad"),
+      ("CHECK 1 a web 0,0:", "bad"),
+      ("CHECK 1 a web -1,0", "bad"),
+      ("CHECK 1 a web 0,99999999999999999999", "bad"),
+      ("CHECK 2 a web 0,0", "closed"),
+    ] {
+      expect send("ann", request) == "ERR {rejection}"
+    }
+
+    expect send("ann", "CHECK 1 a web 0,0") == "OK 1"
+  })
+}
+
+test "a line that isn't a command, or is too long, closes the connection" {
+  with_server(() => {
+    for (line, refusal) in [(Text("EAT pears"), "unknown"), ("x".repeat(5_000), "long")] {
+      sign_in("ann")
+      reply = write_bytes("ann", "{line}\nCHECK 1 a web 0,0\n", 1s)
+      expect reply.bytes() == "ERR {refusal}\n" and reply.is_closed()
+    }
+  })
+}
+
+test "a confirmed entry survives a power failure, and sending it again is harmless" {
+  with_server(() => {
+    sign_in("ann")
+    expect send("ann", "CHECK 1 a web 0,0:3,2") == "OK 1"
+
+    power_loss()
+    start([])
+    close("ann")
+    sign_in("ann")
+    expect send("ann", "CHECK 1 a web 0,0:1,1") == "ERR exists"
+    expect send("ann", "CHECK 1 a web 0,0:3,2") == "OK 1"
+    sign_in("bob")
+    expect send("bob", "CHECK 1 a web 0,0:1,1") == "OK 2"
+  })
+}
+
+test "a quiet tablet stays connected, but doesn't hold up a shutdown" {
+  with_server(() => {
+    sign_in("ann")
+    wait(3h, jumps: 5)
+    expect send("ann", "CHECK 1 a web 0,0") == "OK 1"
+
+    since = checkpoint()
+    send_sigterm()
+    expect since.exit_codes() == [0]
+    expect checkpoint().at - since.at < 1_000
+  })
+}

@@ -1,0 +1,45 @@
+// Parses a line into a request. README.md lists the commands.
+import ./entries { Entry, Finding }
+import ./grid { Area, Coordinate, Point }
+import ./names { Name }
+import ./rejection { Rejection }
+
+pub type Request = record(inspection: Int, label: Name, entry: Entry)
+
+pub fn parse(line: [u8]) -> Request {
+  text = line.utf8() else fail Rejection.unknown
+  words = text.words().list()
+  match words[..] {
+    ["CHECK", _, _, _, _, ..] => parse_record(words, :check(words[4..].map(parse_area)))
+    ["CHECK", ..] => fail Rejection.bad
+    else => fail Rejection.unknown
+  }
+}
+
+// Each command that records an entry continues with an inspection, a label and a face.
+fn parse_record(words: [Str], take finding: Finding) -> Request {
+  :record(parse_number(words[1]), parse_name(words[2]), Entry {
+    face: parse_name(words[3]),
+    finding,
+  })
+}
+
+fn parse_number(word: Str) -> Int { word.parse_digits(10) else fail Rejection.bad }
+
+fn parse_name(word: Str) -> Name { Name.of(word) else fail Rejection.bad }
+
+fn parse_coordinate(word: Str) -> Coordinate {
+  Coordinate.of(parse_number(word)) else fail Rejection.bad
+}
+
+// Reads "3,4".
+fn parse_point(word: Str) -> Point {
+  (x, y) = word.cut(',')
+  Point { x: parse_coordinate(x), y: parse_coordinate(y else fail Rejection.bad) }
+}
+
+// Reads two opposite corners, as in "3,4:5,9", or a single cell.
+fn parse_area(word: Str) -> Area {
+  (corner, opposite) = word.cut(':')
+  Area.between(parse_point(corner), parse_point(opposite else corner))
+}

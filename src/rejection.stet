@@ -1,0 +1,6 @@
+// Why a request was rejected. The client gets "ERR" and the case's name.
+pub type Rejection =
+  | unknown  // There's no such command.
+  | bad      // An argument is missing, malformed or out of range.
+  | closed   // That inspection isn't the open one.
+  | exists   // The inspector has already used that label for a different entry.

@@ -1,0 +1,86 @@
+// Handles one tablet's connection. A write gets its reply only once it's safely on disk.
+import error
+import net
+import server/auth_throttle
+import server/config
+import server/listener
+import server/rules
+import ./names { Name }
+import ./protocol { Request }
+import ./rejection { Rejection }
+import ./state { database, State }
+
+const max_line_size = 4_096
+
+pub const options: listener.Options = listener.Options {
+  request_read_timeout: 30s,
+  shutdown_timeout: 4s,
+}
+
+pub fn handle_connection(edit connection: listener.Connection, tokens: config.Tokens) {
+  inspector = sign_in(edit connection, tokens) else return
+  connection.send("OK {inspector} {database.state().inspection}\n")
+
+  // An inspector may draw nothing for hours. TCP keepalive drops a tablet that has gone.
+  connection.idle_timeout = forever
+  loop {
+    connection.mark_idle()  // A shutdown doesn't wait for a connection that is between requests.
+    line = connection.read_line(max_line_size)
+    reply = respond(inspector, protocol.parse(line)) catch e {
+      match e {
+        // The client may be speaking another protocol, so its later lines mustn't run as commands.
+        Rejection(:unknown) => return connection.send("ERR unknown\n")
+        Rejection(reason) => "ERR {reason.name}"
+        error.Error(failure) => {
+          Log.line("can't save a change: {failure}")
+          return connection.send("ERR down\n")
+        }
+      }
+    }
+
+    connection.send("{reply}\n")
+  }
+}
+
+// Reads the first line, and returns the inspector's name. Otherwise it tells the client why not.
+fn sign_in(edit connection: listener.Connection, tokens: config.Tokens) -> Name? {
+  connection.mark_idle()
+  line = connection.read_line(max_line_size).utf8_lossy()
+  token = line.strip_prefix("HELLO ") else {
+    connection.send("ERR hello\n")
+    return none
+  }
+
+  match auth_throttle.verify_token_text(connection.socket, token, tokens) {
+    :valid(name) => return Name.of(name) else panic("the names were checked at startup")
+    :invalid => connection.send("ERR token\n")
+    :try_later => connection.send("ERR busy\n")
+  }
+
+  none
+}
+
+fn respond(inspector: Name, request: Request) -> Text {
+  match request {
+    :record(inspection, label, entry) =>
+      change(state => state.record(inspection, inspector, label, entry))
+  }
+}
+
+// Saves a change, and returns the reply, which names the first revision that's sure to show it.
+fn change(apply: pure fn(edit State) fails Rejection uses nothing) -> Text {
+  revision = database.change(rules.no_caller(), (state, _) => {
+    apply(edit state)
+    state.revision
+  })
+
+  "OK {revision}"
+}
+
+pub fn send_goodbye(socket: net.Conn, reason: listener.EndReason) {
+  match reason {
+    :full => _ = Net.write(socket, "ERR busy\n")
+    :too_long => _ = Net.write(socket, "ERR long\n")
+    :draining | :idle | :stopped(_) | :closed | :aborted => {}
+  }
+}
