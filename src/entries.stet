@@ -1,4 +1,5 @@
 // What an inspector records on a face.
+import ./bridge { Face }
 import ./grid { Area }
 import ./names { Name }
 
@@ -6,3 +7,9 @@ import ./names { Name }
 pub type Finding = check(areas: List<Area>)
 
 pub data Entry { face: Name, finding: Finding }
+
+pub fn Finding.fits(self, face: Face) -> Bool {
+  match self {
+    :check(areas) => areas.all(area => face.has(area.last))
+  }
+}

@@ -2,6 +2,7 @@
 
 pub const max_side = 10_000
 
+pub type Side = Int where 1 <= it <= max_side
 pub type Coordinate = Int where 0 <= it < max_side
 
 pub data Point { x: Coordinate, y: Coordinate }

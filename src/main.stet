@@ -1,4 +1,4 @@
-// sheet --listen HOST:PORT [--data DIR]
+// sheet --listen HOST:PORT --bridge FILE [--data DIR]
 //
 // Merges inspectors' markings on one bridge. The setting TOKENS holds each inspector's name and
 // token. README.md describes the protocol.
@@ -11,12 +11,15 @@ import tasks
 import server/config
 import server/listener
 import server/saved_state
+import ./bridge { Bridge }
+import ./bridge_file { BridgeFile, Mistake }
 import ./names { Name }
 import ./state { database }
 import ./talk
 
 data Options is cli.Cli {
   listen: net.Address,  // where tablets connect
+  bridge: cli.File,     // the JSON file that describes the bridge
   data: cli.File?,      // the folder that holds the inspections (data by default)
 }
 
@@ -29,13 +32,17 @@ fn read_tokens() -> config.Tokens {
   tokens
 }
 
-fn run_listener(address: net.Address, tokens: config.Tokens) {
+fn bad_bridge(mistake: Mistake) -> settings.Invalid {
+  settings.invalid("--bridge", "{mistake.reason}")
+}
+
+fn run_listener(address: net.Address, bridge: Bridge, tokens: config.Tokens) {
   has_listened = listener.serve(
     address.host,
     address.port,
     talk.options,
     port => Console.line("listening on {address.line_with_port(port)}"),
-    connection => talk.handle_connection(edit connection, tokens),
+    connection => talk.handle_connection(edit connection, bridge, tokens),
     talk.send_goodbye,
   )
   if not has_listened { tasks.quit(1) }
@@ -47,8 +54,11 @@ fn main() {
   system.private_file_modes()  // so that this machine's other users can't read what it saves
   options = cli.read<Options>("sheet")
   tokens = read_tokens()
+  file = settings.json_file<BridgeFile>(options.bridge.path())
+  bridge = Bridge(file) catch mistake { fail bad_bridge(mistake) }
   data: Path = options.data?.path() else "data"
   with saved_state.Store = database.open_in(data, saved_state.Options {}) {
-    database.upkeep().run(() => run_listener(options.listen, tokens))
+    database.state().check_fits(bridge) catch mistake { fail bad_bridge(mistake) }
+    database.upkeep().run(() => run_listener(options.listen, bridge, tokens))
   }
 }

@@ -1,12 +1,31 @@
 // These tests run the real main on a simulated network, disk and clock.
 import server/scenarios { checkpoint, close, power_loss, send_sigterm, start, wait, write_bytes }
+import ./samples { bridge_json }
 
 with scenarios
 
 const tokens = "TOKENS=ann:ann-0123456789abcdef,bob:bob-0123456789abcdef,cy:cy-0123456789abcdef"
 
-fn with_server(scenario: fn()) {
-  scenarios.run(main, settings: ["--listen", "127.0.0.1:8090", tokens], scenario)
+fn with_server(scenario: fn()) { with_edited_file(bridge_json, scenario) }
+
+// The server starts on bridge.json, and `restart_on_edited_file` switches it to the other file.
+fn with_edited_file(edited: Str, scenario: fn()) {
+  scenarios.run(
+    main,
+    settings: ["--listen", "127.0.0.1:8090", "--bridge", "bridge.json", tokens],
+    files: [("bridge.json", bridge_json.bytes), ("edited.json", edited.bytes)],
+    scenario,
+  )
+}
+
+// Returns whether the server accepted the file.
+fn restart_on_edited_file() -> Bool {
+  send_sigterm()
+  since = checkpoint()
+  start(["--listen", "127.0.0.1:8090", "--bridge", "edited.json"])
+  exit_codes = since.exit_codes()
+  expect exit_codes == [] or exit_codes == [2]
+  exit_codes.is_empty()
 }
 
 // Sends a request on the named connection, which stays open. Returns all that arrives, which is
@@ -43,6 +62,9 @@ test "a bad request is told why, and changes nothing" {
       ("CHECK 1 a web 0,0:", "bad"),
       ("CHECK 1 a web -1,0", "bad"),
       ("CHECK 1 a web 0,99999999999999999999", "bad"),
+      ("CHECK 1 a deck 0,0", "face"),
+      ("CHECK 1 a web 0,0 0,0:8,3", "outside"),
+      ("CHECK 1 a web 0,4", "outside"),
       ("CHECK 2 a web 0,0", "closed"),
     ] {
       expect send("ann", request) == "ERR {rejection}"
@@ -88,5 +110,32 @@ test "a quiet tablet stays connected, but doesn't hold up a shutdown" {
     send_sigterm()
     expect since.exit_codes() == [0]
     expect checkpoint().at - since.at < 1_000
+  })
+}
+
+test "a tablet can ask for the drawings" {
+  with_server(() => {
+    sign_in("ann")
+    expect send("ann", "BRIDGE") == """
+      OK 4
+      BRIDGE mill-lane
+      FACE web 8x4 member=girder kind=main
+      FACE flange 8x2 member=girder kind=main
+      FACE side 5x3 member=beam kind=cross
+      """
+  })
+}
+
+test "the bridge's file can be edited, but not so that saved entries would move" {
+  (from, to, is_allowed) = each(
+    (`"width": 5`, `"width": 6`, true),
+    (`"height": 4`, `"height": 5`, false),
+    (`"web"`, `"plate"`, false),
+    ("mill-lane", "canal", false),
+  )
+  with_edited_file(bridge_json.replace(from, to), () => {
+    sign_in("ann")
+    expect send("ann", "CHECK 1 a web 0,0") == "OK 1"
+    expect restart_on_edited_file() == is_allowed
   })
 }

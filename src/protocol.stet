@@ -4,14 +4,15 @@ import ./grid { Area, Coordinate, Point }
 import ./names { Name }
 import ./rejection { Rejection }
 
-pub type Request = record(inspection: Int, label: Name, entry: Entry)
+pub type Request = record(inspection: Int, label: Name, entry: Entry) | bridge
 
 pub fn parse(line: [u8]) -> Request {
   text = line.utf8() else fail Rejection.unknown
   words = text.words().list()
   match words[..] {
     ["CHECK", _, _, _, _, ..] => parse_record(words, :check(words[4..].map(parse_area)))
-    ["CHECK", ..] => fail Rejection.bad
+    ["BRIDGE"] => :bridge
+    ["CHECK" | "BRIDGE", ..] => fail Rejection.bad
     else => fail Rejection.unknown
   }
 }

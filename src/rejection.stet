@@ -2,5 +2,7 @@
 pub type Rejection =
   | unknown  // There's no such command.
   | bad      // An argument is missing, malformed or out of range.
+  | face     // The bridge has no such face.
+  | outside  // Part of the entry is off the face.
   | closed   // That inspection isn't the open one.
   | exists   // The inspector has already used that label for a different entry.

@@ -5,6 +5,8 @@ import server/auth_throttle
 import server/config
 import server/listener
 import server/rules
+import ./bridge { Bridge }
+import ./listings
 import ./names { Name }
 import ./protocol { Request }
 import ./rejection { Rejection }
@@ -17,7 +19,11 @@ pub const options: listener.Options = listener.Options {
   shutdown_timeout: 4s,
 }
 
-pub fn handle_connection(edit connection: listener.Connection, tokens: config.Tokens) {
+pub fn handle_connection(
+  edit connection: listener.Connection,
+  bridge: Bridge,
+  tokens: config.Tokens,
+) {
   inspector = sign_in(edit connection, tokens) else return
   connection.send("OK {inspector} {database.state().inspection}\n")
 
@@ -26,7 +32,7 @@ pub fn handle_connection(edit connection: listener.Connection, tokens: config.To
   loop {
     connection.mark_idle()  // A shutdown doesn't wait for a connection that is between requests.
     line = connection.read_line(max_line_size)
-    reply = respond(inspector, protocol.parse(line)) catch e {
+    reply = respond(bridge, inspector, protocol.parse(line)) catch e {
       match e {
         // The client may be speaking another protocol, so its later lines mustn't run as commands.
         Rejection(:unknown) => return connection.send("ERR unknown\n")
@@ -60,11 +66,18 @@ fn sign_in(edit connection: listener.Connection, tokens: config.Tokens) -> Name?
   none
 }
 
-fn respond(inspector: Name, request: Request) -> Text {
+fn respond(bridge: Bridge, inspector: Name, request: Request) -> Text {
   match request {
     :record(inspection, label, entry) =>
-      change(state => state.record(inspection, inspector, label, entry))
+      change(state => state.record(bridge, (inspection, inspector, label), entry))
+    :bridge => listing(listings.describe_bridge(bridge))
   }
+}
+
+fn listing(lines: [Text]) -> Text {
+  var reply = "OK {lines.size}"
+  for line in lines { reply.add("\n{line}") }
+  reply
 }
 
 // Saves a change, and returns the reply, which names the first revision that's sure to show it.
