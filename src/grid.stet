@@ -17,3 +17,8 @@ pub fn Area.between(a: Point, b: Point) -> Area {
     last: Point { x: max(a.x, b.x), y: max(a.y, b.y) },
   }
 }
+
+pub fn Area.cell_count(self) -> Int { (@last.x - @first.x + 1) * (@last.y - @first.y + 1) }
+
+// The number of moves from one cell to another, if a move may be diagonal.
+pub fn steps_between(a: Point, b: Point) -> Int { max((a.x - b.x).abs(), (a.y - b.y).abs()) }

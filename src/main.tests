@@ -62,6 +62,13 @@ test "a bad request is told why, and changes nothing" {
       ("CHECK 1 a web 0,0:", "bad"),
       ("CHECK 1 a web -1,0", "bad"),
       ("CHECK 1 a web 0,99999999999999999999", "bad"),
+      ("CRACK 1 a web 3", "bad"),
+      ("CRACK 1 a web 0 0,0", "bad"),
+      ("CRACK 1 a web 3 0,0:1,1", "bad"),
+      ("RUST 1 a web 6 0,0", "bad"),
+      ("ENTRIES", "bad"),
+      ("CRACK 1 a web 3 0,0 8,0 1,1", "outside"),
+      ("RUST 1 a flange 3 0,0:0,2", "outside"),
       ("CHECK 1 a deck 0,0", "face"),
       ("CHECK 1 a web 0,0 0,0:8,3", "outside"),
       ("CHECK 1 a web 0,4", "outside"),
@@ -137,5 +144,19 @@ test "the bridge's file can be edited, but not so that saved entries would move"
     sign_in("ann")
     expect send("ann", "CHECK 1 a web 0,0") == "OK 1"
     expect restart_on_edited_file() == is_allowed
+  })
+}
+
+test "inspectors can read back their own entries" {
+  with_server(() => {
+    for inspector in ["ann", "bob"] { sign_in(inspector) }
+    expect send("ann", "RUST 1 r flange 2 3,1:0,0 7,1") == "OK 1"
+    expect send("ann", "CRACK 1 k web 3 4,0 6,3") == "OK 2"
+    expect send("bob", "CHECK 1 k web 0,0:7,3") == "OK 3"
+
+    expect send("ann", "ENTRIES 1")
+      == "OK 2\nCRACK 1 k web 3 4,0 6,3\nRUST 1 r flange 2 0,0:3,1 7,1"
+    expect send("bob", "ENTRIES 1") == "OK 1\nCHECK 1 k web 0,0:7,3"
+    expect send("bob", "ENTRIES 2") == "OK 0"
   })
 }

@@ -1,18 +1,26 @@
 // Parses a line into a request. README.md lists the commands.
-import ./entries { Entry, Finding }
+import ./entries { Entry, Finding, Severity }
 import ./grid { Area, Coordinate, Point }
 import ./names { Name }
 import ./rejection { Rejection }
 
-pub type Request = record(inspection: Int, label: Name, entry: Entry) | bridge
+pub type Request =
+  | record(inspection: Int, label: Name, entry: Entry)
+  | entries(inspection: Int)
+  | bridge
 
 pub fn parse(line: [u8]) -> Request {
   text = line.utf8() else fail Rejection.unknown
   words = text.words().list()
   match words[..] {
     ["CHECK", _, _, _, _, ..] => parse_record(words, :check(words[4..].map(parse_area)))
+    ["CRACK", _, _, _, severity, _, ..] =>
+      parse_record(words, :crack(parse_severity(severity), words[5..].map(parse_point)))
+    ["RUST", _, _, _, severity, _, ..] =>
+      parse_record(words, :rust(parse_severity(severity), words[5..].map(parse_area)))
+    ["ENTRIES", inspection] => :entries(parse_number(inspection))
     ["BRIDGE"] => :bridge
-    ["CHECK" | "BRIDGE", ..] => fail Rejection.bad
+    ["CHECK" | "CRACK" | "RUST" | "ENTRIES" | "BRIDGE", ..] => fail Rejection.bad
     else => fail Rejection.unknown
   }
 }
@@ -28,6 +36,8 @@ fn parse_record(words: [Str], take finding: Finding) -> Request {
 fn parse_number(word: Str) -> Int { word.parse_digits(10) else fail Rejection.bad }
 
 fn parse_name(word: Str) -> Name { Name.of(word) else fail Rejection.bad }
+
+fn parse_severity(word: Str) -> Severity { Severity.of(parse_number(word)) else fail Rejection.bad }
 
 fn parse_coordinate(word: Str) -> Coordinate {
   Coordinate.of(parse_number(word)) else fail Rejection.bad

@@ -6,3 +6,4 @@ pub type Rejection =
   | outside  // Part of the entry is off the face.
   | closed   // That inspection isn't the open one.
   | exists   // The inspector has already used that label for a different entry.
+  | quota    // The inspector has made too many entries in this inspection, or they cover too much.

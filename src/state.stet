@@ -8,15 +8,22 @@ import ./grid { Side }
 import ./names { Name }
 import ./rejection { Rejection }
 
+// Each inspector's quota for one inspection. It bounds the work of merging the entries, and leaves
+// room to cover the largest bridge four times.
+const max_entries = 10_000
+const max_cost = 4 * bridge.max_cells
+
 // The inspection, the inspector, and the label that the inspector's tablet chose for the entry.
 pub type EntryKey = (Int, Name, Name)
 
+data Usage { cost: Int }
 data Drawing { width: Side, height: Side }
 
 pub type State {
   pub readonly inspection: Int = 1,  // The one that's open.
   pub readonly revision: Int = 0,    // Counts the changes to the sheet.
   entries: store.Table<EntryKey, Entry> = store.Table(),
+  usage: store.Table<(Int, Name), Usage> = store.Table(),
 
   // What the entries were drawn on, since the bridge's file can be edited between runs.
   bridge_name: Name? = none,
@@ -51,9 +58,14 @@ fn State.check_is_open(self, inspection: Int) {
   if inspection != @inspection { fail Rejection.closed }
 }
 
+fn State.cost_so_far(self, inspection: Int, inspector: Name) -> Int {
+  @usage.get((inspection, inspector))?.cost else 0
+}
+
 // Recording the same entry again changes nothing, so a tablet can safely retry.
 pub fn State.record(edit self, bridge: Bridge, key: EntryKey, entry: Entry) {
-  @check_is_open(key.0)
+  (inspection, inspector, _) = key
+  @check_is_open(inspection)
   face = bridge.face_named(entry.face) else fail Rejection.face
   if not entry.finding.fits(face) { fail Rejection.outside }
   if @entries.get(key) is some(earlier) {
@@ -61,8 +73,19 @@ pub fn State.record(edit self, bridge: Bridge, key: EntryKey, entry: Entry) {
     return
   }
 
+  cost = @cost_so_far(inspection, inspector) + entry.finding.cost()
+  if cost > max_cost or @entries.count_under((inspection, inspector)) >= max_entries {
+    fail Rejection.quota
+  }
+
+  @usage.put((inspection, inspector), Usage { cost })
   @entries.insert(key, entry)
   @bridge_name = bridge.name
   @drawings.put(face.name, Drawing { width: face.width, height: face.height })
   @revision += 1
+}
+
+// Returns each of an inspector's entries with its label, in the order of the labels.
+pub fn State.entries_by(self, inspection: Int, inspector: Name) -> List<(Name, Entry)> {
+  @entries.all().under((inspection, inspector)).to_list().map(((key, entry)) => (key.2, entry))
 }
