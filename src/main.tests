@@ -160,3 +160,18 @@ test "inspectors can read back their own entries" {
     expect send("bob", "ENTRIES 2") == "OK 0"
   })
 }
+
+test "inspectors can withdraw only their own entries, and a retry can't bring one back" {
+  with_server(() => {
+    for inspector in ["ann", "bob", "cy"] { sign_in(inspector) }
+    expect send("ann", "CRACK 1 k web 3 4,0 4,3") == "OK 1"
+    expect send("bob", "CRACK 1 k web 2 4,0 4,3") == "OK 2"
+    expect send("cy", "WITHDRAW 1 k") == "ERR missing"
+    expect send("ann", "WITHDRAW 2 k") == "ERR closed"
+
+    for _ in 0..2 { expect send("ann", "WITHDRAW 1 k") == "OK 3" }
+    expect send("ann", "CRACK 1 k web 3 4,0 4,3") == "ERR withdrawn"
+    expect send("ann", "ENTRIES 1") == "OK 0"
+    expect send("bob", "ENTRIES 1") == "OK 1\nCRACK 1 k web 2 4,0 4,3"
+  })
+}

@@ -6,6 +6,7 @@ import ./rejection { Rejection }
 
 pub type Request =
   | record(inspection: Int, label: Name, entry: Entry)
+  | withdraw(inspection: Int, label: Name)
   | entries(inspection: Int)
   | bridge
 
@@ -18,9 +19,10 @@ pub fn parse(line: [u8]) -> Request {
       parse_record(words, :crack(parse_severity(severity), words[5..].map(parse_point)))
     ["RUST", _, _, _, severity, _, ..] =>
       parse_record(words, :rust(parse_severity(severity), words[5..].map(parse_area)))
+    ["WITHDRAW", inspection, label] => :withdraw(parse_number(inspection), parse_name(label))
     ["ENTRIES", inspection] => :entries(parse_number(inspection))
     ["BRIDGE"] => :bridge
-    ["CHECK" | "CRACK" | "RUST" | "ENTRIES" | "BRIDGE", ..] => fail Rejection.bad
+    ["CHECK" | "CRACK" | "RUST" | "WITHDRAW" | "ENTRIES" | "BRIDGE", ..] => fail Rejection.bad
     else => fail Rejection.unknown
   }
 }

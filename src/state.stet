@@ -16,13 +16,18 @@ const max_cost = 4 * bridge.max_cells
 // The inspection, the inspector, and the label that the inspector's tablet chose for the entry.
 pub type EntryKey = (Int, Name, Name)
 
-data Usage { cost: Int }
+// Withdrawing an entry gives back its cost, but it's still counted, since it's still stored.
+data Usage { entry_count: Int = 0, cost: Int = 0 }
+
 data Drawing { width: Side, height: Side }
 
 pub type State {
   pub readonly inspection: Int = 1,  // The one that's open.
   pub readonly revision: Int = 0,    // Counts the changes to the sheet.
   entries: store.Table<EntryKey, Entry> = store.Table(),
+
+  // These are kept so that a delayed retry can't bring one back.
+  withdrawn: store.Table<EntryKey, Entry> = store.Table(),
   usage: store.Table<(Int, Name), Usage> = store.Table(),
 
   // What the entries were drawn on, since the bridge's file can be edited between runs.
@@ -35,7 +40,14 @@ pub State is store.Tables
 pub const database = saved_state.Database<State>.new()
 
 pub State is saved_state.Stored {
-  fn rules(_before: State, _after: State, edit _tx: saved_state.Tx) {}
+  // This runs after every change, and nothing is saved if a rule is broken.
+  fn rules(before: State, after: State, edit tx: saved_state.Tx) {
+    none_is_lost = after.entries.all_changes(
+      before.entries,
+      (key, earlier, later) => earlier is none or (later is none and after.withdrawn.has(key)),
+    )
+    tx.guard_rule("an entry stays as it was drawn until it's withdrawn", none_is_lost)
+  }
 }
 
 // Refuses a bridge on which the saved entries would land in the wrong places.
@@ -58,14 +70,23 @@ fn State.check_is_open(self, inspection: Int) {
   if inspection != @inspection { fail Rejection.closed }
 }
 
-fn State.cost_so_far(self, inspection: Int, inspector: Name) -> Int {
-  @usage.get((inspection, inspector))?.cost else 0
+fn State.add_usage(edit self, key: EntryKey, added: Usage) {
+  (inspection, inspector, _) = key
+  var usage = @usage.get((inspection, inspector)) else Usage {}
+  usage.entry_count += added.entry_count
+  usage.cost += added.cost
+  if usage.entry_count > max_entries or usage.cost > max_cost { fail Rejection.quota }
+  @usage.put((inspection, inspector), usage)
 }
 
 // Recording the same entry again changes nothing, so a tablet can safely retry.
 pub fn State.record(edit self, bridge: Bridge, key: EntryKey, entry: Entry) {
-  (inspection, inspector, _) = key
-  @check_is_open(inspection)
+  // An entry is saved as it was sent, and no other is touched.
+  claim if succeeds { @entries.row(key) == some(entry) }
+  claim @entries.differs_only_at(old @entries, key)
+
+  @check_is_open(key.0)
+  if @withdrawn.has(key) { fail Rejection.withdrawn }
   face = bridge.face_named(entry.face) else fail Rejection.face
   if not entry.finding.fits(face) { fail Rejection.outside }
   if @entries.get(key) is some(earlier) {
@@ -73,15 +94,28 @@ pub fn State.record(edit self, bridge: Bridge, key: EntryKey, entry: Entry) {
     return
   }
 
-  cost = @cost_so_far(inspection, inspector) + entry.finding.cost()
-  if cost > max_cost or @entries.count_under((inspection, inspector)) >= max_entries {
-    fail Rejection.quota
-  }
-
-  @usage.put((inspection, inspector), Usage { cost })
+  @add_usage(key, Usage { entry_count: 1, cost: entry.finding.cost() })
   @entries.insert(key, entry)
   @bridge_name = bridge.name
   @drawings.put(face.name, Drawing { width: face.width, height: face.height })
+  @revision += 1
+}
+
+// Withdrawing the same entry again changes nothing, so a tablet can safely retry.
+pub fn State.withdraw(edit self, key: EntryKey) {
+  // **Withdrawing.** It removes that inspector's entry, and leaves every other as it was.
+  claim if succeeds { @entries.row(key) is none }
+  claim @entries.differs_only_at(old @entries, key)
+
+  @check_is_open(key.0)
+  entry = @entries.get(key) else {
+    if not @withdrawn.has(key) { fail Rejection.missing }
+    return
+  }
+
+  @add_usage(key, Usage { cost: -entry.finding.cost() })
+  @entries.remove(key)
+  @withdrawn.put(key, entry)
   @revision += 1
 }
 
