@@ -56,3 +56,9 @@ fn Bridge.add_face(edit self, face: bridge_file.Face) {
 pub fn Bridge.face_named(self, name: Name) -> read Face? { @faces[try @face_numbers.get(name)] }
 
 pub fn Face.has(self, point: Point) -> Bool { point.x < @width and point.y < @height }
+
+pub fn Face.cell_at(self, point: Point) -> Size {
+  require @has(point)
+
+  @first_cell + point.y * @width + point.x
+}

@@ -22,3 +22,14 @@ pub fn Area.cell_count(self) -> Int { (@last.x - @first.x + 1) * (@last.y - @fir
 
 // The number of moves from one cell to another, if a move may be diagonal.
 pub fn steps_between(a: Point, b: Point) -> Int { max((a.x - b.x).abs(), (a.y - b.y).abs()) }
+
+// The cells of a straight line, including both ends. A half is always rounded the same way, so two
+// people who draw it from opposite ends get the same cells.
+pub fn line_between(a: Point, b: Point) -> List<Point> {
+  steps = steps_between(a, b)
+  if steps == 0 { return [a] }
+  List.filled_by(steps + 1, step => Point {
+    x: a.x + (2 * (b.x - a.x) * step + steps).floor_div(2 * steps),
+    y: a.y + (2 * (b.y - a.y) * step + steps).floor_div(2 * steps),
+  })
+}

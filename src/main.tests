@@ -175,3 +175,11 @@ test "inspectors can withdraw only their own entries, and a retry can't bring on
     expect send("bob", "ENTRIES 1") == "OK 1\nCRACK 1 k web 2 4,0 4,3"
   })
 }
+
+test "one inspector's sheet shows what another has drawn" {
+  with_server(() => {
+    for inspector in ["ann", "bob"] { sign_in(inspector) }
+    expect send("ann", "CRACK 1 k side 3 1,2 3,2") == "OK 1"
+    expect send("bob", "SHEET").ends_with("\nROW side 2 crack=?ccc? rust=?????")
+  })
+}

@@ -9,6 +9,7 @@ pub type Request =
   | withdraw(inspection: Int, label: Name)
   | entries(inspection: Int)
   | bridge
+  | sheet
 
 pub fn parse(line: [u8]) -> Request {
   text = line.utf8() else fail Rejection.unknown
@@ -22,7 +23,9 @@ pub fn parse(line: [u8]) -> Request {
     ["WITHDRAW", inspection, label] => :withdraw(parse_number(inspection), parse_name(label))
     ["ENTRIES", inspection] => :entries(parse_number(inspection))
     ["BRIDGE"] => :bridge
-    ["CHECK" | "CRACK" | "RUST" | "WITHDRAW" | "ENTRIES" | "BRIDGE", ..] => fail Rejection.bad
+    ["SHEET"] => :sheet
+    ["CHECK" | "CRACK" | "RUST" | "WITHDRAW" | "ENTRIES" | "BRIDGE" | "SHEET", ..] =>
+      fail Rejection.bad
     else => fail Rejection.unknown
   }
 }

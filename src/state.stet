@@ -7,6 +7,8 @@ import ./entries { Entry }
 import ./grid { Side }
 import ./names { Name }
 import ./rejection { Rejection }
+import ./sheet { Sheet }
+import ./survey { Survey }
 
 // Each inspector's quota for one inspection. It bounds the work of merging the entries, and leaves
 // room to cover the largest bridge four times.
@@ -36,6 +38,8 @@ pub type State {
 }
 
 pub State is store.Tables
+
+pub fn State.new() -> State { State {} }
 
 pub const database = saved_state.Database<State>.new()
 
@@ -122,4 +126,10 @@ pub fn State.withdraw(edit self, key: EntryKey) {
 // Returns each of an inspector's entries with its label, in the order of the labels.
 pub fn State.entries_by(self, inspection: Int, inspector: Name) -> List<(Name, Entry)> {
   @entries.all().under((inspection, inspector)).to_list().map(((key, entry)) => (key.2, entry))
+}
+
+pub fn State.sheet(self, bridge: Bridge) -> Sheet {
+  var survey = Survey {}
+  for row in @entries.all().under(@inspection) { survey.add(bridge, row.key().1, row.value()) }
+  Sheet(bridge, survey)
 }

@@ -8,6 +8,7 @@ import server/rules
 import ./bridge { Bridge }
 import ./listings
 import ./names { Name }
+import ./page { Page }
 import ./protocol { Request }
 import ./rejection { Rejection }
 import ./state { database, State }
@@ -75,6 +76,7 @@ fn respond(bridge: Bridge, inspector: Name, request: Request) -> Text {
       labeled = database.state().entries_by(inspection, inspector)
       listing(labeled.map(((label, entry)) => listings.describe_entry(inspection, label, entry)))
     }
+    :sheet => listing(Page(bridge, database.state().sheet(bridge)).all_lines())
     :bridge => listing(listings.describe_bridge(bridge))
   }
 }

@@ -1,0 +1,35 @@
+// The sheet as tablets receive it. README.md explains each kind of line.
+import ./bridge { Bridge, Face }
+import ./sheet { Sheet }
+import ./survey { Level }
+
+// Each line is a key, such as "ROW web 3", followed by what's known about that thing.
+pub type Page { lines: Map<Text, Text> = Map() }
+
+pub fn Page.new(bridge: Bridge, sheet: Sheet) -> Page {
+  var page = Page {}
+  for face in bridge.faces { page.add_rows(face, sheet) }
+  page
+}
+
+pub fn Page.all_lines(self) -> List<Text> { @lines.map((key, value) => "{key} {value}") }
+
+fn Page.add_rows(edit self, face: Face, sheet: Sheet) {
+  for y in 0..face.height {
+    start = face.first_cell + y * face.width
+    end = start + face.width
+    cracks = symbols(sheet.cracks[start..end], sheet.is_checked[start..end])
+    rust = symbols(sheet.rust[start..end], sheet.is_checked[start..end])
+    @lines["ROW {face.name} {y}"] = "crack={cracks} rust={rust}"
+  }
+}
+
+fn symbols(levels: [Level], is_checked: [Bool]) -> Text {
+  var text = ""
+  for x, level in levels { text.push(symbol(level, is_checked[x])) }
+  text
+}
+
+fn symbol(level: Level, is_checked: Bool) -> u8 {
+  if is_checked { ".12345"[level] } else { "?abcde"[level] }
+}

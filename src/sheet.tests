@@ -1,0 +1,57 @@
+// These tests go from requests to the lines of the sheet, without a server.
+import ./names { Name }
+import ./page { Page }
+import ./protocol
+import ./samples { sample_bridge }
+import ./state { State }
+
+// Each request begins with the inspector who sends it.
+fn page_after(requests: [Str], bridge: Bridge = sample_bridge()) -> List<Text> {
+  var state = State.new()
+  for request in requests {
+    (name, line) = request.cut(' ')
+    inspector: Name = name
+    match protocol.parse(line else "") {
+      :record(inspection, label, entry) =>
+        state.record(bridge, (inspection, inspector, label), entry)
+      :withdraw(inspection, label) => state.withdraw((inspection, inspector, label))
+      else => panic("that isn't a write")
+    }
+  }
+
+  Page(bridge, state.sheet(bridge)).all_lines()
+}
+
+// Returns the lines that begin with a prefix, without it.
+fn lines_of(page: [Text], prefix: Str) -> List<Text> {
+  page.filter_map(line => line.strip_prefix("{prefix} ").map(rest => Text(rest)))
+}
+
+test "only a checked cell is shown as sound" {
+  page = page_after([
+    "ann CHECK 1 c web 0,0:3,1",
+    "bob CRACK 1 k web 2 2,0 5,3",
+    "bob RUST 1 r web 1 3,0:4,0",
+  ])
+  expect lines_of(page, "ROW web") == [
+    "0 crack=..2.???? rust=...1a???",
+    "1 crack=...2???? rust=....????",
+    "2 crack=????b??? rust=????????",
+    "3 crack=?????b?? rust=????????",
+  ]
+  expect lines_of(page, "ROW flange 0") == ["crack=???????? rust=????????"]
+}
+
+test "a cell that two people marked has the worse severity, until that mark is withdrawn" {
+  marks: List<Str> = ["ann RUST 1 r side 4 1,0:2,0", "bob RUST 1 r side 2 1,0:2,0"]
+  expect lines_of(page_after(each(marks, marks.reversed())), "ROW side 0")
+    == ["crack=????? rust=?dd??"]
+  expect lines_of(page_after(marks + ["ann WITHDRAW 1 r"]), "ROW side 0")
+    == ["crack=????? rust=?bb??"]
+}
+
+test "a cell is unchecked again once every check of it is withdrawn" {
+  page =
+    page_after(["ann CHECK 1 c side 0,0:3,0", "bob CHECK 1 c side 0,0:1,0", "ann WITHDRAW 1 c"])
+  expect lines_of(page, "ROW side 0") == ["crack=..??? rust=..???"]
+}

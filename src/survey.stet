@@ -1,0 +1,43 @@
+// Merges everyone's entries, cell by cell. Nothing merged is saved during an inspection, so a
+// withdrawn mark leaves no trace, and takes nobody else's with it.
+import ./bridge { Bridge }
+import ./entries { Damage, Entry, Severity }
+import ./names { Name }
+
+pub type Level = Int where 0 <= it <= 5  // A Severity, or 0 for no damage.
+
+pub data Mark { inspector: Name, damage: Damage, severity: Severity, cells: List<Size> }
+
+// An inspection's entries, as the cells that they cover.
+pub data Survey { checks: List<List<Size>> = [], marks: List<Mark> = [] }
+
+pub fn Survey.add(edit self, bridge: Bridge, inspector: Name, entry: Entry) {
+  face = bridge.face_named(entry.face) else panic("a face can't be removed once it's drawn on")
+  cells = entry.finding.cells(face)
+  match entry.finding {
+    :check(_) => @checks.push(cells)
+    :crack(severity, _) => @marks.push(Mark { inspector, damage: :crack, severity, cells })
+    :rust(severity, _) => @marks.push(Mark { inspector, damage: :rust, severity, cells })
+  }
+}
+
+// Says for each cell whether anyone has checked it.
+pub fn Survey.checked(self, cell_count: Size) -> List<Bool> {
+  var is_checked = List.filled(cell_count, false)
+  for check in @checks {
+    for cell in check { is_checked[cell] = true }
+  }
+
+  is_checked
+}
+
+// Returns the worst severity that anyone has drawn on each cell.
+pub fn Survey.drawn(self, cell_count: Size, damage: Damage) -> List<Level> {
+  var levels = List<Level>.filled(cell_count, 0)
+  for mark in @marks {
+    if mark.damage != damage { continue }
+    for cell in mark.cells { levels[cell] = max(levels[cell], mark.severity) }
+  }
+
+  levels
+}
