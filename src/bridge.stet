@@ -55,10 +55,34 @@ fn Bridge.add_face(edit self, face: bridge_file.Face) {
 
 pub fn Bridge.face_named(self, name: Name) -> read Face? { @faces[try @face_numbers.get(name)] }
 
+// Returns the position in `faces` of the one that has this cell.
+pub fn Bridge.face_of(self, cell: Size) -> Size {
+  @faces.partition_point(face => face.first_cell <= cell) - 1
+}
+
+// The cells that touch this one, if only at a corner, and the cell itself.
+pub fn Bridge.neighbors(self, cell: Size) -> List<Size> {
+  face = @faces[@face_of(cell)]
+  center = face.point_at(cell)
+  var cells = List<Size>()
+  for y in max(center.y - 1, 0)..min(center.y + 2, face.height) {
+    for x in max(center.x - 1, 0)..min(center.x + 2, face.width) {
+      cells.push(face.cell_at(Point { x, y }))
+    }
+  }
+
+  cells
+}
+
 pub fn Face.has(self, point: Point) -> Bool { point.x < @width and point.y < @height }
 
 pub fn Face.cell_at(self, point: Point) -> Size {
   require @has(point)
 
   @first_cell + point.y * @width + point.x
+}
+
+pub fn Face.point_at(self, cell: Size) -> Point {
+  offset = cell - @first_cell
+  Point { x: offset % @width, y: offset / @width }
 }

@@ -4,7 +4,7 @@ import ./grid { Area, Point }
 import ./names { Name }
 
 pub type Damage = crack | rust
-pub type Severity = Int where 1 <= it <= 5  // 5 is the worst.
+pub type Severity = u8 where 1 <= it <= 5  // 5 is the worst.
 
 pub type Polyline = List<Point> where it.size > 0
 

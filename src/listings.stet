@@ -26,9 +26,9 @@ pub fn describe_entry(inspection: Int, label: Name, entry: Entry) -> Text {
   }
 }
 
-fn point_text(point: Point) -> Text { "{point.x},{point.y}" }
+pub fn point_text(point: Point) -> Text { "{point.x},{point.y}" }
 
-fn area_text(area: Area) -> Text {
+pub fn area_text(area: Area) -> Text {
   if area.first == area.last { return point_text(area.first) }
   "{point_text(area.first)}:{point_text(area.last)}"
 }

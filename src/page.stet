@@ -1,6 +1,7 @@
 // The sheet as tablets receive it. README.md explains each kind of line.
 import ./bridge { Bridge, Face }
-import ./sheet { Sheet }
+import ./listings { area_text, point_text }
+import ./sheet { DefectReport, Sheet }
 import ./survey { Level }
 
 // Each line is a key, such as "ROW web 3", followed by what's known about that thing.
@@ -8,11 +9,21 @@ pub type Page { lines: Map<Text, Text> = Map() }
 
 pub fn Page.new(bridge: Bridge, sheet: Sheet) -> Page {
   var page = Page {}
+  for defect in sheet.defects { page.add_defect(bridge, defect) }
   for face in bridge.faces { page.add_rows(face, sheet) }
   page
 }
 
 pub fn Page.all_lines(self) -> List<Text> { @lines.map((key, value) => "{key} {value}") }
+
+fn Page.add_defect(edit self, bridge: Bridge, defect: DefectReport) {
+  face = bridge.faces[bridge.face_of(defect.first_cell)]
+  id = "{defect.damage.name}@{face.name}:{point_text(face.point_at(defect.first_cell))}"
+  places =
+    defect.extent.parts.map(part => "{bridge.faces[part.face].name}:{area_text(part.bounds)}")
+  @lines["DEFECT {id}"] = "severity={defect.severity} size={defect.extent.size}"
+    + " at={places.join("+")} by={defect.inspectors.join(",")}"
+}
 
 fn Page.add_rows(edit self, face: Face, sheet: Sheet) {
   for y in 0..face.height {

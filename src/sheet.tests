@@ -55,3 +55,33 @@ test "a cell is unchecked again once every check of it is withdrawn" {
     page_after(["ann CHECK 1 c side 0,0:3,0", "bob CHECK 1 c side 0,0:1,0", "ann WITHDRAW 1 c"])
   expect lines_of(page, "ROW side 0") == ["crack=..??? rust=..???"]
 }
+
+test "damage that two people marked counts once, at the worse severity" {
+  page = page_after(["ann RUST 1 r web 2 0,0:2,1", "bob RUST 1 r web 4 1,1:3,2"])
+  expect lines_of(page, "DEFECT") == ["rust@web:0,0 severity=4 size=10 at=web:0,0:3,2 by=ann,bob"]
+  expect lines_of(page, "ROW web 0") == ["crack=???????? rust=ddd?????"]
+}
+
+test "a crack that's drawn twice, one cell apart, isn't twice as long" {
+  page = page_after(["ann CRACK 1 k web 3 0,1 6,1", "bob CRACK 1 k web 1 6,2 0,2"])
+  expect lines_of(page, "DEFECT") == ["crack@web:0,1 severity=3 size=8 at=web:0,1:6,2 by=ann,bob"]
+}
+
+test "marks stay apart if they're of different kinds, or a cell lies between them" {
+  page =
+    page_after(["ann CRACK 1 k web 3 7,0", "bob CRACK 1 k web 1 0,1", "bob RUST 1 r web 2 7,0 7,2"])
+  expect lines_of(page, "DEFECT") == [
+    "crack@web:7,0 severity=3 size=1 at=web:7,0 by=ann",
+    "crack@web:0,1 severity=1 size=1 at=web:0,1 by=bob",
+    "rust@web:7,0 severity=2 size=1 at=web:7,0 by=bob",
+    "rust@web:7,2 severity=2 size=1 at=web:7,2 by=bob",
+  ]
+}
+
+test "withdrawing the mark that linked two others leaves each as it was drawn" {
+  others: List<Str> = ["bob CRACK 1 k web 1 0,0 2,0", "cy CRACK 1 k web 2 5,0 7,0"]
+  linked = others + ["ann CRACK 1 k web 5 2,0 5,0"]
+  expect lines_of(page_after(linked), "DEFECT")
+    == ["crack@web:0,0 severity=5 size=8 at=web:0,0:7,0 by=ann,bob,cy"]
+  expect page_after(linked + ["ann WITHDRAW 1 k"]) == page_after(others)
+}

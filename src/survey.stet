@@ -4,7 +4,7 @@ import ./bridge { Bridge }
 import ./entries { Damage, Entry, Severity }
 import ./names { Name }
 
-pub type Level = Int where 0 <= it <= 5  // A Severity, or 0 for no damage.
+pub type Level = u8 where it <= 5  // A Severity, or 0 for no damage.
 
 pub data Mark { inspector: Name, damage: Damage, severity: Severity, cells: List<Size> }
 
