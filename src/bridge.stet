@@ -1,6 +1,10 @@
-// The bridge's members and faces. All of its cells are numbered, face by face and then row by row,
-// so a face's cells are consecutive, and so are a member's.
-import ./bridge_file { BridgeFile, Mistake }
+// The bridge's members and faces, and where they meet. All of its cells are numbered, face by face
+// and then row by row, so a face's cells are consecutive, and so are a member's.
+//
+// A *lane* is a column or a row of a face. They're numbered too, each face's columns before its
+// rows. A lane that crosses a join continues as one of the other face's.
+import graph
+import ./bridge_file { BridgeFile, Edge, Join, Mistake }
 import ./grid { Point, Side }
 import ./names { Name }
 
@@ -8,7 +12,14 @@ import ./names { Name }
 pub const max_cells = 1_000_000
 const max_faces = 10_000
 
-pub data Face { name: Name, width: Side, height: Side, member: Size, first_cell: Size }
+pub data Face {
+  name: Name,
+  width: Side,
+  height: Side,
+  member: Size,
+  first_cell: Size,
+  first_lane: Size,
+}
 
 pub data Member { name: Name, kind: Name, first_cell: Size, end_cell: Size }
 
@@ -18,12 +29,19 @@ pub type Bridge {
   pub readonly faces: List<Face> = [],
   pub readonly cell_count: Size = 0,
   face_numbers: Map<Name, Size> = Map(),
+  across: Map<Size, List<Size>> = Map(),  // The cells that each one touches across a join.
+  lane_count: Size = 0,
+  joined_lanes: List<Size> = [],  // For each lane, a number that it shares with its continuations.
 }
 
 pub fn Bridge.new(file: BridgeFile) -> Bridge {
   if file.members.is_empty() { fail Mistake { reason: "the bridge has no members" } }
   var bridge = Bridge { name: file.name }
   for member in file.members { bridge.add_member(member) }
+
+  var lanes = graph.UnionFind.new()
+  for join in file.joins { bridge.add_join(join, edit lanes) }
+  bridge.joined_lanes = lanes.labels(bridge.lane_count)
   bridge
 }
 
@@ -49,8 +67,58 @@ fn Bridge.add_face(edit self, face: bridge_file.Face) {
   }
 
   @face_numbers[name] = @faces.size
-  @faces.push(Face { name, width, height, member: @members.size, first_cell: @cell_count })
+  @faces.push(Face {
+    name,
+    width,
+    height,
+    member: @members.size,
+    first_cell: @cell_count,
+    first_lane: @lane_count,
+  })
+
   @cell_count += width * height
+  @lane_count += width + height
+}
+
+// One cell of an edge, and the lane that crosses the edge there.
+data Crossing { cell: Size, lane: Size }
+
+fn Bridge.crossings(self, edge: Edge) -> List<Crossing> {
+  face = @face_named(edge.face)
+    else fail Mistake { reason: "a join names {edge.face}, which isn't a face" }
+  from = Point { x: edge.from.0, y: edge.from.1 }
+  to = Point { x: edge.to.0, y: edge.to.1 }
+  if not (face.has(from) and face.has(to)) {
+    fail Mistake { reason: "a join runs off {face.name}" }
+  }
+
+  if (from.x == to.x) == (from.y == to.y) {
+    fail Mistake { reason: "a join on {face.name} isn't two or more cells of one row or column" }
+  }
+
+  grid.line_between(from, to).map(point => Crossing {
+    cell: face.cell_at(point),
+    lane: if from.y == to.y { face.column_lane(point) } else { face.row_lane(point) },
+  })
+}
+
+fn Bridge.add_join(edit self, join: Join, edit lanes: graph.UnionFind) {
+  (near, far) = (@crossings(join.0), @crossings(join.1))
+  if near.size != far.size {
+    fail Mistake {
+      reason: "{join.0.face} and {join.1.face} are joined by edges of different lengths",
+    }
+  }
+
+  for i in 0..near.size {
+    _ = lanes.union(near[i].lane, far[i].lane)
+
+    // Cells touch diagonally across a join, as they do within a face.
+    for j in max(i - 1, 0)..min(i + 2, far.size) {
+      @across.get_or_insert(near[i].cell, []).push(far[j].cell)
+      @across.get_or_insert(far[j].cell, []).push(near[i].cell)
+    }
+  }
 }
 
 pub fn Bridge.face_named(self, name: Name) -> read Face? { @faces[try @face_numbers.get(name)] }
@@ -60,7 +128,7 @@ pub fn Bridge.face_of(self, cell: Size) -> Size {
   @faces.partition_point(face => face.first_cell <= cell) - 1
 }
 
-// The cells that touch this one, if only at a corner, and the cell itself.
+// The cells that touch this one, if only at a corner or across a join, and the cell itself.
 pub fn Bridge.neighbors(self, cell: Size) -> List<Size> {
   face = @faces[@face_of(cell)]
   center = face.point_at(cell)
@@ -71,8 +139,12 @@ pub fn Bridge.neighbors(self, cell: Size) -> List<Size> {
     }
   }
 
+  if @across.get(cell) is some(others) { cells.extend(others) }
   cells
 }
+
+// Lanes that continue one another across joins all give the same number.
+pub fn Bridge.joined_lane(self, lane: Size) -> Size { @joined_lanes[lane] }
 
 pub fn Face.has(self, point: Point) -> Bool { point.x < @width and point.y < @height }
 
@@ -86,3 +158,7 @@ pub fn Face.point_at(self, cell: Size) -> Point {
   offset = cell - @first_cell
   Point { x: offset % @width, y: offset / @width }
 }
+
+pub fn Face.column_lane(self, point: Point) -> Size { @first_lane + point.x }
+
+pub fn Face.row_lane(self, point: Point) -> Size { @first_lane + @width + point.y }

@@ -20,3 +20,19 @@ test "a file whose members or faces don't make sense is refused" {
   expect mistake_after(`5, "height": 3`, `1000, "height": 1000`) == "there are over 1000000 cells"
   expect read_bridge(bridge_json.replace(`"width": 5`, `"width": 0`)) fails json.Error { .. }
 }
+
+test "a file whose joins don't make sense is refused" {
+  expect mistake_after(`"face": "side"`, `"face": "top"`) == "a join names top, which isn't a face"
+  expect mistake_after("[7, 0]", "[8, 0]") == "a join runs off flange"
+  expect mistake_after("[7, 0]", each("[7, 1]", "[0, 0]"))
+    == "a join on flange isn't two or more cells of one row or column"
+  expect mistake_after("[7, 0]", "[6, 0]")
+    == "web and flange are joined by edges of different lengths"
+}
+
+test "cells touch each other both ways" {
+  bridge = sample_bridge()
+  for cell in 0..bridge.cell_count {
+    expect bridge.neighbors(cell).all(other => bridge.neighbors(other).has(cell))
+  }
+}

@@ -11,16 +11,15 @@ pub data Extent { size: Int, parts: List<Part> }
 
 // The cells have to be in order, which keeps each face's together.
 pub fn Extent.new(bridge: Bridge, damage: Damage, cells: [Size]) -> Extent {
-  var parts = List<Part>(), length = 0
+  var parts = List<Part>()
   for on_face in cells.chunks_by(cell => bridge.face_of(cell)) {
     face = bridge.face_of(on_face[0])
     points = on_face.map(cell => bridge.faces[face].point_at(cell))
     parts.push(Part { face, bounds: bounds_of(points), cell_count: points.size })
-    if damage is :crack { length += crack_length(points) }
   }
 
   size = match damage {
-    :crack => length
+    :crack => crack_length(bridge, cells)
     :rust => cells.size
   }
 
@@ -37,9 +36,23 @@ fn bounds_of(points: [Point]) -> Area {
   Area { first, last }
 }
 
-// Counting cells would double a crack that two people drew one cell apart. So this counts the
-// columns and rows that it passes through, which is the cells in a straight or L-shaped line,
-// plus 1.
-fn crack_length(points: [Point]) -> Int {
-  Set.of(points.map(point => point.x)).size + Set.of(points.map(point => point.y)).size - 1
+// Counting cells would double a crack that two people drew one cell apart, or on both sides of a
+// corner. So this counts the columns and rows that it passes through, as if the faces were
+// unfolded. A straight or L-shaped line passes through one more of those than it has cells.
+fn crack_length(bridge: Bridge, cells: [Size]) -> Int {
+  var unfolded = Set<Size>(), most_on_one_face = 0
+  for on_face in cells.chunks_by(cell => bridge.face_of(cell)) {
+    face = bridge.faces[bridge.face_of(on_face[0])]
+    var lanes = Set<Size>()
+    for cell in on_face {
+      point = face.point_at(cell)
+      lanes.extend([face.column_lane(point), face.row_lane(point)])
+    }
+
+    most_on_one_face = max(most_on_one_face, lanes.size)
+    for lane in lanes { unfolded.add(bridge.joined_lane(lane)) }
+  }
+
+  // Joins can lead from one lane of a face to another, as around a truss. That mustn't shorten it.
+  max(unfolded.size, most_on_one_face) - 1
 }

@@ -1,4 +1,5 @@
-// The small bridge that the tests share.
+// The small bridge that the tests share. The flange meets the bottom of the web, and the beam's
+// right end meets the web's column 5. The beam is drawn upside down.
 import json
 import ./bridge { Bridge }
 import ./bridge_file { BridgeFile }
@@ -12,6 +13,10 @@ pub const bridge_json = """
         \{"name": "flange", "width": 8, "height": 2}
       ]},
       \{"name": "beam", "kind": "cross", "faces": [\{"name": "side", "width": 5, "height": 3}]}
+    ],
+    "joins": [
+      [\{"face": "web", "from": [0, 3], "to": [7, 3]}, \{"face": "flange", "from": [0, 0], "to": [7, 0]}],
+      [\{"face": "web", "from": [5, 0], "to": [5, 2]}, \{"face": "side", "from": [4, 2], "to": [4, 0]}]
     ]
   }
   """

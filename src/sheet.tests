@@ -2,7 +2,7 @@
 import ./names { Name }
 import ./page { Page }
 import ./protocol
-import ./samples { sample_bridge }
+import ./samples { bridge_json, read_bridge, sample_bridge }
 import ./state { State }
 
 // Each request begins with the inspector who sends it.
@@ -84,4 +84,47 @@ test "withdrawing the mark that linked two others leaves each as it was drawn" {
   expect lines_of(page_after(linked), "DEFECT")
     == ["crack@web:0,0 severity=5 size=8 at=web:0,0:7,0 by=ann,bob,cy"]
   expect page_after(linked + ["ann WITHDRAW 1 k"]) == page_after(others)
+}
+
+test "a crack that continues around a corner is one crack" {
+  page = page_after(["ann CRACK 1 k web 2 2,1 2,3", "bob CRACK 1 k flange 3 2,0 2,1"])
+  expect lines_of(page, "DEFECT")
+    == ["crack@web:2,1 severity=3 size=5 at=web:2,1:2,3+flange:2,0:2,1 by=ann,bob"]
+}
+
+test "cracks are joined only where they touch across the corner" {
+  (start, defect_count) = each(("1,0", 1), ("3,0", 1), ("0,0", 2), ("4,0", 2), ("2,1", 2))
+  page = page_after(["ann CRACK 1 k web 2 2,1 2,3", "bob CRACK 1 k flange 3 {start}"])
+  expect lines_of(page, "DEFECT").size == defect_count
+}
+
+test "a join can run backward, and meet the middle of another member's face" {
+  on_web: List<Str> = ["ann RUST 1 r web 1 5,0"]
+  expect lines_of(page_after(on_web + ["bob RUST 1 r side 1 4,0"]), "DEFECT").size == 2
+  expect lines_of(page_after(on_web + ["bob RUST 1 r side 1 4,2"]), "DEFECT")
+    == ["rust@web:5,0 severity=1 size=2 at=web:5,0+side:4,2 by=ann,bob"]
+}
+
+test "a crack along a corner isn't twice as long for being drawn on both faces" {
+  page = page_after(["ann CRACK 1 k web 2 0,3 6,3", "bob CRACK 1 k flange 2 0,0 6,0"])
+  expect lines_of(page, "DEFECT")[0].contains(" size=8 ")
+}
+
+test "a face can be joined to itself, as on a round column" {
+  column = bridge_json.replace(
+    `"web", "from": [5, 0], "to": [5, 2]`,
+    `"side", "from": [0, 2], "to": [0, 0]`,
+  )
+  page =
+    page_after(["ann CRACK 1 j side 2 0,1 1,1", "ann CRACK 1 k side 2 4,1"], read_bridge(column))
+  expect lines_of(page, "DEFECT") == ["crack@side:0,1 severity=2 size=3 at=side:0,1:4,1 by=ann"]
+}
+
+test "a join that leads back to the same face doesn't shorten a crack" {
+  twisted = bridge_json.replace(
+    `"web", "from": [5, 0], "to": [5, 2]`,
+    `"side", "from": [0, 0], "to": [0, 2]`,
+  )
+  page = page_after(["ann CRACK 1 k side 2 2,0 2,2"], read_bridge(twisted))
+  expect lines_of(page, "DEFECT")[0].contains(" size=3 ")
 }
