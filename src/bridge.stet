@@ -5,6 +5,7 @@
 // rows. A lane that crosses a join continues as one of the other face's.
 import graph
 import ./bridge_file { BridgeFile, Edge, Join, Mistake }
+import ./grading { Grading }
 import ./grid { Point, Side }
 import ./names { Name }
 
@@ -25,6 +26,7 @@ pub data Member { name: Name, kind: Name, first_cell: Size, end_cell: Size }
 
 pub type Bridge {
   pub readonly name: Name,
+  pub readonly grading: Grading,
   pub readonly members: List<Member> = [],
   pub readonly faces: List<Face> = [],
   pub readonly cell_count: Size = 0,
@@ -36,7 +38,7 @@ pub type Bridge {
 
 pub fn Bridge.new(file: BridgeFile) -> Bridge {
   if file.members.is_empty() { fail Mistake { reason: "the bridge has no members" } }
-  var bridge = Bridge { name: file.name }
+  var bridge = Bridge { name: file.name, grading: Grading(file) }
   for member in file.members { bridge.add_member(member) }
 
   var lanes = graph.UnionFind.new()
@@ -145,6 +147,8 @@ pub fn Bridge.neighbors(self, cell: Size) -> List<Size> {
 
 // Lanes that continue one another across joins all give the same number.
 pub fn Bridge.joined_lane(self, lane: Size) -> Size { @joined_lanes[lane] }
+
+pub fn Member.cell_count(self) -> Int { @end_cell - @first_cell }
 
 pub fn Face.has(self, point: Point) -> Bool { point.x < @width and point.y < @height }
 

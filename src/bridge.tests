@@ -36,3 +36,12 @@ test "cells touch each other both ways" {
     expect bridge.neighbors(cell).all(other => bridge.neighbors(other).has(cell))
   }
 }
+
+test "a file whose grading table doesn't make sense is refused" {
+  expect mistake_after(`["A", "B"`, `["B", "B"`) == "a grade is listed twice"
+  expect mistake_after(`"grade": "D"`, `"grade": "E"`) == "the table gives E, which isn't a grade"
+  expect mistake_after(`"main", "severity"`, `"mian", "severity"`)
+    == "the table has a row for mian, but no member is of that kind"
+  expect mistake_after(`"crack", "grade"`, `"crack", "kind": "main", "grade"`)
+    == "the table has no row for the slightest crack on a cross member"
+}

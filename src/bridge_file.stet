@@ -1,10 +1,17 @@
-// The file in which the railway describes a bridge, as it's written. bridge.stet checks that its
-// parts fit together.
+// The file in which the railway describes a bridge, as it's written. bridge.stet and
+// grading.stet check that its parts fit together.
 import json { Json }
+import ./entries { Damage, Severity }
 import ./grid { Coordinate, Side }
 import ./names { Name }
 
-pub data BridgeFile is Json { name: Name, members: List<Member>, joins: List<Join> = [] }
+pub data BridgeFile is Json {
+  name: Name,
+  members: List<Member>,
+  joins: List<Join> = [],
+  grades: List<Name>,  // From best to worst.
+  table: List<Row>,
+}
 
 pub data Member is Json { name: Name, kind: Name, faces: List<Face> }
 
@@ -16,6 +23,18 @@ pub type Join = (Edge, Edge)
 
 // A stretch of one row or column. It can be in the middle of a face, where another member abuts.
 pub data Edge is Json { face: Name, from: (Coordinate, Coordinate), to: (Coordinate, Coordinate) }
+
+pub type Percent = Int where 0 <= it <= 100
+
+// A row of the grading table. Each number is the least that it applies to.
+pub data Row is Json {
+  kind: Name? = none,  // It applies to every kind of member if this is left out.
+  damage: Damage,
+  severity: Severity = 1,
+  size: Size = 1,
+  percent: Percent = 0,
+  grade: Name,
+}
 
 // What's wrong with the file, in words for whoever wrote it.
 pub data Mistake { reason: Text }

@@ -5,7 +5,7 @@ import ./grid { Area, Point }
 import ./names { Name }
 
 pub fn describe_bridge(bridge: Bridge) -> List<Text> {
-  var lines: List<Text> = ["BRIDGE {bridge.name}"]
+  var lines: List<Text> = ["BRIDGE {bridge.name} grades={bridge.grading.names.join(",")}"]
   for face in bridge.faces {
     member = bridge.members[face.member]
     lines.push(

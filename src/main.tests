@@ -125,7 +125,7 @@ test "a tablet can ask for the drawings" {
     sign_in("ann")
     expect send("ann", "BRIDGE") == """
       OK 4
-      BRIDGE mill-lane
+      BRIDGE mill-lane grades=A,B,C,D
       FACE web 8x4 member=girder kind=main
       FACE flange 8x2 member=girder kind=main
       FACE side 5x3 member=beam kind=cross

@@ -1,5 +1,7 @@
 // The sheet as tablets receive it. README.md explains each kind of line.
-import ./bridge { Bridge, Face }
+import ./bridge { Bridge, Face, Member }
+import ./condition { MemberReport }
+import ./grading { Grade }
 import ./listings { area_text, point_text }
 import ./sheet { DefectReport, Sheet }
 import ./survey { Level }
@@ -9,12 +11,22 @@ pub type Page { lines: Map<Text, Text> = Map() }
 
 pub fn Page.new(bridge: Bridge, sheet: Sheet) -> Page {
   var page = Page {}
+  for number, report in sheet.members { page.add_member(bridge, bridge.members[number], report) }
   for defect in sheet.defects { page.add_defect(bridge, defect) }
   for face in bridge.faces { page.add_rows(face, sheet) }
   page
 }
 
 pub fn Page.all_lines(self) -> List<Text> { @lines.map((key, value) => "{key} {value}") }
+
+fn Page.add_member(edit self, bridge: Bridge, member: Member, report: MemberReport) {
+  doubt = if report.is_complete { "" } else { "?" }
+  @lines["MEMBER {member.name}"] = "{report.condition.name}"
+    + " grade={grade_text(bridge, report.grade)}{doubt}"
+    + " checked={report.checked_cells}/{member.cell_count()}"
+}
+
+fn grade_text(bridge: Bridge, grade: Grade?) -> Text { bridge.grading.names[grade else return ""] }
 
 fn Page.add_defect(edit self, bridge: Bridge, defect: DefectReport) {
   face = bridge.faces[bridge.face_of(defect.first_cell)]

@@ -17,6 +17,14 @@ pub const bridge_json = """
     "joins": [
       [\{"face": "web", "from": [0, 3], "to": [7, 3]}, \{"face": "flange", "from": [0, 0], "to": [7, 0]}],
       [\{"face": "web", "from": [5, 0], "to": [5, 2]}, \{"face": "side", "from": [4, 2], "to": [4, 0]}]
+    ],
+    "grades": ["A", "B", "C", "D"],
+    "table": [
+      \{"damage": "crack", "kind": "main", "severity": 3, "size": 4, "grade": "D"},
+      \{"damage": "crack", "grade": "C"},
+      \{"damage": "rust", "grade": "A"},
+      \{"damage": "rust", "severity": 2, "grade": "B"},
+      \{"damage": "rust", "percent": 40, "grade": "C"}
     ]
   }
   """

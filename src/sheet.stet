@@ -1,7 +1,9 @@
 // Works out what's known about the bridge from what has been saved.
 import ./bridge { Bridge }
+import ./condition { MemberReport }
 import ./entries { Damage, Severity }
 import ./extent { Extent }
+import ./grading { Flaw }
 import ./layer { Layer }
 import ./names { Name }
 import ./survey { Level, Survey }
@@ -19,18 +21,17 @@ pub data Sheet {
   cracks: List<Level>,
   rust: List<Level>,
   defects: List<DefectReport>,
+  members: List<MemberReport>,  // In the same order as the bridge's.
 }
 
 pub fn Sheet.new(bridge: Bridge, survey: Survey) -> Sheet {
   cracks = Layer(bridge, survey.drawn(bridge.cell_count, :crack))
   rust = Layer(bridge, survey.drawn(bridge.cell_count, :rust))
-  Sheet {
-    is_checked: survey.checked(bridge.cell_count),
-    cracks: cracks.levels(),
-    rust: rust.levels(),
-    defects: report_defects(bridge, survey, :crack, cracks)
-      + report_defects(bridge, survey, :rust, rust),
-  }
+  is_checked = survey.checked(bridge.cell_count)
+  defects =
+    report_defects(bridge, survey, :crack, cracks) + report_defects(bridge, survey, :rust, rust)
+  members = report_members(bridge, is_checked, defects)
+  Sheet { is_checked, cracks: cracks.levels(), rust: rust.levels(), defects, members }
 }
 
 fn report_defects(
@@ -56,4 +57,50 @@ fn report_defects(
   }
 
   reports
+}
+
+fn report_members(
+  bridge: Bridge,
+  is_checked: [Bool],
+  defects: [DefectReport],
+) -> List<MemberReport> {
+  flaws = flaws_by_member(bridge, defects)
+  List.filled_by(bridge.members.size, number => {
+    member = bridge.members[number]
+    condition.report_member(
+      bridge.grading,
+      member,
+      is_checked[member.first_cell..member.end_cell],
+      flaws[number],
+    )
+  })
+}
+
+// A defect counts in full against each member that it reaches.
+fn flaws_by_member(bridge: Bridge, defects: [DefectReport]) -> List<List<Flaw>> {
+  var damaged_cells = Map<(Size, Damage), Int>()
+  for defect in defects {
+    for part in defect.extent.parts {
+      damaged_cells.get_or_insert(
+        (bridge.faces[part.face].member, defect.damage),
+        0,
+      ) += part.cell_count
+    }
+  }
+
+  var flaws = List.filled(bridge.members.size, List<Flaw>())
+  for defect in defects {
+    for part in defect.extent.parts {
+      number = bridge.faces[part.face].member
+      damaged = damaged_cells.get((number, defect.damage)) else panic("each part was counted")
+      flaws[number].push(Flaw {
+        damage: defect.damage,
+        severity: defect.severity,
+        size: defect.extent.size,
+        percent: 100 * damaged / bridge.members[number].cell_count(),
+      })
+    }
+  }
+
+  flaws
 }

@@ -128,3 +128,41 @@ test "a join that leads back to the same face doesn't shorten a crack" {
   page = page_after(["ann CRACK 1 k side 2 2,0 2,2"], read_bridge(twisted))
   expect lines_of(page, "DEFECT")[0].contains(" size=3 ")
 }
+
+// Returns the beam's line, once it has been checked all over and has these marks.
+fn checked_beam_with(marks: [Str]) -> Text {
+  lines_of(page_after(marks + ["cy CHECK 1 c side 0,0:4,2"]), "MEMBER beam")[0]
+}
+
+test "a member is sound only once every cell of every face is checked" {
+  most: List<Str> = ["ann CHECK 1 c web 0,0:7,3", "bob CHECK 1 c flange 0,0:7,0 0,0:6,1"]
+  expect lines_of(page_after(most), "MEMBER")
+    == ["girder unchecked grade=? checked=47/48", "beam unchecked grade=? checked=0/15"]
+  expect lines_of(page_after(most + ["cy CHECK 1 c flange 7,1"]), "MEMBER girder")
+    == ["sound grade=A checked=48/48"]
+}
+
+test "the worst row of the table that applies gives the grade" {
+  expect checked_beam_with(["ann RUST 1 r side 1 0,0:4,0"]) == "damaged grade=A checked=15/15"
+  expect checked_beam_with(["ann RUST 1 r side 2 0,0"]) == "damaged grade=B checked=15/15"
+  expect checked_beam_with(["ann RUST 1 r side 1 0,0:4,0 0,2"]) == "damaged grade=C checked=15/15"
+  expect checked_beam_with(["ann CRACK 1 k side 5 0,0 4,0"]) == "damaged grade=C checked=15/15"
+}
+
+test "rust that two people marked counts once toward the share of a member that's rusty" {
+  expect checked_beam_with(["ann RUST 1 r side 1 0,0:4,0", "bob RUST 1 r side 1 0,0:4,0"])
+    == "damaged grade=A checked=15/15"
+}
+
+test "damage grades a member before it's all checked, but never with the best grade" {
+  expect lines_of(page_after(["ann RUST 1 r side 1 0,0"]), "MEMBER beam")
+    == ["damaged grade=? checked=0/15"]
+  expect lines_of(page_after(["ann RUST 1 r side 2 0,0"]), "MEMBER beam")
+    == ["damaged grade=B? checked=0/15"]
+}
+
+test "a crack counts in full against each member that it reaches" {
+  page = page_after(["ann CRACK 1 k web 1 5,1", "bob CRACK 1 k side 3 2,1 4,1"])
+  expect lines_of(page, "MEMBER")
+    == ["girder damaged grade=D? checked=0/48", "beam damaged grade=C? checked=0/15"]
+}
