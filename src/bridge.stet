@@ -26,6 +26,7 @@ pub data Member { name: Name, kind: Name, first_cell: Size, end_cell: Size }
 
 pub type Bridge {
   pub readonly name: Name,
+  pub readonly leads: List<Name>,
   pub readonly grading: Grading,
   pub readonly members: List<Member> = [],
   pub readonly faces: List<Face> = [],
@@ -38,7 +39,7 @@ pub type Bridge {
 
 pub fn Bridge.new(file: BridgeFile) -> Bridge {
   if file.members.is_empty() { fail Mistake { reason: "the bridge has no members" } }
-  var bridge = Bridge { name: file.name, grading: Grading(file) }
+  var bridge = Bridge { name: file.name, leads: file.leads, grading: Grading(file) }
   for member in file.members { bridge.add_member(member) }
 
   var lanes = graph.UnionFind.new()

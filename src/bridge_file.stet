@@ -7,6 +7,7 @@ import ./names { Name }
 
 pub data BridgeFile is Json {
   name: Name,
+  leads: List<Name>,  // The inspectors who may close an inspection.
   members: List<Member>,
   joins: List<Join> = [],
   grades: List<Name>,  // From best to worst.

@@ -4,6 +4,9 @@ import ./grading { best_grade, Flaw, Grade, Grading }
 
 pub type Condition = sound | damaged | unchecked
 
+// How a member's grade, or a defect, compares with the last inspection's.
+pub type Trend = new | worse | unchecked | same | improved
+
 pub data MemberReport {
   condition: Condition,
   checked_cells: Size,
@@ -12,6 +15,8 @@ pub data MemberReport {
   // Until every cell is checked, this says only that the member is no better, and it's none if
   // nothing that's known rules out the best grade.
   grade: Grade?,
+  last_grade: Grade?,
+  trend: Trend,
 }
 
 // `is_checked` has an item for each of the member's cells.
@@ -20,19 +25,29 @@ pub fn report_member(
   member: Member,
   is_checked: [Bool],
   flaws: [Flaw],
+  last_grade: Grade?,
 ) -> MemberReport {
   is_complete = is_checked.all(checked => checked)
-  grade = grading.grade(member.kind, flaws)
+  by_table = grading.grade(member.kind, flaws)
+  grade = if is_complete { by_table } else { max(by_table, last_grade else best_grade) }
   MemberReport {
-    condition: if not flaws.is_empty() {
-      :damaged
-    } else if is_complete {
-      :sound
-    } else {
-      :unchecked
-    },
+    condition: condition_of(not flaws.is_empty(), is_complete),
     checked_cells: is_checked.count(checked => checked),
     is_complete,
     grade: if is_complete or grade != best_grade { grade } else { none },
+    last_grade,
+    trend: grade_trend(grade, last_grade, is_complete),
   }
+}
+
+table condition_of(has_damage: Bool, is_complete: Bool) -> Condition {
+  true  | _     => :damaged
+  false | true  => :sound
+  false | false => :unchecked
+}
+
+fn grade_trend(grade: Grade, last_grade: Grade?, is_complete: Bool) -> Trend {
+  if last_grade is some(last) and grade > last { return :worse }
+  if not is_complete { return :unchecked }
+  if grade < (last_grade else return :new) { :improved } else { :same }
 }

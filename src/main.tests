@@ -133,17 +133,24 @@ test "a tablet can ask for the drawings" {
   })
 }
 
-test "the bridge's file can be edited, but not so that saved entries would move" {
+test "the bridge's file can be edited, but not so that saved inspections would be misread" {
   (from, to, is_allowed) = each(
     (`"width": 5`, `"width": 6`, true),
     (`"height": 4`, `"height": 5`, false),
     (`"web"`, `"plate"`, false),
     ("mill-lane", "canal", false),
+    (`"D"`, `"E"`, true),
+    (`"C"`, `"E"`, false),
   )
   with_edited_file(bridge_json.replace(from, to), () => {
     sign_in("ann")
-    expect send("ann", "CHECK 1 a web 0,0") == "OK 1"
+    expect send("ann", "CRACK 1 a web 1 0,0\nCLOSE 1") == "OK 1\nOK 2"
     expect restart_on_edited_file() == is_allowed
+    if not is_allowed { return }
+
+    close("ann")
+    sign_in("ann")
+    expect send("ann", "SHEET").contains("\nROW web 0 crack=a??????? ")
   })
 }
 
@@ -181,5 +188,21 @@ test "one inspector's sheet shows what another has drawn" {
     for inspector in ["ann", "bob"] { sign_in(inspector) }
     expect send("ann", "CRACK 1 k side 3 1,2 3,2") == "OK 1"
     expect send("bob", "SHEET").ends_with("\nROW side 2 crack=?ccc? rust=?????")
+  })
+}
+
+test "only a lead can close an inspection, which can then be read but not changed" {
+  with_server(() => {
+    for inspector in ["ann", "bob"] { sign_in(inspector) }
+    expect send("bob", "CRACK 1 k web 3 0,0") == "OK 1"
+    expect send("bob", "CLOSE 1") == "ERR forbidden"
+    expect send("ann", "CLOSE 1") == "OK 2"
+
+    expect send("ann", "CLOSE 1") == "ERR closed"
+    expect send("bob", "CHECK 1 late web 0,0") == "ERR closed"
+    expect send("bob", "WITHDRAW 1 k") == "ERR closed"
+    expect send("bob", "WITHDRAW 2 k") == "ERR missing"
+    expect send("bob", "ENTRIES 1") == "OK 1\nCRACK 1 k web 3 0,0"
+    expect send("cy", "HELLO cy-0123456789abcdef") == "OK cy 2"
   })
 }

@@ -24,9 +24,14 @@ fn Page.add_member(edit self, bridge: Bridge, member: Member, report: MemberRepo
   @lines["MEMBER {member.name}"] = "{report.condition.name}"
     + " grade={grade_text(bridge, report.grade)}{doubt}"
     + " checked={report.checked_cells}/{member.cell_count()}"
+    + " trend={report.trend.name} was={or_dash(grade_text(bridge, report.last_grade))}"
 }
 
 fn grade_text(bridge: Bridge, grade: Grade?) -> Text { bridge.grading.names[grade else return ""] }
+
+fn or_dash(text: Str) -> Str {
+  if text.is_empty() { "-" } else { text }
+}
 
 fn Page.add_defect(edit self, bridge: Bridge, defect: DefectReport) {
   face = bridge.faces[bridge.face_of(defect.first_cell)]
@@ -34,7 +39,7 @@ fn Page.add_defect(edit self, bridge: Bridge, defect: DefectReport) {
   places =
     defect.extent.parts.map(part => "{bridge.faces[part.face].name}:{area_text(part.bounds)}")
   @lines["DEFECT {id}"] = "severity={defect.severity} size={defect.extent.size}"
-    + " at={places.join("+")} by={defect.inspectors.join(",")}"
+    + " at={places.join("+")} by={or_dash(defect.inspectors.join(","))}"
 }
 
 fn Page.add_rows(edit self, face: Face, sheet: Sheet) {

@@ -7,6 +7,7 @@ import ./rejection { Rejection }
 pub type Request =
   | record(inspection: Int, label: Name, entry: Entry)
   | withdraw(inspection: Int, label: Name)
+  | close(inspection: Int)
   | entries(inspection: Int)
   | bridge
   | sheet
@@ -21,10 +22,11 @@ pub fn parse(line: [u8]) -> Request {
     ["RUST", _, _, _, severity, _, ..] =>
       parse_record(words, :rust(parse_severity(severity), words[5..].map(parse_area)))
     ["WITHDRAW", inspection, label] => :withdraw(parse_number(inspection), parse_name(label))
+    ["CLOSE", inspection] => :close(parse_number(inspection))
     ["ENTRIES", inspection] => :entries(parse_number(inspection))
     ["BRIDGE"] => :bridge
     ["SHEET"] => :sheet
-    ["CHECK" | "CRACK" | "RUST" | "WITHDRAW" | "ENTRIES" | "BRIDGE" | "SHEET", ..] =>
+    ["CHECK" | "CRACK" | "RUST" | "WITHDRAW" | "CLOSE" | "ENTRIES" | "BRIDGE" | "SHEET", ..] =>
       fail Rejection.bad
     else => fail Rejection.unknown
   }

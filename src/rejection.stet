@@ -9,3 +9,4 @@ pub type Rejection =
   | missing  // The inspector has no entry with that label.
   | withdrawn  // The inspector has withdrawn the entry with that label, so it can't be used again.
   | quota  // The inspector has made too many entries in this inspection, or they cover too much.
+  | forbidden  // Only a lead inspector may do that.

@@ -7,6 +7,7 @@ import ./bridge_file { BridgeFile }
 pub const bridge_json = """
   \{
     "name": "mill-lane",
+    "leads": ["ann"],
     "members": [
       \{"name": "girder", "kind": "main", "faces": [
         \{"name": "web", "width": 8, "height": 4},

@@ -1,4 +1,5 @@
 // Works out what's known about the bridge from what has been saved.
+import ./baseline { Baseline, standing }
 import ./bridge { Bridge }
 import ./condition { MemberReport }
 import ./entries { Damage, Severity }
@@ -24,13 +25,14 @@ pub data Sheet {
   members: List<MemberReport>,  // In the same order as the bridge's.
 }
 
-pub fn Sheet.new(bridge: Bridge, survey: Survey) -> Sheet {
-  cracks = Layer(bridge, survey.drawn(bridge.cell_count, :crack))
-  rust = Layer(bridge, survey.drawn(bridge.cell_count, :rust))
-  is_checked = survey.checked(bridge.cell_count)
+pub fn Sheet.new(bridge: Bridge, last: Baseline, survey: Survey) -> Sheet {
+  cell_count = bridge.cell_count
+  is_checked = survey.checked(cell_count)
+  cracks = Layer(bridge, standing(last.cracks, survey.drawn(cell_count, :crack), is_checked))
+  rust = Layer(bridge, standing(last.rust, survey.drawn(cell_count, :rust), is_checked))
   defects =
     report_defects(bridge, survey, :crack, cracks) + report_defects(bridge, survey, :rust, rust)
-  members = report_members(bridge, is_checked, defects)
+  members = report_members(bridge, last, is_checked, defects)
   Sheet { is_checked, cracks: cracks.levels(), rust: rust.levels(), defects, members }
 }
 
@@ -61,6 +63,7 @@ fn report_defects(
 
 fn report_members(
   bridge: Bridge,
+  last: Baseline,
   is_checked: [Bool],
   defects: [DefectReport],
 ) -> List<MemberReport> {
@@ -72,6 +75,7 @@ fn report_members(
       member,
       is_checked[member.first_cell..member.end_cell],
       flaws[number],
+      last.grades[number],
     )
   })
 }

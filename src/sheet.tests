@@ -15,6 +15,7 @@ fn page_after(requests: [Str], bridge: Bridge = sample_bridge()) -> List<Text> {
       :record(inspection, label, entry) =>
         state.record(bridge, (inspection, inspector, label), entry)
       :withdraw(inspection, label) => state.withdraw((inspection, inspector, label))
+      :close(inspection) => state.close(bridge, inspection, inspector)
       else => panic("that isn't a write")
     }
   }
@@ -136,33 +137,83 @@ fn checked_beam_with(marks: [Str]) -> Text {
 
 test "a member is sound only once every cell of every face is checked" {
   most: List<Str> = ["ann CHECK 1 c web 0,0:7,3", "bob CHECK 1 c flange 0,0:7,0 0,0:6,1"]
-  expect lines_of(page_after(most), "MEMBER")
-    == ["girder unchecked grade=? checked=47/48", "beam unchecked grade=? checked=0/15"]
+  expect lines_of(page_after(most), "MEMBER") == [
+    "girder unchecked grade=? checked=47/48 trend=unchecked was=-",
+    "beam unchecked grade=? checked=0/15 trend=unchecked was=-",
+  ]
   expect lines_of(page_after(most + ["cy CHECK 1 c flange 7,1"]), "MEMBER girder")
-    == ["sound grade=A checked=48/48"]
+    == ["sound grade=A checked=48/48 trend=new was=-"]
 }
 
 test "the worst row of the table that applies gives the grade" {
-  expect checked_beam_with(["ann RUST 1 r side 1 0,0:4,0"]) == "damaged grade=A checked=15/15"
-  expect checked_beam_with(["ann RUST 1 r side 2 0,0"]) == "damaged grade=B checked=15/15"
-  expect checked_beam_with(["ann RUST 1 r side 1 0,0:4,0 0,2"]) == "damaged grade=C checked=15/15"
-  expect checked_beam_with(["ann CRACK 1 k side 5 0,0 4,0"]) == "damaged grade=C checked=15/15"
+  expect checked_beam_with(["ann RUST 1 r side 1 0,0:4,0"])
+    == "damaged grade=A checked=15/15 trend=new was=-"
+  expect checked_beam_with(["ann RUST 1 r side 2 0,0"])
+    == "damaged grade=B checked=15/15 trend=new was=-"
+  expect checked_beam_with(["ann RUST 1 r side 1 0,0:4,0 0,2"])
+    == "damaged grade=C checked=15/15 trend=new was=-"
+  expect checked_beam_with(["ann CRACK 1 k side 5 0,0 4,0"])
+    == "damaged grade=C checked=15/15 trend=new was=-"
 }
 
 test "rust that two people marked counts once toward the share of a member that's rusty" {
   expect checked_beam_with(["ann RUST 1 r side 1 0,0:4,0", "bob RUST 1 r side 1 0,0:4,0"])
-    == "damaged grade=A checked=15/15"
+    == "damaged grade=A checked=15/15 trend=new was=-"
 }
 
 test "damage grades a member before it's all checked, but never with the best grade" {
   expect lines_of(page_after(["ann RUST 1 r side 1 0,0"]), "MEMBER beam")
-    == ["damaged grade=? checked=0/15"]
+    == ["damaged grade=? checked=0/15 trend=unchecked was=-"]
   expect lines_of(page_after(["ann RUST 1 r side 2 0,0"]), "MEMBER beam")
-    == ["damaged grade=B? checked=0/15"]
+    == ["damaged grade=B? checked=0/15 trend=unchecked was=-"]
 }
 
 test "a crack counts in full against each member that it reaches" {
   page = page_after(["ann CRACK 1 k web 1 5,1", "bob CRACK 1 k side 3 2,1 4,1"])
-  expect lines_of(page, "MEMBER")
-    == ["girder damaged grade=D? checked=0/48", "beam damaged grade=C? checked=0/15"]
+  expect lines_of(page, "MEMBER") == [
+    "girder damaged grade=D? checked=0/48 trend=unchecked was=-",
+    "beam damaged grade=C? checked=0/15 trend=unchecked was=-",
+  ]
+}
+
+// Returns the sheet after these requests. The first inspection found a crack across the beam's
+// middle row, and nothing else on the beam.
+fn page_after_cracked_beam(requests: [Str]) -> List<Text> {
+  first: List<Str> = ["bob CHECK 1 c side 0,0:4,2", "bob CRACK 1 k side 3 0,1 3,1", "ann CLOSE 1"]
+  page_after(first + requests)
+}
+
+test "damage stays on the sheet until someone checks it, however many inspections that takes" {
+  page = page_after_cracked_beam(["ann CLOSE 2", "ann CLOSE 3"][..each(0..3)])
+  expect lines_of(page, "MEMBER beam") == ["damaged grade=C? checked=0/15 trend=unchecked was=C"]
+  expect lines_of(page, "ROW side 1") == ["crack=cccc? rust=?????"]
+}
+
+test "a lighter mark replaces the old damage only where it's checked" {
+  page = page_after_cracked_beam(["bob CRACK 2 k side 1 0,1 3,1", "bob CHECK 2 c side 0,1:2,1"])
+  expect lines_of(page, "ROW side 1") == ["crack=333c? rust=...??"]
+
+  rechecked =
+    page_after_cracked_beam(["bob CRACK 2 k side 1 0,1 3,1", "bob CHECK 2 c side 0,1:3,1"])
+  expect lines_of(rechecked, "ROW side 1") == ["crack=1111? rust=....?"]
+}
+
+test "a repaired member improves only once all of it is checked" {
+  most: List<Str> = ["bob CHECK 2 c side 0,0:4,1"]
+  expect lines_of(page_after_cracked_beam(most), "MEMBER beam")
+    == ["unchecked grade=C? checked=10/15 trend=unchecked was=C"]
+  expect lines_of(page_after_cracked_beam(most + ["ann CLOSE 2"]), "MEMBER beam")
+    == ["unchecked grade=C? checked=0/15 trend=unchecked was=C"]
+  expect lines_of(page_after_cracked_beam(most + ["cy CHECK 2 c side 0,2:4,2"]), "MEMBER beam")
+    == ["sound grade=A checked=15/15 trend=improved was=C"]
+}
+
+test "a member that was sound last time isn't sound until it's checked again, but can get worse" {
+  first: List<Str> = ["bob CHECK 1 c side 0,0:4,2", "ann CLOSE 1", "ann CLOSE 2"]
+  expect lines_of(page_after(first), "MEMBER beam")
+    == ["unchecked grade=? checked=0/15 trend=unchecked was=A"]
+  expect lines_of(page_after(first + ["bob CHECK 3 c side 0,0:4,2"]), "MEMBER beam")
+    == ["sound grade=A checked=15/15 trend=same was=A"]
+  expect lines_of(page_after(first + ["bob RUST 3 r side 2 0,0"]), "MEMBER beam")
+    == ["damaged grade=B? checked=0/15 trend=worse was=A"]
 }

@@ -1,14 +1,16 @@
 // The stored data. Each method that writes edits a draft, which is discarded if it fails.
 import server/saved_state
 import server/store
+import ./baseline { Baseline }
 import ./bridge { Bridge }
 import ./bridge_file { Mistake }
 import ./entries { Entry }
+import ./grading { Grade }
 import ./grid { Side }
 import ./names { Name }
 import ./rejection { Rejection }
 import ./sheet { Sheet }
-import ./survey { Survey }
+import ./survey { Level, Survey }
 
 // Each inspector's quota for one inspection. It bounds the work of merging the entries, and leaves
 // room to cover the largest bridge four times.
@@ -21,6 +23,8 @@ pub type EntryKey = (Int, Name, Name)
 // Withdrawing an entry gives back its cost, but it's still counted, since it's still stored.
 data Usage { entry_count: Int = 0, cost: Int = 0 }
 
+data FaceDamage { cracks: List<Level>, rust: List<Level> }
+data LastGrade { name: Name }
 data Drawing { width: Side, height: Side }
 
 pub type State {
@@ -31,6 +35,10 @@ pub type State {
   // These are kept so that a delayed retry can't bring one back.
   withdrawn: store.Table<EntryKey, Entry> = store.Table(),
   usage: store.Table<(Int, Name), Usage> = store.Table(),
+
+  // The baseline, by the names of faces and members.
+  last_damage: store.Table<Name, FaceDamage> = store.Table(),
+  last_grades: store.Table<Name, LastGrade> = store.Table(),
 
   // What the entries were drawn on, since the bridge's file can be edited between runs.
   bridge_name: Name? = none,
@@ -51,10 +59,13 @@ pub State is saved_state.Stored {
       (key, earlier, later) => earlier is none or (later is none and after.withdrawn.has(key)),
     )
     tx.guard_rule("an entry stays as it was drawn until it's withdrawn", none_is_lost)
+
+    only_open = after.entries.all_changes(before.entries, (key, _, _) => key.0 == before.inspection)
+    tx.guard_rule("a closed inspection's entries never change", only_open)
   }
 }
 
-// Refuses a bridge on which the saved entries would land in the wrong places.
+// Refuses a bridge on which the saved inspections would be misread.
 pub fn State.check_fits(self, bridge: Bridge) {
   if @bridge_name is some(name) and name != bridge.name {
     fail Mistake { reason: "the saved inspections are of {name}" }
@@ -65,6 +76,12 @@ pub fn State.check_fits(self, bridge: Bridge) {
     if not (bridge.face_named(name) is some(face)
         and (face.width, face.height) == (width, height)) {
       fail Mistake { reason: "{name} has been drawn on, so it has to stay {width}x{height}" }
+    }
+  }
+
+  for grade in @last_grades.all().values() {
+    if bridge.grading.grade_named(grade.name) is none {
+      fail Mistake { reason: "a member was last graded {grade.name}, so that has to stay a grade" }
     }
   }
 }
@@ -123,6 +140,31 @@ pub fn State.withdraw(edit self, key: EntryKey) {
   @revision += 1
 }
 
+// Makes the sheet the new baseline, and opens the next inspection.
+pub fn State.close(edit self, bridge: Bridge, inspection: Int, inspector: Name) {
+  if not bridge.leads.has(inspector) { fail Rejection.forbidden }
+  @check_is_open(inspection)
+
+  sheet = @sheet(bridge)
+  for face in bridge.faces {
+    // A face that nobody has drawn on has no damage, and the bridge's file may still change it.
+    if not @drawings.has(face.name) { continue }
+    (start, end) = (face.first_cell, face.first_cell + face.width * face.height)
+    @last_damage.put(face.name, FaceDamage {
+      cracks: sheet.cracks[start..end],
+      rust: sheet.rust[start..end],
+    })
+  }
+
+  for number, report in sheet.members {
+    grade = report.grade else continue
+    @last_grades.put(bridge.members[number].name, LastGrade { name: bridge.grading.names[grade] })
+  }
+
+  @inspection += 1
+  @revision += 1
+}
+
 // Returns each of an inspector's entries with its label, in the order of the labels.
 pub fn State.entries_by(self, inspection: Int, inspector: Name) -> List<(Name, Entry)> {
   @entries.all().under((inspection, inspector)).to_list().map(((key, entry)) => (key.2, entry))
@@ -131,5 +173,25 @@ pub fn State.entries_by(self, inspection: Int, inspector: Name) -> List<(Name, E
 pub fn State.sheet(self, bridge: Bridge) -> Sheet {
   var survey = Survey {}
   for row in @entries.all().under(@inspection) { survey.add(bridge, row.key().1, row.value()) }
-  Sheet(bridge, survey)
+  Sheet(bridge, @baseline(bridge), survey)
+}
+
+fn State.baseline(self, bridge: Bridge) -> Baseline {
+  var cracks = List<Level>(), rust = List<Level>()
+  for face in bridge.faces {
+    if @last_damage.get(face.name) is some(damage) {
+      cracks.extend(damage.cracks)
+      rust.extend(damage.rust)
+    } else {
+      cracks.grow_by(face.width * face.height, 0)
+      rust.grow_by(face.width * face.height, 0)
+    }
+  }
+
+  Baseline { cracks, rust, grades: bridge.members.map(member => @last_grade(bridge, member.name)) }
+}
+
+fn State.last_grade(self, bridge: Bridge, member: Name) -> Grade? {
+  last = try @last_grades.get(member)
+  bridge.grading.grade_named(last.name) else panic("the grades were checked at startup")
 }

@@ -47,3 +47,7 @@ test "the store refuses to alter an entry, or to drop one that wasn't withdrawn"
   expect not is_allowed(state => state.entries.remove((1, "ann", "a")))
   expect not is_allowed(state => state.entries.put((1, "ann", "a"), check_of_web(2, 2)))
 }
+
+test "the store refuses an entry for an inspection that isn't open" {
+  expect not is_allowed(state => state.entries.put((0, "ann", "a"), check_of_web(1, 1)))
+}

@@ -72,6 +72,7 @@ fn respond(bridge: Bridge, inspector: Name, request: Request) -> Text {
     :record(inspection, label, entry) =>
       change(state => state.record(bridge, (inspection, inspector, label), entry))
     :withdraw(inspection, label) => change(state => state.withdraw((inspection, inspector, label)))
+    :close(inspection) => change(state => state.close(bridge, inspection, inspector))
     :entries(inspection) => {
       labeled = database.state().entries_by(inspection, inspector)
       listing(labeled.map(((label, entry)) => listings.describe_entry(inspection, label, entry)))

@@ -1,0 +1,19 @@
+// What was known about the bridge when the last inspection was closed.
+import ./grading { Grade }
+import ./survey { Level }
+
+pub data Baseline {
+  cracks: List<Level>,  // For each cell.
+  rust: List<Level>,
+  grades: List<Grade?>,  // For each member, the last grade that it was given, if any.
+}
+
+// Returns the damage that stands on each cell. Only a check lets what's drawn now replace what was
+// known before.
+pub fn standing(earlier: [Level], drawn: [Level], is_checked: [Bool]) -> List<Level> {
+  List.filled_by(drawn.size, cell => if is_checked[cell] {
+    drawn[cell]
+  } else {
+    max(drawn[cell], earlier[cell])
+  })
+}
