@@ -44,3 +44,15 @@ fn Layer.add_defect(edit self, bridge: Bridge, levels: [Level], start: Size) {
 pub fn Layer.levels(self) -> List<Level> {
   @defect_at.map(at => if at is some(number) { Level(@defects[number].severity) } else { Level(0) })
 }
+
+// Returns the positions of the defects that overlap or touch these cells.
+pub fn Layer.defects_near(self, bridge: Bridge, cells: [Size]) -> Set<Size> {
+  var near = Set<Size>()
+  for cell in cells {
+    for neighbor in bridge.neighbors(cell) {
+      if @defect_at[neighbor] is some(number) { near.add(number) }
+    }
+  }
+
+  near
+}

@@ -1,9 +1,10 @@
 // The sheet as tablets receive it. README.md explains each kind of line.
 import ./bridge { Bridge, Face, Member }
 import ./condition { MemberReport }
+import ./defect_reports { DefectReport }
 import ./grading { Grade }
 import ./listings { area_text, point_text }
-import ./sheet { DefectReport, Sheet }
+import ./sheet { Sheet }
 import ./survey { Level }
 
 // Each line is a key, such as "ROW web 3", followed by what's known about that thing.
@@ -13,6 +14,10 @@ pub fn Page.new(bridge: Bridge, sheet: Sheet) -> Page {
   var page = Page {}
   for number, report in sheet.members { page.add_member(bridge, bridge.members[number], report) }
   for defect in sheet.defects { page.add_defect(bridge, defect) }
+  for defect in sheet.gone {
+    page.lines["GONE {defect_id(bridge, defect)}"] = defect_text(bridge, defect)
+  }
+
   for face in bridge.faces { page.add_rows(face, sheet) }
   page
 }
@@ -34,12 +39,21 @@ fn or_dash(text: Str) -> Str {
 }
 
 fn Page.add_defect(edit self, bridge: Bridge, defect: DefectReport) {
+  earlier = defect.earlier.map(was => "{was.severity}/{was.size}")
+  @lines["DEFECT {defect_id(bridge, defect)}"] = defect_text(bridge, defect)
+    + " by={or_dash(defect.inspectors.join(","))}"
+    + " trend={defect.trend().name} was={or_dash(earlier.join(","))}"
+}
+
+fn defect_id(bridge: Bridge, defect: DefectReport) -> Text {
   face = bridge.faces[bridge.face_of(defect.first_cell)]
-  id = "{defect.damage.name}@{face.name}:{point_text(face.point_at(defect.first_cell))}"
+  "{defect.damage.name}@{face.name}:{point_text(face.point_at(defect.first_cell))}"
+}
+
+fn defect_text(bridge: Bridge, defect: DefectReport) -> Text {
   places =
     defect.extent.parts.map(part => "{bridge.faces[part.face].name}:{area_text(part.bounds)}")
-  @lines["DEFECT {id}"] = "severity={defect.severity} size={defect.extent.size}"
-    + " at={places.join("+")} by={or_dash(defect.inspectors.join(","))}"
+  "severity={defect.severity} size={defect.extent.size} at={places.join("+")}"
 }
 
 fn Page.add_rows(edit self, face: Face, sheet: Sheet) {

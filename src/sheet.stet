@@ -2,63 +2,43 @@
 import ./baseline { Baseline, standing }
 import ./bridge { Bridge }
 import ./condition { MemberReport }
-import ./entries { Damage, Severity }
-import ./extent { Extent }
+import ./defect_reports { Comparison, DefectReport }
+import ./entries { Damage }
 import ./grading { Flaw }
 import ./layer { Layer }
-import ./names { Name }
 import ./survey { Level, Survey }
-
-pub data DefectReport {
-  damage: Damage,
-  first_cell: Size,
-  severity: Severity,
-  extent: Extent,
-  inspectors: List<Name>,
-}
 
 pub data Sheet {
   is_checked: List<Bool>,
   cracks: List<Level>,
   rust: List<Level>,
   defects: List<DefectReport>,
+  gone: List<DefectReport>,
   members: List<MemberReport>,  // In the same order as the bridge's.
 }
 
 pub fn Sheet.new(bridge: Bridge, last: Baseline, survey: Survey) -> Sheet {
-  cell_count = bridge.cell_count
-  is_checked = survey.checked(cell_count)
-  cracks = Layer(bridge, standing(last.cracks, survey.drawn(cell_count, :crack), is_checked))
-  rust = Layer(bridge, standing(last.rust, survey.drawn(cell_count, :rust), is_checked))
-  defects =
-    report_defects(bridge, survey, :crack, cracks) + report_defects(bridge, survey, :rust, rust)
+  is_checked = survey.checked(bridge.cell_count)
+  (cracks, of_cracks) = merge(bridge, :crack, last.cracks, survey, is_checked)
+  (rust, of_rust) = merge(bridge, :rust, last.rust, survey, is_checked)
+  defects = of_cracks.standing + of_rust.standing
   members = report_members(bridge, last, is_checked, defects)
-  Sheet { is_checked, cracks: cracks.levels(), rust: rust.levels(), defects, members }
+  Sheet { is_checked, cracks, rust, defects, gone: of_cracks.gone + of_rust.gone, members }
 }
 
-fn report_defects(
+// Returns each cell's level of one kind of damage, and the defects of that kind.
+fn merge(
   bridge: Bridge,
-  survey: Survey,
   damage: Damage,
-  layer: Layer,
-) -> List<DefectReport> {
-  var reports = layer.defects.map(defect => DefectReport {
-    damage,
-    first_cell: defect.cells[0],
-    severity: defect.severity,
-    extent: Extent(bridge, damage, defect.cells),
-    inspectors: [],
-  })
-
-  for mark in survey.marks {
-    if mark.damage != damage { continue }
-    for cell in mark.cells {
-      number = layer.defect_at[cell] else panic("each marked cell is in a defect")
-      reports[number].inspectors.push_unique(mark.inspector)
-    }
-  }
-
-  reports
+  last: [Level],
+  survey: Survey,
+  is_checked: [Bool],
+) -> (List<Level>, Comparison) {
+  now = Layer(bridge, standing(last, survey.drawn(bridge.cell_count, damage), is_checked))
+  (
+    now.levels(),
+    defect_reports.compare(bridge, damage, Layer(bridge, last), now, is_checked, survey.marks),
+  )
 }
 
 fn report_members(

@@ -59,23 +59,25 @@ test "a cell is unchecked again once every check of it is withdrawn" {
 
 test "damage that two people marked counts once, at the worse severity" {
   page = page_after(["ann RUST 1 r web 2 0,0:2,1", "bob RUST 1 r web 4 1,1:3,2"])
-  expect lines_of(page, "DEFECT") == ["rust@web:0,0 severity=4 size=10 at=web:0,0:3,2 by=ann,bob"]
+  expect lines_of(page, "DEFECT")
+    == ["rust@web:0,0 severity=4 size=10 at=web:0,0:3,2 by=ann,bob trend=new was=-"]
   expect lines_of(page, "ROW web 0") == ["crack=???????? rust=ddd?????"]
 }
 
 test "a crack that's drawn twice, one cell apart, isn't twice as long" {
   page = page_after(["ann CRACK 1 k web 3 0,1 6,1", "bob CRACK 1 k web 1 6,2 0,2"])
-  expect lines_of(page, "DEFECT") == ["crack@web:0,1 severity=3 size=8 at=web:0,1:6,2 by=ann,bob"]
+  expect lines_of(page, "DEFECT")
+    == ["crack@web:0,1 severity=3 size=8 at=web:0,1:6,2 by=ann,bob trend=new was=-"]
 }
 
 test "marks stay apart if they're of different kinds, or a cell lies between them" {
   page =
     page_after(["ann CRACK 1 k web 3 7,0", "bob CRACK 1 k web 1 0,1", "bob RUST 1 r web 2 7,0 7,2"])
   expect lines_of(page, "DEFECT") == [
-    "crack@web:7,0 severity=3 size=1 at=web:7,0 by=ann",
-    "crack@web:0,1 severity=1 size=1 at=web:0,1 by=bob",
-    "rust@web:7,0 severity=2 size=1 at=web:7,0 by=bob",
-    "rust@web:7,2 severity=2 size=1 at=web:7,2 by=bob",
+    "crack@web:7,0 severity=3 size=1 at=web:7,0 by=ann trend=new was=-",
+    "crack@web:0,1 severity=1 size=1 at=web:0,1 by=bob trend=new was=-",
+    "rust@web:7,0 severity=2 size=1 at=web:7,0 by=bob trend=new was=-",
+    "rust@web:7,2 severity=2 size=1 at=web:7,2 by=bob trend=new was=-",
   ]
 }
 
@@ -83,14 +85,14 @@ test "withdrawing the mark that linked two others leaves each as it was drawn" {
   others: List<Str> = ["bob CRACK 1 k web 1 0,0 2,0", "cy CRACK 1 k web 2 5,0 7,0"]
   linked = others + ["ann CRACK 1 k web 5 2,0 5,0"]
   expect lines_of(page_after(linked), "DEFECT")
-    == ["crack@web:0,0 severity=5 size=8 at=web:0,0:7,0 by=ann,bob,cy"]
+    == ["crack@web:0,0 severity=5 size=8 at=web:0,0:7,0 by=ann,bob,cy trend=new was=-"]
   expect page_after(linked + ["ann WITHDRAW 1 k"]) == page_after(others)
 }
 
 test "a crack that continues around a corner is one crack" {
   page = page_after(["ann CRACK 1 k web 2 2,1 2,3", "bob CRACK 1 k flange 3 2,0 2,1"])
   expect lines_of(page, "DEFECT")
-    == ["crack@web:2,1 severity=3 size=5 at=web:2,1:2,3+flange:2,0:2,1 by=ann,bob"]
+    == ["crack@web:2,1 severity=3 size=5 at=web:2,1:2,3+flange:2,0:2,1 by=ann,bob trend=new was=-"]
 }
 
 test "cracks are joined only where they touch across the corner" {
@@ -103,7 +105,7 @@ test "a join can run backward, and meet the middle of another member's face" {
   on_web: List<Str> = ["ann RUST 1 r web 1 5,0"]
   expect lines_of(page_after(on_web + ["bob RUST 1 r side 1 4,0"]), "DEFECT").size == 2
   expect lines_of(page_after(on_web + ["bob RUST 1 r side 1 4,2"]), "DEFECT")
-    == ["rust@web:5,0 severity=1 size=2 at=web:5,0+side:4,2 by=ann,bob"]
+    == ["rust@web:5,0 severity=1 size=2 at=web:5,0+side:4,2 by=ann,bob trend=new was=-"]
 }
 
 test "a crack along a corner isn't twice as long for being drawn on both faces" {
@@ -118,7 +120,8 @@ test "a face can be joined to itself, as on a round column" {
   )
   page =
     page_after(["ann CRACK 1 j side 2 0,1 1,1", "ann CRACK 1 k side 2 4,1"], read_bridge(column))
-  expect lines_of(page, "DEFECT") == ["crack@side:0,1 severity=2 size=3 at=side:0,1:4,1 by=ann"]
+  expect lines_of(page, "DEFECT")
+    == ["crack@side:0,1 severity=2 size=3 at=side:0,1:4,1 by=ann trend=new was=-"]
 }
 
 test "a join that leads back to the same face doesn't shorten a crack" {
@@ -216,4 +219,52 @@ test "a member that was sound last time isn't sound until it's checked again, bu
     == ["sound grade=A checked=15/15 trend=same was=A"]
   expect lines_of(page_after(first + ["bob RUST 3 r side 2 0,0"]), "MEMBER beam")
     == ["damaged grade=B? checked=0/15 trend=worse was=A"]
+}
+
+// Returns how each defect compares with the cracked beam's.
+fn trends_after(requests: [Str]) -> List<Text> {
+  lines_of(page_after_cracked_beam(requests), "DEFECT")
+    .map(line => Text(line.cut_text(" trend=").1 else ""))
+}
+
+test "a defect is compared with the one that it overlaps or touches" {
+  (crack, trend) = each(
+    ("3 0,1 3,1", "same"),
+    ("3 0,0 3,0", "same"),
+    ("4 0,1 1,1", "worse"),
+    ("1 0,1 4,1", "worse"),
+    ("2 0,1 3,1", "improved"),
+    ("3 0,1 2,1", "improved"),
+  )
+  expect trends_after(["cy CHECK 2 c side 0,0:4,2", "cy CRACK 2 k side {crack}"])
+    == ["{trend} was=3/4"]
+}
+
+test "a defect isn't improved while any of it is unchecked, now or as it was" {
+  expect lines_of(page_after_cracked_beam([]), "DEFECT")
+    == ["crack@side:0,1 severity=3 size=4 at=side:0,1:3,1 by=- trend=unchecked was=3/4"]
+  expect trends_after(["cy CHECK 2 c side 0,1:3,1", "cy CRACK 2 k side 1 0,0"])
+    == ["unchecked was=3/4"]
+  expect trends_after(["cy CHECK 2 c side 0,1:2,1", "cy CRACK 2 k side 1 0,1"])
+    == ["unchecked was=3/4", "unchecked was=3/4"]
+}
+
+test "a defect is gone only once all of it has been checked" {
+  expect lines_of(page_after_cracked_beam(["cy CHECK 2 c side 0,1:2,1"]), "GONE") == []
+
+  page = page_after_cracked_beam(["cy CHECK 2 c side 0,1:3,1"])
+  expect lines_of(page, "GONE") == ["crack@side:0,1 severity=3 size=4 at=side:0,1:3,1"]
+  expect lines_of(page, "DEFECT") == []
+}
+
+test "a patch that has spread isn't improved because a larger one beside it was repaired" {
+  page = page_after([
+    "ann RUST 1 a web 2 0,0",
+    "ann RUST 1 b web 2 2,0:4,2",
+    "ann CLOSE 1",
+    "ann CHECK 2 c web 0,0:7,3",
+    "ann RUST 2 a web 2 0,0:1,0",
+  ])
+  expect lines_of(page, "DEFECT")
+    == ["rust@web:0,0 severity=2 size=2 at=web:0,0:1,0 by=ann trend=worse was=2/1,2/9"]
 }
