@@ -13,6 +13,7 @@ import server/listener
 import server/saved_state
 import ./bridge { Bridge }
 import ./bridge_file { BridgeFile, Mistake }
+import ./mirror { Mirror }
 import ./names { Name }
 import ./state { database }
 import ./talk
@@ -44,6 +45,7 @@ fn run_listener(address: net.Address, bridge: Bridge, tokens: config.Tokens) {
     port => Console.line("listening on {address.line_with_port(port)}"),
     connection => talk.handle_connection(edit connection, bridge, tokens),
     talk.send_goodbye,
+    background: () => mirror.keep_current(bridge),
   )
   if not has_listened { tasks.quit(1) }
 }
@@ -59,6 +61,8 @@ fn main() {
   data: Path = options.data?.path() else "data"
   with saved_state.Store = database.open_in(data, saved_state.Options {}) {
     database.state().check_fits(bridge) catch mistake { fail bad_bridge(mistake) }
-    database.upkeep().run(() => run_listener(options.listen, bridge, tokens))
+    with Mirror = mirror.new(bridge) {
+      database.upkeep().run(() => run_listener(options.listen, bridge, tokens))
+    }
   }
 }

@@ -34,6 +34,10 @@ fn send(connection: Str, request: Str) -> Text {
   write_bytes(connection, "{request}\n", 10s).bytes().utf8_lossy().trim_end()
 }
 
+fn receive(connection: Str) -> Text {
+  write_bytes(connection, "", 1s).bytes().utf8_lossy().trim_end()
+}
+
 // Opens a connection that's named after the inspector.
 fn sign_in(inspector: Str) {
   expect send(inspector, "HELLO {inspector}-0123456789abcdef").starts_with("OK {inspector} ")
@@ -112,6 +116,7 @@ test "a quiet tablet stays connected, but doesn't hold up a shutdown" {
     sign_in("ann")
     wait(3h, jumps: 5)
     expect send("ann", "CHECK 1 a web 0,0") == "OK 1"
+    expect send("ann", "WATCH").starts_with("OK ")
 
     since = checkpoint()
     send_sigterm()
@@ -204,5 +209,43 @@ test "only a lead can close an inspection, which can then be read but not change
     expect send("bob", "WITHDRAW 2 k") == "ERR missing"
     expect send("bob", "ENTRIES 1") == "OK 1\nCRACK 1 k web 3 0,0"
     expect send("cy", "HELLO cy-0123456789abcdef") == "OK cy 2"
+  })
+}
+
+test "a watching tablet is sent the lines that change, and can still send requests" {
+  with_server(() => {
+    for inspector in ["ann", "bob"] { sign_in(inspector) }
+    sheet = send("bob", "SHEET")
+    expect sheet.starts_with("OK 12\nINSPECTION 1 revision=0\n")
+    expect send("bob", "WATCH") == sheet
+
+    expect send("ann", "CRACK 1 k side 3 1,2 2,2") == "OK 1"
+    expect receive("bob") == """
+      UPDATE 4
+      INSPECTION 1 revision=1
+      MEMBER beam damaged grade=C? checked=0/15 trend=unchecked was=-
+      DEFECT crack@side:1,2 severity=3 size=2 at=side:1,2:2,2 by=ann trend=new was=-
+      ROW side 2 crack=?cc?? rust=?????
+      """
+
+    expect send("ann", "WITHDRAW 1 k") == "OK 2"
+    expect receive("bob") == """
+      UPDATE 4
+      INSPECTION 1 revision=2
+      MEMBER beam unchecked grade=? checked=0/15 trend=unchecked was=-
+      ROW side 2 crack=????? rust=?????
+      DROP DEFECT crack@side:1,2
+      """
+
+    expect send("bob", "CHECK 1 c web 0,0").starts_with("OK 3\nUPDATE 3\nINSPECTION 1 revision=3\n")
+    expect receive("ann") == ""
+  })
+}
+
+test "a sheet shows the write that came just before it" {
+  with_server(() => {
+    sign_in("ann")
+    reply = simulate(only: [], () => send("ann", "CHECK 1 c side 0,0:4,2\nSHEET"))
+    expect reply.starts_with("OK 1\nOK 12\nINSPECTION 1 revision=1\n")
   })
 }

@@ -8,10 +8,15 @@ import ./sheet { Sheet }
 import ./survey { Level }
 
 // Each line is a key, such as "ROW web 3", followed by what's known about that thing.
-pub type Page { lines: Map<Text, Text> = Map() }
+pub type Page {
+  pub readonly revision: Int,
+  pub readonly byte_count: Int = 0,
+  lines: Map<Text, Text> = Map(),
+}
 
-pub fn Page.new(bridge: Bridge, sheet: Sheet) -> Page {
-  var page = Page {}
+pub fn Page.new(bridge: Bridge, inspection: Int, revision: Int, sheet: Sheet) -> Page {
+  var page = Page { revision }
+  page.lines["INSPECTION"] = "{inspection} revision={revision}"
   for number, report in sheet.members { page.add_member(bridge, bridge.members[number], report) }
   for defect in sheet.defects { page.add_defect(bridge, defect) }
   for defect in sheet.gone {
@@ -19,10 +24,25 @@ pub fn Page.new(bridge: Bridge, sheet: Sheet) -> Page {
   }
 
   for face in bridge.faces { page.add_rows(face, sheet) }
+  for key, value in page.lines { page.byte_count += key.size + value.size + 2 }
   page
 }
 
 pub fn Page.all_lines(self) -> List<Text> { @lines.map((key, value) => "{key} {value}") }
+
+// Returns the lines that turn a tablet's copy of an earlier page into this one.
+pub fn Page.changes_since(self, earlier: Page) -> List<Text> {
+  var changes = List<Text>()
+  for key, value in @lines {
+    if not (earlier.lines.get(key) is some(was) and was == value) { changes.push("{key} {value}") }
+  }
+
+  for key, _ in earlier.lines {
+    if not @lines.has(key) { changes.push("DROP {key}") }
+  }
+
+  changes
+}
 
 fn Page.add_member(edit self, bridge: Bridge, member: Member, report: MemberReport) {
   doubt = if report.is_complete { "" } else { "?" }

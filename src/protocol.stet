@@ -4,13 +4,12 @@ import ./grid { Area, Coordinate, Point }
 import ./names { Name }
 import ./rejection { Rejection }
 
-pub type Request =
+pub type Request = write(Write) | entries(inspection: Int) | bridge | sheet | watch
+
+pub type Write =
   | record(inspection: Int, label: Name, entry: Entry)
   | withdraw(inspection: Int, label: Name)
   | close(inspection: Int)
-  | entries(inspection: Int)
-  | bridge
-  | sheet
 
 pub fn parse(line: [u8]) -> Request {
   text = line.utf8() else fail Rejection.unknown
@@ -21,23 +20,25 @@ pub fn parse(line: [u8]) -> Request {
       parse_record(words, :crack(parse_severity(severity), words[5..].map(parse_point)))
     ["RUST", _, _, _, severity, _, ..] =>
       parse_record(words, :rust(parse_severity(severity), words[5..].map(parse_area)))
-    ["WITHDRAW", inspection, label] => :withdraw(parse_number(inspection), parse_name(label))
-    ["CLOSE", inspection] => :close(parse_number(inspection))
+    ["WITHDRAW", inspection, label] =>
+      :write(:withdraw(parse_number(inspection), parse_name(label)))
+    ["CLOSE", inspection] => :write(:close(parse_number(inspection)))
     ["ENTRIES", inspection] => :entries(parse_number(inspection))
     ["BRIDGE"] => :bridge
     ["SHEET"] => :sheet
-    ["CHECK" | "CRACK" | "RUST" | "WITHDRAW" | "CLOSE" | "ENTRIES" | "BRIDGE" | "SHEET", ..] =>
-      fail Rejection.bad
+    ["WATCH"] => :watch
+    [
+      "CHECK" | "CRACK" | "RUST" | "WITHDRAW" | "CLOSE" | "ENTRIES" | "BRIDGE" | "SHEET" | "WATCH",
+      ..,
+    ] => fail Rejection.bad
     else => fail Rejection.unknown
   }
 }
 
 // Each command that records an entry continues with an inspection, a label and a face.
 fn parse_record(words: [Str], take finding: Finding) -> Request {
-  :record(parse_number(words[1]), parse_name(words[2]), Entry {
-    face: parse_name(words[3]),
-    finding,
-  })
+  entry = Entry { face: parse_name(words[3]), finding }
+  :write(:record(parse_number(words[1]), parse_name(words[2]), entry))
 }
 
 fn parse_number(word: Str) -> Int { word.parse_digits(10) else fail Rejection.bad }

@@ -11,16 +11,12 @@ fn page_after(requests: [Str], bridge: Bridge = sample_bridge()) -> List<Text> {
   for request in requests {
     (name, line) = request.cut(' ')
     inspector: Name = name
-    match protocol.parse(line else "") {
-      :record(inspection, label, entry) =>
-        state.record(bridge, (inspection, inspector, label), entry)
-      :withdraw(inspection, label) => state.withdraw((inspection, inspector, label))
-      :close(inspection) => state.close(bridge, inspection, inspector)
-      else => panic("that isn't a write")
-    }
+    :write(write) = protocol.parse(line else "") else panic("that isn't a write")
+    state.apply(bridge, inspector, write)
   }
 
-  Page(bridge, state.sheet(bridge)).all_lines()
+  page = Page(bridge, state.inspection, state.revision, state.sheet(bridge))
+  page.all_lines().filter(line => not line.starts_with("INSPECTION "))
 }
 
 // Returns the lines that begin with a prefix, without it.

@@ -8,6 +8,7 @@ import ./entries { Entry }
 import ./grading { Grade }
 import ./grid { Side }
 import ./names { Name }
+import ./protocol { Write }
 import ./rejection { Rejection }
 import ./sheet { Sheet }
 import ./survey { Level, Survey }
@@ -18,7 +19,7 @@ const max_entries = 10_000
 const max_cost = 4 * bridge.max_cells
 
 // The inspection, the inspector, and the label that the inspector's tablet chose for the entry.
-pub type EntryKey = (Int, Name, Name)
+type EntryKey = (Int, Name, Name)
 
 // Withdrawing an entry gives back its cost, but it's still counted, since it's still stored.
 data Usage { entry_count: Int = 0, cost: Int = 0 }
@@ -86,6 +87,15 @@ pub fn State.check_fits(self, bridge: Bridge) {
   }
 }
 
+// The inspector is the one who signed in, so a request can't name anyone else's entry.
+pub fn State.apply(edit self, bridge: Bridge, inspector: Name, write: Write) {
+  match write {
+    :record(inspection, label, entry) => @record(bridge, (inspection, inspector, label), entry)
+    :withdraw(inspection, label) => @withdraw((inspection, inspector, label))
+    :close(inspection) => @close(bridge, inspection, inspector)
+  }
+}
+
 // A tablet that was out of reach mustn't add its old findings to a later inspection.
 fn State.check_is_open(self, inspection: Int) {
   if inspection != @inspection { fail Rejection.closed }
@@ -101,7 +111,7 @@ fn State.add_usage(edit self, key: EntryKey, added: Usage) {
 }
 
 // Recording the same entry again changes nothing, so a tablet can safely retry.
-pub fn State.record(edit self, bridge: Bridge, key: EntryKey, entry: Entry) {
+fn State.record(edit self, bridge: Bridge, key: EntryKey, entry: Entry) {
   // An entry is saved as it was sent, and no other is touched.
   claim if succeeds { @entries.row(key) == some(entry) }
   claim @entries.differs_only_at(old @entries, key)
@@ -123,7 +133,7 @@ pub fn State.record(edit self, bridge: Bridge, key: EntryKey, entry: Entry) {
 }
 
 // Withdrawing the same entry again changes nothing, so a tablet can safely retry.
-pub fn State.withdraw(edit self, key: EntryKey) {
+fn State.withdraw(edit self, key: EntryKey) {
   // **Withdrawing.** It removes that inspector's entry, and leaves every other as it was.
   claim if succeeds { @entries.row(key) is none }
   claim @entries.differs_only_at(old @entries, key)
@@ -141,7 +151,7 @@ pub fn State.withdraw(edit self, key: EntryKey) {
 }
 
 // Makes the sheet the new baseline, and opens the next inspection.
-pub fn State.close(edit self, bridge: Bridge, inspection: Int, inspector: Name) {
+fn State.close(edit self, bridge: Bridge, inspection: Int, inspector: Name) {
   if not bridge.leads.has(inspector) { fail Rejection.forbidden }
   @check_is_open(inspection)
 

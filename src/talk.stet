@@ -7,17 +7,23 @@ import server/listener
 import server/rules
 import ./bridge { Bridge }
 import ./listings
+import ./mirror { Mirror }
 import ./names { Name }
 import ./page { Page }
-import ./protocol { Request }
+import ./protocol { Request, Write }
 import ./rejection { Rejection }
-import ./state { database, State }
+import ./state { database }
 
 const max_line_size = 4_096
 
 pub const options: listener.Options = listener.Options {
   request_read_timeout: 30s,
   shutdown_timeout: 4s,
+}
+
+type Session {
+  inspector: Name,
+  watched: Frozen<Page>? = none,  // After WATCH, the page that the tablet has.
 }
 
 pub fn handle_connection(
@@ -30,22 +36,21 @@ pub fn handle_connection(
 
   // An inspector may draw nothing for hours. TCP keepalive drops a tablet that has gone.
   connection.idle_timeout = forever
+  var session = Session { inspector }
   loop {
-    connection.mark_idle()  // A shutdown doesn't wait for a connection that is between requests.
-    line = connection.read_line(max_line_size)
-    reply = respond(bridge, inspector, protocol.parse(line)) catch e {
+    line = session.next_line(edit connection)
+    session.respond(edit connection, bridge, protocol.parse(line)) catch e {
       match e {
         // The client may be speaking another protocol, so its later lines mustn't run as commands.
         Rejection(:unknown) => return connection.send("ERR unknown\n")
-        Rejection(reason) => "ERR {reason.name}"
+        Rejection(reason) => connection.send("ERR {reason.name}\n")
         error.Error(failure) => {
           Log.line("can't save a change: {failure}")
           return connection.send("ERR down\n")
         }
+        listener.EndReason(reason) => fail reason
       }
     }
-
-    connection.send("{reply}\n")
   }
 }
 
@@ -67,35 +72,67 @@ fn sign_in(edit connection: listener.Connection, tokens: config.Tokens) -> Name?
   none
 }
 
-fn respond(bridge: Bridge, inspector: Name, request: Request) -> Text {
-  match request {
-    :record(inspection, label, entry) =>
-      change(state => state.record(bridge, (inspection, inspector, label), entry))
-    :withdraw(inspection, label) => change(state => state.withdraw((inspection, inspector, label)))
-    :close(inspection) => change(state => state.close(bridge, inspection, inspector))
-    :entries(inspection) => {
-      labeled = database.state().entries_by(inspection, inspector)
-      listing(labeled.map(((label, entry)) => listings.describe_entry(inspection, label, entry)))
-    }
-    :sheet => listing(Page(bridge, database.state().sheet(bridge)).all_lines())
-    :bridge => listing(listings.describe_bridge(bridge))
+// Waits for a request, and meanwhile keeps a watching tablet up to date. One that falls behind
+// skips ahead, so nothing piles up for it.
+fn Session.next_line(edit self, edit connection: listener.Connection) -> List<u8> {
+  loop {
+    @send_update(edit connection)
+    connection.mark_idle()  // A shutdown doesn't wait for a connection that is between requests.
+    shown = @watched?.revision else return connection.read_line(max_line_size)
+    return connection.read_line_or(max_line_size, mirror.redrawn, () => Mirror.revision() > shown)
+      else continue
   }
 }
 
-fn listing(lines: [Text]) -> Text {
-  var reply = "OK {lines.size}"
-  for line in lines { reply.add("\n{line}") }
-  reply
+fn Session.send_update(edit self, edit connection: listener.Connection) {
+  shown = @watched else return
+  page = Mirror.page()
+  if page.revision == shown.revision { return }
+  connection.reserve_memory(2 * (page.byte_count + shown.byte_count))
+  connection.send(listing("UPDATE", page.changes_since(shown)))
+  @watched = page
 }
 
-// Saves a change, and returns the reply, which names the first revision that's sure to show it.
-fn change(apply: pure fn(edit State) fails Rejection uses nothing) -> Text {
-  revision = database.change(rules.no_caller(), (state, _) => {
-    apply(edit state)
+fn Session.respond(
+  edit self,
+  edit connection: listener.Connection,
+  bridge: Bridge,
+  request: Request,
+) {
+  match request {
+    :write(write) => connection.send("OK {save(bridge, @inspector, write)}\n")
+    :entries(inspection) => {
+      labeled = database.state().entries_by(inspection, @inspector)
+      lines = labeled.map(((label, entry)) => listings.describe_entry(inspection, label, entry))
+      connection.send(listing("OK", lines))
+    }
+    :bridge => connection.send(listing("OK", listings.describe_bridge(bridge)))
+    :sheet => _ = send_sheet(edit connection)
+    :watch => @watched = send_sheet(edit connection)
+  }
+}
+
+// Returns a revision that has this write, once it's on disk.
+fn save(bridge: Bridge, inspector: Name, write: Write) -> Int {
+  database.change(rules.no_caller(), (state, _) => {
+    state.apply(bridge, inspector, write)
     state.revision
   })
+}
 
-  "OK {revision}"
+// Returns the page that it sent.
+fn send_sheet(edit connection: listener.Connection) -> Frozen<Page> {
+  connection.flush()
+  page = mirror.current_page() else fail listener.EndReason.aborted
+  connection.reserve_memory(2 * page.byte_count)
+  connection.send(listing("OK", page.all_lines()))
+  page
+}
+
+fn listing(heading: Str, lines: [Text]) -> Text {
+  var text = "{heading} {lines.size}\n"
+  for line in lines { text.add("{line}\n") }
+  text
 }
 
 pub fn send_goodbye(socket: net.Conn, reason: listener.EndReason) {
