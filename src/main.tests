@@ -1,5 +1,8 @@
 // These tests run the real main on a simulated network, disk and clock.
-import server/scenarios { checkpoint, close, power_loss, send_sigterm, start, wait, write_bytes }
+import tasks
+import server/scenarios {
+  checkpoint, close, power_loss, send_sigterm, set_disk_fault, start, wait, write_bytes,
+}
 import ./samples { bridge_json }
 
 with scenarios
@@ -247,5 +250,86 @@ test "a sheet shows the write that came just before it" {
     sign_in("ann")
     reply = simulate(only: [], () => send("ann", "CHECK 1 c side 0,0:4,2\nSHEET"))
     expect reply.starts_with("OK 1\nOK 12\nINSPECTION 1 revision=1\n")
+  })
+}
+
+// Returns the sorted lines that a tablet shows after it has received all this.
+fn shown_after(received: Str) -> List<Text> {
+  var lines = Map<Text, Text>()
+  for line in received.lines() {
+    match line.words().list()[..] {
+      ["OK" | "UPDATE", _] => {}
+      ["DROP", kind, id] => expect lines.swap_remove("{kind} {id}") is not none
+      ["INSPECTION", ..] => lines["INSPECTION"] = line
+      ["ROW", face, y, ..] => lines["ROW {face} {y}"] = line
+      [kind, id, ..] => lines["{kind} {id}"] = line
+      else => panic("that isn't a line of the sheet")
+    }
+  }
+
+  lines.values().sorted()
+}
+
+test "when inspectors draw and withdraw at once, every tablet ends up with the same sheet" {
+  with_server(() => {
+    inspectors: List<Str> = ["ann", "bob", "cy"]
+    for inspector in inspectors { sign_in(inspector) }
+    received = simulate(only: [], () => tasks.map_index(3, i => {
+      crack = "CRACK 1 k web {i + 1} {i},1 {i + 2},1"
+      send(inspectors[i], "WATCH\nRUST 1 r side 2 0,0\n{crack}\nWITHDRAW 1 r")
+    }))
+
+    sheet = shown_after(send("late", "HELLO cy-0123456789abcdef\nSHEET").cut('\n').1 else "")
+    expect sheet.filter(line => line.starts_with("DEFECT "))
+      == ["DEFECT crack@web:0,1 severity=3 size=5 at=web:0,1:4,1 by=ann,bob,cy trend=new was=-"]
+    for i, inspector in inspectors {
+      expect shown_after("{received[i]}\n{receive(inspector)}") == sheet
+    }
+  })
+}
+
+test "a mark that races the closing of an inspection is either carried over or refused" {
+  with_server(() => {
+    for inspector in ["ann", "bob"] { sign_in(inspector) }
+    (_, reply) = simulate(
+      only: [],
+      () => tasks.all(() => send("ann", "CLOSE 1"), () => send("bob", "CRACK 1 k web 3 0,0")),
+    )
+
+    expect reply is "OK 1" | "ERR closed"
+    expect send("ann", "SHEET").contains("\nDEFECT ") == (reply == "OK 1")
+  })
+}
+
+test "a write that can't be saved isn't shown to anyone" {
+  with_server(() => {
+    for inspector in ["ann", "bob"] { sign_in(inspector) }
+    expect send("ann", "CHECK 1 a web 0,0") == "OK 1"
+    sheet = send("bob", "WATCH")
+    set_disk_fault(:full)
+    expect send("ann", "CHECK 1 c side 0,0:4,2") == "ERR down"
+    expect send("bob", "SHEET") == sheet
+
+    set_disk_fault(:ok)
+    expect send("bob", "CHECK 1 c web 0,0").starts_with("OK 2\n")
+  })
+}
+
+// This runs many times, each with a different fault inside `simulate`: a crash, a power loss, a
+// full disk or a failed sync, at each write and sync in turn.
+test "whatever fails, a confirmed write is kept, and an inspection closes whole or not at all" {
+  set_time_limit(120s)
+  with_server(() => {
+    sign_in("ann")
+    (marked, closed) =
+      simulate(() => (send("ann", "CRACK 1 k side 3 0,1 3,1"), send("ann", "CLOSE 1")))
+
+    sheet = send("reader", "HELLO bob-0123456789abcdef\nSHEET")
+    has_crack = sheet.contains("\nROW side 1 crack=cccc? ")
+    is_closed = sheet.starts_with("OK bob 2\n")
+    expect has_crack or marked != "OK 1"
+    expect is_closed or not closed.starts_with("OK")
+    expect sheet.contains(" trend=unchecked was=3/4\n") == (has_crack and is_closed)
+    expect sheet.contains(" trend=unchecked was=C\n") == (has_crack and is_closed)
   })
 }
