@@ -1,0 +1,304 @@
+// Compares the sheet with a slow model of README.md's rules, which shares no code with the server.
+// It's a model of the bridge in samples.tests, and knows the joins and the table by heart.
+import sim
+import ./page { Page }
+import ./protocol
+import ./samples { sample_bridge }
+import ./state { State }
+
+table Face | width: Int | height: Int | member: Str {
+  web      | 8          | 4           | "girder"
+  flange   | 8          | 2           | "girder"
+  side     | 5          | 3           | "beam"
+}
+
+type Kind = check | crack | rust
+data Cell { face: Face, x: Int, y: Int }
+data Drawn { inspector: Text, label: Text, kind: Kind, severity: Int, cells: List<Cell> }
+data Blob { kind: Kind, severity: Int, cells: List<Cell> }
+
+type Model {
+  inspection: Int = 1,
+  drawn: List<Drawn> = [],
+  last: List<Blob> = [],
+  last_grades: Map<Text, Int> = Map(),
+}
+
+fn all_cells() -> List<Cell> {
+  Face.all.flat_map(face => List.filled_by(face.width * face.height, i => Cell {
+    face,
+    x: i % face.width,
+    y: i / face.width,
+  }))
+}
+
+fn is_close(a: Int, b: Int) -> Bool { (a - b).abs() <= 1 }
+
+fn crosses(a: Cell, b: Cell) -> Bool {
+  match (a.face, b.face) {
+    (:web, :flange) => a.y == 3 and b.y == 0 and is_close(a.x, b.x)
+    (:web, :side) => a.x == 5 and a.y <= 2 and b.x == 4 and is_close(a.y, 2 - b.y)
+    else => false
+  }
+}
+
+fn touch(a: Cell, b: Cell) -> Bool {
+  (a.face == b.face and is_close(a.x, b.x) and is_close(a.y, b.y)) or crosses(a, b) or crosses(b, a)
+}
+
+fn Blob.touches(self, other: Blob) -> Bool {
+  @kind == other.kind and @cells.any(a => other.cells.any(b => touch(a, b)))
+}
+
+fn Blob.size(self) -> Int {
+  if @kind is :rust { return @cells.size }
+  lanes = @cells.flat_map(cell => match cell.face {
+    :web => List<Text>() + ["girder column {cell.x}", "web row {cell.y}"]
+    :flange => List<Text>() + ["girder column {cell.x}", "flange row {cell.y}"]
+    :side => List<Text>() + ["side column {cell.x}", "web row {2 - cell.y}"]
+  })
+
+  Set.of(lanes).size - 1
+}
+
+fn Model.is_checked(self, cell: Cell) -> Bool {
+  @drawn.any(drawn => drawn.kind is :check and drawn.cells.has(cell))
+}
+
+fn Model.blobs(self) -> List<Blob> {
+  var specks = List<Blob>()
+  for drawn in @drawn.filter(drawn => drawn.kind is not :check) {
+    for cell in drawn.cells {
+      specks.push(Blob { kind: drawn.kind, severity: drawn.severity, cells: [cell] })
+    }
+  }
+
+  for blob in @last {
+    for cell in blob.cells.filter(cell => not @is_checked(cell)) {
+      specks.push(Blob { ..blob, cells: [cell] })
+    }
+  }
+
+  var blobs = List<Blob>()
+  for speck in specks {
+    var merged = speck
+    for other in blobs.filter(blob => blob.touches(speck)) {
+      merged.severity = max(merged.severity, other.severity)
+      for cell in other.cells { merged.cells.push_unique(cell) }
+    }
+
+    blobs.retain(blob => not blob.touches(speck))
+    blobs.push(merged)
+  }
+
+  blobs
+}
+
+fn cells_of(member: Str) -> List<Cell> { all_cells().filter(cell => cell.face.member == member) }
+
+fn blobs_on(member: Str, blobs: [Blob]) -> List<Blob> {
+  blobs.filter(blob => blob.cells.any(cell => cell.face.member == member))
+}
+
+// 0 is grade A.
+fn Model.grade(self, member: Str, blobs: [Blob]) -> Int {
+  cells = cells_of(member)
+  cracks = blobs_on(member, blobs).filter(blob => blob.kind is :crack)
+  rust = blobs_on(member, blobs).filter(blob => blob.kind is :rust)
+  rusty = cells.count(cell => rust.any(blob => blob.cells.has(cell)))
+  var grade = 0
+  if rust.any(blob => blob.severity >= 2) { grade = 1 }
+  if not cracks.is_empty() or rusty * 100 >= 40 * cells.size { grade = 2 }
+  if member == "girder" and cracks.any(blob => blob.severity >= 3 and blob.size() >= 4) {
+    grade = 3
+  }
+
+  if cells.all(cell => @is_checked(cell)) {
+    grade
+  } else {
+    max(grade, @last_grades.get(member) else 0)
+  }
+}
+
+fn Model.close(edit self) {
+  blobs = @blobs()
+  for member in ["girder", "beam"] {
+    grade = @grade(member, blobs)
+    if grade > 0 or cells_of(member).all(cell => @is_checked(cell)) { @last_grades[member] = grade }
+  }
+
+  @inspection += 1
+  @drawn = []
+  @last = blobs
+}
+
+// ## The lines that the model expects
+
+fn letter(grade: Int) -> Str { "ABCD"[grade..grade + 1] }
+
+fn Model.member_line(self, member: Str, blobs: [Blob]) -> Text {
+  cells = cells_of(member)
+  checked = cells.count(cell => @is_checked(cell))
+  (grade, last) = (@grade(member, blobs), @last_grades.get(member))
+  var condition: Str = "unchecked", shown: Text = "?", trend: Str = "unchecked"
+  if checked == cells.size {
+    condition = "sound"
+    shown = letter(grade)
+    trend = if last is none { "new" } else if last == grade { "same" } else { "improved" }
+  } else if grade > 0 {
+    shown = "{letter(grade)}?"
+  }
+
+  if not blobs_on(member, blobs).is_empty() { condition = "damaged" }
+  if grade > (last else 9) { trend = "worse" }
+  "MEMBER {member} {condition} grade={shown} checked={checked}/{cells.size} trend={trend} was={last.map(letter) else "-"}"
+}
+
+fn Blob.text(self) -> Text {
+  first = @cells.min_by(cell => (Int(cell.face), cell.y, cell.x)) else panic("it has cells")
+  "{@kind.name}@{first.face.name}:{first.x},{first.y} severity={@severity} size={@size()}"
+}
+
+fn Model.defect_line(self, blob: Blob) -> Text {
+  earlier = @last.filter(other => other.touches(blob))
+  trend = if earlier.is_empty() {
+    "new"
+  } else if earlier.any(other => other.severity < blob.severity or other.size() < blob.size()) {
+    "worse"
+  } else if not (blob.cells + earlier.flat_map(other => other.cells)).all(
+    cell => @is_checked(cell)
+  ) {
+    "unchecked"
+  } else if earlier.all(other => other.severity > blob.severity or other.size() > blob.size()) {
+    "improved"
+  } else {
+    "same"
+  }
+
+  marks = @drawn.filter(
+    drawn => drawn.kind == blob.kind and drawn.cells.any(cell => blob.cells.has(cell))
+  )
+  by = Set.of(marks.map(mark => mark.inspector)).keys().sorted().join(",")
+  "DEFECT {blob.text()} by={if by == "" { "-" } else { by }} trend={trend}"
+}
+
+fn Model.symbols(self, blobs: [Blob], kind: Kind, face: Face, y: Int) -> Text {
+  List
+    .filled_by(face.width, x => {
+      cell = Cell { face, x, y }
+      severity =
+        blobs.first_where(blob => blob.kind == kind and blob.cells.has(cell))?.severity else 0
+      Text((if @is_checked(cell) { ".12345" } else { "?abcde" })[severity..severity + 1])
+    })
+    .join("")
+}
+
+fn Model.lines(self) -> List<Text> {
+  blobs = @blobs()
+  var lines = ["girder", "beam"].map(member => @member_line(member, blobs))
+  lines += blobs.map(blob => @defect_line(blob))
+  lines += @last
+    .filter(was => not blobs.any(blob => blob.touches(was)))
+    .map(was => "GONE {was.text()}")
+  for face in Face.all {
+    for y in 0..face.height {
+      lines.push(
+        "ROW {face.name} {y} crack={@symbols(blobs, :crack, face, y)} rust={@symbols(blobs, :rust, face, y)}"
+      )
+    }
+  }
+
+  lines.sorted()
+}
+
+// ## The comparison
+
+// The model leaves out a defect's bounds and its earlier measures, which sheet.tests covers.
+fn server_lines(state: State) -> List<Text> {
+  bridge = sample_bridge()
+  lines = Page(bridge, state.inspection, state.revision, state.sheet(bridge))
+    .all_lines()[1..]
+    .map(line => {
+      if line.starts_with("MEMBER") { return Text(line) }
+      line.words()
+        .filter(word => not (word.starts_with("at=") or word.starts_with("was=")))
+        .join(" ")
+    })
+
+  lines.sorted()
+}
+
+fn send(edit state: State, inspector: Str, line: Str) {
+  :write(write) = protocol.parse(line) else panic("that isn't a write")
+  state.apply(sample_bridge(), inspector, write)
+}
+
+// Returns a random entry's cells, and the words that describe them.
+fn random_shape(kind: Kind) -> (List<Cell>, Text) {
+  face = Face.all[Sim.below(3)]
+  on_face = all_cells().filter(cell => cell.face == face)
+  if kind is :check and Sim.below(3) > 0 {
+    return (on_face, "0,0:{face.width - 1},{face.height - 1}")
+  }
+
+  a = on_face[Sim.below(on_face.size)]
+  reach = 1 + Sim.below(4)
+  ends = on_face.filter(cell => (cell.x - a.x).abs() <= reach)
+  b = ends[Sim.below(ends.size)]
+  if kind is not :crack {
+    inside = on_face.filter(
+      cell => (cell.x - a.x) * (cell.x - b.x) <= 0 and (cell.y - a.y) * (cell.y - b.y) <= 0
+    )
+    return (inside, "{a.x},{a.y}:{b.x},{b.y}")
+  }
+
+  steps = max(max((b.x - a.x).abs(), (b.y - a.y).abs()), 1)
+  line = List.filled_by(steps + 1, i => Cell {
+    face,
+    x: nearest(a.x, b.x, i, steps),
+    y: nearest(a.y, b.y, i, steps),
+  })
+
+  (line, "{a.x},{a.y} {b.x},{b.y}")
+}
+
+fn nearest(from: Int, to: Int, step: Int, steps: Int) -> Int {
+  (F64(from) + F64((to - from) * step) / F64(steps)).round().to_int() else panic("it's small")
+}
+
+fn take_random_step(edit state: State, edit model: Model, label: Str) {
+  choice = Sim.below(10)
+  if choice == 0 {
+    send(edit state, "ann", "CLOSE {model.inspection}")
+    model.close()
+  } else if choice == 1 and not model.drawn.is_empty() {
+    drawn = model.drawn.remove(Sim.below(model.drawn.size))
+    send(edit state, drawn.inspector, "WITHDRAW {model.inspection} {drawn.label}")
+  } else {
+    kind = if choice < 6 { Kind.check } else if choice < 8 { Kind.crack } else { Kind.rust }
+    (inspector, severity) = (["ann", "bob", "cy"][Sim.below(3)], 1 + Sim.below(5))
+    (cells, shape) = random_shape(kind)
+    place = "{model.inspection} {label} {cells[0].face.name}"
+    send(
+      edit state,
+      inspector,
+      if kind is :check {
+        "CHECK {place} {shape}"
+      } else {
+        "{kind.name.upper_ascii()} {place} {severity} {shape}"
+      },
+    )
+    model.drawn.push(Drawn { inspector, label, kind, severity, cells })
+  }
+}
+
+test "the sheet agrees with the model after every step of several inspections" {
+  set_time_limit(120s)
+  simulate(() => {
+    var state = State.new(), model = Model {}
+    for step in 0..40 {
+      take_random_step(edit state, edit model, "e{step}")
+      expect server_lines(state) == model.lines()
+    }
+  })
+}
