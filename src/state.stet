@@ -21,9 +21,10 @@ const max_cost = 4 * bridge.max_cells
 // The inspection, the inspector, and the label that the inspector's tablet chose for the entry.
 type EntryKey = (Int, Name, Name)
 
-// Withdrawing an entry gives back its cost, but it's still counted, since it's still stored.
+// Withdrawing an entry gives back its cost, but it's still counted, since its key is kept.
 data Usage { entry_count: Int = 0, cost: Int = 0 }
 
+data Withdrawn {}
 data FaceDamage { cracks: List<Level>, rust: List<Level> }
 data LastGrade { name: Name }
 data Drawing { width: Side, height: Side }
@@ -33,8 +34,8 @@ pub type State {
   pub readonly revision: Int = 0,    // Counts the changes to the sheet.
   entries: store.Table<EntryKey, Entry> = store.Table(),
 
-  // These are kept so that a delayed retry can't bring one back.
-  withdrawn: store.Table<EntryKey, Entry> = store.Table(),
+  // These keys are kept so that a delayed retry can't bring an entry back.
+  withdrawn: store.Table<EntryKey, Withdrawn> = store.Table(),
   usage: store.Table<(Int, Name), Usage> = store.Table(),
 
   // The baseline, by the names of faces and members.
@@ -146,7 +147,7 @@ fn State.withdraw(edit self, key: EntryKey) {
 
   @add_usage(key, Usage { cost: -entry.finding.cost() })
   @entries.remove(key)
-  @withdrawn.put(key, entry)
+  @withdrawn.put(key, Withdrawn {})
   @revision += 1
 }
 
