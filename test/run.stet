@@ -1,0 +1,135 @@
+// Runs the built server on the largest bridge that it allows, with real sockets and a real disk.
+//
+// This starts in an empty folder, with the program's path in PROGRAM and a free port in PORT.
+import exec
+import io
+import net
+import settings
+import unix
+
+const inspector_count = 8
+
+const bridge_json = """
+  \{
+    "name": "largest",
+    "leads": ["i0"],
+    "members": [
+      \{"name": "deck", "kind": "slab", "faces": [\{"name": "top", "width": 1000, "height": 1000}]}
+    ],
+    "grades": ["A", "B", "C"],
+    "table": [
+      \{"damage": "rust", "grade": "B"},
+      \{"damage": "crack", "grade": "B"},
+      \{"damage": "rust", "percent": 50, "grade": "C"}
+    ]
+  }
+  """
+
+type Tablet { socket: net.Conn, input: List<u8> = [], taken: Size = 0 }
+
+fn token_of(inspector: Int) -> Text { "token-0123456789abcdef-{inspector}" }
+
+fn Tablet.new(port: net.Port, inspector: Int) -> Tablet {
+  var tablet = Tablet { socket: net.connect("127.0.0.1", port) }
+  _ = tablet.ask("HELLO {token_of(inspector)}")
+  tablet
+}
+
+fn Tablet.read_line(edit self) -> Text {
+  loop {
+    if @input[@taken..].find('\n') is some(size) {
+      line = @input[@taken..@taken + size].utf8_lossy()
+      @taken += size + 1
+      return line
+    }
+
+    @input.remove_range(0, @taken)
+    @taken = 0
+    @input.extend(@socket.next() else panic("the server hung up"))
+  }
+}
+
+// Returns what follows "OK".
+fn Tablet.ask(edit self, request: Str) -> Text {
+  @socket.add("{request}\n".bytes)
+  reply = @read_line()
+  reply.strip_prefix("OK ") else panic("{request.first_bytes(40)} got {reply}")
+}
+
+fn Tablet.read_lines(edit self, count: Str) -> List<Text> {
+  List.filled_by(count.to_int() else panic("{count} isn't a count"), _ => @read_line())
+}
+
+fn Tablet.list(edit self, request: Str) -> List<Text> {
+  count = @ask(request)
+  @read_lines(count)
+}
+
+fn expect_line(lines: [Text], expected: Str) {
+  if not lines.has(expected) { panic("no line says {expected}") }
+}
+
+// Everyone uses all of their quota, on one patch of rust that covers the bridge.
+fn cover_with_rust(edit tablets: List<Tablet>) {
+  for i, edit tablet in tablets {
+    _ = tablet.ask("CHECK 1 all top 0,0:999,999")
+    for coat in 0..3 { _ = tablet.ask("RUST 1 r{coat} top {1 + i % 4} 0,0:999,999") }
+  }
+
+  sheet = tablets[0].list("SHEET")
+  expect_line(sheet, "MEMBER deck damaged grade=C checked=1000000/1000000 trend=new was=-")
+  expect_line(
+    sheet,
+    "DEFECT rust@top:0,0 severity=4 size=1000000 at=top:0,0:999,999 by=i0,i1,i2,i3,i4,i5,i6,i7 trend=new was=-",
+  )
+}
+
+// The rust breaks up into as many separate defects as will fit, while a tablet watches.
+fn scatter_rust(edit drawer: Tablet, edit watcher: Tablet) {
+  _ = watcher.list("WATCH")
+  _ = drawer.ask("CHECK 2 all top 0,0:999,999")
+  var revision = ""
+  for y in 0..1_000 by 2 {
+    cells = List.filled_by(500, i => "{2 * i},{y}")
+    revision = drawer.ask("RUST 2 r{y} top 1 {cells.join(" ")}")
+  }
+
+  sheet = drawer.list("SHEET")
+  expect_line(sheet, "MEMBER deck damaged grade=B checked=1000000/1000000 trend=improved was=C")
+  if sheet.count(line => line.starts_with("DEFECT ")) != 250_000 { panic("defects are missing") }
+  if drawer.list("ENTRIES 2").size != 501 { panic("entries are missing") }
+
+  // The watcher hasn't been reading, which mustn't have held anyone up. Now it catches up.
+  loop {
+    heading = watcher.read_line()
+    update = watcher.read_lines(heading.trim_prefix("UPDATE "))
+    if update[0] == "INSPECTION 2 revision={revision}" { return }
+  }
+}
+
+fn main() {
+  program = Env.get("PROGRAM") else panic("PROGRAM isn't set")
+  port = settings.port("PORT") else panic("PORT isn't set")
+  io.save("bridge.json", bridge_json)
+  tokens = List.filled_by(inspector_count, i => "i{i}:{token_of(i)}").join(",")
+  command = exec.any_program(program, ["--listen", "127.0.0.1:{port}", "--bridge", "bridge.json"])
+  :started(server) = exec.start(command, exec.Start {
+    output: :pipe,
+    error: :inherit,
+    env: [exec.Variable { name: "TOKENS", value: tokens }],
+  }) else panic("the server didn't start")
+
+  if Exec.stream(server, :output)?.next() is none { panic("the server didn't start") }
+
+  var tablets = List.filled_by(inspector_count, i => Tablet(port, i))
+  cover_with_rust(edit tablets)
+  _ = tablets[0].ask("CLOSE 1")
+  scatter_rust(edit tablets[0], edit tablets[1])
+  _ = tablets[0].ask("CLOSE 2")
+
+  // On Windows, :term is a kill.
+  stopped = exec.stop(server, :term, 10s)
+  if stopped is not :exited(0) and Process.system() is not :windows {
+    panic("the server didn't stop cleanly")
+  }
+}
