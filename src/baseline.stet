@@ -11,6 +11,12 @@ pub data Baseline {
 // Returns the damage that stands on each cell. Only a check lets what's drawn now replace what was
 // known before.
 pub fn standing(earlier: [Level], drawn: [Level], is_checked: [Bool]) -> List<Level> {
+  claim result.size == drawn.size
+  claim every cell in 0..drawn.size { result[cell] >= drawn[cell] }
+
+  // Damage never lessens where nobody has looked.
+  claim every cell in 0..drawn.size { is_checked[cell] or result[cell] >= earlier[cell] }
+
   List.filled_by(drawn.size, cell => if is_checked[cell] {
     drawn[cell]
   } else {

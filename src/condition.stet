@@ -19,6 +19,15 @@ pub data MemberReport {
   trend: Trend,
 }
 
+// Whether nothing in the report could be read as good news.
+pub spec fn MemberReport.is_cautious(self, last_grade: Grade?) -> Bool {
+  not @is_complete
+    and @condition is not :sound
+    and @trend is :unchecked | :worse
+    and @grade != some(best_grade)
+    and (@grade else best_grade) >= (last_grade else best_grade)
+}
+
 // `is_checked` has an item for each of the member's cells.
 pub fn report_member(
   grading: Grading,
@@ -27,6 +36,14 @@ pub fn report_member(
   flaws: [Flaw],
   last_grade: Grade?,
 ) -> MemberReport {
+  // **Uninspected members.** One unchecked cell is enough to keep it from looking good.
+  claim if is_checked.has(false) { result.is_cautious(last_grade) }
+  claim (result.condition is :sound) == (flaws.is_empty() and not is_checked.has(false))
+
+  // It's never graded better than the table says, and gets just that grade once it's all checked.
+  claim (result.grade else best_grade) >= grading.grade(member.kind, flaws)
+  claim is_checked.has(false) or result.grade == some(grading.grade(member.kind, flaws))
+
   is_complete = is_checked.all(checked => checked)
   by_table = grading.grade(member.kind, flaws)
   grade = if is_complete { by_table } else { max(by_table, last_grade else best_grade) }

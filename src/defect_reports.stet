@@ -71,6 +71,11 @@ pub fn DefectReport.measure(self) -> Measure { Measure { severity: @severity, si
 
 // One that has grown out of several is worse if it's worse than any of them, in either way.
 pub fn DefectReport.trend(self) -> Trend {
+  // Good news needs a full check, and a defect that has grown in no way.
+  claim if result is :same | :improved {
+    @is_checked and every was in @earlier { @severity <= was.severity and @extent.size <= was.size }
+  }
+
   now = @measure()
   if @earlier.is_empty() { return :new }
   if @earlier.any(was => now.severity > was.severity or now.size > was.size) { return :worse }

@@ -72,10 +72,40 @@ pub fn Rule.applies(self, kind: Name, flaw: Flaw) -> Bool {
 
 // The worst row that applies wins, whatever the order of the rows.
 pub fn Grading.grade(self, kind: Name, flaws: [Flaw]) -> Grade {
+  // **Grading.** The grade is no better than any row that applies, and is some such row's.
+  claim every rule in @rules {
+    every flaw in flaws {
+      if rule.applies(kind, flaw) { result >= rule.grade }
+    }
+  }
+
+  claim result == best_grade or any rule in @rules {
+    rule.grade == result and any flaw in flaws { rule.applies(kind, flaw) }
+  }
+
   var worst: Grade = best_grade
   for rule in @rules {
     if flaws.any(flaw => rule.applies(kind, flaw)) { worst = max(worst, rule.grade) }
   }
 
   worst
+}
+
+// Whatever the table says, a member is never graded better for having more or worse damage.
+pub proof fn worse_damage_is_never_graded_better(
+  grading: Grading,
+  kind: Name,
+  lesser: [Flaw],
+  greater: [Flaw],
+) {
+  require every flaw in lesser {
+    any other in greater {
+      other.damage == flaw.damage
+        and other.severity >= flaw.severity
+        and other.size >= flaw.size
+        and other.percent >= flaw.percent
+    }
+  }
+
+  claim grading.grade(kind, greater) >= grading.grade(kind, lesser)
 }

@@ -93,5 +93,7 @@ fn symbols(levels: [Level], is_checked: [Bool]) -> Text {
 }
 
 fn symbol(level: Level, is_checked: Bool) -> u8 {
+  claim (result == '.') == (is_checked and level == 0)
+
   if is_checked { ".12345"[level] } else { "?abcde"[level] }
 }

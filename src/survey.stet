@@ -21,8 +21,19 @@ pub fn Survey.add(edit self, bridge: Bridge, inspector: Name, entry: Entry) {
   }
 }
 
+pub spec fn Survey.has_checked(self, cell: Int) -> Bool {
+  any check in @checks { check.has(cell) }
+}
+
+pub spec fn Mark.puts(self, damage: Damage, cell: Int) -> Bool {
+  @damage == damage and @cells.has(cell)
+}
+
 // Says for each cell whether anyone has checked it.
 pub fn Survey.checked(self, cell_count: Size) -> List<Bool> {
+  claim result.size == cell_count
+  claim every cell in 0..cell_count { result[cell] == @has_checked(cell) }
+
   var is_checked = List.filled(cell_count, false)
   for check in @checks {
     for cell in check { is_checked[cell] = true }
@@ -33,6 +44,21 @@ pub fn Survey.checked(self, cell_count: Size) -> List<Bool> {
 
 // Returns the worst severity that anyone has drawn on each cell.
 pub fn Survey.drawn(self, cell_count: Size, damage: Damage) -> List<Level> {
+  claim result.size == cell_count
+
+  // **Merging.** No mark on a cell is worse than its level, and its level is some mark's. So marks
+  // never add up, and their order doesn't matter.
+  claim every cell in 0..cell_count {
+    every mark in @marks {
+      if mark.puts(damage, cell) { result[cell] >= mark.severity }
+    }
+  }
+
+  claim every cell in 0..cell_count {
+    result[cell] == 0
+      or any mark in @marks { mark.puts(damage, cell) and mark.severity == result[cell] }
+  }
+
   var levels = List<Level>.filled(cell_count, 0)
   for mark in @marks {
     if mark.damage != damage { continue }
