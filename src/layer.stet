@@ -11,9 +11,24 @@ pub type Layer {
   pub readonly defect_at: List<Size?>,  // For each cell, its defect's position in `defects`.
 }
 
+// Whether the cells that are in defects are all damaged, and none is worse than its defect.
+pub spec fn Layer.is_faithful(self, levels: [Level]) -> Bool {
+  @defect_at.size == levels.size and every cell in 0..levels.size {
+    if @defect_at[cell] is some(number) {
+      number < @defects.size and 0 < levels[cell] <= @defects[number].severity
+    }
+  }
+}
+
 pub fn Layer.new(bridge: Bridge, levels: [Level]) -> Layer {
+  claim result.is_faithful(levels)
+  claim every cell in 0..levels.size { levels[cell] == 0 or result.defect_at[cell] is not none }
+
   var layer = Layer { defect_at: List<Size?>.filled(levels.size, none) }
   for cell, level in levels {
+    invariant layer.is_faithful(levels)
+    invariant every done in 0..cell { levels[done] == 0 or layer.defect_at[done] is not none }
+
     if level > 0 and layer.defect_at[cell] is none { layer.add_defect(bridge, levels, cell) }
   }
 
@@ -22,6 +37,12 @@ pub fn Layer.new(bridge: Bridge, levels: [Level]) -> Layer {
 
 // Spreads from one damaged cell to all that can be reached through other damaged cells.
 fn Layer.add_defect(edit self, bridge: Bridge, levels: [Level], start: Size) {
+  proved require @is_faithful(levels) and start < levels.size and levels[start] > 0
+  claim @is_faithful(levels) and @defect_at[start] is not none
+  claim every cell in 0..levels.size {
+    (old @defect_at)[cell] is none or @defect_at[cell] is not none
+  }
+
   number = @defects.size
   var cells: List<Size> = [start], severity = levels[start], done = 0
   @defect_at[start] = number
@@ -42,6 +63,11 @@ fn Layer.add_defect(edit self, bridge: Bridge, levels: [Level], start: Size) {
 
 // Each cell has its defect's severity.
 pub fn Layer.levels(self) -> List<Level> {
+  claim result.size == @defect_at.size
+  claim every cell in 0..result.size {
+    result[cell] == if @defect_at[cell] is some(number) { @defects[number].severity } else { 0 }
+  }
+
   @defect_at.map(at => if at is some(number) { Level(@defects[number].severity) } else { Level(0) })
 }
 

@@ -17,7 +17,30 @@ pub data Sheet {
   members: List<MemberReport>,  // In the same order as the bridge's.
 }
 
+// **No damage is hidden.** Each cell is shown as at least as bad as any mark on it, and as it was
+// last time unless someone has checked it.
+pub spec fn shows_all(shown: [Level], damage: Damage, last: [Level], survey: Survey) -> Bool {
+  every cell in 0..shown.size {
+    (survey.has_checked(cell) or shown[cell] >= (last.get(cell) else 0))
+      and every mark in survey.marks {
+        if mark.puts(damage, cell) { shown[cell] >= mark.severity }
+      }
+  }
+}
+
 pub fn Sheet.new(bridge: Bridge, last: Baseline, survey: Survey) -> Sheet {
+  claim every cell in 0..bridge.cell_count { result.is_checked[cell] == survey.has_checked(cell) }
+  claim result.cracks.size == result.rust.size == bridge.cell_count
+  claim shows_all(result.cracks, :crack, last.cracks, survey)
+  claim shows_all(result.rust, :rust, last.rust, survey)
+
+  // **Uninspected members.** If no check covers one of a member's cells, it doesn't look good.
+  claim every number, member in bridge.members {
+    every cell in member.first_cell..member.end_cell {
+      survey.has_checked(cell) or result.members[number].is_cautious(last.grades[number])
+    }
+  }
+
   is_checked = survey.checked(bridge.cell_count)
   (cracks, of_cracks) = merge(bridge, :crack, last.cracks, survey, is_checked)
   (rust, of_rust) = merge(bridge, :rust, last.rust, survey, is_checked)
