@@ -131,8 +131,16 @@ pub fn Bridge.face_of(self, cell: Size) -> Size {
   @faces.partition_point(face => face.first_cell <= cell) - 1
 }
 
+pub spec fn Bridge.is_across(self, cell: Size, other: Size) -> Bool {
+  @across.get(cell) is some(others) and others.has(other)
+}
+
 // The cells that touch this one, if only at a corner or across a join, and the cell itself.
 pub fn Bridge.neighbors(self, cell: Size) -> List<Size> {
+  claim every other: Size {
+    if @is_across(cell, other) { result.has(other) }
+  }
+
   face = @faces[@face_of(cell)]
   center = face.point_at(cell)
   var cells = List<Size>()

@@ -24,9 +24,28 @@ pub fn Layer.new(bridge: Bridge, levels: [Level]) -> Layer {
   claim result.is_faithful(levels)
   claim every cell in 0..levels.size { levels[cell] == 0 or result.defect_at[cell] is not none }
 
+  // **Corners.** Two damaged cells that face each other across a join are in the same defect.
+  claim every a in 0..levels.size {
+    every b in 0..levels.size {
+      if levels[a] > 0 and levels[b] > 0 and bridge.is_across(a, b) and bridge.is_across(b, a) {
+        result.defect_at[a] == result.defect_at[b]
+      }
+    }
+  }
+
   var layer = Layer { defect_at: List<Size?>.filled(levels.size, none) }
   for cell, level in levels {
     invariant layer.is_faithful(levels)
+    invariant every a in 0..levels.size {
+      if layer.defect_at[a] is some(number) {
+        every b in 0..levels.size {
+          if levels[b] > 0 and bridge.is_across(a, b) {
+            layer.defect_at[b] is some(other) and other <= number
+          }
+        }
+      }
+    }
+
     invariant every done in 0..cell { levels[done] == 0 or layer.defect_at[done] is not none }
 
     if level > 0 and layer.defect_at[cell] is none { layer.add_defect(bridge, levels, cell) }
@@ -37,17 +56,50 @@ pub fn Layer.new(bridge: Bridge, levels: [Level]) -> Layer {
 
 // Spreads from one damaged cell to all that can be reached through other damaged cells.
 fn Layer.add_defect(edit self, bridge: Bridge, levels: [Level], start: Size) {
-  proved require @is_faithful(levels) and start < levels.size and levels[start] > 0
+  proved require @is_faithful(levels)
+    and start < levels.size
+    and levels[start] > 0
+    and @defect_at[start] is none
   claim @is_faithful(levels) and @defect_at[start] is not none
   claim every cell in 0..levels.size {
-    (old @defect_at)[cell] is none or @defect_at[cell] is not none
+    (old @defect_at)[cell] is none or @defect_at[cell] == (old @defect_at)[cell]
+  }
+
+  claim @defects.size == old @defects.size + 1
+  claim every a in 0..levels.size {
+    if (old @defect_at)[a] is none and @defect_at[a] is some(added) {
+      added == old @defects.size and every b in 0..levels.size {
+        if levels[b] > 0 and bridge.is_across(a, b) { @defect_at[b] is not none }
+      }
+    }
   }
 
   number = @defects.size
   var cells: List<Size> = [start], severity = levels[start], done = 0
   @defect_at[start] = number
   while done < cells.size {
-    for cell in bridge.neighbors(cells[done]) {
+    invariant @defect_at.size == levels.size and cells.has(start)
+    invariant every a in 0..levels.size {
+      if cells.has(a) {
+        @defect_at[a] == some(number) and (old @defect_at)[a] is none and 0 < levels[a] <= severity
+      } else {
+        @defect_at[a] == (old @defect_at)[a]
+      }
+    }
+
+    invariant every i in 0..done {
+      every b in 0..levels.size {
+        if levels[b] > 0 and bridge.is_across(cells[i], b) { @defect_at[b] is not none }
+      }
+    }
+
+    neighbors = bridge.neighbors(cells[done])
+    for at, cell in neighbors {
+      invariant every i in 0..at {
+        neighbors[i] < levels.size
+          and (levels[neighbors[i]] == 0 or @defect_at[neighbors[i]] is not none)
+      }
+
       if levels[cell] == 0 or @defect_at[cell] is not none { continue }
       @defect_at[cell] = number
       severity = max(severity, levels[cell])
