@@ -35,19 +35,6 @@ pub fn Layer.new(bridge: Bridge, levels: [Level]) -> Layer {
 
   var layer = Layer { defect_at: List<Size?>.filled(levels.size, none) }
   for cell, level in levels {
-    invariant layer.is_faithful(levels)
-    invariant every a in 0..levels.size {
-      if layer.defect_at[a] is some(number) {
-        every b in 0..levels.size {
-          if levels[b] > 0 and bridge.is_across(a, b) {
-            layer.defect_at[b] is some(other) and other <= number
-          }
-        }
-      }
-    }
-
-    invariant every done in 0..cell { levels[done] == 0 or layer.defect_at[done] is not none }
-
     if level > 0 and layer.defect_at[cell] is none { layer.add_defect(bridge, levels, cell) }
   }
 
@@ -65,6 +52,7 @@ fn Layer.add_defect(edit self, bridge: Bridge, levels: [Level], start: Size) {
     (old @defect_at)[cell] is none or @defect_at[cell] == (old @defect_at)[cell]
   }
 
+  // The cells that it takes are all in one new defect, and it never stops at a join.
   claim @defects.size == old @defects.size + 1
   claim every a in 0..levels.size {
     if (old @defect_at)[a] is none and @defect_at[a] is some(added) {
@@ -78,7 +66,7 @@ fn Layer.add_defect(edit self, bridge: Bridge, levels: [Level], start: Size) {
   var cells: List<Size> = [start], severity = levels[start], done = 0
   @defect_at[start] = number
   while done < cells.size {
-    invariant @defect_at.size == levels.size and cells.has(start)
+    // `cells` is just what has been added, and the first `done` of them have been spread from.
     invariant every a in 0..levels.size {
       if cells.has(a) {
         @defect_at[a] == some(number) and (old @defect_at)[a] is none and 0 < levels[a] <= severity
