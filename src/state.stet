@@ -90,6 +90,11 @@ pub fn State.check_fits(self, bridge: Bridge) {
 
 // The inspector is the one who signed in, so a request can't name anyone else's entry.
 pub fn State.apply(edit self, bridge: Bridge, inspector: Name, write: Write) {
+  // **Other people's entries.** Nothing that one inspector sends adds, alters or removes them.
+  claim every key: EntryKey {
+    key.1 == inspector or @entries.row(key) == (old @entries).row(key)
+  }
+
   match write {
     :record(inspection, label, entry) => @record(bridge, (inspection, inspector, label), entry)
     :withdraw(inspection, label) => @withdraw((inspection, inspector, label))
