@@ -22,3 +22,22 @@ SPEC.md is a brief, so these were decided here. The railway should confirm them.
 5. A crack that continues around a corner is one crack.
 6. A member is never graded better than the railway's table says.
 7. A mark that the server confirmed is never lost, and every tablet ends up showing the same sheet.
+
+## Other rules
+- A defect that spans several members counts against each of them with its whole size and severity.
+- While any cell of an old defect is unchecked, whatever is drawn touching that cell keeps at least the
+  old severity.
+- A defect that overlaps or touches several old ones is `worse` if it's larger or more severe than any
+  one of them.
+- A member's trend compares only grades. Its defects' lines show growth within a grade.
+- A member's grade can improve only if all of it is checked within one inspection.
+- A defect's id is its first cell, so it changes when the defect grows up or to the left.
+- An inspection can be closed with surfaces unchecked. Afterward its entries can be listed, but its
+  sheet can't, and a late write or a repeated `CLOSE` gets `ERR closed`.
+- A withdrawn label can't be used again in that inspection, and still counts toward the 10,000.
+- The bridge's file and the tokens are read at startup. The server refuses to start, with exit code 2,
+  if the file renames the bridge, drops or resizes a face that has been drawn on, or drops a member's
+  last grade from the list. Other edits apply at once. A renamed member keeps its damage, but loses its
+  last grade.
+- A signed-in tablet is never dropped for being quiet, but is if it reads nothing that it's sent for a
+  minute.
