@@ -36,6 +36,30 @@ pub type Bridge {
   lane_count: Size = 0,
   joined_lanes: List<Size> = [],  // For each lane, a number that it shares with its continuations.
 }
+  // Each cell is on exactly one face.
+  claim every i, face in @faces {
+    face.first_cell == if i == 0 { 0 } else { @faces[i - 1].end_cell() }
+  }
+  claim @cell_count == if @faces.last() is some(face) { face.end_cell() } else { 0 }
+  claim every j, later in @faces {
+    later.end_cell() <= @cell_count and every i in 0..j { @faces[i].end_cell() <= later.first_cell }
+  }
+  // A face's cells are its member's, and no other's.
+  claim every face in @faces {
+    face.member < @members.size
+      and @members[face.member].first_cell <= face.first_cell
+      and face.end_cell() <= @members[face.member].end_cell
+  }
+  claim every j, later in @members {
+    later.first_cell <= later.end_cell <= @cell_count
+      and every i in 0..j { @members[i].end_cell <= later.first_cell }
+  }
+  // What's saved goes by name, so no two faces share one, and no two members.
+  claim every i, face in @faces { @face_numbers.get(face.name) == some(i) }
+  claim every name, i in @face_numbers { i < @faces.size and @faces[i].name == name }
+  claim every j, later in @members {
+    every i in 0..j { @members[i].name != later.name }
+  }
 
 pub fn Bridge.new(file: BridgeFile) -> Bridge {
   if file.members.is_empty() { fail Mistake { reason: "the bridge has no members" } }
@@ -57,11 +81,14 @@ fn Bridge.add_member(edit self, member: bridge_file.Member) {
   if member.faces.is_empty() { fail Mistake { reason: "{member.name} has no faces" } }
 
   first_cell = @cell_count
+  @members.push(Member { name: member.name, kind: member.kind, first_cell, end_cell: first_cell })
   for face in member.faces { @add_face(face) }
-  @members.push(Member { name: member.name, kind: member.kind, first_cell, end_cell: @cell_count })
 }
 
+// Adds a face to the last member.
 fn Bridge.add_face(edit self, face: bridge_file.Face) {
+  require not @members.is_empty()
+
   bridge_file.Face { name, width, height } = face
   if @face_numbers.has(name) { fail Mistake { reason: "two faces are named {name}" } }
   if @faces.size >= max_faces { fail Mistake { reason: "there are over {max_faces} faces" } }
@@ -74,13 +101,14 @@ fn Bridge.add_face(edit self, face: bridge_file.Face) {
     name,
     width,
     height,
-    member: @members.size,
+    member: @members.size - 1,
     first_cell: @cell_count,
     first_lane: @lane_count,
   })
 
   @cell_count += width * height
   @lane_count += width + height
+  @members[@members.size - 1].end_cell = @cell_count
 }
 
 // One cell of an edge, and the lane that crosses the edge there.
@@ -128,6 +156,8 @@ pub fn Bridge.face_named(self, name: Name) -> read Face? { @faces[try @face_numb
 
 // Returns the position in `faces` of the one that has this cell.
 pub fn Bridge.face_of(self, cell: Size) -> Size {
+  claim if cell < @cell_count { result < @faces.size and @faces[result].holds(cell) }
+
   @faces.partition_point(face => face.first_cell <= cell) - 1
 }
 
@@ -158,6 +188,12 @@ pub fn Bridge.neighbors(self, cell: Size) -> List<Size> {
 pub fn Bridge.joined_lane(self, lane: Size) -> Size { @joined_lanes[lane] }
 
 pub fn Member.cell_count(self) -> Int { @end_cell - @first_cell }
+
+pub spec fn Member.holds(self, cell: Int) -> Bool { @first_cell <= cell < @end_cell }
+
+pub fn Face.end_cell(self) -> Int { @first_cell + @width * @height }
+
+pub spec fn Face.holds(self, cell: Int) -> Bool { @first_cell <= cell < @end_cell() }
 
 pub fn Face.has(self, point: Point) -> Bool { point.x < @width and point.y < @height }
 
