@@ -60,6 +60,12 @@ pub type Bridge {
   claim every j, later in @members {
     every i in 0..j { @members[i].name != later.name }
   }
+  // A join leads both ways.
+  claim every a: Size {
+    every b: Size {
+      if @is_across(a, b) { b < @cell_count and @is_across(b, a) }
+    }
+  }
 
 pub fn Bridge.new(file: BridgeFile) -> Bridge {
   if file.members.is_empty() { fail Mistake { reason: "the bridge has no members" } }
@@ -115,6 +121,10 @@ fn Bridge.add_face(edit self, face: bridge_file.Face) {
 data Crossing { cell: Size, lane: Size }
 
 fn Bridge.crossings(self, edge: Edge) -> List<Crossing> {
+  claim if succeeds {
+    every crossing in result { crossing.cell < @cell_count }
+  }
+
   face = @face_named(edge.face)
     else fail Mistake { reason: "a join names {edge.face}, which isn't a face" }
   from = Point { x: edge.from.0, y: edge.from.1 }
@@ -145,11 +155,16 @@ fn Bridge.add_join(edit self, join: Join, edit lanes: graph.UnionFind) {
     _ = lanes.union(near[i].lane, far[i].lane)
 
     // Cells touch diagonally across a join, as they do within a face.
-    for j in max(i - 1, 0)..min(i + 2, far.size) {
-      @across.get_or_insert(near[i].cell, []).push(far[j].cell)
-      @across.get_or_insert(far[j].cell, []).push(near[i].cell)
-    }
+    for j in max(i - 1, 0)..min(i + 2, far.size) { @link(near[i].cell, far[j].cell) }
   }
+}
+
+fn Bridge.link(edit self, a: Size, b: Size) {
+  proved require a < @cell_count and b < @cell_count
+  claim @is_across(a, b)
+
+  @across.get_or_insert(a, []).push(b)
+  @across.get_or_insert(b, []).push(a)
 }
 
 pub fn Bridge.face_named(self, name: Name) -> read Face? { @faces[try @face_numbers.get(name)] }
@@ -165,22 +180,74 @@ pub spec fn Bridge.is_across(self, cell: Size, other: Size) -> Bool {
   @across.get(cell) is some(others) and others.has(other)
 }
 
-// The cells that touch this one, if only at a corner or across a join, and the cell itself.
-pub fn Bridge.neighbors(self, cell: Size) -> List<Size> {
-  claim every other: Size {
-    if @is_across(cell, other) { result.has(other) }
+// Whether two cells are the same, or meet on one face or across a join, if only at a corner.
+pub spec fn Bridge.touches(self, a: Size, b: Size) -> Bool {
+  opaque
+  @is_across(a, b) or any face in @faces { face.has_side_by_side(a, b) }
+}
+
+spec fn Face.has_side_by_side(self, a: Int, b: Int) -> Bool {
+  @holds(a)
+    and @holds(b)
+    and -1 <= @column_of(a) - @column_of(b) <= 1
+    and -1 <= @row_of(a) - @row_of(b) <= 1
+}
+
+proof fn has_face(bridge: Bridge, cell: Int, count: Int) {
+  require 0 < count <= bridge.faces.size and 0 <= cell < bridge.faces[count - 1].end_cell()
+  claim any face in bridge.faces { face.holds(cell) }
+
+  if cell < bridge.faces[count - 1].first_cell { has_face(bridge, cell, count - 1) }
+}
+
+pub proof fn touching_is_mutual(bridge: Bridge) {
+  claim every a in 0..bridge.cell_count { bridge.touches(a, a) } by {
+    has_face(bridge, a, bridge.faces.size)
   }
 
-  face = @faces[@face_of(cell)]
-  center = face.point_at(cell)
+  claim every a: Size {
+    every b: Size {
+      if bridge.touches(a, b) { b < bridge.cell_count and bridge.touches(b, a) }
+    }
+  }
+}
+
+// The cells that touch this one, which include the cell itself.
+pub fn Bridge.neighbors(self, cell: Size) -> List<Size> {
+  require cell < @cell_count
+  claim every other: Size { result.has(other) == @touches(cell, other) }
+
+  var cells = @faces[@face_of(cell)].cells_around(cell)
+  if @across.get(cell) is some(others) { cells.extend(others) }
+  cells
+}
+
+fn Face.cells_around(self, cell: Size) -> List<Size> {
+  proved require @holds(cell)
+  claim every other: Size { result.has(other) == @has_side_by_side(cell, other) }
+
+  center = @point_at(cell)
+  (left, right) = (max(center.x - 1, 0), min(center.x + 2, @width))
+  (top, bottom) = (max(center.y - 1, 0), min(center.y + 2, @height))
   var cells = List<Size>()
-  for y in max(center.y - 1, 0)..min(center.y + 2, face.height) {
-    for x in max(center.x - 1, 0)..min(center.x + 2, face.width) {
-      cells.push(face.cell_at(Point { x, y }))
+  for y in top..bottom {
+    invariant every other: Size {
+      cells.has(other)
+        == (@holds(other) and left <= @column_of(other) < right and top <= @row_of(other) < y)
+    }
+
+    for x in left..right {
+      invariant every other: Size {
+        cells.has(other)
+          == (@holds(other)
+            and left <= @column_of(other) < right
+            and (top <= @row_of(other) < y or (@row_of(other) == y and @column_of(other) < x)))
+      }
+
+      cells.push(@cell_at(Point { x, y }))
     }
   }
 
-  if @across.get(cell) is some(others) { cells.extend(others) }
   cells
 }
 
@@ -195,15 +262,37 @@ pub fn Face.end_cell(self) -> Int { @first_cell + @width * @height }
 
 pub spec fn Face.holds(self, cell: Int) -> Bool { @first_cell <= cell < @end_cell() }
 
+pub spec fn Face.column_of(self, cell: Int) -> Int {
+  opaque
+
+  claim if @holds(cell) { 0 <= result < @width }
+
+  (cell - @first_cell) % @width
+}
+
+pub spec fn Face.row_of(self, cell: Int) -> Int {
+  opaque
+
+  claim if @holds(cell) { 0 <= result < @height }
+
+  (cell - @first_cell) / @width
+}
+
 pub fn Face.has(self, point: Point) -> Bool { point.x < @width and point.y < @height }
 
 pub fn Face.cell_at(self, point: Point) -> Size {
   require @has(point)
+  claim @holds(result) and @column_of(result) == point.x and @row_of(result) == point.y
+  claim every cell: Size {
+    if @holds(cell) and @column_of(cell) == point.x and @row_of(cell) == point.y { cell == result }
+  }
 
   @first_cell + point.y * @width + point.x
 }
 
 pub fn Face.point_at(self, cell: Size) -> Point {
+  claim if @holds(cell) { result.x == @column_of(cell) and result.y == @row_of(cell) }
+
   offset = cell - @first_cell
   Point { x: offset % @width, y: offset / @width }
 }
