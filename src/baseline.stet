@@ -17,6 +17,11 @@ pub fn standing(earlier: [Level], drawn: [Level], is_checked: [Bool]) -> List<Le
   // Damage never lessens where nobody has looked.
   claim every cell in 0..drawn.size { is_checked[cell] or result[cell] >= earlier[cell] }
 
+  // A check clears the old damage, and the old and the new never add up.
+  claim every cell in 0..drawn.size {
+    result[cell] == drawn[cell] or (not is_checked[cell] and result[cell] == earlier[cell])
+  }
+
   List.filled_by(drawn.size, cell => if is_checked[cell] {
     drawn[cell]
   } else {

@@ -11,6 +11,7 @@ pub data Measure { severity: Severity, size: Int }
 
 pub data DefectReport {
   damage: Damage,
+  cells: ProofOnly<List<Size>>,
   first_cell: Size,
   severity: Severity,
   extent: Extent,
@@ -22,6 +23,10 @@ pub data DefectReport {
 // `gone` has the last inspection's defects that nothing overlaps or touches now.
 pub data Comparison { standing: List<DefectReport>, gone: List<DefectReport> = [] }
 
+pub spec fn DefectReport.describes(self, damage: Damage, defect: Defect) -> Bool {
+  @damage == damage and @cells == defect.cells and @severity == defect.severity
+}
+
 pub fn compare(
   bridge: Bridge,
   damage: Damage,
@@ -30,6 +35,9 @@ pub fn compare(
   is_checked: [Bool],
   marks: [Mark],
 ) -> Comparison {
+  claim result.standing.size == now.defects.size
+  claim every number, report in result.standing { report.describes(damage, now.defects[number]) }
+
   var comparison = Comparison {
     standing: now.defects.map(defect => describe(bridge, damage, defect, is_checked)),
   }
@@ -60,6 +68,7 @@ pub fn compare(
 fn describe(bridge: Bridge, damage: Damage, defect: Defect, is_checked: [Bool]) -> DefectReport {
   DefectReport {
     damage,
+    cells: proof_only(defect.cells),
     first_cell: defect.cells[0],
     severity: defect.severity,
     extent: Extent(bridge, damage, defect.cells),

@@ -6,6 +6,7 @@ import ./defect_reports { Comparison, DefectReport }
 import ./entries { Damage }
 import ./grading { Flaw }
 import ./layer { Layer }
+import ./sheet_rules { counts_once, invents_nothing, shows_all }
 import ./survey { Level, Survey }
 
 pub data Sheet {
@@ -17,22 +18,15 @@ pub data Sheet {
   members: List<MemberReport>,  // In the same order as the bridge's.
 }
 
-// **No damage is hidden.** Each cell is shown as at least as bad as any mark on it, and as it was
-// last time unless someone has checked it.
-pub spec fn shows_all(shown: [Level], damage: Damage, last: [Level], survey: Survey) -> Bool {
-  every cell in 0..shown.size {
-    (survey.has_checked(cell) or shown[cell] >= (last.get(cell) else 0))
-      and every mark in survey.marks {
-        if mark.puts(damage, cell) { shown[cell] >= mark.severity }
-      }
-  }
-}
-
 pub fn Sheet.new(bridge: Bridge, last: Baseline, survey: Survey) -> Sheet {
   claim every cell in 0..bridge.cell_count { result.is_checked[cell] == survey.has_checked(cell) }
   claim result.cracks.size == result.rust.size == bridge.cell_count
   claim shows_all(result.cracks, :crack, last.cracks, survey)
   claim shows_all(result.rust, :rust, last.rust, survey)
+  claim invents_nothing(result.cracks, result.defects, :crack, last.cracks, survey)
+  claim invents_nothing(result.rust, result.defects, :rust, last.rust, survey)
+  claim counts_once(bridge, result.cracks, result.defects, :crack)
+  claim counts_once(bridge, result.rust, result.defects, :rust)
 
   // **Uninspected members.** If no check covers one of a member's cells, it doesn't look good.
   claim every number, member in bridge.members {
@@ -57,6 +51,13 @@ fn merge(
   survey: Survey,
   is_checked: [Bool],
 ) -> (List<Level>, Comparison) {
+  proved require survey.has_checked_just(is_checked) and is_checked.size == bridge.cell_count
+  claim result.0.size == last.size == bridge.cell_count
+  claim every report in result.1.standing { report.damage == damage }
+  claim shows_all(result.0, damage, last, survey)
+  claim invents_nothing(result.0, result.1.standing, damage, last, survey)
+  claim counts_once(bridge, result.0, result.1.standing, damage)
+
   now = Layer(bridge, standing(last, survey.drawn(bridge.cell_count, damage), is_checked))
   (
     now.levels(),

@@ -25,6 +25,10 @@ pub spec fn Survey.has_checked(self, cell: Int) -> Bool {
   any check in @checks { check.has(cell) }
 }
 
+pub spec fn Survey.has_checked_just(self, is_checked: [Bool]) -> Bool {
+  every cell in 0..is_checked.size { is_checked[cell] == @has_checked(cell) }
+}
+
 pub spec fn Mark.puts(self, damage: Damage, cell: Int) -> Bool {
   @damage == damage and @cells.has(cell)
 }
