@@ -186,6 +186,14 @@ pub spec fn Bridge.touches(self, a: Size, b: Size) -> Bool {
   @is_across(a, b) or any face in @faces { face.has_side_by_side(a, b) }
 }
 
+// Whether two sets of cells overlap or touch.
+pub spec fn Bridge.meet(self, these: [Size], those: [Size]) -> Bool {
+  opaque
+  any a in these {
+    any b in those { @touches(a, b) }
+  }
+}
+
 spec fn Face.has_side_by_side(self, a: Int, b: Int) -> Bool {
   @holds(a)
     and @holds(b)

@@ -23,8 +23,49 @@ pub data DefectReport {
 // `gone` has the last inspection's defects that nothing overlaps or touches now.
 pub data Comparison { standing: List<DefectReport>, gone: List<DefectReport> = [] }
 
-pub spec fn DefectReport.describes(self, damage: Damage, defect: Defect) -> Bool {
-  @damage == damage and @cells == defect.cells and @severity == defect.severity
+pub spec fn DefectReport.describes(self, bridge: Bridge, damage: Damage, defect: Defect) -> Bool {
+  @damage == damage
+    and @cells == defect.cells
+    and @severity == defect.severity
+    and @extent == Extent(bridge, damage, defect.cells)
+}
+
+pub spec fn all_checked(cells: [Size], is_checked: [Bool]) -> Bool {
+  opaque
+  every cell in cells { is_checked.get(cell) == some(true) }
+}
+
+pub spec fn Measure.is_of(self, bridge: Bridge, damage: Damage, defect: Defect) -> Bool {
+  @severity == defect.severity and @size == Extent(bridge, damage, defect.cells).size
+}
+
+// Whether `earlier` and `is_checked` take account of each of these old defects that it overlaps or
+// touches, and of no other.
+pub spec fn DefectReport.is_compared(
+  self,
+  bridge: Bridge,
+  last: [Defect],
+  is_checked: [Bool],
+) -> Bool {
+  opaque
+  (every was in last {
+    if bridge.meet(was.cells, @cells) {
+      any measure in @earlier { measure.is_of(bridge, @damage, was) }
+    }
+  })
+    and (every measure in @earlier {
+      any was in last {
+        bridge.meet(was.cells, @cells) and measure.is_of(bridge, @damage, was)
+      }
+    })
+    and @is_checked
+      == (all_checked(@cells, is_checked) and every was in last {
+        if bridge.meet(was.cells, @cells) { all_checked(was.cells, is_checked) }
+      })
+}
+
+pub spec fn is_gone(bridge: Bridge, was: Defect, now: Layer) -> Bool {
+  every defect in now.defects { not bridge.meet(was.cells, defect.cells) }
 }
 
 pub fn compare(
@@ -36,13 +77,31 @@ pub fn compare(
   marks: [Mark],
 ) -> Comparison {
   claim result.standing.size == now.defects.size
-  claim every number, report in result.standing { report.describes(damage, now.defects[number]) }
+  claim every number, report in result.standing {
+    report.describes(bridge, damage, now.defects[number])
+  }
+
+  claim every report in result.standing { report.is_compared(bridge, last.defects, is_checked) }
+  claim every report in result.gone {
+    any was in last.defects {
+      report.describes(bridge, damage, was) and is_gone(bridge, was, now)
+    }
+  }
+
+  claim every was in last.defects {
+    not is_gone(bridge, was, now)
+      or any report in result.gone { report.describes(bridge, damage, was) }
+  }
 
   var comparison = Comparison {
     standing: now.defects.map(defect => describe(bridge, damage, defect, is_checked)),
   }
 
   for mark in marks {
+    invariant every report in comparison.standing {
+      report.earlier.is_empty() and report.is_checked == all_checked(report.cells, is_checked)
+    }
+
     if mark.damage != damage { continue }
     for cell in mark.cells {
       number = now.defect_at[cell] else panic("each marked cell is in a defect")
@@ -50,10 +109,38 @@ pub fn compare(
     }
   }
 
-  for defect in last.defects {
+  for done, defect in last.defects {
+    invariant every number, report in comparison.standing {
+      report.describes(bridge, damage, now.defects[number])
+    }
+
+    invariant every report in comparison.standing {
+      report.is_compared(bridge, last.defects[..done], is_checked)
+    }
+
+    invariant every report in comparison.gone {
+      any was in last.defects {
+        report.describes(bridge, damage, was) and is_gone(bridge, was, now)
+      }
+    }
+
+    invariant every i in 0..done {
+      not is_gone(bridge, last.defects[i], now)
+        or any report in comparison.gone { report.describes(bridge, damage, last.defects[i]) }
+    }
+
     before = describe(bridge, damage, defect, is_checked)
     successors = now.defects_near(bridge, defect.cells)
     for number in successors {
+      invariant every n, report in comparison.standing {
+        report.describes(bridge, damage, now.defects[n])
+          and report.is_compared(
+            bridge,
+            last.defects[..if _rest.has(n) { done } else { done + 1 }],
+            is_checked,
+          )
+      }
+
       edit successor = comparison.standing[number]
       successor.earlier.push(before.measure())
       successor.is_checked = successor.is_checked and before.is_checked
@@ -66,6 +153,9 @@ pub fn compare(
 }
 
 fn describe(bridge: Bridge, damage: Damage, defect: Defect, is_checked: [Bool]) -> DefectReport {
+  claim result.describes(bridge, damage, defect) and result.earlier.is_empty()
+  claim result.is_checked == all_checked(defect.cells, is_checked)
+
   DefectReport {
     damage,
     cells: proof_only(defect.cells),

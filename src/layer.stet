@@ -175,9 +175,29 @@ pub fn Layer.levels(self) -> List<Level> {
 
 // Returns the positions of the defects that overlap or touch these cells.
 pub fn Layer.defects_near(self, bridge: Bridge, cells: [Size]) -> Set<Size> {
+  claim every number: Size {
+    result.has(number) == (number < @defects.size and bridge.meet(cells, @defects[number].cells))
+  }
+
   var near = Set<Size>()
-  for cell in cells {
-    for neighbor in bridge.neighbors(cell) {
+  for done, cell in cells {
+    invariant every number in near {
+      number < @defects.size and bridge.meet(cells, @defects[number].cells)
+    }
+
+    invariant every i in 0..done {
+      every b in 0..@defect_at.size {
+        if bridge.touches(cells[i], b) and @defect_at[b] is some(number) { near.has(number) }
+      }
+    }
+
+    neighbors = bridge.neighbors(cell)
+    for at, neighbor in neighbors {
+      invariant every i in 0..at {
+        neighbors[i] < @defect_at.size
+          and (if @defect_at[neighbors[i]] is some(number) { near.has(number) })
+      }
+
       if @defect_at[neighbor] is some(number) { near.add(number) }
     }
   }

@@ -6,7 +6,9 @@ import ./defect_reports { Comparison, DefectReport }
 import ./entries { Damage }
 import ./grading { Flaw }
 import ./layer { Layer }
-import ./sheet_rules { counts_once, invents_nothing, shows_all }
+import ./sheet_rules {
+  counts_once, flatters_none, invents_nothing, lists_gone, shows_all, tells_trends,
+}
 import ./survey { Level, Survey }
 
 pub data Sheet {
@@ -27,6 +29,15 @@ pub fn Sheet.new(bridge: Bridge, last: Baseline, survey: Survey) -> Sheet {
   claim invents_nothing(result.rust, result.defects, :rust, last.rust, survey)
   claim counts_once(bridge, result.cracks, result.defects, :crack)
   claim counts_once(bridge, result.rust, result.defects, :rust)
+
+  spec old_cracks = Layer(bridge, last.cracks).defects
+  spec old_rust = Layer(bridge, last.rust).defects
+  claim flatters_none(bridge, result.defects, :crack, old_cracks, survey)
+  claim flatters_none(bridge, result.defects, :rust, old_rust, survey)
+  claim tells_trends(bridge, result.defects, :crack, old_cracks, survey)
+  claim tells_trends(bridge, result.defects, :rust, old_rust, survey)
+  claim lists_gone(bridge, result.cracks, result.gone, :crack, old_cracks, survey)
+  claim lists_gone(bridge, result.rust, result.gone, :rust, old_rust, survey)
 
   // **Uninspected members.** If no check covers one of a member's cells, it doesn't look good.
   claim every number, member in bridge.members {
@@ -57,12 +68,31 @@ fn merge(
   claim shows_all(result.0, damage, last, survey)
   claim invents_nothing(result.0, result.1.standing, damage, last, survey)
   claim counts_once(bridge, result.0, result.1.standing, damage)
+  claim every report in result.1.gone { report.damage == damage }
+  spec earlier = Layer(bridge, last).defects
+  claim flatters_none(bridge, result.1.standing, damage, earlier, survey)
+  claim tells_trends(bridge, result.1.standing, damage, earlier, survey)
+  claim lists_gone(bridge, result.0, result.1.gone, damage, earlier, survey)
 
   now = Layer(bridge, standing(last, survey.drawn(bridge.cell_count, damage), is_checked))
-  (
-    now.levels(),
-    defect_reports.compare(bridge, damage, Layer(bridge, last), now, is_checked, survey.marks),
-  )
+  before = Layer(bridge, last)
+  shown = now.levels()
+  comparison = defect_reports.compare(bridge, damage, before, now, is_checked, survey.marks)
+  prove every defect in comparison.standing {
+    defect.is_checked == sheet_rules.is_rechecked(bridge, defect, before.defects, survey)
+      and sheet_rules.has_true_trend(bridge, defect, before.defects, survey)
+  } by {
+    sheet_rules.trend_is_true(bridge, defect, before, survey, is_checked)
+  }
+
+  prove every was in before.defects {
+    defect_reports.is_gone(bridge, was, now)
+      == sheet_rules.is_cleared(bridge, shown, was.cells, survey)
+  } by {
+    sheet_rules.gone_is_cleared(bridge, was, now, shown, survey)
+  }
+
+  (shown, comparison)
 }
 
 fn report_members(

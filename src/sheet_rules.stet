@@ -1,9 +1,10 @@
 // The terms in which sheet.stet makes its claims. Each is about one kind of damage, where `shown`
 // is the sheet's level for each cell, and `last` is the last inspection's.
-import ./bridge { Bridge }
-import ./defect_reports { DefectReport }
+import ./bridge { Bridge, touching_is_mutual }
+import ./defect_reports { all_checked, DefectReport, is_gone }
 import ./entries { Damage }
-import ./layer { is_ascending, is_one_piece, is_whole }
+import ./extent { Extent }
+import ./layer { Defect, Layer, is_ascending, is_one_piece, is_whole }
 import ./survey { Level, Survey }
 
 // **No damage is hidden.** Each cell is shown as at least as bad as any mark on it, and as it was
@@ -77,4 +78,158 @@ pub spec fn is_drawn_as(bridge: Bridge, shown: [Level], defect: DefectReport) ->
     and is_one_piece(bridge, defect.cells)
     and is_whole(bridge, shown, defect.cells)
     and every cell in defect.cells { cell < shown.size and shown[cell] == defect.severity }
+}
+
+pub spec fn is_all_checked(cells: [Size], survey: Survey) -> Bool {
+  opaque
+  every cell in cells { survey.has_checked(cell) }
+}
+
+// **Uninspected defects.** One is `same` or `improved` only if checks cover all of it, and all of
+// each of the last inspection's defects that it overlaps or touches.
+pub spec fn flatters_none(
+  bridge: Bridge,
+  defects: [DefectReport],
+  damage: Damage,
+  earlier: [Defect],
+  survey: Survey,
+) -> Bool {
+  every defect in defects {
+    if defect.damage == damage and defect.trend() is :same | :improved {
+      is_rechecked(bridge, defect, earlier, survey)
+    }
+  }
+}
+
+pub spec fn is_rechecked(
+  bridge: Bridge,
+  defect: DefectReport,
+  earlier: [Defect],
+  survey: Survey,
+) -> Bool {
+  opaque
+  is_all_checked(defect.cells, survey) and every was in earlier {
+    if bridge.meet(was.cells, defect.cells) { is_all_checked(was.cells, survey) }
+  }
+}
+
+// **Trends.** Each defect's is true of it and of the old defects that it overlaps or touches.
+pub spec fn tells_trends(
+  bridge: Bridge,
+  defects: [DefectReport],
+  damage: Damage,
+  earlier: [Defect],
+  survey: Survey,
+) -> Bool {
+  every defect in defects {
+    defect.damage != damage or has_true_trend(bridge, defect, earlier, survey)
+  }
+}
+
+pub spec fn has_true_trend(
+  bridge: Bridge,
+  defect: DefectReport,
+  earlier: [Defect],
+  survey: Survey,
+) -> Bool {
+  opaque
+  is_old = any was in earlier { bridge.meet(was.cells, defect.cells) }
+  has_grown = any was in earlier {
+    bridge.meet(was.cells, defect.cells)
+      and (defect.severity > was.severity
+        or defect.extent.size > Extent(bridge, defect.damage, was.cells).size)
+  }
+
+  is_unchanged = any was in earlier {
+    bridge.meet(was.cells, defect.cells)
+      and defect.severity == was.severity
+      and defect.extent.size == Extent(bridge, defect.damage, was.cells).size
+  }
+
+  match defect.trend() {
+    :new => not is_old
+    :worse => has_grown
+    :unchecked => is_old and not has_grown and not is_rechecked(bridge, defect, earlier, survey)
+    :same => is_unchanged and not has_grown
+    :improved => is_old and not is_unchanged and not has_grown
+  }
+}
+
+// Whether checks cover all these cells, and no damage is shown on or beside them.
+pub spec fn is_cleared(bridge: Bridge, shown: [Level], cells: [Size], survey: Survey) -> Bool {
+  opaque
+  is_all_checked(cells, survey) and every cell in cells {
+    every other in 0..shown.size {
+      if bridge.touches(cell, other) { shown[other] == 0 }
+    }
+  }
+}
+
+// **Gone defects.** They're just those of the last inspection that have been cleared.
+pub spec fn lists_gone(
+  bridge: Bridge,
+  shown: [Level],
+  gone: [DefectReport],
+  damage: Damage,
+  earlier: [Defect],
+  survey: Survey,
+) -> Bool {
+  (every report in gone {
+    if report.damage == damage {
+      is_cleared(bridge, shown, report.cells, survey)
+        and any was in earlier { report.cells == was.cells }
+    }
+  })
+    and every was in earlier {
+      if is_cleared(bridge, shown, was.cells, survey) {
+        any report in gone { report.damage == damage and report.cells == was.cells }
+      }
+    }
+}
+
+// ## Lemmas
+
+proof fn checks_agree(cells: [Size], survey: Survey, is_checked: [Bool]) {
+  require survey.has_checked_just(is_checked), every cell in cells { cell < is_checked.size }
+  claim all_checked(cells, is_checked) == is_all_checked(cells, survey)
+}
+
+pub proof fn trend_is_true(
+  bridge: Bridge,
+  defect: DefectReport,
+  last: Layer,
+  survey: Survey,
+  is_checked: [Bool],
+) {
+  require survey.has_checked_just(is_checked) and last.defect_at.size == is_checked.size
+  require every cell in defect.cells { cell < is_checked.size }
+  require defect.is_compared(bridge, last.defects, is_checked)
+  claim defect.is_checked == is_rechecked(bridge, defect, last.defects, survey)
+  claim has_true_trend(bridge, defect, last.defects, survey)
+
+  checks_agree(defect.cells, survey, is_checked)
+  prove every was in last.defects {
+    all_checked(was.cells, is_checked) == is_all_checked(was.cells, survey)
+  } by {
+    checks_agree(was.cells, survey, is_checked)
+  }
+}
+
+// An old defect's unchecked cell would still be damaged, and so in a defect that overlaps it.
+pub proof fn gone_is_cleared(
+  bridge: Bridge,
+  was: Defect,
+  now: Layer,
+  shown: [Level],
+  survey: Survey,
+) {
+  require now.defect_at.size == shown.size == bridge.cell_count
+  require every cell in 0..shown.size { (shown[cell] > 0) == (now.defect_at[cell] is not none) }
+  require every cell in was.cells {
+    cell < shown.size and (survey.has_checked(cell) or shown[cell] > 0)
+  }
+
+  claim is_gone(bridge, was, now) == is_cleared(bridge, shown, was.cells, survey)
+
+  touching_is_mutual(bridge)
 }
