@@ -44,6 +44,11 @@ pub fn report_member(
   claim (result.grade else best_grade) >= grading.grade(member.kind, flaws)
   claim is_checked.has(false) or result.grade == some(grading.grade(member.kind, flaws))
 
+  // Until then, only its last grade can make it worse than the table says.
+  claim (result.grade else best_grade) == grading.grade(member.kind, flaws)
+    or result.grade == last_grade
+  claim (result.condition is :damaged) == not flaws.is_empty()
+
   is_complete = is_checked.all(checked => checked)
   by_table = grading.grade(member.kind, flaws)
   grade = if is_complete { by_table } else { max(by_table, last_grade else best_grade) }

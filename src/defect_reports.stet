@@ -28,6 +28,12 @@ pub spec fn DefectReport.describes(self, bridge: Bridge, damage: Damage, defect:
     and @cells == defect.cells
     and @severity == defect.severity
     and @extent == Extent(bridge, damage, defect.cells)
+    and @is_placed(bridge)
+}
+
+// Whether it's listed on just the faces that its cells are on, and each cell of rust counts once.
+pub spec fn DefectReport.is_placed(self, bridge: Bridge) -> Bool {
+  @extent.lies_on(bridge, @cells) and (@damage is :crack or @extent.size == @cells.size)
 }
 
 pub spec fn all_checked(cells: [Size], is_checked: [Bool]) -> Bool {
@@ -76,6 +82,7 @@ pub fn compare(
   is_checked: [Bool],
   marks: [Mark],
 ) -> Comparison {
+  proved require last.defect_at.size == now.defect_at.size == bridge.cell_count
   claim result.standing.size == now.defects.size
   claim every number, report in result.standing {
     report.describes(bridge, damage, now.defects[number])
@@ -153,6 +160,7 @@ pub fn compare(
 }
 
 fn describe(bridge: Bridge, damage: Damage, defect: Defect, is_checked: [Bool]) -> DefectReport {
+  proved require every cell in defect.cells { cell < bridge.cell_count }
   claim result.describes(bridge, damage, defect) and result.earlier.is_empty()
   claim result.is_checked == all_checked(defect.cells, is_checked)
 

@@ -4,8 +4,8 @@ import ./bridge { Bridge }
 import ./condition { MemberReport }
 import ./defect_reports { Comparison, DefectReport }
 import ./entries { Damage }
-import ./grading { Flaw }
 import ./layer { Layer }
+import ./member_reports { Evidence, is_compared, is_graded, is_labeled, report_members }
 import ./sheet_rules {
   counts_once, flatters_none, invents_nothing, lists_gone, shows_all, tells_trends,
 }
@@ -20,6 +20,10 @@ pub data Sheet {
   members: List<MemberReport>,  // In the same order as the bridge's.
 }
 
+spec fn Sheet.evidence(self) -> Evidence {
+  Evidence { is_checked: @is_checked, cracks: @cracks, rust: @rust, defects: @defects }
+}
+
 pub fn Sheet.new(bridge: Bridge, last: Baseline, survey: Survey) -> Sheet {
   claim every cell in 0..bridge.cell_count { result.is_checked[cell] == survey.has_checked(cell) }
   claim result.cracks.size == result.rust.size == bridge.cell_count
@@ -29,6 +33,7 @@ pub fn Sheet.new(bridge: Bridge, last: Baseline, survey: Survey) -> Sheet {
   claim invents_nothing(result.rust, result.defects, :rust, last.rust, survey)
   claim counts_once(bridge, result.cracks, result.defects, :crack)
   claim counts_once(bridge, result.rust, result.defects, :rust)
+  claim every defect in result.defects { defect.is_placed(bridge) }
 
   spec old_cracks = Layer(bridge, last.cracks).defects
   spec old_rust = Layer(bridge, last.rust).defects
@@ -46,12 +51,42 @@ pub fn Sheet.new(bridge: Bridge, last: Baseline, survey: Survey) -> Sheet {
     }
   }
 
+  claim result.members.size == bridge.members.size
+  claim every number, member in bridge.members {
+    is_graded(
+      result.members[number],
+      bridge.grading,
+      member,
+      last.grades[number],
+      result.evidence(),
+    )
+  }
+
+  claim every number, member in bridge.members {
+    is_labeled(result.members[number], member, result.evidence())
+      and is_compared(result.members[number], member, last.grades[number], result.evidence())
+  }
+
   is_checked = survey.checked(bridge.cell_count)
   (cracks, of_cracks) = merge(bridge, :crack, last.cracks, survey, is_checked)
   (rust, of_rust) = merge(bridge, :rust, last.rust, survey, is_checked)
   defects = of_cracks.standing + of_rust.standing
-  members = report_members(bridge, last, is_checked, defects)
+  members = report_members(bridge, last.grades, Evidence { is_checked, cracks, rust, defects })
   Sheet { is_checked, cracks, rust, defects, gone: of_cracks.gone + of_rust.gone, members }
+}
+
+// No member is called sound, or merely unchecked, while its own drawing shows damage.
+pub proof fn shown_damage_is_reported(
+  bridge: Bridge,
+  last: Baseline,
+  survey: Survey,
+  number: Size,
+  cell: Size,
+) {
+  require number < bridge.members.size and bridge.members[number].holds(cell)
+  claim if Sheet(bridge, last, survey) returns sheet {
+    sheet.members[number].condition is :damaged or sheet.cracks[cell] == sheet.rust[cell] == 0
+  }
 }
 
 // Returns each cell's level of one kind of damage, and the defects of that kind.
@@ -64,7 +99,8 @@ fn merge(
 ) -> (List<Level>, Comparison) {
   proved require survey.has_checked_just(is_checked) and is_checked.size == bridge.cell_count
   claim result.0.size == last.size == bridge.cell_count
-  claim every report in result.1.standing { report.damage == damage }
+  claim every report in result.1.standing { report.damage == damage and report.is_placed(bridge) }
+
   claim shows_all(result.0, damage, last, survey)
   claim invents_nothing(result.0, result.1.standing, damage, last, survey)
   claim counts_once(bridge, result.0, result.1.standing, damage)
@@ -93,52 +129,4 @@ fn merge(
   }
 
   (shown, comparison)
-}
-
-fn report_members(
-  bridge: Bridge,
-  last: Baseline,
-  is_checked: [Bool],
-  defects: [DefectReport],
-) -> List<MemberReport> {
-  flaws = flaws_by_member(bridge, defects)
-  List.filled_by(bridge.members.size, number => {
-    member = bridge.members[number]
-    condition.report_member(
-      bridge.grading,
-      member,
-      is_checked[member.first_cell..member.end_cell],
-      flaws[number],
-      last.grades[number],
-    )
-  })
-}
-
-// A defect counts in full against each member that it reaches.
-fn flaws_by_member(bridge: Bridge, defects: [DefectReport]) -> List<List<Flaw>> {
-  var damaged_cells = Map<(Size, Damage), Int>()
-  for defect in defects {
-    for part in defect.extent.parts {
-      damaged_cells.get_or_insert(
-        (bridge.faces[part.face].member, defect.damage),
-        0,
-      ) += part.cell_count
-    }
-  }
-
-  var flaws = List.filled(bridge.members.size, List<Flaw>())
-  for defect in defects {
-    for part in defect.extent.parts {
-      number = bridge.faces[part.face].member
-      damaged = damaged_cells.get((number, defect.damage)) else panic("each part was counted")
-      flaws[number].push(Flaw {
-        damage: defect.damage,
-        severity: defect.severity,
-        size: defect.extent.size,
-        percent: 100 * damaged / bridge.members[number].cell_count(),
-      })
-    }
-  }
-
-  flaws
 }
