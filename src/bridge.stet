@@ -6,7 +6,7 @@
 import graph
 import ./bridge_file { BridgeFile, Edge, Join, Mistake }
 import ./grading { Grading }
-import ./grid { Point, Side }
+import ./grid { Area, Point, Side }
 import ./names { Name }
 
 // These keep the sheet small enough to send to a tablet.
@@ -234,29 +234,40 @@ fn Face.cells_around(self, cell: Size) -> List<Size> {
   proved require @holds(cell)
   claim every other: Size { result.has(other) == @has_side_by_side(cell, other) }
 
-  center = @point_at(cell)
-  (left, right) = (max(center.x - 1, 0), min(center.x + 2, @width))
-  (top, bottom) = (max(center.y - 1, 0), min(center.y + 2, @height))
+  Point { x, y } = @point_at(cell)
+  first = Point { x: max(x - 1, 0), y: max(y - 1, 0) }
+  last = Point { x: min(x + 1, @width - 1), y: min(y + 1, @height - 1) }
   var cells = List<Size>()
-  for y in top..bottom {
-    invariant every other: Size {
-      cells.has(other)
-        == (@holds(other) and left <= @column_of(other) < right and top <= @row_of(other) < y)
+  @add_cells(Area { first, last }, edit cells)
+  cells
+}
+
+// Adds the area's cells to the list, row by row.
+pub fn Face.add_cells(self, area: Area, edit cells: List<Size>) {
+  claim every cell: Size {
+    cells.has(cell)
+      == ((old cells).has(cell) or (@holds(cell) and area.has(@column_of(cell), @row_of(cell))))
+  }
+
+  for y in area.first.y..area.last.y + 1 {
+    invariant every cell: Size {
+      cells.has(cell)
+        == ((old cells).has(cell)
+          or (@holds(cell) and area.has(@column_of(cell), @row_of(cell)) and @row_of(cell) < y))
     }
 
-    for x in left..right {
-      invariant every other: Size {
-        cells.has(other)
-          == (@holds(other)
-            and left <= @column_of(other) < right
-            and (top <= @row_of(other) < y or (@row_of(other) == y and @column_of(other) < x)))
+    for x in area.first.x..area.last.x + 1 {
+      invariant every cell: Size {
+        cells.has(cell)
+          == ((old cells).has(cell)
+            or (@holds(cell)
+              and area.has(@column_of(cell), @row_of(cell))
+              and (@row_of(cell), @column_of(cell)) < (y, x)))
       }
 
       cells.push(@cell_at(Point { x, y }))
     }
   }
-
-  cells
 }
 
 // Lanes that continue one another across joins all give the same number.

@@ -24,22 +24,69 @@ pub fn Finding.fits(self, face: Face) -> Bool {
   }
 }
 
+// Whether the cell is in one of its areas, or on one of its path's lines.
+pub spec fn Finding.covers(self, face: Face, cell: Int) -> Bool {
+  opaque
+  match self {
+    :check(areas) | :rust(_, areas) => is_in_areas(areas, face, cell)
+    :crack(_, path) => is_on_path(path, face, cell)
+  }
+}
+
+spec fn is_in_areas(areas: [Area], face: Face, cell: Int) -> Bool {
+  face.holds(cell) and any area in areas { area.has(face.column_of(cell), face.row_of(cell)) }
+}
+
+spec fn is_on_path(path: [Point], face: Face, cell: Int) -> Bool {
+  (x, y) = (face.column_of(cell), face.row_of(cell))
+  face.holds(cell)
+    and ((path.size > 0 and path[0].x == x and path[0].y == y)
+      or any i in 1..path.size { grid.is_on_line(path[i - 1], path[i], x, y) })
+}
+
 // The cells that it covers. One that's covered twice is listed twice.
 pub fn Finding.cells(self, face: Face) -> List<Size> {
-  var cells = List<Size>()
+  claim every cell: Size { result.has(cell) == @covers(face, cell) }
+
   match self {
-    :check(areas) | :rust(_, areas) => for area in areas {
-      for y in area.first.y..=area.last.y {
-        for x in area.first.x..=area.last.x { cells.push(face.cell_at(Point { x, y })) }
+    :check(areas) | :rust(_, areas) => cells_in(areas, face)
+    :crack(_, path) => cells_along(path, face)
+  }
+}
+
+fn cells_in(areas: [Area], face: Face) -> List<Size> {
+  claim every cell: Size { result.has(cell) == is_in_areas(areas, face, cell) }
+
+  var cells = List<Size>()
+  for done, area in areas {
+    invariant every cell: Size { cells.has(cell) == is_in_areas(areas[..done], face, cell) }
+
+    face.add_cells(area, edit cells)
+  }
+
+  cells
+}
+
+fn cells_along(path: Polyline, face: Face) -> List<Size> {
+  claim every cell: Size { result.has(cell) == is_on_path(path, face, cell) }
+
+  var cells: List<Size> = [face.cell_at(path[0])]
+  for i in 1..path.size {
+    invariant every cell: Size { cells.has(cell) == is_on_path(path[..i], face, cell) }
+    invariant face.has(path[i - 1]) and cells.has(face.cell_at(path[i - 1]))
+
+    line = grid.line_between(path[i - 1], path[i])
+    for j in 1..line.size {
+      invariant face.has(line[j - 1]) and cells.has(face.cell_at(line[j - 1]))
+      invariant every cell: Size {
+        cells.has(cell)
+          == (is_on_path(path[..i], face, cell)
+            or (face.holds(cell) and any k in 0..j {
+              line[k].x == face.column_of(cell) and line[k].y == face.row_of(cell)
+            }))
       }
-    }
-    :crack(_, path) => {
-      cells.push(face.cell_at(path[0]))
-      for i in 1..path.size {
-        for point in grid.line_between(path[i - 1], path[i])[1..] {
-          cells.push(face.cell_at(point))
-        }
-      }
+
+      cells.push(face.cell_at(line[j]))
     }
   }
 
