@@ -1,5 +1,5 @@
 // What an inspector records on a face.
-import ./bridge { Face }
+import ./bridge { Bridge, Face }
 import ./grid { Area, Point }
 import ./names { Name }
 
@@ -16,6 +16,29 @@ pub type Finding =
   | rust(severity: Severity, areas: List<Area>)
 
 pub data Entry { face: Name, finding: Finding }
+
+pub spec fn Entry.covers(self, bridge: Bridge, cell: Int) -> Bool {
+  opaque
+  any face in bridge.faces { face.name == @face and @finding.covers(face, cell) }
+}
+
+pub spec fn Entry.checks(self, bridge: Bridge, cell: Int) -> Bool {
+  @finding is :check(_) and @covers(bridge, cell)
+}
+
+pub spec fn Entry.marks(
+  self,
+  bridge: Bridge,
+  cell: Int,
+  damage: Damage,
+  severity: Severity,
+) -> Bool {
+  @covers(bridge, cell) and match @finding {
+    :check(_) => false
+    :crack(drawn, _) => damage is :crack and severity == drawn
+    :rust(drawn, _) => damage is :rust and severity == drawn
+  }
+}
 
 pub fn Finding.fits(self, face: Face) -> Bool {
   match self {

@@ -4,7 +4,7 @@ import server/store
 import ./baseline { Baseline }
 import ./bridge { Bridge }
 import ./bridge_file { Mistake }
-import ./entries { Entry }
+import ./entries { Damage, Entry, Severity }
 import ./grading { Grade }
 import ./grid { Side }
 import ./names { Name }
@@ -186,10 +186,90 @@ pub fn State.entries_by(self, inspection: Int, inspector: Name) -> List<(Name, E
   @entries.all().under((inspection, inspector)).to_list().map(((key, entry)) => (key.2, entry))
 }
 
+spec fn State.open_entry(self, key: EntryKey) -> Entry? {
+  if key.0 == @inspection { @entries.row(key) } else { none }
+}
+
+// Whether a saved check of the open inspection covers the cell.
+spec fn State.has_checked(self, bridge: Bridge, cell: Int) -> Bool {
+  any key: EntryKey {
+    @open_entry(key) is some(entry) and entry.checks(bridge, cell)
+  }
+}
+
+// Whether a saved mark of the open inspection gives the cell this damage.
+spec fn State.has_marked(
+  self,
+  bridge: Bridge,
+  cell: Int,
+  damage: Damage,
+  severity: Severity,
+) -> Bool {
+  any key: EntryKey {
+    @open_entry(key) is some(entry) and entry.marks(bridge, cell, damage, severity)
+  }
+}
+
 pub fn State.sheet(self, bridge: Bridge) -> Sheet {
+  // **Saved entries.** A cell is checked just if a saved check covers it, and every saved mark
+  // shows.
+  claim every cell in 0..bridge.cell_count { result.is_checked[cell] == @has_checked(bridge, cell) }
+  claim every cell in 0..bridge.cell_count {
+    every severity: Severity {
+      (not @has_marked(bridge, cell, :crack, severity) or result.cracks[cell] >= severity)
+        and (not @has_marked(bridge, cell, :rust, severity) or result.rust[cell] >= severity)
+    }
+  }
+
+  // So the claims on `Sheet.new` are about what's saved.
+  claim identical(result, Sheet(bridge, @baseline(bridge), @survey(bridge)))
+
+  Sheet(bridge, @baseline(bridge), @survey(bridge))
+}
+
+fn State.survey(self, bridge: Bridge) -> Survey {
+  // **Saved entries.** It has all of the open inspection's, and nothing else.
+  claim every cell: Size { result.has_checked(cell) == @has_checked(bridge, cell) }
+  claim every cell: Size {
+    every damage: Damage {
+      every severity: Severity {
+        result.has_marked(cell, damage, severity) == @has_marked(bridge, cell, damage, severity)
+      }
+    }
+  }
+
   var survey = Survey {}
-  for row in @entries.all().under(@inspection) { survey.add(bridge, row.key().1, row.value()) }
-  Sheet(bridge, @baseline(bridge), survey)
+  for row in @entries.all().under(@inspection) {
+    invariant every key: EntryKey {
+      if _rest.rows_left().get(key) is some(entry) {
+        key.0 == @inspection and @entries.row(key) == some(entry)
+      }
+    }
+
+    invariant every cell: Size {
+      survey.has_checked(cell) == any key: EntryKey {
+        not _rest.rows_left().has(key)
+          and @open_entry(key) is some(entry)
+          and entry.checks(bridge, cell)
+      }
+    }
+
+    invariant every cell: Size {
+      every damage: Damage {
+        every severity: Severity {
+          survey.has_marked(cell, damage, severity) == any key: EntryKey {
+            not _rest.rows_left().has(key)
+              and @open_entry(key) is some(entry)
+              and entry.marks(bridge, cell, damage, severity)
+          }
+        }
+      }
+    }
+
+    survey.add(bridge, row.key().1, row.value())
+  }
+
+  survey
 }
 
 fn State.baseline(self, bridge: Bridge) -> Baseline {

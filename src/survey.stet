@@ -12,8 +12,23 @@ pub data Mark { inspector: Name, damage: Damage, severity: Severity, cells: List
 pub data Survey { checks: List<List<Size>> = [], marks: List<Mark> = [] }
 
 pub fn Survey.add(edit self, bridge: Bridge, inspector: Name, entry: Entry) {
+  claim every cell: Size {
+    @has_checked(cell) == ((old self).has_checked(cell) or entry.checks(bridge, cell))
+  }
+
+  claim every cell: Size {
+    every damage: Damage {
+      every severity: Severity {
+        @has_marked(cell, damage, severity)
+          == ((old self).has_marked(cell, damage, severity)
+            or entry.marks(bridge, cell, damage, severity))
+      }
+    }
+  }
+
   face = bridge.face_named(entry.face) else panic("a face can't be removed once it's drawn on")
   cells = entry.finding.cells(face)
+  prove every cell: Size { cells.has(cell) == entry.covers(bridge, cell) }
   match entry.finding {
     :check(_) => @checks.push(cells)
     :crack(severity, _) => @marks.push(Mark { inspector, damage: :crack, severity, cells })
@@ -27,6 +42,10 @@ pub spec fn Survey.has_checked(self, cell: Int) -> Bool {
 
 pub spec fn Survey.has_checked_just(self, is_checked: [Bool]) -> Bool {
   every cell in 0..is_checked.size { is_checked[cell] == @has_checked(cell) }
+}
+
+pub spec fn Survey.has_marked(self, cell: Int, damage: Damage, severity: Severity) -> Bool {
+  any mark in @marks { mark.puts(damage, cell) and mark.severity == severity }
 }
 
 pub spec fn Mark.puts(self, damage: Damage, cell: Int) -> Bool {
