@@ -201,7 +201,8 @@ spec fn Face.has_side_by_side(self, a: Int, b: Int) -> Bool {
     and -1 <= @row_of(a) - @row_of(b) <= 1
 }
 
-proof fn has_face(bridge: Bridge, cell: Int, count: Int) {
+// A cell that comes before the end of the first `count` faces is on a face.
+pub proof fn has_face(bridge: Bridge, cell: Int, count: Int) {
   require 0 < count <= bridge.faces.size and 0 <= cell < bridge.faces[count - 1].end_cell()
   claim any face in bridge.faces { face.holds(cell) }
 

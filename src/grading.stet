@@ -18,6 +18,10 @@ pub data Flaw {
 pub data Rule { kind: Name?, least: Flaw, grade: Grade }
 
 pub type Grading { pub readonly names: List<Name>, pub readonly rules: List<Rule> = [] }
+  // Grades are saved by name, so no two share one.
+  claim every j, later in @names {
+    every i in 0..j { @names[i] != later }
+  }
 
 pub fn Grading.new(file: BridgeFile) -> Grading {
   if Set.of(file.grades).size != file.grades.size {

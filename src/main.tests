@@ -162,6 +162,30 @@ test "the bridge's file can be edited, but not so that saved inspections would b
   })
 }
 
+test "the last inspection's damage and grades keep their places when the file is rearranged" {
+  post = `{"name": "post", "kind": "cross", "faces": [{"name": "front", "width": 3, "height": 1}]}`
+  edited = bridge_json
+    .replace(`"members": [`, `"members": [` + post + ",")
+    .replace(`["A", "B"`, `["A", "A2", "B"`)
+  with_edited_file(edited, () => {
+    sign_in("ann")
+    expect send("ann", "CRACK 1 k flange 2 1,1 2,1\nRUST 1 r side 3 0,2\nCLOSE 1")
+      == "OK 1\nOK 2\nOK 3"
+    before = send("ann", "SHEET").lines()
+    expect before.has("MEMBER beam damaged grade=B? checked=0/15 trend=unchecked was=B")
+    expect restart_on_edited_file()
+
+    close("ann")
+    sign_in("ann")
+    after = send("ann", "SHEET").lines()
+    expect before[1..].all(line => after.has(line))
+    expect after[1..].filter(line => not before.has(line)) == [
+      "MEMBER post unchecked grade=? checked=0/3 trend=unchecked was=-",
+      "ROW front 0 crack=??? rust=???",
+    ]
+  })
+}
+
 test "inspectors can read back their own entries" {
   with_server(() => {
     for inspector in ["ann", "bob"] { sign_in(inspector) }

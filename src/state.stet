@@ -5,13 +5,15 @@ import ./baseline { Baseline }
 import ./bridge { Bridge }
 import ./bridge_file { Mistake }
 import ./entries { Damage, Entry, Severity }
-import ./grading { Grade }
 import ./grid { Side }
 import ./names { Name }
 import ./protocol { Write }
 import ./rejection { Rejection }
+import ./saved_baseline {
+  LastDamage, LastGrades, load_damage, load_grades, save_damage, save_grades,
+}
 import ./sheet { Sheet }
-import ./survey { Level, Survey }
+import ./survey { Survey }
 
 // Each inspector's quota for one inspection. It bounds the work of merging the entries, and leaves
 // room to cover the largest bridge four times.
@@ -25,8 +27,6 @@ type EntryKey = (Int, Name, Name)
 data Usage { entry_count: Int = 0, cost: Int = 0 }
 
 data Withdrawn {}
-data FaceDamage { cracks: List<Level>, rust: List<Level> }
-data LastGrade { name: Name }
 data Drawing { width: Side, height: Side }
 
 pub type State {
@@ -39,8 +39,8 @@ pub type State {
   usage: store.Table<(Int, Name), Usage> = store.Table(),
 
   // The baseline, by the names of faces and members.
-  last_damage: store.Table<Name, FaceDamage> = store.Table(),
-  last_grades: store.Table<Name, LastGrade> = store.Table(),
+  last_damage: LastDamage = store.Table(),
+  last_grades: LastGrades = store.Table(),
 
   // What the entries were drawn on, since the bridge's file can be edited between runs.
   bridge_name: Name? = none,
@@ -158,25 +158,28 @@ fn State.withdraw(edit self, key: EntryKey) {
 
 // Makes the sheet the new baseline, and opens the next inspection.
 fn State.close(edit self, bridge: Bridge, inspection: Int, inspector: Name) {
+  claim succeeds == (bridge.leads.has(inspector) and inspection == old @inspection)
+
+  // **Closing.** The next inspection starts from all the damage on the sheet, checked or not, and
+  // from each member's grade. A member that has none keeps its last.
+  claim if succeeds and @baseline(bridge) returns next {
+    closed = (old self).sheet(bridge)
+    earlier = (old self).baseline(bridge)
+    next.cracks == closed.cracks
+      and next.rust == closed.rust
+      and every number, report in closed.members {
+        next.grades[number] == (report.grade else earlier.grades[number])
+      }
+  }
+
+  claim if succeeds { @inspection == inspection + 1 }
+
   if not bridge.leads.has(inspector) { fail Rejection.forbidden }
   @check_is_open(inspection)
 
   sheet = @sheet(bridge)
-  for face in bridge.faces {
-    // A face that nobody has drawn on has no damage, and the bridge's file may still change it.
-    if not @drawings.has(face.name) { continue }
-    (start, end) = (face.first_cell, face.first_cell + face.width * face.height)
-    @last_damage.put(face.name, FaceDamage {
-      cracks: sheet.cracks[start..end],
-      rust: sheet.rust[start..end],
-    })
-  }
-
-  for number, report in sheet.members {
-    grade = report.grade else continue
-    @last_grades.put(bridge.members[number].name, LastGrade { name: bridge.grading.names[grade] })
-  }
-
+  save_damage(edit @last_damage, bridge, sheet.cracks, sheet.rust)
+  save_grades(edit @last_grades, bridge, sheet.members)
   @inspection += 1
   @revision += 1
 }
@@ -273,21 +276,6 @@ fn State.survey(self, bridge: Bridge) -> Survey {
 }
 
 fn State.baseline(self, bridge: Bridge) -> Baseline {
-  var cracks = List<Level>(), rust = List<Level>()
-  for face in bridge.faces {
-    if @last_damage.get(face.name) is some(damage) {
-      cracks.extend(damage.cracks)
-      rust.extend(damage.rust)
-    } else {
-      cracks.grow_by(face.width * face.height, 0)
-      rust.grow_by(face.width * face.height, 0)
-    }
-  }
-
-  Baseline { cracks, rust, grades: bridge.members.map(member => @last_grade(bridge, member.name)) }
-}
-
-fn State.last_grade(self, bridge: Bridge, member: Name) -> Grade? {
-  last = try @last_grades.get(member)
-  bridge.grading.grade_named(last.name) else panic("the grades were checked at startup")
+  (cracks, rust) = load_damage(@last_damage, bridge)
+  Baseline { cracks, rust, grades: load_grades(@last_grades, bridge) }
 }

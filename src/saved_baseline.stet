@@ -1,0 +1,138 @@
+// Saves the baseline by the names of faces, members and grades, which stay the same when the
+// bridge's file is rearranged.
+import server/store
+import ./bridge { Bridge, Face, has_face, Member }
+import ./condition { MemberReport }
+import ./grading { Grade, Grading }
+import ./names { Name }
+import ./survey { Level }
+
+pub data FaceDamage { cracks: List<Level>, rust: List<Level> }
+pub data LastGrade { name: Name }
+
+pub type LastDamage = store.Table<Name, FaceDamage>
+pub type LastGrades = store.Table<Name, LastGrade>
+
+// Whether the table gives this face the damage that these lists give its cells.
+spec fn has_damage(saved: LastDamage, face: Face, cracks: [Level], rust: [Level]) -> Bool {
+  opaque
+  face.end_cell() <= cracks.size == rust.size and every cell in face.first_cell..face.end_cell() {
+    at = cell - face.first_cell
+    if saved.row(face.name) is some(damage) {
+      damage.cracks.size == damage.rust.size == face.width * face.height
+        and damage.cracks[at] == cracks[cell]
+        and damage.rust[at] == rust[cell]
+    } else {
+      cracks[cell] == rust[cell] == 0
+    }
+  }
+}
+
+pub fn save_damage(edit saved: LastDamage, bridge: Bridge, cracks: [Level], rust: [Level]) {
+  proved require cracks.size == rust.size == bridge.cell_count
+  claim every face in bridge.faces { has_damage(saved, face, cracks, rust) }
+  claim if load_damage(saved, bridge) returns loaded {
+    loaded.0 == cracks and loaded.1 == rust
+  } by {
+    damage_reads_back(saved, bridge, cracks, rust)
+  }
+
+  for done, face in bridge.faces {
+    invariant every i in 0..done { has_damage(saved, bridge.faces[i], cracks, rust) }
+
+    (start, end) = (face.first_cell, face.end_cell())
+    damage = FaceDamage { cracks: cracks[start..end], rust: rust[start..end] }
+
+    // Nobody may have drawn on a face that has no damage, so the bridge's file may still resize it.
+    if damage.cracks.all(level => level == 0) and damage.rust.all(level => level == 0) {
+      saved.remove(face.name)
+    } else {
+      saved.put(face.name, damage)
+    }
+  }
+}
+
+// What's saved is what will be loaded.
+proof fn damage_reads_back(saved: LastDamage, bridge: Bridge, cracks: [Level], rust: [Level]) {
+  require cracks.size == rust.size == bridge.cell_count
+  require every face in bridge.faces { has_damage(saved, face, cracks, rust) }
+  claim if load_damage(saved, bridge) returns loaded { loaded.0 == cracks and loaded.1 == rust }
+
+  prove every cell in 0..bridge.cell_count {
+    any face in bridge.faces { face.holds(cell) }
+  } by {
+    has_face(bridge, cell, bridge.faces.size)
+  }
+}
+
+pub fn load_damage(saved: LastDamage, bridge: Bridge) -> (List<Level>, List<Level>) {
+  claim result.0.size == result.1.size == bridge.cell_count
+  claim every face in bridge.faces { has_damage(saved, face, result.0, result.1) }
+
+  var cracks = List<Level>(), rust = List<Level>()
+  for done, face in bridge.faces {
+    invariant cracks.size
+      == rust.size
+      == if done == 0 { 0 } else { bridge.faces[done - 1].end_cell() }
+    invariant every i in 0..done { has_damage(saved, bridge.faces[i], cracks, rust) }
+
+    size = face.width * face.height
+    if saved.get(face.name) is some(damage) {
+      if not (damage.cracks.size == damage.rust.size == size) {
+        panic("a face can't be resized once it's drawn on")
+      }
+
+      cracks.extend(damage.cracks)
+      rust.extend(damage.rust)
+    } else {
+      cracks.grow_by(size, 0)
+      rust.grow_by(size, 0)
+    }
+  }
+
+  (cracks, rust)
+}
+
+// Whether the table gives the member this grade.
+spec fn has_grade(saved: LastGrades, grading: Grading, member: Member, grade: Grade?) -> Bool {
+  match (saved.row(member.name), grade) {
+    (some(last), some(at)) => grading.names.get(at) == some(last.name)
+    (none, none) => true
+    else => false
+  }
+}
+
+pub fn save_grades(edit saved: LastGrades, bridge: Bridge, reports: [MemberReport]) {
+  proved require reports.size == bridge.members.size
+
+  // What's saved is what will be loaded, and a member that has no grade keeps its last.
+  claim if load_grades(old saved, bridge) returns earlier
+      and load_grades(saved, bridge) returns next {
+    every number, report in reports { next[number] == (report.grade else earlier[number]) }
+  }
+
+  for number, report in reports {
+    invariant every i, member in bridge.members {
+      if i < number and reports[i].grade is not none {
+        has_grade(saved, bridge.grading, member, reports[i].grade)
+      } else {
+        saved.row(member.name) == (old saved).row(member.name)
+      }
+    }
+
+    grade = report.grade else continue
+    saved.put(bridge.members[number].name, LastGrade { name: bridge.grading.names[grade] })
+  }
+}
+
+pub fn load_grades(saved: LastGrades, bridge: Bridge) -> List<Grade?> {
+  claim result.size == bridge.members.size
+  claim every number, member in bridge.members {
+    has_grade(saved, bridge.grading, member, result[number])
+  }
+
+  bridge.members.map(member => {
+    last = try saved.get(member.name)
+    bridge.grading.grade_named(last.name) else panic("the grades were checked at startup")
+  })
+}
