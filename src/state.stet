@@ -54,16 +54,59 @@ pub fn State.new() -> State { State {} }
 pub const database = saved_state.Database<State>.new()
 
 pub State is saved_state.Stored {
-  // This runs after every change, and nothing is saved if a rule is broken.
+  // This runs after every change, and nothing is saved if a rule is broken. It's also proved that
+  // no request breaks one that uses `keeps_rule`.
   fn rules(before: State, after: State, edit tx: saved_state.Tx) {
     none_is_lost = after.entries.all_changes(
       before.entries,
       (key, earlier, later) => earlier is none or (later is none and after.withdrawn.has(key)),
     )
-    tx.guard_rule("an entry stays as it was drawn until it's withdrawn", none_is_lost)
+    kept_entries =
+      tx.keeps_rule("an entry stays as it was drawn until it's withdrawn", none_is_lost)
+    proved require kept_entries
 
     only_open = after.entries.all_changes(before.entries, (key, _, _) => key.0 == before.inspection)
-    tx.guard_rule("a closed inspection's entries never change", only_open)
+    kept_closed = tx.keeps_rule("a closed inspection's entries never change", only_open)
+    proved require kept_closed
+
+    none_is_back = after.withdrawn.all_old_rows(before.withdrawn, _ => false)
+      and after.entries.all_changes(
+        before.entries,
+        (key, _, later) => later is none or not after.withdrawn.has(key),
+      )
+    kept_withdrawn = tx.keeps_rule("a withdrawn entry never comes back", none_is_back)
+    proved require kept_withdrawn
+
+    is_same_inspection = after.inspection == before.inspection
+    is_same_baseline = after.last_damage.all_changes(before.last_damage, (_, _, _) => false)
+      and after.last_grades.all_changes(before.last_grades, (_, _, _) => false)
+    kept_baseline = tx.keeps_rule(
+      "the last damage and grades change only when the next inspection opens",
+      if is_same_inspection { is_same_baseline } else { after.inspection - 1 == before.inspection },
+    )
+    proved require kept_baseline
+
+    // The page is only redrawn for a new revision.
+    is_same_sheet =
+      is_same_inspection and after.entries.all_changes(before.entries, (_, _, _) => false)
+    kept_revision = tx.keeps_rule(
+      "each change to the sheet has a later revision",
+      after.revision > before.revision or (is_same_sheet and after.revision == before.revision),
+    )
+    proved require kept_revision
+
+    // `check_fits` protects only the faces in `drawings`.
+    are_on_drawings = after.drawings.all_old_rows(before.drawings, _ => false)
+      and after.entries.all_new_values(
+        before.entries,
+        entry => entry.face,
+        face => after.drawings.has(face),
+      )
+      and after.last_damage.all_changes(
+        before.last_damage,
+        (face, _, later) => later is none or after.drawings.has(face),
+      )
+    tx.guard_rule("a face that has an entry or damage keeps its size", are_on_drawings)
   }
 }
 
@@ -116,11 +159,27 @@ fn State.add_usage(edit self, key: EntryKey, added: Usage) {
   @usage.put((inspection, inspector), usage)
 }
 
+spec fn State.has_room_for(self, key: EntryKey, entry: Entry) -> Bool {
+  usage = @usage.row((key.0, key.1)) else Usage {}
+  key.0 == @inspection
+    and @entries.row(key) is none
+    and @withdrawn.row(key) is none
+    and usage.entry_count < max_entries
+    and usage.cost + entry.finding.cost() <= max_cost
+}
+
 // Recording the same entry again changes nothing, so a tablet can safely retry.
 fn State.record(edit self, bridge: Bridge, key: EntryKey, entry: Entry) {
   // An entry is saved as it was sent, and no other is touched.
   claim if succeeds { @entries.row(key) == some(entry) }
   claim @entries.differs_only_at(old @entries, key)
+
+  // A new entry that's on its face is accepted, while the inspection is open and there's quota
+  // left.
+  claim if (old self).has_room_for(key, entry)
+      and any face in bridge.faces { face.name == entry.face and entry.finding.fits(face) } {
+    succeeds
+  }
 
   @check_is_open(key.0)
   if @withdrawn.has(key) { fail Rejection.withdrawn }

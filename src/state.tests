@@ -1,6 +1,7 @@
 import server/saved_state
 import ./grid { Area, Point }
 import ./samples { bridge_json, read_bridge, sample_bridge }
+import ./saved_baseline { FaceDamage, LastGrade }
 
 fn check_of_web(width: grid.Coordinate, height: grid.Coordinate) -> Entry {
   area = Area.between(Point { x: 0, y: 0 }, Point { x: width - 1, y: height - 1 })
@@ -31,23 +32,67 @@ test "one inspector's entries are limited in area, and withdrawing one makes roo
   state.record(bridge, (1, "ann", "more"), check_of_web(1_000, 800))
 }
 
-// Returns whether the store's rules allow this edit, starting with one entry by Ann.
-fn is_allowed(make_edit: fn(edit State) fails Rejection) -> Bool {
+// Returns the store's rule that this edit breaks, or "" if it's allowed. Ann has already made
+// the entry "a", and withdrawn "b".
+fn rule_broken_by(make_edit: fn(edit State) fails Rejection, new_revisions: Int = 1) -> Text {
   var before = State {}
-  before.record(sample_bridge(), (1, "ann", "a"), check_of_web(1, 1))
+  for label in ["a", "b"] {
+    before.record(sample_bridge(), (1, "ann", label), check_of_web(1, 1))
+  }
+
+  before.withdraw((1, "ann", "b"))
 
   var after = copy before, tx = saved_state.fake_tx("", Moment.epoch())
   make_edit(edit after)
+  after.revision = before.revision + new_revisions
   saved_state.run_rules(before, after, edit tx)
-  tx.broken_rule is none
+  "{tx.broken_rule else return ""}"
 }
 
 test "the store refuses to alter an entry, or to drop one that wasn't withdrawn" {
-  expect is_allowed(state => state.withdraw((1, "ann", "a")))
-  expect not is_allowed(state => state.entries.remove((1, "ann", "a")))
-  expect not is_allowed(state => state.entries.put((1, "ann", "a"), check_of_web(2, 2)))
+  rule = "an entry stays as it was drawn until it's withdrawn"
+  expect rule_broken_by(state => state.withdraw((1, "ann", "a"))) == ""
+  expect rule_broken_by(state => state.entries.remove((1, "ann", "a"))) == rule
+  expect rule_broken_by(state => state.entries.put((1, "ann", "a"), check_of_web(2, 2))) == rule
 }
 
 test "the store refuses an entry for an inspection that isn't open" {
-  expect not is_allowed(state => state.entries.put((0, "ann", "a"), check_of_web(1, 1)))
+  expect rule_broken_by(state => state.entries.put((each(0, 2), "ann", "a"), check_of_web(1, 1)))
+    == "a closed inspection's entries never change"
+}
+
+test "the store refuses to bring back a withdrawn entry, or to forget that it was withdrawn" {
+  rule = "a withdrawn entry never comes back"
+  expect rule_broken_by(state => state.entries.put((1, "ann", "b"), check_of_web(1, 1))) == rule
+  expect rule_broken_by(state => state.withdrawn.remove((1, "ann", "b"))) == rule
+}
+
+fn damage_to_one_cell() -> FaceDamage { FaceDamage { cracks: [1], rust: [0] } }
+
+test "the store refuses to change the baseline during an inspection, or to skip an inspection" {
+  rule = "the last damage and grades change only when the next inspection opens"
+  bridge = sample_bridge()
+  expect rule_broken_by(state => state.close(bridge, 1, "ann")) == ""
+  expect rule_broken_by(state => state.last_damage.put("web", damage_to_one_cell())) == rule
+  expect rule_broken_by(state => state.last_grades.put("beam", LastGrade { name: "A" })) == rule
+  expect rule_broken_by(state => state.inspection = each(0, 3)) == rule
+}
+
+test "the store refuses a change that tablets wouldn't be told of" {
+  rule = "each change to the sheet has a later revision"
+  expect rule_broken_by(_ => {}, new_revisions: 0) == ""
+  expect rule_broken_by(_ => {}, new_revisions: -1) == rule
+  expect rule_broken_by(state => state.withdraw((1, "ann", "a")), new_revisions: 0) == rule
+  expect rule_broken_by(state => state.inspection = 2, new_revisions: 0) == rule
+}
+
+test "the store refuses an entry or damage on a face that the bridge's file could still resize" {
+  rule = "a face that has an entry or damage keeps its size"
+  on_side = Entry { ..check_of_web(1, 1), face: "side" }
+  expect rule_broken_by(state => state.entries.put((1, "ann", "c"), on_side)) == rule
+  expect rule_broken_by(state => state.drawings.remove("web")) == rule
+  expect rule_broken_by(state => {
+    state.inspection = 2
+    state.last_damage.put("side", damage_to_one_cell())
+  }) == rule
 }
