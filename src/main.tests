@@ -3,7 +3,7 @@ import tasks
 import server/scenarios {
   checkpoint, close, power_loss, send_sigterm, set_disk_fault, start, wait, write_bytes,
 }
-import ./samples { bridge_json }
+import ./samples { bridge_json, Tablet }
 
 with scenarios
 
@@ -279,19 +279,9 @@ test "a sheet shows the write that came just before it" {
 
 // Returns the sorted lines that a tablet shows after it has received all this.
 fn shown_after(received: Str) -> List<Text> {
-  var lines = Map<Text, Text>()
-  for line in received.lines() {
-    match line.words().list()[..] {
-      ["OK" | "UPDATE", _] => {}
-      ["DROP", kind, id] => expect lines.swap_remove("{kind} {id}") is not none
-      ["INSPECTION", ..] => lines["INSPECTION"] = line
-      ["ROW", face, y, ..] => lines["ROW {face} {y}"] = line
-      [kind, id, ..] => lines["{kind} {id}"] = line
-      else => panic("that isn't a line of the sheet")
-    }
-  }
-
-  lines.values().sorted()
+  var tablet = Tablet {}
+  tablet.receive(received.lines().map(line => Text(line)))
+  tablet.shown()
 }
 
 test "when inspectors draw and withdraw at once, every tablet ends up with the same sheet" {

@@ -1,9 +1,10 @@
 // Compares the sheet with a slow model of README.md's rules, which shares no code with the server.
 // It's a model of the bridge in samples.tests, and knows the joins and the table by heart.
 import sim
+import ./bridge { Bridge }
 import ./page { Page }
 import ./protocol
-import ./samples { sample_bridge }
+import ./samples { sample_bridge, Tablet }
 import ./state { State }
 
 table Face | width: Int | height: Int | member: Str {
@@ -19,6 +20,7 @@ data Blob { kind: Kind, severity: Int, cells: List<Cell> }
 
 type Model {
   inspection: Int = 1,
+  revision: Int = 0,
   drawn: List<Drawn> = [],
   last: List<Blob> = [],
   last_grades: Map<Text, Int> = Map(),
@@ -154,9 +156,25 @@ fn Model.member_line(self, member: Str, blobs: [Blob]) -> Text {
   "MEMBER {member} {condition} grade={shown} checked={checked}/{cells.size} trend={trend} was={last.map(letter) else "-"}"
 }
 
+fn Blob.first(self) -> (Int, Int, Int) {
+  @cells.map(cell => (Int(cell.face), cell.y, cell.x)).min() else panic("it has cells")
+}
+
+fn Blob.bounds_on(self, face: Face) -> Text? {
+  cells = @cells.filter(cell => cell.face == face)
+  (xs, ys) = (cells.map(cell => cell.x), cells.map(cell => cell.y))
+  (first, last) = ("{try xs.min()},{try ys.min()}", "{try xs.max()},{try ys.max()}")
+  if first == last { "{face.name}:{first}" } else { "{face.name}:{first}:{last}" }
+}
+
 fn Blob.text(self) -> Text {
-  first = @cells.min_by(cell => (Int(cell.face), cell.y, cell.x)) else panic("it has cells")
-  "{@kind.name}@{first.face.name}:{first.x},{first.y} severity={@severity} size={@size()}"
+  (face, y, x) = @first()
+  at = Face.all.filter_map(each_face => @bounds_on(each_face)).join("+")
+  "{@kind.name}@{Face.all[face].name}:{x},{y} severity={@severity} size={@size()} at={at}"
+}
+
+fn listed(words: [Text]) -> Text {
+  if words.is_empty() { "-" } else { words.join(",") }
 }
 
 fn Model.defect_line(self, blob: Blob) -> Text {
@@ -178,8 +196,9 @@ fn Model.defect_line(self, blob: Blob) -> Text {
   marks = @drawn.filter(
     drawn => drawn.kind == blob.kind and drawn.cells.any(cell => blob.cells.has(cell))
   )
-  by = Set.of(marks.map(mark => mark.inspector)).keys().sorted().join(",")
-  "DEFECT {blob.text()} by={if by == "" { "-" } else { by }} trend={trend}"
+  by = Set.of(marks.map(mark => mark.inspector)).keys().sorted()
+  was = earlier.sorted_by(other => other.first()).map(other => "{other.severity}/{other.size()}")
+  "DEFECT {blob.text()} by={listed(by)} trend={trend} was={listed(was)}"
 }
 
 fn Model.symbols(self, blobs: [Blob], kind: Kind, face: Face, y: Int) -> Text {
@@ -196,6 +215,7 @@ fn Model.symbols(self, blobs: [Blob], kind: Kind, face: Face, y: Int) -> Text {
 fn Model.lines(self) -> List<Text> {
   blobs = @blobs()
   var lines = ["girder", "beam"].map(member => @member_line(member, blobs))
+  lines.push("INSPECTION {@inspection} revision={@revision}")
   lines += blobs.map(blob => @defect_line(blob))
   lines += @last
     .filter(was => not blobs.any(blob => blob.touches(was)))
@@ -213,24 +233,15 @@ fn Model.lines(self) -> List<Text> {
 
 // ## The comparison
 
-// The model leaves out a defect's bounds and its earlier measures, which sheet.tests covers.
-fn server_lines(state: State) -> List<Text> {
-  bridge = sample_bridge()
-  lines = Page(bridge, state.inspection, state.revision, state.sheet(bridge))
-    .all_lines()[1..]
-    .map(line => {
-      if line.starts_with("MEMBER") { return Text(line) }
-      line.words()
-        .filter(word => not (word.starts_with("at=") or word.starts_with("was=")))
-        .join(" ")
-    })
+type Server { bridge: Bridge, state: State = State.new() }
 
-  lines.sorted()
+fn Server.page(self) -> Page {
+  Page(@bridge, @state.inspection, @state.revision, @state.sheet(@bridge))
 }
 
-fn send(edit state: State, inspector: Str, line: Str) {
+fn Server.send(edit self, inspector: Str, line: Str) {
   :write(write) = protocol.parse(line) else panic("that isn't a write")
-  state.apply(sample_bridge(), inspector, write)
+  @state.apply(@bridge, inspector, write)
 }
 
 // Returns a random entry's cells, and the words that describe them.
@@ -266,21 +277,21 @@ fn nearest(from: Int, to: Int, step: Int, steps: Int) -> Int {
   (F64(from) + F64((to - from) * step) / F64(steps)).round().to_int() else panic("it's small")
 }
 
-fn take_random_step(edit state: State, edit model: Model, label: Str) {
+fn take_random_step(edit server: Server, edit model: Model, label: Str) {
+  model.revision += 1
   choice = Sim.below(10)
   if choice == 0 {
-    send(edit state, "ann", "CLOSE {model.inspection}")
+    server.send("ann", "CLOSE {model.inspection}")
     model.close()
   } else if choice == 1 and not model.drawn.is_empty() {
     drawn = model.drawn.remove(Sim.below(model.drawn.size))
-    send(edit state, drawn.inspector, "WITHDRAW {model.inspection} {drawn.label}")
+    server.send(drawn.inspector, "WITHDRAW {model.inspection} {drawn.label}")
   } else {
     kind = if choice < 6 { Kind.check } else if choice < 8 { Kind.crack } else { Kind.rust }
     (inspector, severity) = (["ann", "bob", "cy"][Sim.below(3)], 1 + Sim.below(5))
     (cells, shape) = random_shape(kind)
     place = "{model.inspection} {label} {cells[0].face.name}"
-    send(
-      edit state,
+    server.send(
       inspector,
       if kind is :check {
         "CHECK {place} {shape}"
@@ -292,13 +303,22 @@ fn take_random_step(edit state: State, edit model: Model, label: Str) {
   }
 }
 
-test "the sheet agrees with the model after every step of several inspections" {
+test "the sheet, and a tablet's copy of it, agree with the model through several inspections" {
   set_time_limit(120s)
   simulate(() => {
-    var state = State.new(), model = Model {}
+    var server = Server { bridge: sample_bridge() }, model = Model {}
+    var watched = server.page(), tablet = Tablet {}
+    tablet.receive(watched.all_lines())
     for step in 0..40 {
-      take_random_step(edit state, edit model, "e{step}")
-      expect server_lines(state) == model.lines()
+      take_random_step(edit server, edit model, "e{step}")
+      (page, expected) = (server.page(), model.lines())
+      expect page.all_lines().sorted() == expected
+
+      // This tablet is slow, and skips some revisions.
+      if step % 3 == 1 { continue }
+      tablet.receive(page.changes_since(watched))
+      expect tablet.shown() == expected
+      watched = page
     }
   })
 }

@@ -1,5 +1,5 @@
-// The small bridge that the tests share. The flange meets the bottom of the web, and the beam's
-// right end meets the web's column 5. The beam is drawn upside down.
+// The small bridge and the tablet that the tests share. The flange meets the bottom of the web, and
+// the beam's right end meets the web's column 5. The beam is drawn upside down.
 import json
 import ./bridge { Bridge }
 import ./bridge_file { BridgeFile }
@@ -33,3 +33,21 @@ pub const bridge_json = """
 pub fn read_bridge(text: Str) -> Bridge { Bridge(json.decode_strict<BridgeFile>(text)) }
 
 pub fn sample_bridge() -> Bridge { read_bridge(bridge_json) }
+
+// A tablet's copy of the sheet.
+pub data Tablet { lines: Map<Text, Text> = Map() }
+
+pub fn Tablet.receive(edit self, received: [Text]) {
+  for line in received {
+    match line.words().list()[..] {
+      ["OK" | "UPDATE", _] => {}
+      ["DROP", kind, id] => expect @lines.swap_remove("{kind} {id}") is not none
+      ["INSPECTION", ..] => @lines["INSPECTION"] = line
+      ["ROW", face, y, ..] => @lines["ROW {face} {y}"] = line
+      [kind, id, ..] => @lines["{kind} {id}"] = line
+      else => panic("that isn't a line of the sheet")
+    }
+  }
+}
+
+pub fn Tablet.shown(self) -> List<Text> { @lines.values().sorted() }
