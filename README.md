@@ -88,7 +88,8 @@ Until all of a member is checked, its grade ends in `?`, and is never better tha
 the last two need every cell concerned to be checked.
 
 After `WATCH`, `UPDATE n` and n lines can arrive before any reply, but never inside one. Each line
-replaces the one with its key, and `DROP key` removes one. A slow tablet skips revisions.
+replaces the one with its key, and `DROP key` removes one. A slow tablet skips revisions. Its copy
+is brought up to date before a later `SHEET` is listed, so it may keep either.
 
 ### Limits
 A bridge has up to 1,000,000 cells on 10,000 faces, with sides of up to 10,000. In one inspection,

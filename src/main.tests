@@ -302,6 +302,28 @@ test "when inspectors draw and withdraw at once, every tablet ends up with the s
   })
 }
 
+test "a watching tablet that also asks for the sheet isn't left with a withdrawn mark" {
+  large = bridge_json.replace(`"width": 5, "height": 3`, `"width": 1000, "height": 100`)
+  with_edited_file(large, () => {
+    expect restart_on_edited_file()
+    sign_in("ann")
+    expect send("slow", "HELLO ann-0123456789abcdef") == "OK ann 1"
+    first = send("slow", "WATCH")
+
+    // The sheet is too large to send at once, and the mark is withdrawn while it's on its way.
+    begun = write_bytes("slow", "CRACK 1 k web 3 0,0\nSHEET\n", 0s).bytes().utf8_lossy()
+    wait(1s)
+    expect send("ann", "WITHDRAW 1 k") == "OK 2"
+    lines = (begun + receive("slow")).lines().map(line => Text(line))
+    at = lines.find("OK 110") else panic("the listing didn't have the mark")
+
+    // It makes no difference whether the tablet replaces its copy with the listing, or skips it.
+    sheet = shown_after(send("ann", "SHEET"))
+    expect shown_after(lines[at..].join("\n")) == sheet
+    expect shown_after(first + "\n" + (lines[..at] + lines[at + 111..]).join("\n")) == sheet
+  })
+}
+
 test "a mark that races the closing of an inspection is either carried over or refused" {
   with_server(() => {
     for inspector in ["ann", "bob"] { sign_in(inspector) }

@@ -76,7 +76,7 @@ fn sign_in(edit connection: listener.Connection, tokens: config.Tokens) -> Name?
 // skips ahead, so nothing piles up for it.
 fn Session.next_line(edit self, edit connection: listener.Connection) -> List<u8> {
   loop {
-    @send_update(edit connection)
+    if @watched is not none { @send_update(edit connection, Mirror.page()) }
     connection.mark_idle()  // A shutdown doesn't wait for a connection that is between requests.
     shown = @watched?.revision else return connection.read_line(max_line_size)
     return connection.read_line_or(max_line_size, mirror.redrawn, () => Mirror.revision() > shown)
@@ -84,9 +84,8 @@ fn Session.next_line(edit self, edit connection: listener.Connection) -> List<u8
   }
 }
 
-fn Session.send_update(edit self, edit connection: listener.Connection) {
+fn Session.send_update(edit self, edit connection: listener.Connection, page: Frozen<Page>) {
   shown = @watched else return
-  page = Mirror.page()
   if page.revision == shown.revision { return }
   connection.reserve_memory(2 * (page.byte_count + shown.byte_count))
   connection.send(listing("UPDATE", page.changes_since(shown)))
@@ -107,8 +106,8 @@ fn Session.respond(
       connection.send(listing("OK", lines))
     }
     :bridge => connection.send(listing("OK", listings.describe_bridge(bridge)))
-    :sheet => _ = send_sheet(edit connection)
-    :watch => @watched = send_sheet(edit connection)
+    :sheet => _ = @send_sheet(edit connection)
+    :watch => @watched = @send_sheet(edit connection)
   }
 }
 
@@ -121,9 +120,12 @@ fn save(bridge: Bridge, inspector: Name, write: Write) -> Int {
 }
 
 // Returns the page that it sent.
-fn send_sheet(edit connection: listener.Connection) -> Frozen<Page> {
+fn Session.send_sheet(edit self, edit connection: listener.Connection) -> Frozen<Page> {
   connection.flush()
   page = mirror.current_page() else fail listener.EndReason.aborted
+
+  // A watching tablet may or may not replace its copy with this listing, so they have to agree.
+  @send_update(edit connection, page)
   connection.reserve_memory(2 * page.byte_count)
   connection.send(listing("OK", page.all_lines()))
   page
