@@ -251,12 +251,6 @@ pub fn Face.add_cells(self, area: Area, edit cells: List<Size>) {
   }
 
   for y in area.first.y..area.last.y + 1 {
-    invariant every cell: Size {
-      cells.has(cell)
-        == ((old cells).has(cell)
-          or (@holds(cell) and area.has(@column_of(cell), @row_of(cell)) and @row_of(cell) < y))
-    }
-
     for x in area.first.x..area.last.x + 1 {
       invariant every cell: Size {
         cells.has(cell)

@@ -11,7 +11,7 @@ pub data Measure { severity: Severity, size: Int }
 
 pub data DefectReport {
   damage: Damage,
-  cells: ProofOnly<List<Size>>,
+  cells: ProofOnly<List<Size>>,  // Only claims need these, and a copy of them would be large.
   first_cell: Size,
   severity: Severity,
   extent: Extent,

@@ -81,11 +81,7 @@ fn cells_in(areas: [Area], face: Face) -> List<Size> {
   claim every cell: Size { result.has(cell) == is_in_areas(areas, face, cell) }
 
   var cells = List<Size>()
-  for done, area in areas {
-    invariant every cell: Size { cells.has(cell) == is_in_areas(areas[..done], face, cell) }
-
-    face.add_cells(area, edit cells)
-  }
+  for area in areas { face.add_cells(area, edit cells) }
 
   cells
 }

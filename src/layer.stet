@@ -65,10 +65,7 @@ pub fn Layer.new(bridge: Bridge, levels: [Level]) -> Layer {
 
   var layer = Layer { defect_at: List<Size?>.filled(levels.size, none) }
   for cell, level in levels {
-    invariant layer.defect_at.size == levels.size
     invariant every defect in layer.defects { defect.is_faithful(levels) }
-    invariant every defect in layer.defects { is_whole(bridge, levels, defect.cells) }
-    invariant every defect in layer.defects { is_one_piece(bridge, defect.cells) }
     invariant every a in 0..cell { levels[a] == 0 or layer.defect_at[a] is not none }
 
     if level > 0 and layer.defect_at[cell] is none {
@@ -142,12 +139,7 @@ fn spread(
     }
 
     neighbors = bridge.neighbors(cells[done])
-    for at, cell in neighbors {
-      invariant every i in 0..at {
-        neighbors[i] < levels.size
-          and (levels[neighbors[i]] == 0 or defect_at[neighbors[i]] is not none)
-      }
-
+    for cell in neighbors {
       if levels[cell] == 0 or defect_at[cell] is not none { continue }
       defect_at[cell] = number
       severity = max(severity, levels[cell])

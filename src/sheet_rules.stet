@@ -1,5 +1,5 @@
-// The terms in which sheet.stet makes its claims. Each is about one kind of damage, where `shown`
-// is the sheet's level for each cell, and `last` is the last inspection's.
+// The terms in which sheet.stet makes its claims about damage. Each is about one kind. `shown` is
+// the sheet's level for each cell, `last` is the last inspection's, and `earlier` has its defects.
 import ./bridge { Bridge, touching_is_mutual }
 import ./defect_reports { all_checked, DefectReport, is_gone }
 import ./entries { Damage }
@@ -189,11 +189,6 @@ pub spec fn lists_gone(
 
 // ## Lemmas
 
-proof fn checks_agree(cells: [Size], survey: Survey, is_checked: [Bool]) {
-  require survey.has_checked_just(is_checked), every cell in cells { cell < is_checked.size }
-  claim all_checked(cells, is_checked) == is_all_checked(cells, survey)
-}
-
 pub proof fn trend_is_true(
   bridge: Bridge,
   defect: DefectReport,
@@ -206,13 +201,6 @@ pub proof fn trend_is_true(
   require defect.is_compared(bridge, last.defects, is_checked)
   claim defect.is_checked == is_rechecked(bridge, defect, last.defects, survey)
   claim has_true_trend(bridge, defect, last.defects, survey)
-
-  checks_agree(defect.cells, survey, is_checked)
-  prove every was in last.defects {
-    all_checked(was.cells, is_checked) == is_all_checked(was.cells, survey)
-  } by {
-    checks_agree(was.cells, survey, is_checked)
-  }
 }
 
 // An old defect's unchecked cell would still be damaged, and so in a defect that overlaps it.

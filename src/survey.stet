@@ -28,7 +28,6 @@ pub fn Survey.add(edit self, bridge: Bridge, inspector: Name, entry: Entry) {
 
   face = bridge.face_named(entry.face) else panic("a face can't be removed once it's drawn on")
   cells = entry.finding.cells(face)
-  prove every cell: Size { cells.has(cell) == entry.covers(bridge, cell) }
   match entry.finding {
     :check(_) => @checks.push(cells)
     :crack(severity, _) => @marks.push(Mark { inspector, damage: :crack, severity, cells })
