@@ -13,6 +13,9 @@ SPEC.md is a brief, so these were decided here. The railway should confirm them.
 4. **How long is a crack?** The columns and rows that it passes through, less one. That lets a second,
    slightly different drawing add only the rows or columns that are new. It overstates a diagonal
    by up to 41%, and a crack that doubles back is counted only as far as it reaches.
+5. **What if an old defect is now drawn as separate pieces?** Each is compared with the whole of the
+   old one. So once it's all checked, two patches of 6 cells where there was one of 9 are both
+   `improved`, though there's more rust. The member's grade does count all 12.
 
 ## Rules that must always hold
 1. Damage that two of us marked counts once, at the worse severity.

@@ -264,3 +264,17 @@ test "a patch that has spread isn't improved because a larger one beside it was 
   expect lines_of(page, "DEFECT")
     == ["rust@web:0,0 severity=2 size=2 at=web:0,0:1,0 by=ann trend=worse was=2/1,2/9"]
 }
+
+// NOTES.md asks the railway whether this is what it wants.
+test "each piece of a defect that has split is compared with the whole of it" {
+  page = page_after([
+    "ann RUST 1 r web 2 2,0:4,2",
+    "ann CLOSE 1",
+    "ann CHECK 2 c web 0,0:7,3",
+    "ann RUST 2 r web 2 0,0:2,1 4,0:6,1",
+  ])
+  expect lines_of(page, "DEFECT") == [
+    "rust@web:0,0 severity=2 size=6 at=web:0,0:2,1 by=ann trend=improved was=2/9",
+    "rust@web:4,0 severity=2 size=6 at=web:4,0:6,1 by=ann trend=improved was=2/9",
+  ]
+}
