@@ -98,26 +98,57 @@ With a million cells and 600 entries, a change reached the sheet in under 0.1 s 
 70 MB. The worst cases that were tried, such as 250,000 separate defects, took up to 2.5 s and 800 MB.
 
 ## What's proved
-The proofs are about the sheet as it's worked out from the cells that each entry covers.
-- A cell that several people marked takes the worst of their severities, and marks never add up. The
-  sheet shows it as at least that bad.
+These hold for every bridge. They follow a write from the saved entries to the sheet, and stop before
+the sheet is turned into lines of text. They take the store's word for how its tables behave.
+
+**Entries** (src/state.stet)
+- An entry is saved as it was sent, and stays so until it's withdrawn. A withdrawn one never comes back,
+  and a closed inspection's never change.
 - Nothing that one inspector sends adds, alters or removes another's entries, and a withdrawal removes
   only the entry that it names.
-- A cell counts as checked exactly when a check covers it, and only then gets the character for sound.
-  An unchecked cell is at least as damaged as it was last time.
-- A member with an unchecked cell is never sound or improved, and never has the best grade or a better
-  one than its last.
-- Two cells with the same kind of damage that the joins link are in the same defect.
-- Given a member's defects, its grade is the worst of the table's rows that apply, or worse until it's
-  all checked. More or worse defects never make the table give a better grade.
+- A new entry for the open inspection is accepted if it's found to be on its face and within the quota.
+  Working those two out is only tested, and so is accepting a withdrawal.
+- The sheet is made from all of the open inspection's saved entries, and no others. Each covers just
+  the cells in its areas, or nearest to its lines.
+- Each change to the entries or the inspection has a later revision.
 
-Two rules are checked on every write, which isn't saved if it breaks one: an entry stays as it was
-drawn until it's withdrawn, and a closed inspection's entries never change.
+**Damage** (src/sheet.stet)
+- A cell counts as checked exactly when a check covers it. It shows damage exactly when someone has
+  marked it, or it was damaged last time and is unchecked. Only a checked cell with no damage gets the
+  character for sound.
+- Each damaged cell is in exactly one defect of that kind. Two share a defect exactly when a chain of
+  such cells links them, each touching the next on a face or across a join. Reading which cells meet
+  from the file's `joins` is only tested.
+- A defect has just the worst severity of the marks and the unchecked old damage in it. Rust's size
+  counts each of its cells once.
+- A defect is `same` or `improved` only if checks cover all of it, and all of each old defect that it
+  overlaps or touches. It's `worse` exactly when it's larger or more severe than one of those.
+  Measuring a crack's length is only tested.
+- An old defect is `GONE` exactly when checks cover all of it, and there's no such damage on or beside it.
 
-The rest is only tested, much of it against a slow model. That includes signing in, turning shapes,
-members and joins into cells, grouping cells within a face, measuring defects, matching them to
-members and to the last inspection, which rows of the table apply, saving and reloading the last
-inspection, and the text of the sheet. Simulations test that confirmed writes survive crashes, and
-that tablets end up with the same sheet. Overflow and indexes are checked at run time. If that ever
-fails while the sheet is being worked out, the server stops, so that no tablet goes on watching a
-stale one.
+**Members** (src/sheet.stet)
+- A member is `damaged` exactly when one of its cells shows damage. Otherwise it's `sound` exactly when
+  they're all checked.
+- Its grade is the worst that the table gives for the defects that reach it and the share of its cells
+  that show damage. Until it's all checked, it keeps its last grade if that's worse. More or worse
+  defects never make the table give a better grade. Reading the table from the file is only tested.
+- A member with an unchecked cell is never `same` or `improved`, and never has the best grade.
+
+**Closing** (src/state.stet)
+- Only a lead can close the open inspection, and a lead isn't refused.
+- The next inspection starts from just the damage that the sheet showed, checked or not, and from each
+  member's grade. A member that had none keeps its last. Nothing but closing changes those. Carrying
+  them over an edit of the bridge's file is only tested.
+
+### Checked as it runs
+A write isn't saved if it would put an entry or damage on a face whose size hasn't been recorded, or
+change such a record. Overflow, indexes and the size of each face's saved damage are checked too, and
+the proofs don't cover a call in which one of those fails. If that happens while the sheet is being
+redrawn, the server stops, so that no tablet goes on watching a stale one.
+
+### Only tested
+A slow model checks the whole text of the sheet through random inspections of one small bridge, and a
+watching tablet's copy of it. That's what covers a defect's id, bounds, `by` and `was`, the numbers on a
+`GONE` line, and a member's count of checked cells. Examples cover signing in, parsing requests, the
+listings, and refusing a bridge's file that doesn't fit the saved data. Simulations test that confirmed
+writes survive crashes, and that tablets which act at once end up with the same sheet.
