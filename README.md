@@ -114,8 +114,8 @@ the sheet is turned into lines of text. They take the store's word for how its t
 
 **Damage** (src/sheet.stet)
 - A cell counts as checked exactly when a check covers it. It shows damage exactly when someone has
-  marked it, or it was damaged last time and is unchecked. Only a checked cell with no damage gets the
-  character for sound.
+  marked it, or it was damaged last time and is unchecked. The character for sound is chosen only for
+  a checked cell with no damage, though putting it in its place in a `ROW` is only tested.
 - Each damaged cell is in exactly one defect of that kind. Two share a defect exactly when a chain of
   such cells links them, each touching the next on a face or across a join. Reading which cells meet
   from the file's `joins` is only tested.
@@ -137,8 +137,8 @@ the sheet is turned into lines of text. They take the store's word for how its t
 **Closing** (src/state.stet)
 - Only a lead can close the open inspection, and a lead isn't refused.
 - The next inspection starts from just the damage that the sheet showed, checked or not, and from each
-  member's grade. A member that had none keeps its last. Nothing but closing changes those. Carrying
-  them over an edit of the bridge's file is only tested.
+  member's grade. A member that had none keeps its last. Those change only when an inspection opens.
+  Carrying them over an edit of the bridge's file is only tested.
 
 ### Checked as it runs
 A write isn't saved if it would put an entry or damage on a face whose size hasn't been recorded, or
@@ -149,6 +149,7 @@ redrawn, the server stops, so that no tablet goes on watching a stale one.
 ### Only tested
 A slow model checks the whole text of the sheet through random inspections of one small bridge, and a
 watching tablet's copy of it. That's what covers a defect's id, bounds, `by` and `was`, the numbers on a
-`GONE` line, and a member's count of checked cells. Examples cover signing in, parsing requests, the
-listings, and refusing a bridge's file that doesn't fit the saved data. Simulations test that confirmed
-writes survive crashes, and that tablets which act at once end up with the same sheet.
+`GONE` line, and a member's count of checked cells. Examples cover signing in, turning a line into the
+right write by the right inspector, the listings, and refusing a bridge's file that doesn't fit the saved
+data. Simulations test that confirmed writes survive crashes, and that tablets which act at once end up
+with the same sheet.
