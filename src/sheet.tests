@@ -129,6 +129,48 @@ test "a join that leads back to the same face doesn't shorten a crack" {
   expect lines_of(page, "DEFECT")[0].contains(" size=3 ")
 }
 
+// A box girder whose top meets both webs, and whose end plate meets all three.
+const box_json = """
+  \{
+    "name": "box",
+    "leads": ["ann"],
+    "members": [\{"name": "box", "kind": "main", "faces": [
+      \{"name": "left", "width": 20, "height": 5},
+      \{"name": "top", "width": 20, "height": 4},
+      \{"name": "right", "width": 20, "height": 5},
+      \{"name": "end", "width": 4, "height": 5}
+    ]}],
+    "joins": [
+      [\{"face": "left", "from": [0, 0], "to": [19, 0]}, \{"face": "top", "from": [0, 3], "to": [19, 3]}],
+      [\{"face": "right", "from": [0, 0], "to": [19, 0]}, \{"face": "top", "from": [0, 0], "to": [19, 0]}],
+      [\{"face": "left", "from": [19, 0], "to": [19, 4]}, \{"face": "end", "from": [0, 0], "to": [0, 4]}],
+      [\{"face": "right", "from": [19, 0], "to": [19, 4]}, \{"face": "end", "from": [3, 0], "to": [3, 4]}],
+      [\{"face": "top", "from": [19, 3], "to": [19, 0]}, \{"face": "end", "from": [0, 0], "to": [3, 0]}]
+    ],
+    "grades": ["A", "B", "C", "D"],
+    "table": [
+      \{"damage": "rust", "grade": "B"},
+      \{"damage": "crack", "grade": "C"},
+      \{"damage": "crack", "size": 12, "grade": "D"}
+    ]
+  }
+  """
+
+test "a crack that grows down a box girder's second web is longer, whatever closes the box's end" {
+  requests: List<Str> = [
+    "ann CRACK 1 a left 3 2,4 2,0",
+    "ann CRACK 1 b top 3 2,3 2,0",
+    "ann CRACK 1 c right 3 2,0",
+    "ann CLOSE 1",
+    "ann CRACK 2 c right 3 2,0 2,4",
+  ]
+  page = page_after(requests, read_bridge(box_json))
+  expect lines_of(page, "DEFECT") == [
+    "crack@left:2,0 severity=3 size=14 at=left:2,0:2,4+top:2,0:2,3+right:2,0:2,4 by=ann trend=worse was=3/10",
+  ]
+  expect lines_of(page, "MEMBER box") == ["damaged grade=D? checked=0/300 trend=worse was=C"]
+}
+
 // Returns the beam's line, once it has been checked all over and has these marks.
 fn checked_beam_with(marks: [Str]) -> Text {
   lines_of(page_after(marks + ["cy CHECK 1 c side 0,0:4,2"]), "MEMBER beam")[0]
