@@ -32,7 +32,9 @@ pub const bridge_json = """
 
 pub fn read_bridge(text: Str) -> Bridge { Bridge(json.decode_strict<BridgeFile>(text)) }
 
-pub fn sample_bridge() -> Bridge { read_bridge(bridge_json) }
+pub fn sample_file() -> BridgeFile { json.decode_strict<BridgeFile>(bridge_json) }
+
+pub fn sample_bridge() -> Bridge { Bridge(sample_file()) }
 
 // A tablet's copy of the sheet.
 pub data Tablet { lines: Map<Text, Text> = Map() }
