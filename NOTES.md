@@ -12,7 +12,11 @@ SPEC.md is a brief, so these were decided here. The railway should confirm them.
    counts toward the grade, for as many inspections as it takes someone to check it.
 4. **How long is a crack?** The columns and rows that it passes through, less one. That lets a second,
    slightly different drawing add only the rows or columns that are new. It overstates a diagonal
-   by up to 41%, and a crack that doubles back is counted only as far as it reaches.
+   by up to 41%. **A crack that doubles back is counted only as far as it reaches,** so one that grows
+   back alongside itself can stay `same`, and keep its grade. One that runs around a girder is counted
+   in full while it stays on one ring of faces. If it wanders onto the next ring, or an end plate, its
+   way down one side may count as doubling back on its way up the other. Counting every cell would
+   cure that, but would double a crack that two people drew a cell apart.
 5. **What if an old defect is now drawn as separate pieces?** Each is compared with the whole of the
    old one. So once it's all checked, two patches of 6 cells where there was one of 9 are both
    `improved`, though there's more rust. The member's grade does count all 12.

@@ -3,11 +3,11 @@
 //
 // A *lane* is a column or a row of a face. They're numbered too, each face's columns before its
 // rows. A lane that crosses a join continues as one of the other face's.
-import graph
 import ./bridge_file { BridgeFile, Edge, Join, Mistake }
 import ./grading { Grading }
 import ./grid { Area, Point, Side }
 import ./names { Name }
+import ./unfolding { Crossing, Unfolding }
 
 // These keep the sheet small enough to send to a tablet.
 pub const max_cells = 1_000_000
@@ -34,7 +34,7 @@ pub type Bridge {
   face_numbers: Map<Name, Size> = Map(),
   across: Map<Size, List<Size>> = Map(),  // The cells that each one touches across a join.
   lane_count: Size = 0,
-  joined_lanes: List<Size> = [],  // For each lane, a number that it shares with its continuations.
+  pub readonly unfolding: Unfolding = Unfolding(0, []),
 }
   // Each cell is on exactly one face.
   claim every i, face in @faces {
@@ -72,9 +72,9 @@ pub fn Bridge.new(file: BridgeFile) -> Bridge {
   var bridge = Bridge { name: file.name, leads: file.leads, grading: Grading(file) }
   for member in file.members { bridge.add_member(member) }
 
-  var lanes = graph.UnionFind.new()
-  for join in file.joins { bridge.add_join(join, edit lanes) }
-  bridge.joined_lanes = lanes.labels(bridge.lane_count)
+  var pairs = List<(Crossing, Crossing)>()
+  for join in file.joins { bridge.add_join(join, edit pairs) }
+  bridge.unfolding = Unfolding(bridge.lane_count, pairs)
   bridge
 }
 
@@ -117,16 +117,14 @@ fn Bridge.add_face(edit self, face: bridge_file.Face) {
   @members[@members.size - 1].end_cell = @cell_count
 }
 
-// One cell of an edge, and the lane that crosses the edge there.
-data Crossing { cell: Size, lane: Size }
-
 fn Bridge.crossings(self, edge: Edge) -> List<Crossing> {
   claim if succeeds {
     every crossing in result { crossing.cell < @cell_count }
   }
 
-  face = @face_named(edge.face)
+  number = @face_numbers.get(edge.face)
     else fail Mistake { reason: "a join names {edge.face}, which isn't a face" }
+  face = @faces[number]
   from = Point { x: edge.from.0, y: edge.from.1 }
   to = Point { x: edge.to.0, y: edge.to.1 }
   if not (face.has(from) and face.has(to)) {
@@ -137,13 +135,16 @@ fn Bridge.crossings(self, edge: Edge) -> List<Crossing> {
     fail Mistake { reason: "a join on {face.name} isn't two or more cells of one row or column" }
   }
 
+  is_row = from.x == to.x
   grid.line_between(from, to).map(point => Crossing {
+    face: number,
     cell: face.cell_at(point),
-    lane: if from.y == to.y { face.column_lane(point) } else { face.row_lane(point) },
+    lane: if is_row { face.row_lane(point) } else { face.column_lane(point) },
+    is_row,
   })
 }
 
-fn Bridge.add_join(edit self, join: Join, edit lanes: graph.UnionFind) {
+fn Bridge.add_join(edit self, join: Join, edit pairs: List<(Crossing, Crossing)>) {
   (near, far) = (@crossings(join.0), @crossings(join.1))
   if near.size != far.size {
     fail Mistake {
@@ -152,7 +153,7 @@ fn Bridge.add_join(edit self, join: Join, edit lanes: graph.UnionFind) {
   }
 
   for i in 0..near.size {
-    _ = lanes.union(near[i].lane, far[i].lane)
+    pairs.push((near[i], far[i]))
 
     // Cells touch diagonally across a join, as they do within a face.
     for j in max(i - 1, 0)..min(i + 2, far.size) { @link(near[i].cell, far[j].cell) }
@@ -264,9 +265,6 @@ pub fn Face.add_cells(self, area: Area, edit cells: List<Size>) {
     }
   }
 }
-
-// Lanes that continue one another across joins all give the same number.
-pub fn Bridge.joined_lane(self, lane: Size) -> Size { @joined_lanes[lane] }
 
 pub fn Member.cell_count(self) -> Int { @end_cell - @first_cell }
 
