@@ -97,6 +97,21 @@ test "cracks are joined only where they touch across the corner" {
   expect lines_of(page, "DEFECT").size == defect_count
 }
 
+test "a crack that slants around a corner is one crack, even where one join ends and the next begins" {
+  halves = bridge_json.replace(
+    `[7, 3]}, {"face": "flange", "from": [0, 0], "to": [7, 0]}]`,
+    `[3, 3]}, {"face": "flange", "from": [0, 0], "to": [3, 0]}],`
+      + `[{"face": "web", "from": [4, 3], "to": [7, 3]}, {"face": "flange", "from": [4, 0], "to": [7, 0]}]`,
+  )
+  page = page_after(
+    ["ann CRACK 1 k web 3 2,2 3,3", "bob CRACK 1 k flange 3 4,0 5,1"],
+    read_bridge(each(Text(bridge_json), halves)),
+  )
+  expect lines_of(page, "DEFECT")
+    == ["crack@web:2,2 severity=3 size=7 at=web:2,2:3,3+flange:4,0:5,1 by=ann,bob trend=new was=-"]
+  expect lines_of(page, "MEMBER girder")[0].contains(" grade=D? ")
+}
+
 test "a join can run backward, and meet the middle of another member's face" {
   on_web: List<Str> = ["ann RUST 1 r web 1 5,0"]
   expect lines_of(page_after(on_web + ["bob RUST 1 r side 1 4,0"]), "DEFECT").size == 2
