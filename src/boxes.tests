@@ -185,3 +185,32 @@ test "a crack is never shorter for having grown" (seed: u64) {
     length = solid.crack_length(cells)
   }
 }
+
+// A cell's middle is odd along the two axes of its side, and even along the third.
+fn corners_of(middle: Place) -> List<Place> {
+  var corners: List<Place> = [middle]
+  for axis in 0..3 {
+    if middle[axis] % 2 == 0 { continue }
+    corners = corners.flat_map(
+      place => List<Place>() + [moved(place, unit(axis), -1), moved(place, unit(axis), 1)]
+    )
+  }
+
+  corners
+}
+
+test "two cells touch exactly when they share a corner, however the box is cut into faces" (
+  seed: u64,
+) {
+  var rng = random.new(seed)
+  solid = random_solid(edit rng)
+  var cells_at = Map<Place, List<Size>>()
+  for cell, middle in solid.middles {
+    for corner in corners_of(middle) { cells_at.get_or_insert(corner, []).push(cell) }
+  }
+
+  for cell, middle in solid.middles {
+    sharing = corners_of(middle).flat_map(corner => cells_at[corner])
+    expect Set.of(solid.bridge.neighbors(cell)).keys().sorted() == Set.of(sharing).keys().sorted()
+  }
+}
