@@ -42,7 +42,8 @@ Bob's tablet prints:
 examples/mill-lane.json shows each part. A name has 1 to 40 letters, digits, `-` or `_`.
 - `members` have a `kind`, and `faces` that are grids of equal cells. `0,0` is the top left.
 - `joins` are pairs of equally long stretches of a row or a column, whose cells meet in order from
-  `from` to `to`. A stretch may be in the middle of a face, where another member abuts it.
+  `from` to `to`. A stretch has at least two cells, and may be in the middle of a face, where another
+  member abuts it. Cells also touch diagonally across a join, including just past its ends.
 - `grades` go from best to worst. A member with no damage gets the first.
 - `table` has the railway's rows. One applies if the member (of that `kind`, if it's given) has a
   defect of that `damage` with at least that `severity` and `size`, and at least that `percent` of its

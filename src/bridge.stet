@@ -75,6 +75,7 @@ pub fn Bridge.new(file: BridgeFile) -> Bridge {
   var pairs = List<(Crossing, Crossing)>()
   for join in file.joins { bridge.add_join(join, edit pairs) }
   bridge.unfolding = Unfolding(bridge.lane_count, pairs)
+  bridge.link_past_ends(file.joins, pairs)
   bridge
 }
 
@@ -144,7 +145,13 @@ fn Bridge.crossings(self, edge: Edge) -> List<Crossing> {
   })
 }
 
+spec fn Bridge.has_cells_of(self, pairs: [(Crossing, Crossing)]) -> Bool {
+  every pair in pairs { pair.0.cell < @cell_count and pair.1.cell < @cell_count }
+}
+
 fn Bridge.add_join(edit self, join: Join, edit pairs: List<(Crossing, Crossing)>) {
+  claim if (old self).has_cells_of(old pairs) { @has_cells_of(pairs) }
+
   (near, far) = (@crossings(join.0), @crossings(join.1))
   if near.size != far.size {
     fail Mistake {
@@ -158,6 +165,54 @@ fn Bridge.add_join(edit self, join: Join, edit pairs: List<(Crossing, Crossing)>
     // Cells touch diagonally across a join, as they do within a face.
     for j in max(i - 1, 0)..min(i + 2, far.size) { @link(near[i].cell, far[j].cell) }
   }
+}
+
+// By a cell and one of its lanes, the cells that it faces where that lane crosses a join.
+type Facing = Map<(Size, Size), List<Size>>
+
+// A cell at the end of a join also touches, at a corner, the one just past that end on the other
+// side. That may be on a third face, so all the joins have to be known.
+fn Bridge.link_past_ends(edit self, joins: [Join], pairs: [(Crossing, Crossing)]) {
+  proved require @has_cells_of(pairs)
+
+  var facing = Facing()
+  for (near, far) in pairs {
+    invariant every _, cells in facing {
+      every cell in cells { cell < @cell_count }
+    }
+
+    facing.get_or_insert((near.cell, near.lane), []).push(far.cell)
+    facing.get_or_insert((far.cell, far.lane), []).push(near.cell)
+  }
+
+  for (a, b) in joins {
+    for (near, far) in [
+      (a, b),
+      (b, a),
+      (a.reversed(), b.reversed()),
+      (b.reversed(), a.reversed()),
+    ] {
+      last = @crossings(near).last() else panic("an edge has cells")
+      for cell in @cells_past(far, facing) { @link(last.cell, cell) }
+    }
+  }
+}
+
+// The cells that come next if an edge is followed past its end, on its own face or across a join.
+fn Bridge.cells_past(self, edge: Edge, facing: Facing) -> List<Size> {
+  proved require every _, cells in facing {
+    every cell in cells { cell < @cell_count }
+  }
+
+  claim every cell in result { cell < @cell_count }
+
+  face = @face_named(edge.face) else panic("its join has been checked")
+  last = Point { x: edge.to.0, y: edge.to.1 }
+  (x, y) = (last.x + (last.x - edge.from.0).sign(), last.y + (last.y - edge.from.1).sign())
+  if 0 <= x < face.width and 0 <= y < face.height { return [face.cell_at(Point { x, y })] }
+
+  lane = if y == last.y { face.row_lane(last) } else { face.column_lane(last) }
+  facing.get((face.cell_at(last), lane)) else []
 }
 
 fn Bridge.link(edit self, a: Size, b: Size) {

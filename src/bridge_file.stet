@@ -25,6 +25,8 @@ pub type Join = (Edge, Edge)
 // A stretch of one row or column. It can be in the middle of a face, where another member abuts.
 pub data Edge is Json { face: Name, from: (Coordinate, Coordinate), to: (Coordinate, Coordinate) }
 
+pub fn Edge.reversed(self) -> Edge { Edge { ..self, from: @to, to: @from } }
+
 pub type Percent = Int where 0 <= it <= 100
 
 // A row of the grading table. Each number is the least that it applies to.

@@ -39,7 +39,7 @@ fn is_close(a: Int, b: Int) -> Bool { (a - b).abs() <= 1 }
 fn crosses(a: Cell, b: Cell) -> Bool {
   match (a.face, b.face) {
     (:web, :flange) => a.y == 3 and b.y == 0 and is_close(a.x, b.x)
-    (:web, :side) => a.x == 5 and a.y <= 2 and b.x == 4 and is_close(a.y, 2 - b.y)
+    (:web, :side) => a.x == 5 and b.x == 4 and is_close(a.y, 2 - b.y)
     else => false
   }
 }
