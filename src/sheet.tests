@@ -322,16 +322,16 @@ test "a patch that has spread isn't improved because a larger one beside it was 
     == ["rust@web:0,0 severity=2 size=2 at=web:0,0:1,0 by=ann trend=worse was=2/1,2/9"]
 }
 
-// NOTES.md asks the railway whether this is what it wants.
-test "each piece of a defect that has split is compared with the whole of it" {
+test "the pieces of a defect that has split are compared with it together" {
+  (second_piece, trend) = each(("4,0:6,1", "worse"), ("4,0:6,0", "same"), ("4,0:5,0", "improved"))
   page = page_after([
     "ann RUST 1 r web 2 2,0:4,2",
     "ann CLOSE 1",
     "ann CHECK 2 c web 0,0:7,3",
-    "ann RUST 2 r web 2 0,0:2,1 4,0:6,1",
+    "ann RUST 2 r web 2 0,0:2,1 {second_piece}",
   ])
-  expect lines_of(page, "DEFECT") == [
-    "rust@web:0,0 severity=2 size=6 at=web:0,0:2,1 by=ann trend=improved was=2/9",
-    "rust@web:4,0 severity=2 size=6 at=web:4,0:6,1 by=ann trend=improved was=2/9",
-  ]
+  defects = lines_of(page, "DEFECT")
+  expect defects.size == 2
+  expect defects[0] == "rust@web:0,0 severity=2 size=6 at=web:0,0:2,1 by=ann trend={trend} was=2/9"
+  expect defects[1].ends_with(" at=web:{second_piece} by=ann trend={trend} was=2/9")
 }
