@@ -41,6 +41,12 @@ pub spec fn all_checked(cells: [Size], is_checked: [Bool]) -> Bool {
   every cell in cells { is_checked.get(cell) == some(true) }
 }
 
+// The total size of the defects that overlap or touch an old one. They're all of its kind.
+pub spec fn size_now(bridge: Bridge, was: Defect, now: [DefectReport]) -> Int {
+  opaque
+  now.sum(report => if bridge.meet(was.cells, report.cells) { report.extent.size } else { 0 })
+}
+
 pub spec fn Measure.is_of(self, bridge: Bridge, damage: Damage, defect: Defect) -> Bool {
   @severity == defect.severity and @size == Extent(bridge, damage, defect.cells).size
 }

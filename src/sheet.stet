@@ -7,7 +7,7 @@ import ./entries { Damage }
 import ./layer { Layer }
 import ./member_reports { Evidence, is_compared, is_graded, is_labeled, report_members }
 import ./sheet_rules {
-  counts_once, flatters_none, invents_nothing, lists_gone, shows_all, tells_trends,
+  counts_once, flatters_none, hides_no_growth, invents_nothing, lists_gone, shows_all, tells_trends,
 }
 import ./survey { Level, Survey }
 
@@ -22,6 +22,10 @@ pub data Sheet {
 
 spec fn Sheet.evidence(self) -> Evidence {
   Evidence { is_checked: @is_checked, cracks: @cracks, rust: @rust, defects: @defects }
+}
+
+spec fn Sheet.defects_of(self, damage: Damage) -> [DefectReport] {
+  @defects.filter(defect => defect.damage == damage)
 }
 
 pub fn Sheet.new(bridge: Bridge, last: Baseline, survey: Survey) -> Sheet {
@@ -39,6 +43,8 @@ pub fn Sheet.new(bridge: Bridge, last: Baseline, survey: Survey) -> Sheet {
   spec old_rust = Layer(bridge, last.rust).defects
   claim flatters_none(bridge, result.defects, :crack, old_cracks, survey)
   claim flatters_none(bridge, result.defects, :rust, old_rust, survey)
+  claim hides_no_growth(bridge, result.defects_of(:crack), :crack, old_cracks)
+  claim hides_no_growth(bridge, result.defects_of(:rust), :rust, old_rust)
   claim tells_trends(bridge, result.defects, :crack, old_cracks, survey)
   claim tells_trends(bridge, result.defects, :rust, old_rust, survey)
   claim lists_gone(bridge, result.cracks, result.gone, :crack, old_cracks, survey)
@@ -107,6 +113,7 @@ fn merge(
   claim every report in result.1.gone { report.damage == damage }
   spec earlier = Layer(bridge, last).defects
   claim flatters_none(bridge, result.1.standing, damage, earlier, survey)
+  claim hides_no_growth(bridge, result.1.standing, damage, earlier)
   claim tells_trends(bridge, result.1.standing, damage, earlier, survey)
   claim lists_gone(bridge, result.0, result.1.gone, damage, earlier, survey)
 

@@ -1,7 +1,7 @@
 // The terms in which sheet.stet makes its claims about damage. Each is about one kind. `shown` is
 // the sheet's level for each cell, `last` is the last inspection's, and `earlier` has its defects.
 import ./bridge { Bridge, touching_is_mutual }
-import ./defect_reports { all_checked, DefectReport, is_gone }
+import ./defect_reports { all_checked, DefectReport, is_gone, size_now }
 import ./entries { Damage }
 import ./extent { Extent }
 import ./layer { Defect, Layer, is_ascending, is_one_piece, is_whole }
@@ -110,6 +110,23 @@ pub spec fn is_rechecked(
   opaque
   is_all_checked(defect.cells, survey) and every was in earlier {
     if bridge.meet(was.cells, defect.cells) { is_all_checked(was.cells, survey) }
+  }
+}
+
+// **No growth is hidden.** A defect is never `same` or `improved` beside an old one that has more
+// damage on and around it than it had, however many pieces that's drawn in.
+pub spec fn hides_no_growth(
+  bridge: Bridge,
+  of_kind: [DefectReport],
+  damage: Damage,
+  earlier: [Defect],
+) -> Bool {
+  every defect in of_kind {
+    every was in earlier {
+      if defect.trend() is :same | :improved and bridge.meet(was.cells, defect.cells) {
+        size_now(bridge, was, of_kind) <= Extent(bridge, damage, was.cells).size
+      }
+    }
   }
 }
 
