@@ -17,9 +17,9 @@ SPEC.md is a brief, so these were decided here. The railway should confirm them.
    in full while it stays on one ring of faces. If it wanders onto the next ring, or an end plate, its
    way down one side may count as doubling back on its way up the other. Counting every cell would
    cure that, but would double a crack that two people drew a cell apart.
-5. **What if an old defect is now drawn as separate pieces?** Each is compared with the whole of the
-   old one. So once it's all checked, two patches of 6 cells where there was one of 9 are both
-   `improved`, though there's more rust. The member's grade does count all 12.
+5. **What if an old defect is now drawn as separate pieces?** Their sizes are added up, so two patches
+   of 6 cells where there was one of 9 are both `worse`. That errs toward alarm: the two halves of a
+   wide or hooked crack can measure more than the whole did, and so be `worse` after a partial repair.
 
 ## Rules that must always hold
 1. Damage that two of us marked counts once, at the worse severity.
@@ -34,8 +34,8 @@ SPEC.md is a brief, so these were decided here. The railway should confirm them.
 - A defect that spans several members counts against each of them with its whole size and severity.
 - While any cell of an old defect is unchecked, whatever is drawn touching that cell keeps at least the
   old severity.
-- A defect that overlaps or touches several old ones is `worse` if it's larger or more severe than any
-  one of them.
+- A defect that overlaps or touches several old ones is `worse` if it has outgrown any one of them, in
+  size or severity.
 - A member's trend compares only grades. Its defects' lines show growth within a grade.
 - A member's grade can improve only if all of it is checked within one inspection.
 - A defect's id is its first cell, so it changes when the defect grows up or to the left.

@@ -86,7 +86,8 @@ which close the connection as `unknown` does: `hello` and `token` (not signed in
 
 Until all of a member is checked, its grade ends in `?`, and is never better than its last. It's just
 `?` if it would be the best grade. A `trend` is `new`, `worse`, `unchecked`, `same` or `improved`, and
-the last two need every cell concerned to be checked.
+the last two need every cell concerned to be checked. If an old defect is now in several pieces, each
+one's trend goes by their total size.
 
 After `WATCH`, `UPDATE n` and n lines can arrive before any reply, but never inside one. Each line
 replaces the one with its key, and `DROP key` removes one. A slow tablet skips revisions. Its copy
@@ -123,8 +124,8 @@ the sheet is turned into lines of text. They take the store's word for how its t
 - A defect has just the worst severity of the marks and the unchecked old damage in it. Rust's size
   counts each of its cells once.
 - A defect is `same` or `improved` only if checks cover all of it, and all of each old defect that it
-  overlaps or touches. It's `worse` exactly when it's larger or more severe than one of those.
-  Measuring a crack's length is only tested.
+  overlaps or touches. It's `worse` exactly when it's more severe than one of those, or the defects
+  now on and beside one of those add up to more than it did. Measuring a crack's length is only tested.
 - An old defect is `GONE` exactly when checks cover all of it, and there's no such damage on or beside it.
 
 **Members** (src/sheet.stet)

@@ -7,7 +7,8 @@ import ./layer { Defect, Layer }
 import ./names { Name }
 import ./survey { Mark }
 
-pub data Measure { severity: Severity, size: Int }
+// One of the last inspection's defects. `size_now` is the total of those that overlap or touch it.
+pub data Earlier { severity: Severity, size: Int, size_now: Int }
 
 pub data DefectReport {
   damage: Damage,
@@ -17,7 +18,7 @@ pub data DefectReport {
   extent: Extent,
   is_checked: Bool,  // Whether all of it has been checked, and all of each defect in `earlier`.
   inspectors: List<Name> = [],
-  earlier: List<Measure> = [],  // The last inspection's defects that it overlaps or touches.
+  earlier: List<Earlier> = [],  // The last inspection's defects that it overlaps or touches.
 }
 
 // `gone` has the last inspection's defects that nothing overlaps or touches now.
@@ -47,8 +48,16 @@ pub spec fn size_now(bridge: Bridge, was: Defect, now: [DefectReport]) -> Int {
   now.sum(report => if bridge.meet(was.cells, report.cells) { report.extent.size } else { 0 })
 }
 
-pub spec fn Measure.is_of(self, bridge: Bridge, damage: Damage, defect: Defect) -> Bool {
-  @severity == defect.severity and @size == Extent(bridge, damage, defect.cells).size
+pub spec fn Earlier.is_of(
+  self,
+  bridge: Bridge,
+  damage: Damage,
+  was: Defect,
+  now: [DefectReport],
+) -> Bool {
+  @severity == was.severity
+    and @size == Extent(bridge, damage, was.cells).size
+    and @size_now == size_now(bridge, was, now)
 }
 
 // Whether `earlier` and `is_checked` take account of each of these old defects that it overlaps or
@@ -57,17 +66,18 @@ pub spec fn DefectReport.is_compared(
   self,
   bridge: Bridge,
   last: [Defect],
+  now: [DefectReport],
   is_checked: [Bool],
 ) -> Bool {
   opaque
   (every was in last {
     if bridge.meet(was.cells, @cells) {
-      any measure in @earlier { measure.is_of(bridge, @damage, was) }
+      any earlier in @earlier { earlier.is_of(bridge, @damage, was, now) }
     }
   })
-    and (every measure in @earlier {
+    and (every earlier in @earlier {
       any was in last {
-        bridge.meet(was.cells, @cells) and measure.is_of(bridge, @damage, was)
+        bridge.meet(was.cells, @cells) and earlier.is_of(bridge, @damage, was, now)
       }
     })
     and @is_checked
@@ -94,7 +104,10 @@ pub fn compare(
     report.describes(bridge, damage, now.defects[number])
   }
 
-  claim every report in result.standing { report.is_compared(bridge, last.defects, is_checked) }
+  claim every report in result.standing {
+    report.is_compared(bridge, last.defects, result.standing, is_checked)
+  }
+
   claim every report in result.gone {
     any was in last.defects {
       report.describes(bridge, damage, was) and is_gone(bridge, was, now)
@@ -110,6 +123,7 @@ pub fn compare(
     standing: now.defects.map(defect => describe(bridge, damage, defect, is_checked)),
   }
 
+  spec described = comparison.standing
   for mark in marks {
     invariant every report in comparison.standing {
       report.earlier.is_empty() and report.is_checked == all_checked(report.cells, is_checked)
@@ -128,7 +142,7 @@ pub fn compare(
     }
 
     invariant every report in comparison.standing {
-      report.is_compared(bridge, last.defects[..done], is_checked)
+      report.is_compared(bridge, last.defects[..done], described, is_checked)
     }
 
     invariant every report in comparison.gone {
@@ -144,22 +158,40 @@ pub fn compare(
 
     before = describe(bridge, damage, defect, is_checked)
     successors = now.defects_near(bridge, defect.cells)
+    earlier = Earlier {
+      severity: before.severity,
+      size: before.extent.size,
+      size_now: successors.keys().sum(number => comparison.standing[number].extent.size),
+    }
+
+    prove earlier.size_now == size_now(bridge, defect, described) by {
+      total_is_size_now(bridge, defect, comparison.standing, successors.keys(), now.defects.size)
+      same_size_now(bridge, defect, comparison.standing, described)
+    }
+
     for number in successors {
       invariant every n, report in comparison.standing {
         report.describes(bridge, damage, now.defects[n])
           and report.is_compared(
             bridge,
             last.defects[..if _rest.has(n) { done } else { done + 1 }],
+            described,
             is_checked,
           )
       }
 
       edit successor = comparison.standing[number]
-      successor.earlier.push(before.measure())
+      successor.earlier.push(earlier)
       successor.is_checked = successor.is_checked and before.is_checked
     }
 
     if successors.is_empty() { comparison.gone.push(before) }
+  }
+
+  prove every was in last.defects {
+    size_now(bridge, was, comparison.standing) == size_now(bridge, was, described)
+  } by {
+    same_size_now(bridge, was, comparison.standing, described)
   }
 
   comparison
@@ -180,18 +212,64 @@ fn describe(bridge: Bridge, damage: Damage, defect: Defect, is_checked: [Bool]) 
   }
 }
 
-pub fn DefectReport.measure(self) -> Measure { Measure { severity: @severity, size: @extent.size } }
-
-// One that has grown out of several is worse if it's worse than any of them, in either way.
+// One that has grown out of several is worse if it's worse than any of them, in either way. The
+// pieces of one that has split are measured together.
 pub fn DefectReport.trend(self) -> Trend {
   // Good news needs a full check, and a defect that has grown in no way.
   claim if result is :same | :improved {
-    @is_checked and every was in @earlier { @severity <= was.severity and @extent.size <= was.size }
+    @is_checked and every was in @earlier { @severity <= was.severity and was.size_now <= was.size }
   }
 
-  now = @measure()
   if @earlier.is_empty() { return :new }
-  if @earlier.any(was => now.severity > was.severity or now.size > was.size) { return :worse }
+  if @earlier.any(was => @severity > was.severity or was.size_now > was.size) { return :worse }
   if not @is_checked { return :unchecked }
-  if @earlier.has(now) { :same } else { :improved }
+  if @earlier.any(was => @severity == was.severity and was.size_now == was.size) {
+    :same
+  } else {
+    :improved
+  }
+}
+
+// ## Lemmas
+
+proof fn same_size_now(bridge: Bridge, was: Defect, these: [DefectReport], those: [DefectReport]) {
+  require these.size == those.size
+  require every i, report in these {
+    report.cells == those[i].cells and report.extent.size == those[i].extent.size
+  }
+
+  claim size_now(bridge, was, these) == size_now(bridge, was, those)
+
+  if these.size > 0 {
+    same_size_now(bridge, was, these[..these.size - 1], those[..those.size - 1])
+  }
+}
+
+spec fn size_at(now: [DefectReport], number: Int) -> Int { now.get(number)?.extent.size else 0 }
+
+// Adding up those of the first `count` defects that touch an old one, in any order, gives their
+// share of its size now.
+proof fn total_is_size_now(
+  bridge: Bridge,
+  was: Defect,
+  now: [DefectReport],
+  touching: [Size],
+  count: Int,
+) {
+  require 0 <= count <= now.size and touching.all_distinct(number => number)
+  require every number: Size {
+    touching.has(number) == (number < count and bridge.meet(was.cells, now[number].cells))
+  }
+
+  claim touching.sum(number => size_at(now, number)) == size_now(bridge, was, now[..count])
+
+  if count > 0 {
+    if touching.find_where(number => number == count - 1) is some(at) {
+      distinct_without(touching, at, number => number)
+      sum_without(touching, at, number => size_at(now, number))
+      total_is_size_now(bridge, was, now, touching.without(at), count - 1)
+    } else {
+      total_is_size_now(bridge, was, now, touching, count - 1)
+    }
+  }
 }

@@ -8,7 +8,7 @@ import ./unfolding { Strip }
 pub data Part { face: Size, bounds: Area }
 
 // The size of rust is its area, and that of a crack is its length, both in cells.
-pub data Extent { size: Int, parts: List<Part> }
+pub data Extent { size: Size, parts: List<Part> }
 
 // Whether it has a part on each face that has one of these cells, and on no other.
 pub spec fn Extent.lies_on(self, bridge: Bridge, cells: [Size]) -> Bool {

@@ -177,17 +177,25 @@ fn listed(words: [Text]) -> Text {
   if words.is_empty() { "-" } else { words.join(",") }
 }
 
-fn Model.defect_line(self, blob: Blob) -> Text {
+fn Blob.size_now(self, blobs: [Blob]) -> Int {
+  blobs.filter(blob => @touches(blob)).sum(blob => blob.size())
+}
+
+fn Model.defect_line(self, blob: Blob, blobs: [Blob]) -> Text {
   earlier = @last.filter(other => other.touches(blob))
   trend = if earlier.is_empty() {
     "new"
-  } else if earlier.any(other => other.severity < blob.severity or other.size() < blob.size()) {
+  } else if earlier.any(
+    other => other.severity < blob.severity or other.size() < other.size_now(blobs)
+  ) {
     "worse"
   } else if not (blob.cells + earlier.flat_map(other => other.cells)).all(
     cell => @is_checked(cell)
   ) {
     "unchecked"
-  } else if earlier.all(other => other.severity > blob.severity or other.size() > blob.size()) {
+  } else if earlier.all(
+    other => other.severity > blob.severity or other.size() > other.size_now(blobs)
+  ) {
     "improved"
   } else {
     "same"
@@ -216,7 +224,7 @@ fn Model.lines(self) -> List<Text> {
   blobs = @blobs()
   var lines = ["girder", "beam"].map(member => @member_line(member, blobs))
   lines.push("INSPECTION {@inspection} revision={@revision}")
-  lines += blobs.map(blob => @defect_line(blob))
+  lines += blobs.map(blob => @defect_line(blob, blobs))
   lines += @last
     .filter(was => not blobs.any(blob => blob.touches(was)))
     .map(was => "GONE {was.text()}")

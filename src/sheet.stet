@@ -7,7 +7,8 @@ import ./entries { Damage }
 import ./layer { Layer }
 import ./member_reports { Evidence, is_compared, is_graded, is_labeled, report_members }
 import ./sheet_rules {
-  counts_once, flatters_none, hides_no_growth, invents_nothing, lists_gone, shows_all, tells_trends,
+  counts_once, flatters_none, hides_no_growth, invents_nothing, lists_gone, only, shows_all,
+  tells_trends,
 }
 import ./survey { Level, Survey }
 
@@ -22,10 +23,6 @@ pub data Sheet {
 
 spec fn Sheet.evidence(self) -> Evidence {
   Evidence { is_checked: @is_checked, cracks: @cracks, rust: @rust, defects: @defects }
-}
-
-spec fn Sheet.defects_of(self, damage: Damage) -> [DefectReport] {
-  @defects.filter(defect => defect.damage == damage)
 }
 
 pub fn Sheet.new(bridge: Bridge, last: Baseline, survey: Survey) -> Sheet {
@@ -43,10 +40,10 @@ pub fn Sheet.new(bridge: Bridge, last: Baseline, survey: Survey) -> Sheet {
   spec old_rust = Layer(bridge, last.rust).defects
   claim flatters_none(bridge, result.defects, :crack, old_cracks, survey)
   claim flatters_none(bridge, result.defects, :rust, old_rust, survey)
-  claim hides_no_growth(bridge, result.defects_of(:crack), :crack, old_cracks)
-  claim hides_no_growth(bridge, result.defects_of(:rust), :rust, old_rust)
-  claim tells_trends(bridge, result.defects, :crack, old_cracks, survey)
-  claim tells_trends(bridge, result.defects, :rust, old_rust, survey)
+  claim hides_no_growth(bridge, only(:crack, result.defects), :crack, old_cracks)
+  claim hides_no_growth(bridge, only(:rust, result.defects), :rust, old_rust)
+  claim tells_trends(bridge, only(:crack, result.defects), old_cracks, survey)
+  claim tells_trends(bridge, only(:rust, result.defects), old_rust, survey)
   claim lists_gone(bridge, result.cracks, result.gone, :crack, old_cracks, survey)
   claim lists_gone(bridge, result.rust, result.gone, :rust, old_rust, survey)
 
@@ -76,6 +73,7 @@ pub fn Sheet.new(bridge: Bridge, last: Baseline, survey: Survey) -> Sheet {
   is_checked = survey.checked(bridge.cell_count)
   (cracks, of_cracks) = merge(bridge, :crack, last.cracks, survey, is_checked)
   (rust, of_rust) = merge(bridge, :rust, last.rust, survey, is_checked)
+  proof sheet_rules.kinds_come_apart(of_cracks.standing, of_rust.standing)
   defects = of_cracks.standing + of_rust.standing
   members = report_members(bridge, last.grades, Evidence { is_checked, cracks, rust, defects })
   Sheet { is_checked, cracks, rust, defects, gone: of_cracks.gone + of_rust.gone, members }
@@ -114,7 +112,7 @@ fn merge(
   spec earlier = Layer(bridge, last).defects
   claim flatters_none(bridge, result.1.standing, damage, earlier, survey)
   claim hides_no_growth(bridge, result.1.standing, damage, earlier)
-  claim tells_trends(bridge, result.1.standing, damage, earlier, survey)
+  claim tells_trends(bridge, result.1.standing, earlier, survey)
   claim lists_gone(bridge, result.0, result.1.gone, damage, earlier, survey)
 
   now = Layer(bridge, standing(last, survey.drawn(bridge.cell_count, damage), is_checked))
@@ -123,9 +121,9 @@ fn merge(
   comparison = defect_reports.compare(bridge, damage, before, now, is_checked, survey.marks)
   prove every defect in comparison.standing {
     defect.is_checked == sheet_rules.is_rechecked(bridge, defect, before.defects, survey)
-      and sheet_rules.has_true_trend(bridge, defect, before.defects, survey)
+      and sheet_rules.has_true_trend(bridge, defect, comparison.standing, before.defects, survey)
   } by {
-    sheet_rules.trend_is_true(bridge, defect, before, survey, is_checked)
+    sheet_rules.trend_is_true(bridge, defect, comparison.standing, before, survey, is_checked)
   }
 
   prove every was in before.defects {

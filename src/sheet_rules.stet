@@ -113,6 +113,11 @@ pub spec fn is_rechecked(
   }
 }
 
+pub spec fn only(damage: Damage, defects: [DefectReport]) -> [DefectReport] {
+  opaque
+  defects.filter(defect => defect.damage == damage)
+}
+
 // **No growth is hidden.** A defect is never `same` or `improved` beside an old one that has more
 // damage on and around it than it had, however many pieces that's drawn in.
 pub spec fn hides_no_growth(
@@ -121,6 +126,7 @@ pub spec fn hides_no_growth(
   damage: Damage,
   earlier: [Defect],
 ) -> Bool {
+  opaque
   every defect in of_kind {
     every was in earlier {
       if defect.trend() is :same | :improved and bridge.meet(was.cells, defect.cells) {
@@ -133,19 +139,18 @@ pub spec fn hides_no_growth(
 // **Trends.** Each defect's is true of it and of the old defects that it overlaps or touches.
 pub spec fn tells_trends(
   bridge: Bridge,
-  defects: [DefectReport],
-  damage: Damage,
+  of_kind: [DefectReport],
   earlier: [Defect],
   survey: Survey,
 ) -> Bool {
-  every defect in defects {
-    defect.damage != damage or has_true_trend(bridge, defect, earlier, survey)
-  }
+  opaque
+  every defect in of_kind { has_true_trend(bridge, defect, of_kind, earlier, survey) }
 }
 
 pub spec fn has_true_trend(
   bridge: Bridge,
   defect: DefectReport,
+  of_kind: [DefectReport],
   earlier: [Defect],
   survey: Survey,
 ) -> Bool {
@@ -154,13 +159,13 @@ pub spec fn has_true_trend(
   has_grown = any was in earlier {
     bridge.meet(was.cells, defect.cells)
       and (defect.severity > was.severity
-        or defect.extent.size > Extent(bridge, defect.damage, was.cells).size)
+        or size_now(bridge, was, of_kind) > Extent(bridge, defect.damage, was.cells).size)
   }
 
   is_unchanged = any was in earlier {
     bridge.meet(was.cells, defect.cells)
       and defect.severity == was.severity
-      and defect.extent.size == Extent(bridge, defect.damage, was.cells).size
+      and size_now(bridge, was, of_kind) == Extent(bridge, defect.damage, was.cells).size
   }
 
   match defect.trend() {
@@ -206,18 +211,26 @@ pub spec fn lists_gone(
 
 // ## Lemmas
 
+pub proof fn kinds_come_apart(cracks: [DefectReport], rust: [DefectReport]) {
+  require every defect in cracks { defect.damage == :crack }
+  require every defect in rust { defect.damage == :rust }
+  claim identical(only(:crack, cracks + rust), cracks)
+    and identical(only(:rust, cracks + rust), rust)
+}
+
 pub proof fn trend_is_true(
   bridge: Bridge,
   defect: DefectReport,
+  of_kind: [DefectReport],
   last: Layer,
   survey: Survey,
   is_checked: [Bool],
 ) {
   require survey.has_checked_just(is_checked) and last.defect_at.size == is_checked.size
   require every cell in defect.cells { cell < is_checked.size }
-  require defect.is_compared(bridge, last.defects, is_checked)
+  require defect.is_compared(bridge, last.defects, of_kind, is_checked)
   claim defect.is_checked == is_rechecked(bridge, defect, last.defects, survey)
-  claim has_true_trend(bridge, defect, last.defects, survey)
+  claim has_true_trend(bridge, defect, of_kind, last.defects, survey)
 }
 
 // An old defect's unchecked cell would still be damaged, and so in a defect that overlaps it.
