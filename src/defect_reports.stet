@@ -265,8 +265,6 @@ proof fn total_is_size_now(
 
   if count > 0 {
     if touching.find_where(number => number == count - 1) is some(at) {
-      distinct_without(touching, at, number => number)
-      sum_without(touching, at, number => size_at(now, number))
       total_is_size_now(bridge, was, now, touching.without(at), count - 1)
     } else {
       total_is_size_now(bridge, was, now, touching, count - 1)
