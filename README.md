@@ -59,7 +59,7 @@ is `x,y`, an area is a point or two corners as in `0,0:7,2`, and a severity goes
 |-|-|
 | `CRACK inspection label face severity point…` | Marks a crack along straight lines between the points |
 | `RUST inspection label face severity area…` | Marks rust on the areas |
-| `CHECK inspection label face area…` | Says "I've examined these areas and drawn all that I found", so send it after the marks |
+| `CHECK inspection label face area…` | Says "I've examined these areas and drawn all that I found", so send it once the marks are confirmed |
 | `WITHDRAW inspection label` | Takes back one of your own marks or checks |
 | `CLOSE inspection` | For a lead: ends the inspection, and opens the next |
 | `ENTRIES inspection` | Lists your marks and checks, as the requests that made them |
@@ -97,11 +97,16 @@ is brought up to date before a later `SHEET` is listed, so it may keep either.
 A bridge has up to 1,000,000 cells on 10,000 faces, with sides of up to 10,000. In one inspection,
 an inspector may make 10,000 entries, and those not withdrawn may cover 4,000,000 cells between them.
 With a million cells and 600 entries, a change reached the sheet in under 0.1 s and the server used
-70 MB. The worst cases that were tried, such as 250,000 separate defects, took up to 2.5 s and 800 MB.
+70 MB. Extreme cases, such as 250,000 separate defects or damage all over 10,000 faces, took up to 4 s
+and 1.2 GB. The quota is for each inspector, and 56 who had all used theirs took 17 s and 1.8 GB. The
+server stops if it runs out of memory while it's redrawing the sheet.
 
 ## What's proved
 These hold for every bridge. They follow a write from the saved entries to the sheet, and stop before
 the sheet is turned into lines of text. They take the store's word for how its tables behave.
+
+Trends and grades depend on a crack's length, and measuring that is only tested. One that doubles back
+is measured short, as question 4 in NOTES.md explains.
 
 **Entries** (src/state.stet)
 - An entry is saved as it was sent, and stays so until it's withdrawn. A withdrawn one never comes back,
@@ -125,7 +130,7 @@ the sheet is turned into lines of text. They take the store's word for how its t
   counts each of its cells once.
 - A defect is `same` or `improved` only if checks cover all of it, and all of each old defect that it
   overlaps or touches. It's `worse` exactly when it's more severe than one of those, or the defects
-  now on and beside one of those add up to more than it did. Measuring a crack's length is only tested.
+  now on and beside one of those add up to more than it did.
 - An old defect is `GONE` exactly when checks cover all of it, and there's no such damage on or beside it.
 
 **Members** (src/sheet.stet)
@@ -151,7 +156,8 @@ redrawn, the server stops, so that no tablet goes on watching a stale one.
 ### Only tested
 A slow model checks the whole text of the sheet through random inspections of one small bridge, and a
 watching tablet's copy of it. That's what covers a defect's id, bounds, `by` and `was`, the numbers on a
-`GONE` line, and a member's count of checked cells. Examples cover signing in, turning a line into the
-right write by the right inspector, the listings, and refusing a bridge's file that doesn't fit the saved
-data. Simulations test that confirmed writes survive crashes, and that tablets which act at once end up
-with the same sheet.
+`GONE` line, and a member's count of checked cells. Random boxes, cut into panels, test which cells touch
+across joins, how long a crack around a box is, and that no crack gets shorter by growing. Examples cover
+signing in, turning a line into the right write by the right inspector, the listings, and refusing a
+bridge's file that doesn't fit the saved data. Simulations test that confirmed writes survive crashes,
+and that tablets which act at once end up with the same sheet.
