@@ -3,7 +3,7 @@ import tasks
 import server/scenarios {
   checkpoint, close, power_loss, send_sigterm, set_disk_fault, start, wait, write_bytes,
 }
-import ./samples { bridge_json, Tablet }
+import ./samples { bridge_json, example_json, Tablet }
 
 with scenarios
 
@@ -266,6 +266,21 @@ test "a watching tablet is sent the lines that change, and can still send reques
 
     expect send("bob", "CHECK 1 c web 0,0").starts_with("OK 3\nUPDATE 3\nINSPECTION 1 revision=3\n")
     expect receive("ann") == ""
+  })
+}
+
+test "a watching tablet sees a crack get worse as an unchecked branch is drawn, until it's withdrawn" {
+  with_edited_file(example_json, () => {
+    expect restart_on_edited_file()
+    for inspector in ["ann", "bob"] { sign_in(inspector) }
+    expect send("ann", "CRACK 1 k web 2 0,0 8,0 8,2\nCLOSE 1") == "OK 1\nOK 2"
+    expect send("ann", "WATCH").starts_with("OK ")
+
+    crack = "DEFECT crack@web:0,0 severity=2 size=11 at=web:0,0:8,2"
+    expect send("bob", "CRACK 2 b web 1 4,0 4,2") == "OK 3"
+    expect receive("ann").lines().has("{crack} by=bob trend=worse was=2/11")
+    expect send("bob", "WITHDRAW 2 b") == "OK 4"
+    expect receive("ann").lines().has("{crack} by=- trend=unchecked was=2/11")
   })
 }
 

@@ -30,6 +30,9 @@ pub const bridge_json = """
   }
   """
 
+// The bridge that README.md uses.
+pub const example_json: Str = embed "../examples/mill-lane.json"
+
 pub fn read_bridge(text: Str) -> Bridge { Bridge(json.decode_strict<BridgeFile>(text)) }
 
 pub fn sample_file() -> BridgeFile { json.decode_strict<BridgeFile>(bridge_json) }

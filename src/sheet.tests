@@ -2,7 +2,7 @@
 import ./names { Name }
 import ./page { Page }
 import ./protocol
-import ./samples { bridge_json, read_bridge, sample_bridge }
+import ./samples { bridge_json, example_json, read_bridge, sample_bridge }
 import ./state { State }
 
 // Each request begins with the inspector who sends it.
@@ -334,4 +334,101 @@ test "the pieces of a defect that has split are compared with it together" {
   expect defects.size == 2
   expect defects[0] == "rust@web:0,0 severity=2 size=6 at=web:0,0:2,1 by=ann trend={trend} was=2/9"
   expect defects[1].ends_with(" at=web:{second_piece} by=ann trend={trend} was=2/9")
+}
+
+// ## Cracks that run into new steel, on README.md's bridge
+
+const hook: List<Str> = ["ann CRACK 1 k web 2 0,0 8,0 8,2", "ann CLOSE 1"]
+
+// Returns the sheet after these requests, once all of the open inspection has been checked.
+fn checked_page_after(requests: [Str]) -> List<Text> {
+  inspection = 1 + requests.count(request => request.contains(" CLOSE "))
+  checks = ["web 0,0:11,2", "flange 0,0:11,1", "side 0,0:5,1"].map(
+    place => "ann CHECK {inspection} {place.cut(' ').0} {place}"
+  )
+  page_after(requests + checks.map(check => check[..]), read_bridge(example_json))
+}
+
+test "a crack that has run back alongside itself is worse, though it measures the same" {
+  page = checked_page_after(hook + ["ann CRACK 2 k web 2 0,0 8,0 8,2 0,2"])
+  expect lines_of(page, "DEFECT")
+    == ["crack@web:0,0 severity=2 size=11 at=web:0,0:8,2 by=ann trend=worse was=2/11"]
+  expect lines_of(page, "MEMBER girder") == ["damaged grade=C checked=60/60 trend=same was=C"]
+}
+
+test "the steel that a crack has run into isn't new in the next inspection" {
+  closed = hook + [
+    "ann CRACK 2 k web 2 0,0 8,0 8,2 0,2",
+    "ann CHECK 2 w web 0,0:11,2",
+    "ann CHECK 2 f flange 0,0:11,1",
+    "ann CHECK 2 s side 0,0:5,1",
+    "ann CLOSE 2",
+  ]
+  expect lines_of(page_after(closed, read_bridge(example_json)), "DEFECT")
+    == ["crack@web:0,0 severity=2 size=11 at=web:0,0:8,2 by=- trend=unchecked was=2/11"]
+  expect lines_of(checked_page_after(closed + ["ann CRACK 3 k web 2 0,0 8,0 8,2 0,2"]), "DEFECT")
+    == ["crack@web:0,0 severity=2 size=11 at=web:0,0:8,2 by=ann trend=same was=2/11"]
+}
+
+test "a crack that has gained a branch is worse, though it measures less" {
+  page =
+    checked_page_after(hook + ["ann CRACK 2 k web 2 1,0 8,0 8,2", "ann CRACK 2 b web 2 4,0 4,2"])
+  expect lines_of(page, "DEFECT")
+    == ["crack@web:1,0 severity=2 size=10 at=web:1,0:8,2 by=ann trend=worse was=2/11"]
+}
+
+test "a second drawing that's one cell off isn't new steel" {
+  page = checked_page_after(
+    hook + ["ann CRACK 2 k web 2 0,1 7,1 7,2", "bob CRACK 2 k web 2 0,0 8,0 8,2"]
+  )
+  expect lines_of(page, "DEFECT")
+    == ["crack@web:0,0 severity=2 size=11 at=web:0,0:8,2 by=ann,bob trend=same was=2/11"]
+}
+
+test "a cell that's beside the old crack across a join isn't new steel, but the next one is" {
+  moved: List<Str> = [
+    "ann CRACK 1 k web 2 2,2 6,2",
+    "ann CLOSE 1",
+    "ann CRACK 2 k flange 2 2,0 6,0",
+  ]
+  expect lines_of(checked_page_after(moved), "DEFECT")
+    == ["crack@flange:2,0 severity=2 size=5 at=flange:2,0:6,0 by=ann trend=same was=2/5"]
+
+  turned = moved + ["ann WITHDRAW 2 k", "ann CRACK 2 j flange 2 2,0 4,0 4,1"]
+  expect lines_of(checked_page_after(turned), "DEFECT")
+    == ["crack@flange:2,0 severity=2 size=4 at=flange:2,0:4,1 by=ann trend=worse was=2/5"]
+}
+
+test "of an old crack's pieces, only the one that has run into new steel is worse for it" {
+  page = checked_page_after([
+    "ann CRACK 1 k web 2 0,0 8,0",
+    "ann CLOSE 1",
+    "ann CRACK 2 a web 2 0,0 1,0",
+    "ann CRACK 2 b web 2 6,0 6,2",
+  ])
+  expect lines_of(page, "DEFECT") == [
+    "crack@web:0,0 severity=2 size=2 at=web:0,0:1,0 by=ann trend=improved was=2/9",
+    "crack@web:6,0 severity=2 size=3 at=web:6,0:6,2 by=ann trend=worse was=2/9",
+  ]
+}
+
+test "rust goes by its area, even where it has reached new steel" {
+  page =
+    checked_page_after(["ann RUST 1 r web 2 0,0:3,1", "ann CLOSE 1", "ann RUST 2 r web 2 3,0:6,1"])
+  expect lines_of(page, "DEFECT")
+    == ["rust@web:3,0 severity=2 size=8 at=web:3,0:6,1 by=ann trend=same was=2/8"]
+}
+
+test "steel that was only rusty is new to a crack" {
+  page = checked_page_after([
+    "ann CRACK 1 k web 2 0,0 8,0 8,2",
+    "ann RUST 1 r web 1 0,2:7,2",
+    "ann CLOSE 1",
+    "ann CRACK 2 k web 2 0,0 8,0 8,2 0,2",
+    "ann RUST 2 r web 1 0,2:7,2",
+  ])
+  expect lines_of(page, "DEFECT") == [
+    "crack@web:0,0 severity=2 size=11 at=web:0,0:8,2 by=ann trend=worse was=2/11",
+    "rust@web:0,2 severity=1 size=8 at=web:0,2:7,2 by=ann trend=same was=1/8",
+  ]
 }
