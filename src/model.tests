@@ -181,6 +181,10 @@ fn Blob.size_now(self, blobs: [Blob]) -> Int {
   blobs.filter(blob => @touches(blob)).sum(blob => blob.size())
 }
 
+fn Model.is_new_steel(self, cell: Cell) -> Bool {
+  not @last.any(was => was.kind is :crack and was.cells.any(other => touch(cell, other)))
+}
+
 fn Model.defect_line(self, blob: Blob, blobs: [Blob]) -> Text {
   earlier = @last.filter(other => other.touches(blob))
   trend = if earlier.is_empty() {
@@ -188,6 +192,8 @@ fn Model.defect_line(self, blob: Blob, blobs: [Blob]) -> Text {
   } else if earlier.any(
     other => other.severity < blob.severity or other.size() < other.size_now(blobs)
   ) {
+    "worse"
+  } else if blob.kind is :crack and blob.cells.any(cell => @is_new_steel(cell)) {
     "worse"
   } else if not (blob.cells + earlier.flat_map(other => other.cells)).all(
     cell => @is_checked(cell)

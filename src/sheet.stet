@@ -7,8 +7,8 @@ import ./entries { Damage }
 import ./layer { Layer }
 import ./member_reports { Evidence, is_compared, is_graded, is_labeled, report_members }
 import ./sheet_rules {
-  counts_once, flatters_none, hides_no_growth, invents_nothing, lists_gone, only, shows_all,
-  tells_trends,
+  counts_once, flatters_none, hides_no_advance, hides_no_growth, invents_nothing, lists_gone, only,
+  shows_all, tells_trends,
 }
 import ./survey { Level, Survey }
 
@@ -42,6 +42,7 @@ pub fn Sheet.new(bridge: Bridge, last: Baseline, survey: Survey) -> Sheet {
   claim flatters_none(bridge, result.defects, :rust, old_rust, survey)
   claim hides_no_growth(bridge, only(:crack, result.defects), :crack, old_cracks)
   claim hides_no_growth(bridge, only(:rust, result.defects), :rust, old_rust)
+  claim hides_no_advance(bridge, result.defects, last.cracks)
   claim tells_trends(bridge, only(:crack, result.defects), old_cracks, survey)
   claim tells_trends(bridge, only(:rust, result.defects), old_rust, survey)
   claim lists_gone(bridge, result.cracks, result.gone, :crack, old_cracks, survey)
@@ -112,6 +113,7 @@ fn merge(
   spec earlier = Layer(bridge, last).defects
   claim flatters_none(bridge, result.1.standing, damage, earlier, survey)
   claim hides_no_growth(bridge, result.1.standing, damage, earlier)
+  claim hides_no_advance(bridge, result.1.standing, last)
   claim tells_trends(bridge, result.1.standing, earlier, survey)
   claim lists_gone(bridge, result.0, result.1.gone, damage, earlier, survey)
 

@@ -136,6 +136,26 @@ pub spec fn hides_no_growth(
   }
 }
 
+// Whether one of these cells is neither on nor beside any that was damaged last time.
+pub spec fn reaches_new_steel(bridge: Bridge, cells: [Size], last: [Level]) -> Bool {
+  opaque
+  any cell in cells {
+    every other in 0..last.size {
+      if bridge.touches(cell, other) { last[other] == 0 }
+    }
+  }
+}
+
+// **No moving crack is hidden.** One that has reached new steel is never `same`, `improved` or
+// `unchecked`, however it's measured.
+pub spec fn hides_no_advance(bridge: Bridge, defects: [DefectReport], last: [Level]) -> Bool {
+  every defect in defects {
+    if defect.damage is :crack and reaches_new_steel(bridge, defect.cells, last) {
+      defect.trend() is :new | :worse
+    }
+  }
+}
+
 // **Trends.** Each defect's is true of it and of the old defects that it overlaps or touches.
 pub spec fn tells_trends(
   bridge: Bridge,
