@@ -29,6 +29,8 @@ SPEC.md is a brief, so these were decided here. The railway should confirm them.
 5. A crack that continues around a corner is one crack.
 6. A member is never graded better than the railway's table says.
 7. A mark that the server confirmed is never lost, and every tablet ends up showing the same sheet.
+8. A crack that has reached a cell that's neither on nor beside the last inspection's cracks is never
+   shown as `same`, `improved` or `unchecked`.
 
 ## Other rules
 - A defect that spans several members counts against each of them with its whole size and severity.

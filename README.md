@@ -89,6 +89,12 @@ Until all of a member is checked, its grade ends in `?`, and is never better tha
 the last two need every cell concerned to be checked. If an old defect is now in several pieces, each
 one's trend goes by their total size.
 
+A crack that overlaps or touches an old one is also `worse` if it has reached *new steel*: a cell that's
+neither on nor beside any that the last inspection showed as cracked. "Beside" includes corners and
+joins. That holds whatever its size and severity, whoever drew the cell, and whether or not anything
+is checked. Old rust doesn't count as cracked. Of an old crack's pieces, this makes only the one with
+such a cell `worse`.
+
 After `WATCH`, `UPDATE n` and n lines can arrive before any reply, but never inside one. Each line
 replaces the one with its key, and `DROP key` removes one. A slow tablet skips revisions. Its copy
 is brought up to date before a later `SHEET` is listed, so it may keep either.
@@ -129,8 +135,10 @@ is measured short, as question 4 in NOTES.md explains.
 - A defect has just the worst severity of the marks and the unchecked old damage in it. Rust's size
   counts each of its cells once.
 - A defect is `same` or `improved` only if checks cover all of it, and all of each old defect that it
-  overlaps or touches. It's `worse` exactly when it's more severe than one of those, or the defects
-  now on and beside one of those add up to more than it did.
+  overlaps or touches. It's `new` exactly when there are none of those. Otherwise it's `worse` exactly
+  when it's more severe than one of them, or the defects now on and beside one of them add up to more
+  than it did, or it's a crack that has reached new steel.
+- A crack that has reached new steel is never `same`, `improved` or `unchecked`, however it's measured.
 - An old defect is `GONE` exactly when checks cover all of it, and there's no such damage on or beside it.
 
 **Members** (src/sheet.stet)

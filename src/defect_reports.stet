@@ -17,6 +17,7 @@ pub data DefectReport {
   severity: Severity,
   extent: Extent,
   is_checked: Bool,  // Whether all of it has been checked, and all of each defect in `earlier`.
+  has_advanced: Bool = false,  // Whether it's a crack with a cell that's clear of all the old ones.
   inspectors: List<Name> = [],
   earlier: List<Earlier> = [],  // The last inspection's defects that it overlaps or touches.
 }
@@ -108,6 +109,10 @@ pub fn compare(
     report.is_compared(bridge, last.defects, result.standing, is_checked)
   }
 
+  claim every report in result.standing {
+    report.has_advanced == (damage is :crack and last.is_clear_of_any(bridge, report.cells))
+  }
+
   claim every report in result.gone {
     any was in last.defects {
       report.describes(bridge, damage, was) and is_gone(bridge, was, now)
@@ -120,7 +125,10 @@ pub fn compare(
   }
 
   var comparison = Comparison {
-    standing: now.defects.map(defect => describe(bridge, damage, defect, is_checked)),
+    standing: now.defects.map(defect => DefectReport {
+      ..describe(bridge, damage, defect, is_checked),
+      has_advanced: damage is :crack and last.misses_any(bridge, defect.cells),
+    }),
   }
 
   spec described = comparison.standing
@@ -213,14 +221,18 @@ fn describe(bridge: Bridge, damage: Damage, defect: Defect, is_checked: [Bool]) 
 }
 
 // One that has grown out of several is worse if it's worse than any of them, in either way. The
-// pieces of one that has split are measured together.
+// pieces of one that has split are measured together. A crack can run on without measuring any
+// longer, so it's also worse if it has advanced.
 pub fn DefectReport.trend(self) -> Trend {
   // Good news needs a full check, and a defect that has grown in no way.
   claim if result is :same | :improved {
-    @is_checked and every was in @earlier { @severity <= was.severity and was.size_now <= was.size }
+    @is_checked
+      and not @has_advanced
+      and every was in @earlier { @severity <= was.severity and was.size_now <= was.size }
   }
 
   if @earlier.is_empty() { return :new }
+  if @has_advanced { return :worse }
   if @earlier.any(was => @severity > was.severity or was.size_now > was.size) { return :worse }
   if not @is_checked { return :unchecked }
   if @earlier.any(was => @severity == was.severity and was.size_now == was.size) {

@@ -43,8 +43,8 @@ pub fn Sheet.new(bridge: Bridge, last: Baseline, survey: Survey) -> Sheet {
   claim hides_no_growth(bridge, only(:crack, result.defects), :crack, old_cracks)
   claim hides_no_growth(bridge, only(:rust, result.defects), :rust, old_rust)
   claim hides_no_advance(bridge, result.defects, last.cracks)
-  claim tells_trends(bridge, only(:crack, result.defects), old_cracks, survey)
-  claim tells_trends(bridge, only(:rust, result.defects), old_rust, survey)
+  claim tells_trends(bridge, only(:crack, result.defects), last.cracks, old_cracks, survey)
+  claim tells_trends(bridge, only(:rust, result.defects), last.rust, old_rust, survey)
   claim lists_gone(bridge, result.cracks, result.gone, :crack, old_cracks, survey)
   claim lists_gone(bridge, result.rust, result.gone, :rust, old_rust, survey)
 
@@ -114,7 +114,7 @@ fn merge(
   claim flatters_none(bridge, result.1.standing, damage, earlier, survey)
   claim hides_no_growth(bridge, result.1.standing, damage, earlier)
   claim hides_no_advance(bridge, result.1.standing, last)
-  claim tells_trends(bridge, result.1.standing, earlier, survey)
+  claim tells_trends(bridge, result.1.standing, last, earlier, survey)
   claim lists_gone(bridge, result.0, result.1.gone, damage, earlier, survey)
 
   now = Layer(bridge, standing(last, survey.drawn(bridge.cell_count, damage), is_checked))
@@ -123,9 +123,11 @@ fn merge(
   comparison = defect_reports.compare(bridge, damage, before, now, is_checked, survey.marks)
   prove every defect in comparison.standing {
     defect.is_checked == sheet_rules.is_rechecked(bridge, defect, before.defects, survey)
-      and sheet_rules.has_true_trend(bridge, defect, comparison.standing, before.defects, survey)
+      and sheet_rules.has_true_trend(
+        bridge, defect, comparison.standing, last, before.defects, survey,
+      )
   } by {
-    sheet_rules.trend_is_true(bridge, defect, comparison.standing, before, survey, is_checked)
+    sheet_rules.trend_is_true(bridge, defect, comparison.standing, last, before, survey, is_checked)
   }
 
   prove every was in before.defects {

@@ -160,25 +160,31 @@ pub spec fn hides_no_advance(bridge: Bridge, defects: [DefectReport], last: [Lev
 pub spec fn tells_trends(
   bridge: Bridge,
   of_kind: [DefectReport],
+  last: [Level],
   earlier: [Defect],
   survey: Survey,
 ) -> Bool {
   opaque
-  every defect in of_kind { has_true_trend(bridge, defect, of_kind, earlier, survey) }
+  every defect in of_kind {
+    has_true_trend(bridge, defect, of_kind, last, earlier, survey)
+  }
 }
 
 pub spec fn has_true_trend(
   bridge: Bridge,
   defect: DefectReport,
   of_kind: [DefectReport],
+  last: [Level],
   earlier: [Defect],
   survey: Survey,
 ) -> Bool {
   opaque
   is_old = any was in earlier { bridge.meet(was.cells, defect.cells) }
+  has_advanced = defect.damage is :crack and reaches_new_steel(bridge, defect.cells, last)
   has_grown = any was in earlier {
     bridge.meet(was.cells, defect.cells)
-      and (defect.severity > was.severity
+      and (has_advanced
+        or defect.severity > was.severity
         or size_now(bridge, was, of_kind) > Extent(bridge, defect.damage, was.cells).size)
   }
 
@@ -242,15 +248,18 @@ pub proof fn trend_is_true(
   bridge: Bridge,
   defect: DefectReport,
   of_kind: [DefectReport],
-  last: Layer,
+  last: [Level],
+  before: Layer,
   survey: Survey,
   is_checked: [Bool],
 ) {
-  require survey.has_checked_just(is_checked) and last.defect_at.size == is_checked.size
+  require survey.has_checked_just(is_checked) and before.defect_at.size == is_checked.size
   require every cell in defect.cells { cell < is_checked.size }
-  require defect.is_compared(bridge, last.defects, of_kind, is_checked)
-  claim defect.is_checked == is_rechecked(bridge, defect, last.defects, survey)
-  claim has_true_trend(bridge, defect, of_kind, last.defects, survey)
+  require defect.is_compared(bridge, before.defects, of_kind, is_checked)
+  require defect.has_advanced
+    == (defect.damage is :crack and reaches_new_steel(bridge, defect.cells, last))
+  claim defect.is_checked == is_rechecked(bridge, defect, before.defects, survey)
+  claim has_true_trend(bridge, defect, of_kind, last, before.defects, survey)
 }
 
 // An old defect's unchecked cell would still be damaged, and so in a defect that overlaps it.
