@@ -31,6 +31,7 @@ SPEC.md is a brief, so these were decided here. The railway should confirm them.
 7. A mark that the server confirmed is never lost, and every tablet ends up showing the same sheet.
 8. A crack that has reached a cell that's neither on nor beside the last inspection's cracks is never
    shown as `same`, `improved` or `unchecked`.
+9. Closing an inspection never makes a crack `worse` by itself.
 
 ## Other rules
 - A defect that spans several members counts against each of them with its whole size and severity.

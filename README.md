@@ -139,6 +139,8 @@ is measured short, as question 4 in NOTES.md explains.
   when it's more severe than one of them, or the defects now on and beside one of them add up to more
   than it did, or it's a crack that has reached new steel.
 - A crack that has reached new steel is never `same`, `improved` or `unchecked`, however it's measured.
+- While nothing is checked or marked in the open inspection, no defect is `worse`. That closing leaves
+  the next one with no entries is only tested.
 - An old defect is `GONE` exactly when checks cover all of it, and there's no such damage on or beside it.
 
 **Members** (src/sheet.stet)

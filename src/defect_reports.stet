@@ -1,11 +1,11 @@
 // What the sheet says about each defect, and how it compares with the last inspection.
-import ./bridge { Bridge }
+import ./bridge { Bridge, touching_is_mutual }
 import ./condition { Trend }
 import ./entries { Damage, Severity }
 import ./extent { Extent }
-import ./layer { Defect, Layer }
+import ./layer { Defect, Layer, is_whole }
 import ./names { Name }
-import ./survey { Mark }
+import ./survey { Level, Mark }
 
 // One of the last inspection's defects. `size_now` is the total of those that overlap or touch it.
 pub data Earlier { severity: Severity, size: Int, size_now: Int }
@@ -282,4 +282,39 @@ proof fn total_is_size_now(
       total_is_size_now(bridge, was, now, touching, count - 1)
     }
   }
+}
+
+// If a layer is compared with itself, each defect touches no other, and so has just its old size.
+pub proof fn unchanged_is_not_worse(
+  bridge: Bridge,
+  damage: Damage,
+  levels: [Level],
+  layer: Layer,
+  now: [DefectReport],
+  is_checked: [Bool],
+) {
+  require layer.defect_at.size == levels.size == bridge.cell_count
+  require every defect in layer.defects {
+    defect.is_faithful(levels) and is_whole(bridge, levels, defect.cells)
+  }
+
+  require now.size == layer.defects.size
+  require every number, report in now {
+    report.describes(bridge, damage, layer.defects[number])
+      and report.is_compared(bridge, layer.defects, now, is_checked)
+      and (not report.has_advanced or layer.is_clear_of_any(bridge, report.cells))
+  }
+
+  claim every report in now { report.trend() is not :worse }
+
+  touching_is_mutual(bridge)
+  prove every i, was in layer.defects {
+    every j, report in now { bridge.meet(was.cells, report.cells) == (i == j) }
+  }
+
+  prove every i, was in layer.defects { size_now(bridge, was, now) == now[i].extent.size } by {
+    total_is_size_now(bridge, was, now, [i], now.size)
+  }
+
+  prove every report in now { not report.has_advanced }
 }

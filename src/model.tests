@@ -328,6 +328,11 @@ test "the sheet, and a tablet's copy of it, agree with the model through several
       (page, expected) = (server.page(), model.lines())
       expect page.all_lines().sorted() == expected
 
+      // Whatever the model says, closing an inspection makes nothing worse by itself.
+      if model.drawn.is_empty() {
+        expect not page.all_lines().any(line => line.contains(" trend=worse "))
+      }
+
       // This tablet is slow, and skips some revisions.
       if step % 3 == 1 { continue }
       tablet.receive(page.changes_since(watched))

@@ -8,7 +8,7 @@ import ./layer { Layer }
 import ./member_reports { Evidence, is_compared, is_graded, is_labeled, report_members }
 import ./sheet_rules {
   counts_once, flatters_none, hides_no_advance, hides_no_growth, invents_nothing, lists_gone, only,
-  shows_all, tells_trends,
+  shows_all, starts_calm, tells_trends,
 }
 import ./survey { Level, Survey }
 
@@ -43,6 +43,7 @@ pub fn Sheet.new(bridge: Bridge, last: Baseline, survey: Survey) -> Sheet {
   claim hides_no_growth(bridge, only(:crack, result.defects), :crack, old_cracks)
   claim hides_no_growth(bridge, only(:rust, result.defects), :rust, old_rust)
   claim hides_no_advance(bridge, result.defects, last.cracks)
+  claim starts_calm(result.defects, survey)
   claim tells_trends(bridge, only(:crack, result.defects), last.cracks, old_cracks, survey)
   claim tells_trends(bridge, only(:rust, result.defects), last.rust, old_rust, survey)
   claim lists_gone(bridge, result.cracks, result.gone, :crack, old_cracks, survey)
@@ -114,10 +115,12 @@ fn merge(
   claim flatters_none(bridge, result.1.standing, damage, earlier, survey)
   claim hides_no_growth(bridge, result.1.standing, damage, earlier)
   claim hides_no_advance(bridge, result.1.standing, last)
+  claim starts_calm(result.1.standing, survey)
   claim tells_trends(bridge, result.1.standing, last, earlier, survey)
   claim lists_gone(bridge, result.0, result.1.gone, damage, earlier, survey)
 
-  now = Layer(bridge, standing(last, survey.drawn(bridge.cell_count, damage), is_checked))
+  levels = standing(last, survey.drawn(bridge.cell_count, damage), is_checked)
+  now = Layer(bridge, levels)
   before = Layer(bridge, last)
   shown = now.levels()
   comparison = defect_reports.compare(bridge, damage, before, now, is_checked, survey.marks)
@@ -135,6 +138,16 @@ fn merge(
       == sheet_rules.is_cleared(bridge, shown, was.cells, survey)
   } by {
     sheet_rules.gone_is_cleared(bridge, was, now, shown, survey)
+  }
+
+  prove if survey.is_blank() {
+    every defect in comparison.standing { defect.trend() is not :worse }
+  } by {
+    prove identical(levels, last)
+    prove identical(now, before)
+    defect_reports.unchanged_is_not_worse(
+      bridge, damage, last, before, comparison.standing, is_checked,
+    )
   }
 
   (shown, comparison)

@@ -156,6 +156,11 @@ pub spec fn hides_no_advance(bridge: Bridge, defects: [DefectReport], last: [Lev
   }
 }
 
+// **Closing raises no alarm.** Until something is checked or marked, no defect is `worse`.
+pub spec fn starts_calm(defects: [DefectReport], survey: Survey) -> Bool {
+  not survey.is_blank() or every defect in defects { defect.trend() is not :worse }
+}
+
 // **Trends.** Each defect's is true of it and of the old defects that it overlaps or touches.
 pub spec fn tells_trends(
   bridge: Bridge,

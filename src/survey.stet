@@ -47,6 +47,15 @@ pub spec fn Survey.has_marked(self, cell: Int, damage: Damage, severity: Severit
   any mark in @marks { mark.puts(damage, cell) and mark.severity == severity }
 }
 
+// Whether nothing is checked or marked, as when an inspection has just opened.
+pub spec fn Survey.is_blank(self) -> Bool {
+  every cell: Size {
+    not @has_checked(cell) and every damage: Damage {
+      every severity: Severity { not @has_marked(cell, damage, severity) }
+    }
+  }
+}
+
 pub spec fn Mark.puts(self, damage: Damage, cell: Int) -> Bool {
   @damage == damage and @cells.has(cell)
 }
