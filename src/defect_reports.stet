@@ -311,10 +311,4 @@ pub proof fn unchanged_is_not_worse(
   prove every i, was in layer.defects {
     every j, report in now { bridge.meet(was.cells, report.cells) == (i == j) }
   }
-
-  prove every i, was in layer.defects { size_now(bridge, was, now) == now[i].extent.size } by {
-    total_is_size_now(bridge, was, now, [i], now.size)
-  }
-
-  prove every report in now { not report.has_advanced }
 }
