@@ -107,6 +107,26 @@ fn scatter_rust(edit drawer: Tablet, edit watcher: Tablet) {
   }
 }
 
+// Cracks cross the whole bridge, and are then redrawn a row lower. One stops short and turns down.
+fn move_cracks(edit tablet: Tablet) {
+  _ = tablet.ask("CHECK 3 all top 0,0:999,999")
+  for y in 0..1_000 by 4 { _ = tablet.ask("CRACK 3 k{y} top 2 0,{y} 999,{y}") }
+  _ = tablet.ask("CLOSE 3")
+
+  _ = tablet.ask("CHECK 4 all top 0,0:999,999")
+  _ = tablet.ask("CRACK 4 turned top 2 0,1 500,1 500,2")
+  for y in 5..1_000 by 4 { _ = tablet.ask("CRACK 4 k{y} top 2 0,{y} 999,{y}") }
+
+  sheet = tablet.list("SHEET")
+  expect_line(
+    sheet,
+    "DEFECT crack@top:0,1 severity=2 size=502 at=top:0,1:500,2 by=i0 trend=worse was=2/1000",
+  )
+  if sheet.count(line => line.ends_with(" trend=same was=2/1000")) != 249 {
+    panic("a crack that only moved a row isn't the same")
+  }
+}
+
 fn main() {
   program = Env.get("PROGRAM") else panic("PROGRAM isn't set")
   port = settings.port("PORT") else panic("PORT isn't set")
@@ -126,6 +146,7 @@ fn main() {
   _ = tablets[0].ask("CLOSE 1")
   scatter_rust(edit tablets[0], edit tablets[1])
   _ = tablets[0].ask("CLOSE 2")
+  move_cracks(edit tablets[0])
 
   // On Windows, :term is a kill.
   stopped = exec.stop(server, :term, 10s)
