@@ -1,25 +1,7 @@
 # Notes
 
 ## Open questions
-SPEC.md is a brief, so these were decided here. The railway should confirm them.
-
-1. **When is it "the same damage"?** Two marks of one kind are one defect if they overlap or touch,
-   even at a corner of a cell or across a join. A clear cell between them keeps them apart. The
-   whole defect takes the worst severity that anyone gave any part of it.
-2. **Does drawing damage count as inspecting?** No. Only a check says "I've examined this area and
-   drawn all that I found", so a crack drawn over last year's rust doesn't clear the rust.
-3. **What if the last inspection's damage hasn't been looked at again?** It stays on the sheet, and
-   counts toward the grade, for as many inspections as it takes someone to check it.
-4. **How long is a crack?** The columns and rows that it passes through, less one. That lets a second,
-   slightly different drawing add only the rows or columns that are new. It overstates a diagonal
-   by up to 41%. **A crack that doubles back is counted only as far as it reaches,** so one that grows
-   back alongside itself can stay `same`, and keep its grade. One that runs around a girder is counted
-   in full while it stays on one ring of faces. If it wanders onto the next ring, or an end plate, its
-   way down one side may count as doubling back on its way up the other. Counting every cell would
-   cure that, but would double a crack that two people drew a cell apart.
-5. **What if an old defect is now drawn as separate pieces?** Their sizes are added up, so two patches
-   of 6 cells where there was one of 9 are both `worse`. That errs toward alarm: the two halves of a
-   wide or hooked crack can measure more than the whole did, and so be `worse` after a partial repair.
+None.
 
 ## Rules that must always hold
 1. Damage that two of us marked counts once, at the worse severity.
@@ -34,12 +16,28 @@ SPEC.md is a brief, so these were decided here. The railway should confirm them.
 9. Closing an inspection never makes a crack `worse` by itself.
 
 ## Other rules
+- Two marks of one kind are one defect if they overlap or touch, even at a corner of a cell or across a
+  join. A clear cell between them keeps them apart. The whole defect takes the worst severity that
+  anyone gave any part of it.
+- Only a check is inspecting, so a crack drawn over last year's rust doesn't clear the rust.
+- A check stands on its own, even if a mark before it was refused.
+- Old damage stays on the sheet, and counts toward the grade, for as many inspections as it takes
+  someone to check it.
+- A crack's length is the columns and rows that it passes through, less one, so a second, slightly
+  different drawing adds only those that are new. One that runs around a girder is counted in full
+  while it stays on one ring of faces. If it wanders onto the next ring, or an end plate, its way down
+  one side may count as doubling back on its way up the other. This measure isn't to be sharpened,
+  since a crack's cells can't tell a hook from a second person's drawing.
+- The pieces of an old defect that has split are added up, so two patches of 6 cells where there was
+  one of 9 are both `worse`. That errs toward alarm: the two halves of a wide or hooked crack can measure
+  more than the whole did, and so be `worse` after a partial repair.
 - A defect that spans several members counts against each of them with its whole size and severity.
 - While any cell of an old defect is unchecked, whatever is drawn touching that cell keeps at least the
   old severity.
 - A defect that overlaps or touches several old ones is `worse` if it has outgrown any one of them, in
   size or severity.
-- A member's trend compares only grades. Its defects' lines show growth within a grade.
+- A member's trend compares only grades. Its defects' lines show growth within a grade, and cracks that
+  have reached new steel.
 - A member's grade can improve only if all of it is checked within one inspection.
 - A defect's id is its first cell, so it changes when the defect grows up or to the left.
 - An inspection can be closed with surfaces unchecked. Afterward its entries can be listed, but its

@@ -59,7 +59,7 @@ is `x,y`, an area is a point or two corners as in `0,0:7,2`, and a severity goes
 |-|-|
 | `CRACK inspection label face severity point…` | Marks a crack along straight lines between the points |
 | `RUST inspection label face severity area…` | Marks rust on the areas |
-| `CHECK inspection label face area…` | Says "I've examined these areas and drawn all that I found", so send it once the marks are confirmed |
+| `CHECK inspection label face area…` | Says "I've examined these areas and drawn all that I found", so send it once the marks are confirmed. It stands even if one was refused |
 | `WITHDRAW inspection label` | Takes back one of your own marks or checks |
 | `CLOSE inspection` | For a lead: ends the inspection, and opens the next |
 | `ENTRIES inspection` | Lists your marks and checks, as the requests that made them |
@@ -100,6 +100,12 @@ replaces the one with its key, and `DROP key` removes one. A slow tablet skips r
 is brought up to date before a later `SHEET` is listed, so it may keep either.
 
 ### Limits
+A crack that doubles back, branches, or wanders from one girder segment to the next can be measured
+short, and is graded on that length. A diagonal is measured long, by up to 41%.
+
+A crack that creeps a single cell without getting longer isn't `worse`, since that cell is beside the
+old crack. One that's redrawn partly two cells off is `worse`, even if it hasn't moved.
+
 A bridge has up to 1,000,000 cells on 10,000 faces, with sides of up to 10,000. In one inspection,
 an inspector may make 10,000 entries, and those not withdrawn may cover 4,000,000 cells between them.
 With a million cells and 600 entries, a change reached the sheet in under 0.1 s and the server used
@@ -107,12 +113,15 @@ With a million cells and 600 entries, a change reached the sheet in under 0.1 s 
 and 1.2 GB. The quota is for each inspector, and 56 who had all used theirs took 17 s and 1.8 GB. The
 server stops if it runs out of memory while it's redrawing the sheet.
 
+Closed inspections stay in memory, and repeated points in a crack cost no quota, so one inspector can
+add about 170 MB in an inspection.
+
 ## What's proved
 These hold for every bridge. They follow a write from the saved entries to the sheet, and stop before
 the sheet is turned into lines of text. They take the store's word for how its tables behave.
 
-Trends and grades depend on a crack's length, and measuring that is only tested. One that doubles back
-is measured short, as question 4 in NOTES.md explains.
+Trends and grades depend on a crack's length, and measuring that is only tested. It can be short or long, as
+"Limits" says. Whether a crack has reached new steel doesn't depend on it.
 
 **Entries** (src/state.stet)
 - An entry is saved as it was sent, and stays so until it's withdrawn. A withdrawn one never comes back,
