@@ -14,9 +14,20 @@ Build it with `stet release`, and start it with a name and a token for each insp
 Real tokens should be 16 random bytes in hex. Nothing is encrypted, so beyond a private network, put
 the server behind a VPN or a TLS tunnel.
 
-In bash, Ann draws a crack down the web, and Bob draws the rest of it on the flange:
+In bash, Ann draws a crack down the web, and Bob draws the rest of it on the flange. Each tablet
+waits for a reply before it sends more, and stops at a refusal, so a check only follows a confirmed mark:
 
-    tablet() { exec 3<>/dev/tcp/127.0.0.1/9000; printf '%s\n' "$@" >&3; timeout 1 cat <&3; exec 3>&-; }
+    tablet() {
+      exec 3<>/dev/tcp/127.0.0.1/9000
+      for request in "$@"; do
+        echo "$request" >&3
+        read -r reply <&3
+        echo "$reply"
+        [[ $reply == OK* ]] || break
+      done
+      timeout 1 cat <&3  # The lines of a listing, if that came last.
+      exec 3>&-
+    }
     tablet 'HELLO ann-0123456789abcdef' 'CRACK 1 k1 web 2 3,0 4,2' 'CHECK 1 c1 web 0,0:7,2'
     tablet 'HELLO bob-0123456789abcdef' 'CRACK 1 k1 flange 3 4,0 4,1' 'CHECK 1 c1 side 0,0:5,1' SHEET
 
