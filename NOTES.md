@@ -14,6 +14,10 @@ None.
 8. A crack that has reached a cell that's neither on nor beside the last inspection's cracks is never
    shown as `same`, `improved` or `unchecked`.
 9. Closing an inspection never makes a crack `worse` by itself.
+10. Every cell of an old crack still shows a crack on or beside it, unless it's both checked and
+    accounted for by a repair or dismissal of the open inspection.
+11. A repair or dismissal never hides a marked crack, and clears nothing until somebody checks that spot.
+12. A repair is never `clear` unless all of it is checked and none of it shows a crack.
 
 ## Other rules
 - Two marks of one kind are one defect if they overlap or touch, even at a corner of a cell or across a
@@ -22,7 +26,13 @@ None.
 - Only a check is inspecting, so a crack drawn over last year's rust doesn't clear the rust.
 - A check stands on its own, even if a mark before it was refused.
 - Old damage stays on the sheet, and counts toward the grade, for as many inspections as it takes
-  someone to check it.
+  someone to check it. A crack also has to be redrawn or accounted for, in the same inspection as the check.
+- A well-formed repair or dismissal from anyone but a lead gets `ERR forbidden` before any other
+  refusal, as `CLOSE` does.
+- Only its sender can withdraw a repair or dismissal. If the bridge's file stops naming them as a lead,
+  it still stands, and they can withdraw it but not send it again.
+- A repair or dismissal accounts for every old crack in its areas, and any marked crack keeps the old
+  cells beside it from making theirs missed, even if it was meant as a different crack.
 - A crack's length is the columns and rows that it passes through, less one, so a second, slightly
   different drawing adds only those that are new. One that runs around a girder is counted in full
   while it stays on one ring of faces. If it wanders onto the next ring, or an end plate, its way down
