@@ -8,12 +8,19 @@ pub type Severity = u8 where 1 <= it <= 5  // 5 is the worst.
 
 pub type Polyline = List<Point> where it.size > 0
 
-// A check says that the inspector examined those areas, and drew all the damage found there. The
-// other two are marks.
+// How a lead accounts for old cracks: they've been repaired, or they were drawn in error.
+pub table Resolution | command: Str {
+  repair             | "REPAIR"
+  dismissal          | "DISMISS"
+}
+
+// A check says that the inspector examined those areas, and drew all the damage found there. Cracks
+// and rust are marks. A resolution is neither a check nor a mark.
 pub type Finding =
   | check(areas: List<Area>)
   | crack(severity: Severity, path: Polyline)
   | rust(severity: Severity, areas: List<Area>)
+  | resolution(kind: Resolution, areas: List<Area>)
 
 pub data Entry { face: Name, finding: Finding }
 
@@ -34,7 +41,7 @@ pub spec fn Entry.marks(
   severity: Severity,
 ) -> Bool {
   @covers(bridge, cell) and match @finding {
-    :check(_) => false
+    :check(_) | :resolution(_, _) => false
     :crack(drawn, _) => damage is :crack and severity == drawn
     :rust(drawn, _) => damage is :rust and severity == drawn
   }
@@ -42,7 +49,8 @@ pub spec fn Entry.marks(
 
 pub fn Finding.fits(self, face: Face) -> Bool {
   match self {
-    :check(areas) | :rust(_, areas) => areas.all(area => face.has(area.last))
+    :check(areas) | :rust(_, areas) | :resolution(_, areas) =>
+      areas.all(area => face.has(area.last))
     :crack(_, path) => path.all(point => face.has(point))
   }
 }
@@ -51,7 +59,7 @@ pub fn Finding.fits(self, face: Face) -> Bool {
 pub spec fn Finding.covers(self, face: Face, cell: Int) -> Bool {
   opaque
   match self {
-    :check(areas) | :rust(_, areas) => is_in_areas(areas, face, cell)
+    :check(areas) | :rust(_, areas) | :resolution(_, areas) => is_in_areas(areas, face, cell)
     :crack(_, path) => is_on_path(path, face, cell)
   }
 }
@@ -72,7 +80,7 @@ pub fn Finding.cells(self, face: Face) -> List<Size> {
   claim every cell: Size { result.has(cell) == @covers(face, cell) }
 
   match self {
-    :check(areas) | :rust(_, areas) => cells_in(areas, face)
+    :check(areas) | :rust(_, areas) | :resolution(_, areas) => cells_in(areas, face)
     :crack(_, path) => cells_along(path, face)
   }
 }
@@ -115,7 +123,7 @@ fn cells_along(path: Polyline, face: Face) -> List<Size> {
 // How many cells `cells` would list.
 pub fn Finding.cost(self) -> Int {
   match self {
-    :check(areas) | :rust(_, areas) => areas.sum(area => area.cell_count())
+    :check(areas) | :rust(_, areas) | :resolution(_, areas) => areas.sum(area => area.cell_count())
     :crack(_, path) => {
       var cells = 1
       for i in 1..path.size { cells += grid.steps_between(path[i - 1], path[i]) }

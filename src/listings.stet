@@ -23,6 +23,7 @@ pub fn describe_entry(inspection: Int, label: Name, entry: Entry) -> Text {
     :check(areas) => "CHECK {place} {areas.map(area_text).join(" ")}"
     :crack(severity, path) => "CRACK {place} {severity} {path.map(point_text).join(" ")}"
     :rust(severity, areas) => "RUST {place} {severity} {areas.map(area_text).join(" ")}"
+    :resolution(kind, areas) => "{kind.command} {place} {areas.map(area_text).join(" ")}"
   }
 }
 

@@ -3,7 +3,7 @@ import tasks
 import server/scenarios {
   checkpoint, close, power_loss, send_sigterm, set_disk_fault, start, wait, write_bytes,
 }
-import ./samples { bridge_json, example_json, Tablet }
+import ./samples { bridge_json, example_checks, example_json, Tablet }
 
 with scenarios
 
@@ -73,6 +73,9 @@ test "a bad request is told why, and changes nothing" {
       ("CRACK 1 a web 0 0,0", "bad"),
       ("CRACK 1 a web 3 0,0:1,1", "bad"),
       ("RUST 1 a web 6 0,0", "bad"),
+      ("REPAIR 1 a web", "bad"),
+      ("DISMISS 1 a web", "bad"),
+      ("DISMISS 1 a web 3 0,0", "bad"),
       ("ENTRIES", "bad"),
       ("CRACK 1 a web 3 0,0 8,0 1,1", "outside"),
       ("RUST 1 a flange 3 0,0:0,2", "outside"),
@@ -80,6 +83,8 @@ test "a bad request is told why, and changes nothing" {
       ("CHECK 1 a web 0,0 0,0:8,3", "outside"),
       ("CHECK 1 a web 0,4", "outside"),
       ("CHECK 2 a web 0,0", "closed"),
+      ("REPAIR 1 a deck 0,0", "face"),
+      ("REPAIR 1 a web 0,0", "uncracked"),
     ] {
       expect send("ann", request) == "ERR {rejection}"
     }
@@ -236,6 +241,55 @@ test "only a lead can close an inspection, which can then be read but not change
     expect send("bob", "WITHDRAW 2 k") == "ERR missing"
     expect send("bob", "ENTRIES 1") == "OK 1\nCRACK 1 k web 3 0,0"
     expect send("cy", "HELLO cy-0123456789abcdef") == "OK cy 2"
+  })
+}
+
+// Runs on README.md's bridge, whose first inspection checked everything and found one crack.
+fn with_old_crack(scenario: fn()) {
+  with_edited_file(example_json, () => {
+    expect restart_on_edited_file()
+    for inspector in ["ann", "bob"] { sign_in(inspector) }
+    expect send("ann", "CRACK 1 k web 4 2,0 8,0") == "OK 1"
+    check_all(1)
+    expect send("ann", "CLOSE 1") == "OK 5"
+    scenario()
+  })
+}
+
+fn check_all(inspection: Int) {
+  for check in example_checks(inspection) { expect send("ann", check).starts_with("OK ") }
+}
+
+test "only a lead can repair or dismiss, and only an old crack" {
+  with_old_crack(() => {
+    for command in ["REPAIR", "DISMISS"] {
+      expect send("bob", "{command} 2 w web 2,0:8,0") == "ERR forbidden"
+      expect send("bob", "{command} 1 w deck 0,0") == "ERR forbidden"
+      expect send("ann", "{command} 2 w web 2,1:8,2") == "ERR uncracked"
+      expect send("ann", "{command} 2 w flange 2,0:8,0") == "ERR uncracked"
+      expect send("ann", "{command} 2 w web 2,0:12,0") == "ERR outside"
+      expect send("ann", "{command} 1 w web 2,0") == "ERR closed"
+    }
+
+    for _ in 0..2 { expect send("ann", "REPAIR 2 w web 8,0:2,0") == "OK 6" }
+    expect send("ann", "DISMISS 2 w web 2,0:8,0") == "ERR exists"
+    expect send("ann", "REPAIR 2 w web 0,2") == "ERR exists"
+    expect send("ann", "ENTRIES 2") == "OK 1\nREPAIR 2 w web 2,0:8,0"
+
+    expect send("bob", "WITHDRAW 2 w") == "ERR missing"
+    expect send("ann", "WITHDRAW 2 w") == "OK 7"
+    expect send("ann", "REPAIR 2 w web 2,0:8,0") == "ERR withdrawn"
+    expect send("ann", "DISMISS 2 d web 0,2 8,0:9,1") == "OK 8"
+    expect send("ann", "ENTRIES 2") == "OK 1\nDISMISS 2 d web 0,2 8,0:9,1"
+  })
+}
+
+test "neither old rust nor a crack that was found in the open inspection can be repaired" {
+  with_server(() => {
+    sign_in("ann")
+    expect send("ann", "RUST 1 r side 2 0,0\nCLOSE 1\nCRACK 2 k side 2 1,0") == "OK 1\nOK 2\nOK 3"
+    expect send("ann", "REPAIR 2 w side 0,0:1,0") == "ERR uncracked"
+    expect send("ann", "CLOSE 2\nREPAIR 3 w side 0,0:1,0") == "OK 4\nOK 5"
   })
 }
 

@@ -20,6 +20,10 @@ pub fn parse(line: [u8]) -> Request {
       parse_record(words, :crack(parse_severity(severity), words[5..].map(parse_point)))
     ["RUST", _, _, _, severity, _, ..] =>
       parse_record(words, :rust(parse_severity(severity), words[5..].map(parse_area)))
+    ["REPAIR", _, _, _, _, ..] =>
+      parse_record(words, :resolution(:repair, words[4..].map(parse_area)))
+    ["DISMISS", _, _, _, _, ..] =>
+      parse_record(words, :resolution(:dismissal, words[4..].map(parse_area)))
     ["WITHDRAW", inspection, label] =>
       :write(:withdraw(parse_number(inspection), parse_name(label)))
     ["CLOSE", inspection] => :write(:close(parse_number(inspection)))
@@ -27,10 +31,8 @@ pub fn parse(line: [u8]) -> Request {
     ["BRIDGE"] => :bridge
     ["SHEET"] => :sheet
     ["WATCH"] => :watch
-    [
-      "CHECK" | "CRACK" | "RUST" | "WITHDRAW" | "CLOSE" | "ENTRIES" | "BRIDGE" | "SHEET" | "WATCH",
-      ..,
-    ] => fail Rejection.bad
+    ["CHECK" | "CRACK" | "RUST" | "REPAIR" | "DISMISS", ..] => fail Rejection.bad
+    ["WITHDRAW" | "CLOSE" | "ENTRIES" | "BRIDGE" | "SHEET" | "WATCH", ..] => fail Rejection.bad
     else => fail Rejection.unknown
   }
 }

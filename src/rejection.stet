@@ -10,3 +10,4 @@ pub type Rejection =
   | withdrawn  // The inspector has withdrawn the entry with that label, so it can't be used again.
   | quota  // The inspector has made too many entries in this inspection, or they cover too much.
   | forbidden  // Only a lead inspector may do that.
+  | uncracked  // The repair or dismissal covers no cell of a crack that the last inspection showed.

@@ -33,6 +33,13 @@ pub const bridge_json = """
 // The bridge that README.md uses.
 pub const example_json: Str = embed "../examples/mill-lane.json"
 
+// The requests that check all of that bridge.
+pub fn example_checks(inspection: Int) -> List<Text> {
+  ["web 0,0:11,2", "flange 0,0:11,1", "side 0,0:5,1"].map(
+    place => "CHECK {inspection} {place.cut(' ').0} {place}"
+  )
+}
+
 pub fn read_bridge(text: Str) -> Bridge { Bridge(json.decode_strict<BridgeFile>(text)) }
 
 pub fn sample_file() -> BridgeFile { json.decode_strict<BridgeFile>(bridge_json) }

@@ -93,6 +93,12 @@ pub fn load_damage(saved: LastDamage, bridge: Bridge) -> (List<Level>, List<Leve
   (cracks, rust)
 }
 
+// Whether any of these cells of the face was cracked.
+pub fn has_crack(saved: LastDamage, face: Face, cells: [Size]) -> Bool {
+  saved.read(face.name, damage => cells.any(cell => damage.cracks[cell - face.first_cell] > 0))
+    == some(true)
+}
+
 // Whether the table gives the member this grade.
 spec fn has_grade(saved: LastGrades, grading: Grading, member: Member, grade: Grade?) -> Bool {
   match (saved.row(member.name), grade) {

@@ -2,7 +2,7 @@
 import ./names { Name }
 import ./page { Page }
 import ./protocol
-import ./samples { bridge_json, example_json, read_bridge, sample_bridge }
+import ./samples { bridge_json, example_checks, example_json, read_bridge, sample_bridge }
 import ./state { State }
 
 // Each request begins with the inspector who sends it.
@@ -343,9 +343,7 @@ const hook: List<Str> = ["ann CRACK 1 k web 2 0,0 8,0 8,2", "ann CLOSE 1"]
 // Returns the sheet after these requests, once all of the open inspection has been checked.
 fn checked_page_after(requests: [Str]) -> List<Text> {
   inspection = 1 + requests.count(request => request.contains(" CLOSE "))
-  checks = ["web 0,0:11,2", "flange 0,0:11,1", "side 0,0:5,1"].map(
-    place => "ann CHECK {inspection} {place.cut(' ').0} {place}"
-  )
+  checks = example_checks(inspection).map(check => "ann {check}")
   page_after(requests + checks.map(check => check[..]), read_bridge(example_json))
 }
 

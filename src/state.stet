@@ -10,7 +10,7 @@ import ./names { Name }
 import ./protocol { Write }
 import ./rejection { Rejection }
 import ./saved_baseline {
-  LastDamage, LastGrades, load_damage, load_grades, save_damage, save_grades,
+  has_crack, LastDamage, LastGrades, load_damage, load_grades, save_damage, save_grades,
 }
 import ./sheet { Sheet }
 import ./survey { Survey }
@@ -181,6 +181,8 @@ fn State.record(edit self, bridge: Bridge, key: EntryKey, entry: Entry) {
     succeeds
   }
 
+  is_resolution = entry.finding is :resolution(_, _)
+  if is_resolution and not bridge.leads.has(key.1) { fail Rejection.forbidden }
   @check_is_open(key.0)
   if @withdrawn.has(key) { fail Rejection.withdrawn }
   face = bridge.face_named(entry.face) else fail Rejection.face
@@ -191,6 +193,10 @@ fn State.record(edit self, bridge: Bridge, key: EntryKey, entry: Entry) {
   }
 
   @add_usage(key, Usage { entry_count: 1, cost: entry.finding.cost() })
+  if is_resolution and not has_crack(@last_damage, face, entry.finding.cells(face)) {
+    fail Rejection.uncracked
+  }
+
   @entries.insert(key, entry)
   @bridge_name = bridge.name
   @drawings.put(face.name, Drawing { width: face.width, height: face.height })

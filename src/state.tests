@@ -32,6 +32,21 @@ test "one inspector's entries are limited in area, and withdrawing one makes roo
   state.record(bridge, (1, "ann", "more"), check_of_web(1_000, 800))
 }
 
+test "a repair or dismissal uses quota, and one that's over it is refused for that first" {
+  var state = State {}
+  bridge = read_bridge(bridge_json.replace(`8, "height": 4`, `1000, "height": 800`))
+  (first, last) = (Point { x: 0, y: 0 }, Point { x: 999, y: 799 })
+  state.record(bridge, (1, "ann", "k"), Entry { face: "web", finding: :crack(1, [last]) })
+  state.close(bridge, 1, "ann")
+
+  kind = each(entries.Resolution.all)
+  whole = Entry { face: "web", finding: :resolution(kind, [Area { first, last }]) }
+  for label in 0..5 { state.record(bridge, (2, "ann", "{label}"), whole) }
+
+  uncracked = Entry { face: "web", finding: :resolution(kind, [Area { first, last: first }]) }
+  expect state.record(bridge, (2, "ann", "more"), uncracked) fails :quota
+}
+
 // Returns the store's rule that this edit breaks, or "" if it's allowed. Ann has already made
 // the entry "a", and withdrawn "b".
 fn rule_broken_by(make_edit: fn(edit State) fails Rejection, new_revisions: Int = 1) -> Text {

@@ -9,7 +9,11 @@ pub type Level = u8 where it <= 5  // A Severity, or 0 for no damage.
 pub data Mark { inspector: Name, damage: Damage, severity: Severity, cells: List<Size> }
 
 // An inspection's entries, as the cells that they cover.
-pub data Survey { checks: List<List<Size>> = [], marks: List<Mark> = [] }
+pub data Survey {
+  checks: List<List<Size>> = [],
+  marks: List<Mark> = [],
+  resolutions: List<List<Size>> = [],
+}
 
 pub fn Survey.add(edit self, bridge: Bridge, inspector: Name, entry: Entry) {
   claim every cell: Size {
@@ -32,6 +36,7 @@ pub fn Survey.add(edit self, bridge: Bridge, inspector: Name, entry: Entry) {
     :check(_) => @checks.push(cells)
     :crack(severity, _) => @marks.push(Mark { inspector, damage: :crack, severity, cells })
     :rust(severity, _) => @marks.push(Mark { inspector, damage: :rust, severity, cells })
+    :resolution(_, _) => @resolutions.push(cells)
   }
 }
 
