@@ -205,7 +205,12 @@ pub fn compare(
   comparison
 }
 
-fn describe(bridge: Bridge, damage: Damage, defect: Defect, is_checked: [Bool]) -> DefectReport {
+pub fn describe(
+  bridge: Bridge,
+  damage: Damage,
+  defect: Defect,
+  is_checked: [Bool],
+) -> DefectReport {
   proved require every cell in defect.cells { cell < bridge.cell_count }
   claim result.describes(bridge, damage, defect) and result.earlier.is_empty()
   claim result.is_checked == all_checked(defect.cells, is_checked)

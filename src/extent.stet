@@ -10,15 +10,19 @@ pub data Part { face: Size, bounds: Area }
 // The size of rust is its area, and that of a crack is its length, both in cells.
 pub data Extent { size: Size, parts: List<Part> }
 
-// Whether it has a part on each face that has one of these cells, and on no other.
 pub spec fn Extent.lies_on(self, bridge: Bridge, cells: [Size]) -> Bool {
+  lie_on(@parts, bridge, cells)
+}
+
+// Whether there's a part on each face that has one of these cells, and on no other.
+spec fn lie_on(parts: [Part], bridge: Bridge, cells: [Size]) -> Bool {
   opaque
   (every cell in cells {
-    any part in @parts {
+    any part in parts {
       part.face < bridge.faces.size and bridge.faces[part.face].holds(cell)
     }
   })
-    and every part in @parts {
+    and every part in parts {
       part.face < bridge.faces.size and any cell in cells { bridge.faces[part.face].holds(cell) }
     }
 }
@@ -27,6 +31,18 @@ pub spec fn Extent.lies_on(self, bridge: Bridge, cells: [Size]) -> Bool {
 pub fn Extent.new(bridge: Bridge, damage: Damage, cells: [Size]) -> Extent {
   claim if every cell in cells { cell < bridge.cell_count } { result.lies_on(bridge, cells) }
   claim if damage is :rust { result.size == cells.size }
+
+  size = match damage {
+    :crack => crack_length(bridge, cells)
+    :rust => cells.size
+  }
+
+  Extent { size, parts: parts_of(bridge, cells) }
+}
+
+// Returns the bounds of these cells on each face. They have to be in order.
+pub fn parts_of(bridge: Bridge, cells: [Size]) -> List<Part> {
+  claim if every cell in cells { cell < bridge.cell_count } { lie_on(result, bridge, cells) }
 
   var parts = List<Part>()
   runs = cells.chunks_by(cell => bridge.face_of(cell))
@@ -48,12 +64,7 @@ pub fn Extent.new(bridge: Bridge, damage: Damage, cells: [Size]) -> Extent {
     any run in runs { run.has(cell) }
   }
 
-  size = match damage {
-    :crack => crack_length(bridge, cells)
-    :rust => cells.size
-  }
-
-  Extent { size, parts }
+  parts
 }
 
 fn bounds_of(points: [Point]) -> Area {

@@ -338,6 +338,21 @@ test "a watching tablet sees a crack get worse as an unchecked branch is drawn, 
   })
 }
 
+test "a watching tablet is told when a crack is missed, and when it's found" {
+  with_old_crack(() => {
+    missed = "MISSED crack@web:2,0 severity=4 size=7 at=web:2,0:8,0 look=web:6,0:8,0"
+    sign_in("cy")
+    expect send("cy", "WATCH").starts_with("OK ")
+    expect send("ann", "CRACK 2 k web 2 2,0 4,0") == "OK 6"
+    check_all(2)
+    expect receive("cy").lines().has(missed)
+    expect send("bob", "CRACK 2 k web 4 5,0 8,0") == "OK 10"
+    expect receive("cy").lines().has("DROP MISSED crack@web:2,0")
+    expect send("bob", "WITHDRAW 2 k") == "OK 11"
+    expect receive("cy").lines().has(missed)
+  })
+}
+
 test "a sheet shows the write that came just before it" {
   with_server(() => {
     sign_in("ann")

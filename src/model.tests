@@ -13,7 +13,7 @@ table Face | width: Int | height: Int | member: Str {
   side     | 5          | 3           | "beam"
 }
 
-type Kind = check | crack | rust
+type Kind = check | crack | rust | repair | dismiss
 data Cell { face: Face, x: Int, y: Int }
 data Drawn { inspector: Text, label: Text, kind: Kind, severity: Int, cells: List<Cell> }
 data Blob { kind: Kind, severity: Int, cells: List<Cell> }
@@ -63,13 +63,36 @@ fn Blob.size(self) -> Int {
   Set.of(lanes).size - 1
 }
 
+fn Model.has(self, kind: Kind, cell: Cell) -> Bool {
+  @drawn.any(drawn => drawn.kind == kind and drawn.cells.has(cell))
+}
+
+fn Model.is_accounted(self, cell: Cell) -> Bool { @has(:repair, cell) or @has(:dismiss, cell) }
+
+// The cells that make an old defect missed.
+fn Model.overlooked(self, was: Blob) -> List<Cell> {
+  was.cells.filter(
+    cell => was.kind is :crack
+      and @has(:check, cell)
+      and not @is_accounted(cell)
+      and not @drawn.any(drawn => drawn.kind is :crack and drawn.cells.any(at => touch(at, cell)))
+  )
+}
+
+fn Model.is_missed(self, was: Blob) -> Bool { not @overlooked(was).is_empty() }
+
 fn Model.is_checked(self, cell: Cell) -> Bool {
-  @drawn.any(drawn => drawn.kind is :check and drawn.cells.has(cell))
+  @has(:check, cell)
+    and (@is_accounted(cell) or not @last.any(was => was.cells.has(cell) and @is_missed(was)))
+}
+
+fn cracked_cells(blobs: [Blob]) -> List<Cell> {
+  blobs.filter(blob => blob.kind is :crack).flat_map(blob => blob.cells)
 }
 
 fn Model.blobs(self) -> List<Blob> {
   var specks = List<Blob>()
-  for drawn in @drawn.filter(drawn => drawn.kind is not :check) {
+  for drawn in @drawn.filter(drawn => drawn.kind is :crack | :rust) {
     for cell in drawn.cells {
       specks.push(Blob { kind: drawn.kind, severity: drawn.severity, cells: [cell] })
     }
@@ -160,16 +183,20 @@ fn Blob.first(self) -> (Int, Int, Int) {
   @cells.map(cell => (Int(cell.face), cell.y, cell.x)).min() else panic("it has cells")
 }
 
-fn Blob.bounds_on(self, face: Face) -> Text? {
-  cells = @cells.filter(cell => cell.face == face)
-  (xs, ys) = (cells.map(cell => cell.x), cells.map(cell => cell.y))
+fn bounds_on(face: Face, cells: [Cell]) -> Text? {
+  on_face = cells.filter(cell => cell.face == face)
+  (xs, ys) = (on_face.map(cell => cell.x), on_face.map(cell => cell.y))
   (first, last) = ("{try xs.min()},{try ys.min()}", "{try xs.max()},{try ys.max()}")
   if first == last { "{face.name}:{first}" } else { "{face.name}:{first}:{last}" }
 }
 
+fn bounds(cells: [Cell]) -> Text {
+  Face.all.filter_map(face => bounds_on(face, cells)).join("+")
+}
+
 fn Blob.text(self) -> Text {
   (face, y, x) = @first()
-  at = Face.all.filter_map(each_face => @bounds_on(each_face)).join("+")
+  at = bounds(@cells)
   "{@kind.name}@{Face.all[face].name}:{x},{y} severity={@severity} size={@size()} at={at}"
 }
 
@@ -234,6 +261,9 @@ fn Model.lines(self) -> List<Text> {
   lines += @last
     .filter(was => not blobs.any(blob => blob.touches(was)))
     .map(was => "GONE {was.text()}")
+  lines += @last
+    .filter(was => @is_missed(was))
+    .map(was => "MISSED {was.text()} look={bounds(@overlooked(was))}")
   for face in Face.all {
     for y in 0..face.height {
       lines.push(
@@ -258,15 +288,16 @@ fn Server.send(edit self, inspector: Str, line: Str) {
   @state.apply(@bridge, inspector, write)
 }
 
-// Returns a random entry's cells, and the words that describe them.
-fn random_shape(kind: Kind) -> (List<Cell>, Text) {
-  face = Face.all[Sim.below(3)]
+// Returns a random entry's cells, and the words that describe them. It begins at `start`, if that's
+// given.
+fn random_shape(kind: Kind, start: Cell? = none) -> (List<Cell>, Text) {
+  face = start?.face else Face.all[Sim.below(3)]
   on_face = all_cells().filter(cell => cell.face == face)
   if kind is :check and Sim.below(3) > 0 {
     return (on_face, "0,0:{face.width - 1},{face.height - 1}")
   }
 
-  a = on_face[Sim.below(on_face.size)]
+  a = start else on_face[Sim.below(on_face.size)]
   reach = 1 + Sim.below(4)
   ends = on_face.filter(cell => (cell.x - a.x).abs() <= reach)
   b = ends[Sim.below(ends.size)]
@@ -293,13 +324,20 @@ fn nearest(from: Int, to: Int, step: Int, steps: Int) -> Int {
 
 fn take_random_step(edit server: Server, edit model: Model, label: Str) {
   model.revision += 1
-  choice = Sim.below(10)
+  cracked = cracked_cells(model.last)
+  choice = Sim.below(if cracked.is_empty() { 10 } else { 13 })
   if choice == 0 {
     server.send("ann", "CLOSE {model.inspection}")
     model.close()
   } else if choice == 1 and not model.drawn.is_empty() {
     drawn = model.drawn.remove(Sim.below(model.drawn.size))
     server.send(drawn.inspector, "WITHDRAW {model.inspection} {drawn.label}")
+  } else if choice >= 10 {
+    kind = if choice < 12 { Kind.repair } else { Kind.dismiss }
+    (cells, shape) = random_shape(kind, cracked[Sim.below(cracked.size)])
+    place = "{model.inspection} {label} {cells[0].face.name}"
+    server.send("ann", "{kind.name.upper_ascii()} {place} {shape}")
+    model.drawn.push(Drawn { inspector: "ann", label, kind, severity: 0, cells })
   } else {
     kind = if choice < 6 { Kind.check } else if choice < 8 { Kind.crack } else { Kind.rust }
     (inspector, severity) = (["ann", "bob", "cy"][Sim.below(3)], 1 + Sim.below(5))

@@ -2,6 +2,7 @@
 import ./bridge { Bridge, Face, Member }
 import ./condition { MemberReport }
 import ./defect_reports { DefectReport }
+import ./extent { Part }
 import ./grading { Grade }
 import ./listings { area_text, point_text }
 import ./sheet { Sheet }
@@ -21,6 +22,11 @@ pub fn Page.new(bridge: Bridge, inspection: Int, revision: Int, sheet: Sheet) ->
   for defect in sheet.defects { page.add_defect(bridge, defect) }
   for defect in sheet.gone {
     page.lines["GONE {defect_id(bridge, defect)}"] = defect_text(bridge, defect)
+  }
+
+  for missed in sheet.missed {
+    page.lines["MISSED {defect_id(bridge, missed.crack)}"] =
+      "{defect_text(bridge, missed.crack)} look={parts_text(bridge, missed.look)}"
   }
 
   for face in bridge.faces { page.add_rows(face, sheet) }
@@ -71,9 +77,12 @@ fn defect_id(bridge: Bridge, defect: DefectReport) -> Text {
 }
 
 fn defect_text(bridge: Bridge, defect: DefectReport) -> Text {
-  places =
-    defect.extent.parts.map(part => "{bridge.faces[part.face].name}:{area_text(part.bounds)}")
-  "severity={defect.severity} size={defect.extent.size} at={places.join("+")}"
+  places = parts_text(bridge, defect.extent.parts)
+  "severity={defect.severity} size={defect.extent.size} at={places}"
+}
+
+fn parts_text(bridge: Bridge, parts: [Part]) -> Text {
+  parts.map(part => "{bridge.faces[part.face].name}:{area_text(part.bounds)}").join("+")
 }
 
 fn Page.add_rows(edit self, face: Face, sheet: Sheet) {

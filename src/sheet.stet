@@ -6,6 +6,7 @@ import ./defect_reports { Comparison, DefectReport }
 import ./entries { Damage }
 import ./layer { Layer }
 import ./member_reports { Evidence, is_compared, is_graded, is_labeled, report_members }
+import ./missed { find_missed, MissedCrack }
 import ./sheet_rules {
   counts_once, flatters_none, hides_no_advance, hides_no_growth, invents_nothing, lists_gone, only,
   shows_all, starts_calm, tells_trends,
@@ -13,11 +14,13 @@ import ./sheet_rules {
 import ./survey { Level, Survey }
 
 pub data Sheet {
+  // A check doesn't count on a missed crack, unless that cell is accounted for.
   is_checked: List<Bool>,
   cracks: List<Level>,
   rust: List<Level>,
   defects: List<DefectReport>,
   gone: List<DefectReport>,
+  missed: List<MissedCrack>,
   members: List<MemberReport>,  // In the same order as the bridge's.
 }
 
@@ -72,13 +75,15 @@ pub fn Sheet.new(bridge: Bridge, last: Baseline, survey: Survey) -> Sheet {
       and is_compared(result.members[number], member, last.grades[number], result.evidence())
   }
 
-  is_checked = survey.checked(bridge.cell_count)
-  (cracks, of_cracks) = merge(bridge, :crack, last.cracks, survey, is_checked)
-  (rust, of_rust) = merge(bridge, :rust, last.rust, survey, is_checked)
+  cracked = Layer(bridge, last.cracks)
+  marked_cracks = survey.drawn(bridge.cell_count, :crack)
+  (is_checked, missed) = find_missed(bridge, cracked, survey, marked_cracks)
+  (cracks, of_cracks) = merge(bridge, :crack, last.cracks, cracked, survey, is_checked)
+  (rust, of_rust) = merge(bridge, :rust, last.rust, Layer(bridge, last.rust), survey, is_checked)
   proof sheet_rules.kinds_come_apart(of_cracks.standing, of_rust.standing)
   defects = of_cracks.standing + of_rust.standing
   members = report_members(bridge, last.grades, Evidence { is_checked, cracks, rust, defects })
-  Sheet { is_checked, cracks, rust, defects, gone: of_cracks.gone + of_rust.gone, members }
+  Sheet { is_checked, cracks, rust, defects, gone: of_cracks.gone + of_rust.gone, missed, members }
 }
 
 // No member is called sound, or merely unchecked, while its own drawing shows damage.
@@ -95,15 +100,18 @@ pub proof fn shown_damage_is_reported(
   }
 }
 
-// Returns each cell's level of one kind of damage, and the defects of that kind.
+// Returns each cell's level of one kind of damage, and the defects of that kind. `before` has the
+// defects in `last`, and is taken so that its memory is freed before the other kind is merged.
 fn merge(
   bridge: Bridge,
   damage: Damage,
   last: [Level],
+  take before: Layer,
   survey: Survey,
   is_checked: [Bool],
 ) -> (List<Level>, Comparison) {
   proved require survey.has_checked_just(is_checked) and is_checked.size == bridge.cell_count
+  proved require identical(before, Layer(bridge, last))
   claim result.0.size == last.size == bridge.cell_count
   claim every report in result.1.standing { report.damage == damage and report.is_placed(bridge) }
 
@@ -121,7 +129,6 @@ fn merge(
 
   levels = standing(last, survey.drawn(bridge.cell_count, damage), is_checked)
   now = Layer(bridge, levels)
-  before = Layer(bridge, last)
   shown = now.levels()
   comparison = defect_reports.compare(bridge, damage, before, now, is_checked, survey.marks)
   prove every defect in comparison.standing {

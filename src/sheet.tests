@@ -254,8 +254,10 @@ test "a lighter mark replaces the old damage only where it's checked" {
   expect lines_of(rechecked, "ROW side 1") == ["crack=1111? rust=....?"]
 }
 
+const beam_repair = "ann REPAIR 2 w side 0,1:3,1"
+
 test "a repaired member improves only once all of it is checked" {
-  most: List<Str> = ["bob CHECK 2 c side 0,0:4,1"]
+  most: List<Str> = [beam_repair, "bob CHECK 2 c side 0,0:4,1"]
   expect lines_of(page_after_cracked_beam(most), "MEMBER beam")
     == ["unchecked grade=C? checked=10/15 trend=unchecked was=C"]
   expect lines_of(page_after_cracked_beam(most + ["ann CLOSE 2"]), "MEMBER beam")
@@ -296,16 +298,16 @@ test "a defect is compared with the one that it overlaps or touches" {
 test "a defect isn't improved while any of it is unchecked, now or as it was" {
   expect lines_of(page_after_cracked_beam([]), "DEFECT")
     == ["crack@side:0,1 severity=3 size=4 at=side:0,1:3,1 by=- trend=unchecked was=3/4"]
-  expect trends_after(["cy CHECK 2 c side 0,1:3,1", "cy CRACK 2 k side 1 0,0"])
+  expect trends_after([beam_repair, "cy CHECK 2 c side 0,1:3,1", "cy CRACK 2 k side 1 0,0"])
     == ["unchecked was=3/4"]
-  expect trends_after(["cy CHECK 2 c side 0,1:2,1", "cy CRACK 2 k side 1 0,1"])
+  expect trends_after([beam_repair, "cy CHECK 2 c side 0,1:2,1", "cy CRACK 2 k side 1 0,1"])
     == ["unchecked was=3/4", "unchecked was=3/4"]
 }
 
 test "a defect is gone only once all of it has been checked" {
-  expect lines_of(page_after_cracked_beam(["cy CHECK 2 c side 0,1:2,1"]), "GONE") == []
+  expect lines_of(page_after_cracked_beam([beam_repair, "cy CHECK 2 c side 0,1:2,1"]), "GONE") == []
 
-  page = page_after_cracked_beam(["cy CHECK 2 c side 0,1:3,1"])
+  page = page_after_cracked_beam([beam_repair, "cy CHECK 2 c side 0,1:3,1"])
   expect lines_of(page, "GONE") == ["crack@side:0,1 severity=3 size=4 at=side:0,1:3,1"]
   expect lines_of(page, "DEFECT") == []
 }
@@ -392,7 +394,8 @@ test "a cell that's beside the old crack across a join isn't new steel, but the 
   expect lines_of(checked_page_after(moved), "DEFECT")
     == ["crack@flange:2,0 severity=2 size=5 at=flange:2,0:6,0 by=ann trend=same was=2/5"]
 
-  turned = moved + ["ann WITHDRAW 2 k", "ann CRACK 2 j flange 2 2,0 4,0 4,1"]
+  turned =
+    moved + ["ann WITHDRAW 2 k", "ann CRACK 2 j flange 2 2,0 4,0 4,1", "ann REPAIR 2 w web 6,2"]
   expect lines_of(checked_page_after(turned), "DEFECT")
     == ["crack@flange:2,0 severity=2 size=4 at=flange:2,0:4,1 by=ann trend=worse was=2/5"]
 }
@@ -403,6 +406,7 @@ test "of an old crack's pieces, only the one that has run into new steel is wors
     "ann CLOSE 1",
     "ann CRACK 2 a web 2 0,0 1,0",
     "ann CRACK 2 b web 2 6,0 6,2",
+    "ann REPAIR 2 w web 2,0:5,0 7,0:8,0",
   ])
   expect lines_of(page, "DEFECT") == [
     "crack@web:0,0 severity=2 size=2 at=web:0,0:1,0 by=ann trend=improved was=2/9",
@@ -429,4 +433,123 @@ test "steel that was only rusty is new to a crack" {
     "crack@web:0,0 severity=2 size=11 at=web:0,0:8,2 by=ann trend=worse was=2/11",
     "rust@web:0,2 severity=1 size=8 at=web:0,2:7,2 by=ann trend=same was=1/8",
   ]
+}
+
+// ## Missed cracks, on README.md's bridge
+
+const all_checked = "all checked"
+const old_crack: List<Str> = ["ann CRACK 1 k web 4 2,0 8,0", all_checked, "ann CLOSE 1"]
+const repair = "ann REPAIR 2 w17 web 2,0:8,1"
+
+// Among the requests, `all_checked` stands for checks of every face in the inspection that's open.
+fn example_after(requests: [Str]) -> List<Text> {
+  var sent = List<Text>(), inspection = 1
+  for request in requests {
+    if request == all_checked {
+      sent += example_checks(inspection).map(check => "ann {check}")
+    } else {
+      sent.push(request)
+    }
+
+    if request.contains(" CLOSE ") { inspection += 1 }
+  }
+
+  page_after(sent.map(request => request[..]), read_bridge(example_json))
+}
+
+const doubted_girder = "damaged grade=D? checked=53/60 trend=unchecked was=D"
+const old_crack_text = "crack@web:2,0 severity=4 size=7 at=web:2,0:8,0"
+
+fn expect_old_crack_stands(page: [Text]) {
+  expect lines_of(page, "DEFECT") == ["{old_crack_text} by=- trend=unchecked was=4/7"]
+  expect lines_of(page, "GONE") == []
+}
+
+fn expect_old_crack_is_missed(page: [Text]) {
+  expect_old_crack_stands(page)
+  expect lines_of(page, "MEMBER girder") == [doubted_girder]
+  expect lines_of(page, "MISSED") == ["{old_crack_text} look=web:2,0:8,0"]
+  expect lines_of(page, "ROW web 0") == ["crack=..ddddddd... rust=..???????..."]
+}
+
+test "a check alone doesn't clear a crack, which is carried into the next inspection" {
+  expect_old_crack_is_missed(example_after(old_crack + [all_checked]))
+
+  closed = example_after(old_crack + [all_checked, "ann CLOSE 2"])
+  expect_old_crack_stands(closed)
+  expect lines_of(closed, "MISSED") == []
+}
+
+test "a crack that's partly redrawn is missed once the rest is checked, until that's drawn too" {
+  begun = old_crack + ["ann CRACK 2 k web 2 2,0 4,0", "ann CHECK 2 c web 0,0:4,2"]
+  expect lines_of(example_after(begun), "MISSED") == []
+
+  missed = example_after(begun + [all_checked])
+  expect lines_of(missed, "MEMBER girder") == [doubted_girder]
+  expect lines_of(missed, "DEFECT") == ["{old_crack_text} by=ann trend=unchecked was=4/7"]
+  expect lines_of(missed, "MISSED") == ["{old_crack_text} look=web:6,0:8,0"]
+
+  finished = begun + [all_checked, "bob CRACK 2 k web 4 5,0 8,0"]
+  found = example_after(finished)
+  expect lines_of(found, "MEMBER girder") == ["damaged grade=D checked=60/60 trend=same was=D"]
+  expect lines_of(found, "DEFECT") == ["{old_crack_text} by=ann,bob trend=same was=4/7"]
+  expect lines_of(found, "MISSED") == []
+  expect example_after(finished + ["bob WITHDRAW 2 k"]) == missed
+}
+
+test "a repair and a check clear a crack, in either order, until the repair is withdrawn" {
+  expect_old_crack_stands(example_after(old_crack + [repair]))
+
+  both: List<Str> = [repair, all_checked]
+  repaired = old_crack + each(both, both.reversed())
+  page = example_after(repaired)
+  expect lines_of(page, "MEMBER girder") == ["sound grade=A checked=60/60 trend=improved was=D"]
+  expect lines_of(page, "GONE") == [old_crack_text]
+  expect_old_crack_is_missed(example_after(repaired + ["ann WITHDRAW 2 w17"]))
+}
+
+test "part of a crack can be repaired, which hides no mark there" {
+  requests = old_crack + ["ann REPAIR 2 w web 2,0:5,0", "ann CRACK 2 k web 4 6,0 8,0", all_checked]
+  rest = "crack@web:6,0 severity=4 size=3 at=web:6,0:8,0 by=ann trend=improved was=4/7"
+  page = example_after(requests)
+  expect lines_of(page, "MEMBER girder") == ["damaged grade=C checked=60/60 trend=improved was=D"]
+  expect lines_of(page, "DEFECT") == [rest]
+
+  marked = example_after(requests + ["bob CRACK 2 j web 1 3,0"])
+  expect lines_of(marked, "DEFECT")
+    == ["crack@web:3,0 severity=1 size=1 at=web:3,0 by=bob trend=improved was=4/7", rest]
+}
+
+test "a crack around a corner has to be accounted for on both faces, and keeps the rust under it" {
+  requests: List<Str> = [
+    "ann CRACK 1 k web 3 4,1 4,2",
+    "ann CRACK 1 j flange 3 4,0 4,1",
+    "ann RUST 1 r flange 1 4,1:5,1",
+    all_checked,
+    "ann CLOSE 1",
+    "ann DISMISS 2 d web 4,1:4,2",
+    all_checked,
+  ]
+  crack = "crack@web:4,1 severity=3 size=4 at=web:4,1:4,2+flange:4,0:4,1"
+  page = example_after(requests)
+  expect lines_of(page, "MEMBER girder") == ["damaged grade=D? checked=58/60 trend=unchecked was=D"]
+  expect lines_of(page, "DEFECT") == [
+    "crack@flange:4,0 severity=3 size=2 at=flange:4,0:4,1 by=- trend=unchecked was=3/4",
+    "rust@flange:4,1 severity=1 size=1 at=flange:4,1 by=- trend=unchecked was=1/2",
+  ]
+  expect lines_of(page, "MISSED") == ["{crack} look=flange:4,0:4,1"]
+
+  accounted = requests + ["ann REPAIR 2 a flange 4,0 4,1"]
+  cleared = example_after(accounted)
+  expect lines_of(cleared, "MEMBER girder") == ["sound grade=A checked=60/60 trend=improved was=D"]
+  expect lines_of(cleared, "GONE") == [crack, "rust@flange:4,1 severity=1 size=2 at=flange:4,1:5,1"]
+}
+
+test "a repair that nobody checked before closing has to be recorded again" {
+  requests = old_crack + [repair, "ann CLOSE 2", all_checked]
+  page = example_after(requests)
+  expect_old_crack_is_missed(page)
+
+  again = example_after(requests + ["ann REPAIR 3 w17 web 2,0:8,1"])
+  expect lines_of(again, "GONE") == [old_crack_text]
 }

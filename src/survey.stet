@@ -70,12 +70,21 @@ pub fn Survey.checked(self, cell_count: Size) -> List<Bool> {
   claim result.size == cell_count
   claim every cell in 0..cell_count { result[cell] == @has_checked(cell) }
 
-  var is_checked = List.filled(cell_count, false)
-  for check in @checks {
-    for cell in check { is_checked[cell] = true }
+  covered_by(@checks, cell_count)
+}
+
+// Says for each cell whether a repair or dismissal covers it.
+pub fn Survey.accounted(self, cell_count: Size) -> List<Bool> {
+  covered_by(@resolutions, cell_count)
+}
+
+fn covered_by(groups: [List<Size>], cell_count: Size) -> List<Bool> {
+  var is_covered = List.filled(cell_count, false)
+  for cells in groups {
+    for cell in cells { is_covered[cell] = true }
   }
 
-  is_checked
+  is_covered
 }
 
 // Returns the worst severity that anyone has drawn on each cell.
