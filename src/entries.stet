@@ -24,6 +24,9 @@ pub type Finding =
 
 pub data Entry { face: Name, finding: Finding }
 
+// The inspection, the inspector, and the label that the inspector's tablet chose for the entry.
+pub type EntryKey = (Int, Name, Name)
+
 pub spec fn Entry.covers(self, bridge: Bridge, cell: Int) -> Bool {
   opaque
   any face in bridge.faces { face.name == @face and @finding.covers(face, cell) }

@@ -67,7 +67,7 @@ pub fn parts_of(bridge: Bridge, cells: [Size]) -> List<Part> {
   parts
 }
 
-fn bounds_of(points: [Point]) -> Area {
+pub fn bounds_of(points: [Point]) -> Area {
   var first = points[0], last = points[0]
   for point in points {
     first = Point { x: min(first.x, point.x), y: min(first.y, point.y) }

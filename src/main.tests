@@ -353,6 +353,33 @@ test "a watching tablet is told when a crack is missed, and when it's found" {
   })
 }
 
+test "a repair stays on the sheet through closes and a restart, and shows a crack that comes back" {
+  with_old_crack(() => {
+    expect send("ann", "REPAIR 2 w17 web 2,0:8,1") == "OK 6"
+    check_all(2)
+    expect send("ann", "CLOSE 2") == "OK 10"
+    expect restart_on_edited_file()
+
+    close("ann")
+    sign_in("ann")
+    repair = "REPAIR 2/ann/w17 at=web:2,0:8,1"
+    expect send("ann", "SHEET").lines().has("{repair} state=unchecked")
+
+    crack = "crack@web:5,1 severity=1 size=2 at=web:5,1:6,1"
+    expect send("ann", "CRACK 3 k web 1 5,1 6,1") == "OK 11"
+    found = send("ann", "SHEET").lines()
+    expect found.has("{repair} state=cracked")
+    expect found.has("DEFECT {crack} by=ann trend=new was=-")
+
+    expect send("ann", "CLOSE 3") == "OK 12"
+    check_all(4)
+    missed = send("ann", "SHEET").lines()
+    expect missed.has("{repair} state=cracked")
+    expect missed.has("MEMBER girder damaged grade=C? checked=58/60 trend=unchecked was=C")
+    expect missed.has("MISSED {crack} look=web:5,1:6,1")
+  })
+}
+
 test "a sheet shows the write that came just before it" {
   with_server(() => {
     sign_in("ann")
@@ -380,6 +407,23 @@ test "when inspectors draw and withdraw at once, every tablet ends up with the s
     sheet = shown_after(send("late", "HELLO cy-0123456789abcdef\nSHEET").cut('\n').1 else "")
     expect sheet.filter(line => line.starts_with("DEFECT "))
       == ["DEFECT crack@web:0,1 severity=3 size=5 at=web:0,1:4,1 by=ann,bob,cy trend=new was=-"]
+    for i, inspector in inspectors {
+      expect shown_after("{received[i]}\n{receive(inspector)}") == sheet
+    }
+  })
+}
+
+test "a repair, a check and a mark that are sent at once give every tablet the same sheet" {
+  with_old_crack(() => {
+    sign_in("cy")
+    inspectors: List<Str> = ["ann", "bob", "cy"]
+    writes: List<Str> = ["REPAIR 2 w web 2,0:5,0", "CHECK 2 c web 0,0:11,2", "CRACK 2 k web 1 5,0"]
+    received =
+      simulate(only: [], () => tasks.map_index(3, i => send(inspectors[i], "WATCH\n{writes[i]}")))
+
+    sheet = shown_after(send("late", "HELLO cy-0123456789abcdef\nSHEET").cut('\n').1 else "")
+    expect sheet.has("MISSED crack@web:2,0 severity=4 size=7 at=web:2,0:8,0 look=web:7,0:8,0")
+    expect sheet.has("REPAIR 2/ann/w at=web:2,0:5,0 state=cracked")
     for i, inspector in inspectors {
       expect shown_after("{received[i]}\n{receive(inspector)}") == sheet
     }

@@ -23,9 +23,7 @@ fn Latest.publish(edit self, take page: Frozen<Page>) {
   redrawn.wake_all()
 }
 
-fn draw(bridge: Bridge, state: State) -> Frozen<Page> {
-  Frozen.of(Page(bridge, state.inspection, state.revision, state.sheet(bridge)))
-}
+fn draw(bridge: Bridge, state: State) -> Frozen<Page> { Frozen.of(Page(bridge, state)) }
 
 // Runs until it's canceled.
 pub fn keep_current(bridge: Bridge) {

@@ -24,6 +24,7 @@ type Model {
   drawn: List<Drawn> = [],
   last: List<Blob> = [],
   last_grades: Map<Text, Int> = Map(),
+  earlier_repairs: List<(Int, Drawn)> = [],  // Each has its inspection.
 }
 
 fn all_cells() -> List<Cell> {
@@ -152,6 +153,10 @@ fn Model.close(edit self) {
     if grade > 0 or cells_of(member).all(cell => @is_checked(cell)) { @last_grades[member] = grade }
   }
 
+  for drawn in @drawn {
+    if drawn.kind is :repair { @earlier_repairs.push((@inspection, drawn)) }
+  }
+
   @inspection += 1
   @drawn = []
   @last = blobs
@@ -242,6 +247,21 @@ fn Model.defect_line(self, blob: Blob, blobs: [Blob]) -> Text {
   "DEFECT {blob.text()} by={listed(by)} trend={trend} was={listed(was)}"
 }
 
+fn Model.repair_line(self, inspection: Int, drawn: Drawn, blobs: [Blob]) -> Text {
+  state = if drawn.cells.any(cell => @has(:crack, cell)) {
+    "cracked"
+  } else if inspection < @inspection and cracked_cells(blobs).any(cell => drawn.cells.has(cell)) {
+    "cracked"
+  } else if drawn.cells.any(cell => not @is_checked(cell)) {
+    "unchecked"
+  } else {
+    "clear"
+  }
+
+  id = "{inspection}/{drawn.inspector}/{drawn.label}"
+  "{drawn.kind.name.upper_ascii()} {id} at={bounds(drawn.cells)} state={state}"
+}
+
 fn Model.symbols(self, blobs: [Blob], kind: Kind, face: Face, y: Int) -> Text {
   List
     .filled_by(face.width, x => {
@@ -264,6 +284,10 @@ fn Model.lines(self) -> List<Text> {
   lines += @last
     .filter(was => @is_missed(was))
     .map(was => "MISSED {was.text()} look={bounds(@overlooked(was))}")
+  lines += @earlier_repairs.map(((inspection, drawn)) => @repair_line(inspection, drawn, blobs))
+  lines += @drawn
+    .filter(drawn => drawn.kind is :repair | :dismiss)
+    .map(drawn => @repair_line(@inspection, drawn, blobs))
   for face in Face.all {
     for y in 0..face.height {
       lines.push(
@@ -279,9 +303,7 @@ fn Model.lines(self) -> List<Text> {
 
 type Server { bridge: Bridge, state: State = State.new() }
 
-fn Server.page(self) -> Page {
-  Page(@bridge, @state.inspection, @state.revision, @state.sheet(@bridge))
-}
+fn Server.page(self) -> Page { Page(@bridge, @state) }
 
 fn Server.send(edit self, inspector: Str, line: Str) {
   :write(write) = protocol.parse(line) else panic("that isn't a write")

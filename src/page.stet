@@ -5,7 +5,9 @@ import ./defect_reports { DefectReport }
 import ./extent { Part }
 import ./grading { Grade }
 import ./listings { area_text, point_text }
+import ./resolution_reports { ResolutionReport }
 import ./sheet { Sheet }
+import ./state { State }
 import ./survey { Level }
 
 // Each line is a key, such as "ROW web 3", followed by what's known about that thing.
@@ -15,9 +17,10 @@ pub type Page {
   lines: Map<Text, Text> = Map(),
 }
 
-pub fn Page.new(bridge: Bridge, inspection: Int, revision: Int, sheet: Sheet) -> Page {
-  var page = Page { revision }
-  page.lines["INSPECTION"] = "{inspection} revision={revision}"
+pub fn Page.new(bridge: Bridge, state: State) -> Page {
+  sheet = state.sheet(bridge)
+  var page = Page { revision: state.revision }
+  page.lines["INSPECTION"] = "{state.inspection} revision={state.revision}"
   for number, report in sheet.members { page.add_member(bridge, bridge.members[number], report) }
   for defect in sheet.defects { page.add_defect(bridge, defect) }
   for defect in sheet.gone {
@@ -29,6 +32,7 @@ pub fn Page.new(bridge: Bridge, inspection: Int, revision: Int, sheet: Sheet) ->
       "{defect_text(bridge, missed.crack)} look={parts_text(bridge, missed.look)}"
   }
 
+  for report in state.resolutions(bridge, sheet) { page.add_resolution(report) }
   for face in bridge.faces { page.add_rows(face, sheet) }
   for key, value in page.lines { page.byte_count += key.size + value.size + 2 }
   page
@@ -83,6 +87,12 @@ fn defect_text(bridge: Bridge, defect: DefectReport) -> Text {
 
 fn parts_text(bridge: Bridge, parts: [Part]) -> Text {
   parts.map(part => "{bridge.faces[part.face].name}:{area_text(part.bounds)}").join("+")
+}
+
+fn Page.add_resolution(edit self, report: ResolutionReport) {
+  (inspection, inspector, label) = report.key
+  @lines["{report.kind.command} {inspection}/{inspector}/{label}"] =
+    "at={report.face}:{area_text(report.bounds)} state={report.state.name}"
 }
 
 fn Page.add_rows(edit self, face: Face, sheet: Sheet) {

@@ -18,6 +18,7 @@ pub data Sheet {
   is_checked: List<Bool>,
   cracks: List<Level>,
   rust: List<Level>,
+  marked_cracks: List<Level>,  // Those that are drawn in the open inspection.
   defects: List<DefectReport>,
   gone: List<DefectReport>,
   missed: List<MissedCrack>,
@@ -83,7 +84,16 @@ pub fn Sheet.new(bridge: Bridge, last: Baseline, survey: Survey) -> Sheet {
   proof sheet_rules.kinds_come_apart(of_cracks.standing, of_rust.standing)
   defects = of_cracks.standing + of_rust.standing
   members = report_members(bridge, last.grades, Evidence { is_checked, cracks, rust, defects })
-  Sheet { is_checked, cracks, rust, defects, gone: of_cracks.gone + of_rust.gone, missed, members }
+  Sheet {
+    is_checked,
+    cracks,
+    rust,
+    marked_cracks,
+    defects,
+    gone: of_cracks.gone + of_rust.gone,
+    missed,
+    members,
+  }
 }
 
 // No member is called sound, or merely unchecked, while its own drawing shows damage.

@@ -15,8 +15,7 @@ fn page_after(requests: [Str], bridge: Bridge = sample_bridge()) -> List<Text> {
     state.apply(bridge, inspector, write)
   }
 
-  page = Page(bridge, state.inspection, state.revision, state.sheet(bridge))
-  page.all_lines().filter(line => not line.starts_with("INSPECTION "))
+  Page(bridge, state).all_lines().filter(line => not line.starts_with("INSPECTION "))
 }
 
 // Returns the lines that begin with a prefix, without it.
@@ -435,7 +434,7 @@ test "steel that was only rusty is new to a crack" {
   ]
 }
 
-// ## Missed cracks, on README.md's bridge
+// ## Missed cracks and repairs, on README.md's bridge
 
 const all_checked = "all checked"
 const old_crack: List<Str> = ["ann CRACK 1 k web 4 2,0 8,0", all_checked, "ann CLOSE 1"]
@@ -455,6 +454,10 @@ fn example_after(requests: [Str]) -> List<Text> {
   }
 
   page_after(sent.map(request => request[..]), read_bridge(example_json))
+}
+
+fn resolution_lines(page: [Text]) -> List<Text> {
+  page.filter(line => line.cut(' ').0 is "REPAIR" | "DISMISS")
 }
 
 const doubted_girder = "damaged grade=D? checked=53/60 trend=unchecked was=D"
@@ -498,14 +501,20 @@ test "a crack that's partly redrawn is missed once the rest is checked, until th
 }
 
 test "a repair and a check clear a crack, in either order, until the repair is withdrawn" {
-  expect_old_crack_stands(example_after(old_crack + [repair]))
+  unchecked = example_after(old_crack + [repair])
+  expect_old_crack_stands(unchecked)
+  expect lines_of(unchecked, "REPAIR") == ["2/ann/w17 at=web:2,0:8,1 state=unchecked"]
 
   both: List<Str> = [repair, all_checked]
   repaired = old_crack + each(both, both.reversed())
   page = example_after(repaired)
   expect lines_of(page, "MEMBER girder") == ["sound grade=A checked=60/60 trend=improved was=D"]
   expect lines_of(page, "GONE") == [old_crack_text]
-  expect_old_crack_is_missed(example_after(repaired + ["ann WITHDRAW 2 w17"]))
+  expect lines_of(page, "REPAIR") == ["2/ann/w17 at=web:2,0:8,1 state=clear"]
+
+  withdrawn = example_after(repaired + ["ann WITHDRAW 2 w17"])
+  expect_old_crack_is_missed(withdrawn)
+  expect lines_of(withdrawn, "REPAIR") == []
 }
 
 test "part of a crack can be repaired, which hides no mark there" {
@@ -514,10 +523,12 @@ test "part of a crack can be repaired, which hides no mark there" {
   page = example_after(requests)
   expect lines_of(page, "MEMBER girder") == ["damaged grade=C checked=60/60 trend=improved was=D"]
   expect lines_of(page, "DEFECT") == [rest]
+  expect lines_of(page, "REPAIR") == ["2/ann/w at=web:2,0:5,0 state=clear"]
 
   marked = example_after(requests + ["bob CRACK 2 j web 1 3,0"])
   expect lines_of(marked, "DEFECT")
     == ["crack@web:3,0 severity=1 size=1 at=web:3,0 by=bob trend=improved was=4/7", rest]
+  expect lines_of(marked, "REPAIR") == ["2/ann/w at=web:2,0:5,0 state=cracked"]
 }
 
 test "a crack around a corner has to be accounted for on both faces, and keeps the rust under it" {
@@ -538,18 +549,71 @@ test "a crack around a corner has to be accounted for on both faces, and keeps t
     "rust@flange:4,1 severity=1 size=1 at=flange:4,1 by=- trend=unchecked was=1/2",
   ]
   expect lines_of(page, "MISSED") == ["{crack} look=flange:4,0:4,1"]
+  expect resolution_lines(page) == ["DISMISS 2/ann/d at=web:4,1:4,2 state=clear"]
 
   accounted = requests + ["ann REPAIR 2 a flange 4,0 4,1"]
   cleared = example_after(accounted)
   expect lines_of(cleared, "MEMBER girder") == ["sound grade=A checked=60/60 trend=improved was=D"]
   expect lines_of(cleared, "GONE") == [crack, "rust@flange:4,1 severity=1 size=2 at=flange:4,1:5,1"]
+  expect resolution_lines(cleared) == [
+    "REPAIR 2/ann/a at=flange:4,0:4,1 state=clear",
+    "DISMISS 2/ann/d at=web:4,1:4,2 state=clear",
+  ]
+  expect resolution_lines(example_after(accounted + ["ann CLOSE 2"]))
+    == ["REPAIR 2/ann/a at=flange:4,0:4,1 state=unchecked"]
 }
 
 test "a repair that nobody checked before closing has to be recorded again" {
   requests = old_crack + [repair, "ann CLOSE 2", all_checked]
   page = example_after(requests)
   expect_old_crack_is_missed(page)
+  expect lines_of(page, "REPAIR") == ["2/ann/w17 at=web:2,0:8,1 state=cracked"]
 
   again = example_after(requests + ["ann REPAIR 3 w17 web 2,0:8,1"])
   expect lines_of(again, "GONE") == [old_crack_text]
+  expect lines_of(again, "REPAIR")
+    == ["2/ann/w17 at=web:2,0:8,1 state=clear", "3/ann/w17 at=web:2,0:8,1 state=clear"]
+}
+
+test "missed cracks follow the gone ones, and then repairs by inspection, inspector and label" {
+  closes = List.filled_by(8, i => "ann CLOSE {i + 1}")
+  marks: List<Str> = [
+    "bob CRACK 1 a side 1 0,0",
+    "bob CRACK 1 b web 1 0,2",
+    "bob CRACK 1 c web 1 7,0",
+    "bob CRACK 1 d web 1 0,0",
+    "bob RUST 1 r web 1 3,3",
+  ]
+  requests = marks + closes.map(close => close[..]) + [
+    "ann-2 REPAIR 9 z web 0,0",
+    "ann CLOSE 9",
+    "ann-2 REPAIR 10 a web 0,0",
+    "ann REPAIR 10 w9 web 0,0",
+    "ann DISMISS 10 w10 web 0,0",
+    "ann REPAIR 10 w1 web 0,0",
+    "bob CHECK 10 w web 0,0:7,3",
+    "bob CHECK 10 s side 0,0",
+  ]
+  page = page_after(requests, read_bridge(bridge_json.replace(`["ann"]`, `["ann", "ann-2"]`)))
+  expect page[4..15].map(line => line.words().list()[..2].join(" ")) == [
+    "DEFECT crack@side:0,0",
+    "GONE crack@web:0,0",
+    "GONE rust@web:3,3",
+    "MISSED crack@web:7,0",
+    "MISSED crack@web:0,2",
+    "MISSED crack@side:0,0",
+    "REPAIR 9/ann-2/z",
+    "REPAIR 10/ann/w1",
+    "DISMISS 10/ann/w10",
+    "REPAIR 10/ann/w9",
+    "REPAIR 10/ann-2/a",
+  ]
+}
+
+test "a repair's state goes by the cells in its areas, and not by its bounds" {
+  page = example_after(
+    old_crack
+      + ["ann REPAIR 2 w web 8,0 2,1", "bob CRACK 2 k web 4 5,0", "bob CHECK 2 c web 2,1 8,0"]
+  )
+  expect lines_of(page, "REPAIR") == ["2/ann/w at=web:2,0:8,1 state=clear"]
 }

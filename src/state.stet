@@ -4,11 +4,12 @@ import server/store
 import ./baseline { Baseline }
 import ./bridge { Bridge }
 import ./bridge_file { Mistake }
-import ./entries { Damage, Entry, Severity }
+import ./entries { Damage, Entry, EntryKey, Severity }
 import ./grid { Side }
 import ./names { Name }
 import ./protocol { Write }
 import ./rejection { Rejection }
+import ./resolution_reports { report_resolution, ResolutionReport }
 import ./saved_baseline {
   has_crack, LastDamage, LastGrades, load_damage, load_grades, save_damage, save_grades,
 }
@@ -20,8 +21,14 @@ import ./survey { Survey }
 const max_entries = 10_000
 const max_cost = 4 * bridge.max_cells
 
-// The inspection, the inspector, and the label that the inspector's tablet chose for the entry.
-type EntryKey = (Int, Name, Name)
+// Repairs stay on the sheet for good. This finds them without a search of every closed inspection.
+data EntryIndexes { resolutions: store.Index<Int> }
+
+EntryIndexes is store.Indexes<EntryKey, Entry> {
+  fn add_keys(edit self, key: EntryKey, entry: Entry) {
+    if entry.finding is :resolution(_, _) { @resolutions.add(key.0) }
+  }
+}
 
 // Withdrawing an entry gives back its cost, but it's still counted, since its key is kept.
 data Usage { entry_count: Int = 0, cost: Int = 0 }
@@ -32,7 +39,7 @@ data Drawing { width: Side, height: Side }
 pub type State {
   pub readonly inspection: Int = 1,  // The one that's open.
   pub readonly revision: Int = 0,    // Counts the changes to the sheet.
-  entries: store.Table<EntryKey, Entry> = store.Table(),
+  entries: store.Table<EntryKey, Entry, store.InMemory, EntryIndexes> = store.Table(),
 
   // These keys are kept so that a delayed retry can't bring an entry back.
   withdrawn: store.Table<EntryKey, Withdrawn> = store.Table(),
@@ -293,6 +300,20 @@ pub fn State.sheet(self, bridge: Bridge) -> Sheet {
   claim identical(result, Sheet(bridge, @baseline(bridge), @survey(bridge)))
 
   Sheet(bridge, @baseline(bridge), @survey(bridge))
+}
+
+// Reports on every repair and on the open inspection's dismissals, in the order of their keys.
+pub fn State.resolutions(self, bridge: Bridge, sheet: Sheet) -> List<ResolutionReport> {
+  var reports = List<ResolutionReport>()
+  for row in @entries.all_by(it => it.resolutions) {
+    (key, entry) = (row.key(), row.value())
+    is_open = key.0 == @inspection
+    if is_open or entry.finding is :resolution(:repair, _) {
+      reports.push(report_resolution(bridge, sheet, key, entry, is_open))
+    }
+  }
+
+  reports
 }
 
 fn State.survey(self, bridge: Bridge) -> Survey {
