@@ -115,6 +115,7 @@ fn move_cracks(edit tablet: Tablet) {
 
   _ = tablet.ask("CHECK 4 all top 0,0:999,999")
   _ = tablet.ask("CRACK 4 turned top 2 0,1 500,1 500,2")
+  _ = tablet.ask("REPAIR 4 rest top 502,0:999,0")
   for y in 5..1_000 by 4 { _ = tablet.ask("CRACK 4 k{y} top 2 0,{y} 999,{y}") }
 
   sheet = tablet.list("SHEET")
@@ -125,6 +126,30 @@ fn move_cracks(edit tablet: Tablet) {
   if sheet.count(line => line.ends_with(" trend=same was=2/1000")) != 249 {
     panic("a crack that only moved a row isn't the same")
   }
+}
+
+// A blanket check misses all those cracks. Then repairs cover nearly all the area that a lead's
+// quota allows.
+fn repair_cracks(edit lead: Tablet, edit checker: Tablet) {
+  _ = checker.ask("CHECK 5 all top 0,0:999,999")
+  missed = checker.list("SHEET")
+  expect_line(
+    missed,
+    "MISSED crack@top:0,1 severity=2 size=502 at=top:0,1:500,2 look=top:0,1:500,2",
+  )
+  if missed.count(line => line.starts_with("MISSED ")) != 250 { panic("a crack isn't missed") }
+
+  for i in 0..3 { _ = lead.ask("REPAIR 5 all{i} top 0,0:999,999") }
+  for i in 3..1_000 { _ = lead.ask("REPAIR 5 w{i} top {i},0:{i},999") }
+
+  sheet = lead.list("SHEET")
+  expect_line(sheet, "MEMBER deck sound grade=A checked=1000000/1000000 trend=improved was=B")
+
+  // The last inspection's repair is clear too.
+  if sheet.count(line => line.ends_with(" state=clear")) != 1_001 { panic("a repair isn't clear") }
+
+  _ = lead.ask("CLOSE 5")
+  expect_line(lead.list("SHEET"), "REPAIR 5/i0/all0 at=top:0,0:999,999 state=unchecked")
 }
 
 fn main() {
@@ -147,6 +172,8 @@ fn main() {
   scatter_rust(edit tablets[0], edit tablets[1])
   _ = tablets[0].ask("CLOSE 2")
   move_cracks(edit tablets[0])
+  _ = tablets[0].ask("CLOSE 4")
+  repair_cracks(edit tablets[0], edit tablets[2])
 
   // On Windows, :term is a kill.
   stopped = exec.stop(server, :term, 10s)
