@@ -36,6 +36,10 @@ pub spec fn Entry.checks(self, bridge: Bridge, cell: Int) -> Bool {
   @finding is :check(_) and @covers(bridge, cell)
 }
 
+pub spec fn Entry.accounts_for(self, bridge: Bridge, cell: Int) -> Bool {
+  @finding is :resolution(_, _) and @covers(bridge, cell)
+}
+
 pub spec fn Entry.marks(
   self,
   bridge: Bridge,

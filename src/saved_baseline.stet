@@ -93,8 +93,14 @@ pub fn load_damage(saved: LastDamage, bridge: Bridge) -> (List<Level>, List<Leve
   (cracks, rust)
 }
 
+pub spec fn was_cracked(saved: LastDamage, face: Face, cell: Int) -> Bool {
+  saved.row(face.name) is some(damage) and (damage.cracks.get(cell - face.first_cell) else 0) > 0
+}
+
 // Whether any of these cells of the face was cracked.
 pub fn has_crack(saved: LastDamage, face: Face, cells: [Size]) -> Bool {
+  claim result == any cell in cells { was_cracked(saved, face, cell) }
+
   saved.read(face.name, damage => cells.any(cell => damage.cracks[cell - face.first_cell] > 0))
     == some(true)
 }

@@ -6,10 +6,10 @@ import ./defect_reports { Comparison, DefectReport }
 import ./entries { Damage }
 import ./layer { Layer }
 import ./member_reports { Evidence, is_compared, is_graded, is_labeled, report_members }
-import ./missed { find_missed, MissedCrack }
+import ./missed { counts_as_checked, find_missed, lists_missed, MissedCrack }
 import ./sheet_rules {
-  counts_once, flatters_none, hides_no_advance, hides_no_growth, invents_nothing, lists_gone, only,
-  shows_all, starts_calm, tells_trends,
+  counts_once, flatters_none, hides_no_advance, hides_no_growth, invents_nothing, keeps_cracks,
+  lists_gone, only, shows_all, starts_calm, tells_trends,
 }
 import ./survey { Level, Survey }
 
@@ -30,33 +30,51 @@ spec fn Sheet.evidence(self) -> Evidence {
 }
 
 pub fn Sheet.new(bridge: Bridge, last: Baseline, survey: Survey) -> Sheet {
-  claim every cell in 0..bridge.cell_count { result.is_checked[cell] == survey.has_checked(cell) }
-  claim result.cracks.size == result.rust.size == bridge.cell_count
-  claim shows_all(result.cracks, :crack, last.cracks, survey)
-  claim shows_all(result.rust, :rust, last.rust, survey)
-  claim invents_nothing(result.cracks, result.defects, :crack, last.cracks, survey)
-  claim invents_nothing(result.rust, result.defects, :rust, last.rust, survey)
+  spec old_cracks = Layer(bridge, last.cracks).defects
+  spec old_rust = Layer(bridge, last.rust).defects
+  claim every cell in 0..bridge.cell_count {
+    result.is_checked[cell] == counts_as_checked(bridge, survey, old_cracks, cell)
+  }
+
+  claim every cell in 0..bridge.cell_count {
+    (result.marked_cracks[cell] > 0) == survey.has_crack(cell)
+  }
+
+  claim lists_missed(bridge, survey, old_cracks, result.missed)
+  claim keeps_cracks(bridge, result.cracks, last.cracks, survey)
+
+  claim result.is_checked.size == result.cracks.size == result.rust.size == bridge.cell_count
+  claim shows_all(result.cracks, :crack, last.cracks, survey, result.is_checked)
+  claim shows_all(result.rust, :rust, last.rust, survey, result.is_checked)
+  claim invents_nothing(
+    result.cracks, result.defects, :crack, last.cracks, survey, result.is_checked,
+  )
+  claim invents_nothing(result.rust, result.defects, :rust, last.rust, survey, result.is_checked)
   claim counts_once(bridge, result.cracks, result.defects, :crack)
   claim counts_once(bridge, result.rust, result.defects, :rust)
   claim every defect in result.defects { defect.is_placed(bridge) }
 
-  spec old_cracks = Layer(bridge, last.cracks).defects
-  spec old_rust = Layer(bridge, last.rust).defects
-  claim flatters_none(bridge, result.defects, :crack, old_cracks, survey)
-  claim flatters_none(bridge, result.defects, :rust, old_rust, survey)
+  claim flatters_none(bridge, result.defects, :crack, old_cracks, result.is_checked)
+  claim flatters_none(bridge, result.defects, :rust, old_rust, result.is_checked)
   claim hides_no_growth(bridge, only(:crack, result.defects), :crack, old_cracks)
   claim hides_no_growth(bridge, only(:rust, result.defects), :rust, old_rust)
   claim hides_no_advance(bridge, result.defects, last.cracks)
   claim starts_calm(result.defects, survey)
-  claim tells_trends(bridge, only(:crack, result.defects), last.cracks, old_cracks, survey)
-  claim tells_trends(bridge, only(:rust, result.defects), last.rust, old_rust, survey)
-  claim lists_gone(bridge, result.cracks, result.gone, :crack, old_cracks, survey)
-  claim lists_gone(bridge, result.rust, result.gone, :rust, old_rust, survey)
+  claim tells_trends(
+    bridge,
+    only(:crack, result.defects),
+    last.cracks,
+    old_cracks,
+    result.is_checked,
+  )
+  claim tells_trends(bridge, only(:rust, result.defects), last.rust, old_rust, result.is_checked)
+  claim lists_gone(bridge, result.cracks, result.gone, :crack, old_cracks, result.is_checked)
+  claim lists_gone(bridge, result.rust, result.gone, :rust, old_rust, result.is_checked)
 
-  // **Uninspected members.** If no check covers one of a member's cells, it doesn't look good.
+  // **Uninspected members.** If one of a member's cells isn't checked, it doesn't look good.
   claim every number, member in bridge.members {
     every cell in member.first_cell..member.end_cell {
-      survey.has_checked(cell) or result.members[number].is_cautious(last.grades[number])
+      result.is_checked[cell] or result.members[number].is_cautious(last.grades[number])
     }
   }
 
@@ -77,10 +95,12 @@ pub fn Sheet.new(bridge: Bridge, last: Baseline, survey: Survey) -> Sheet {
   }
 
   cracked = Layer(bridge, last.cracks)
+  spec before = cracked
   marked_cracks = survey.drawn(bridge.cell_count, :crack)
   (is_checked, missed) = find_missed(bridge, cracked, survey, marked_cracks)
   (cracks, of_cracks) = merge(bridge, :crack, last.cracks, cracked, survey, is_checked)
   (rust, of_rust) = merge(bridge, :rust, last.rust, Layer(bridge, last.rust), survey, is_checked)
+  proof sheet_rules.cracks_are_kept(bridge, cracks, last.cracks, before, survey, is_checked)
   proof sheet_rules.kinds_come_apart(of_cracks.standing, of_rust.standing)
   defects = of_cracks.standing + of_rust.standing
   members = report_members(bridge, last.grades, Evidence { is_checked, cracks, rust, defects })
@@ -120,41 +140,47 @@ fn merge(
   survey: Survey,
   is_checked: [Bool],
 ) -> (List<Level>, Comparison) {
-  proved require survey.has_checked_just(is_checked) and is_checked.size == bridge.cell_count
-  proved require identical(before, Layer(bridge, last))
+  proved require is_checked.size == bridge.cell_count
+  proved require every cell in 0..is_checked.size {
+    survey.has_checked(cell) or not is_checked[cell]
+  }
+
+  proved require if Layer(bridge, last) returns layer { identical(before, layer) }
+  proved require before.defect_at.size == last.size == bridge.cell_count
+  proved require every cell, level in last { (level > 0) == (before.defect_at[cell] is not none) }
   claim result.0.size == last.size == bridge.cell_count
   claim every report in result.1.standing { report.damage == damage and report.is_placed(bridge) }
 
-  claim shows_all(result.0, damage, last, survey)
-  claim invents_nothing(result.0, result.1.standing, damage, last, survey)
+  claim shows_all(result.0, damage, last, survey, is_checked)
+  claim invents_nothing(result.0, result.1.standing, damage, last, survey, is_checked)
   claim counts_once(bridge, result.0, result.1.standing, damage)
   claim every report in result.1.gone { report.damage == damage }
-  spec earlier = Layer(bridge, last).defects
-  claim flatters_none(bridge, result.1.standing, damage, earlier, survey)
+  spec earlier = (old before).defects
+  claim flatters_none(bridge, result.1.standing, damage, earlier, is_checked)
   claim hides_no_growth(bridge, result.1.standing, damage, earlier)
   claim hides_no_advance(bridge, result.1.standing, last)
   claim starts_calm(result.1.standing, survey)
-  claim tells_trends(bridge, result.1.standing, last, earlier, survey)
-  claim lists_gone(bridge, result.0, result.1.gone, damage, earlier, survey)
+  claim tells_trends(bridge, result.1.standing, last, earlier, is_checked)
+  claim lists_gone(bridge, result.0, result.1.gone, damage, earlier, is_checked)
 
   levels = standing(last, survey.drawn(bridge.cell_count, damage), is_checked)
   now = Layer(bridge, levels)
   shown = now.levels()
   comparison = defect_reports.compare(bridge, damage, before, now, is_checked, survey.marks)
   prove every defect in comparison.standing {
-    defect.is_checked == sheet_rules.is_rechecked(bridge, defect, before.defects, survey)
+    defect.is_checked == sheet_rules.is_rechecked(bridge, defect, before.defects, is_checked)
       and sheet_rules.has_true_trend(
-        bridge, defect, comparison.standing, last, before.defects, survey,
+        bridge, defect, comparison.standing, last, before.defects, is_checked,
       )
   } by {
-    sheet_rules.trend_is_true(bridge, defect, comparison.standing, last, before, survey, is_checked)
+    sheet_rules.trend_is_true(bridge, defect, comparison.standing, last, before, is_checked)
   }
 
   prove every was in before.defects {
     defect_reports.is_gone(bridge, was, now)
-      == sheet_rules.is_cleared(bridge, shown, was.cells, survey)
+      == sheet_rules.is_cleared(bridge, shown, was.cells, is_checked)
   } by {
-    sheet_rules.gone_is_cleared(bridge, was, now, shown, survey)
+    sheet_rules.gone_is_cleared(bridge, was, now, shown, is_checked)
   }
 
   prove if survey.is_blank() {

@@ -1,17 +1,25 @@
 // The terms in which sheet.stet makes its claims about damage. Each is about one kind. `shown` is
 // the sheet's level for each cell, `last` is the last inspection's, and `earlier` has its defects.
+// `is_checked` says which cells count as checked, which missed.stet decides.
 import ./bridge { Bridge, touching_is_mutual }
 import ./defect_reports { all_checked, DefectReport, is_gone, size_now }
 import ./entries { Damage }
 import ./extent { Extent }
 import ./layer { Defect, Layer, is_ascending, is_one_piece, is_whole }
+import ./missed { counts_as_checked }
 import ./survey { Level, Survey }
 
 // **No damage is hidden.** Each cell is shown as at least as bad as any mark on it, and as it was
 // last time unless someone has checked it.
-pub spec fn shows_all(shown: [Level], damage: Damage, last: [Level], survey: Survey) -> Bool {
+pub spec fn shows_all(
+  shown: [Level],
+  damage: Damage,
+  last: [Level],
+  survey: Survey,
+  is_checked: [Bool],
+) -> Bool {
   every cell in 0..shown.size {
-    (survey.has_checked(cell) or shown[cell] >= (last.get(cell) else 0))
+    (is_checked.get(cell) == some(true) or shown[cell] >= (last.get(cell) else 0))
       and every mark in survey.marks {
         if mark.puts(damage, cell) { shown[cell] >= mark.severity }
       }
@@ -25,8 +33,9 @@ pub spec fn is_found(
   damage: Damage,
   last: [Level],
   survey: Survey,
+  is_checked: [Bool],
 ) -> Bool {
-  (not survey.has_checked(cell) and last.get(cell) == some(level))
+  (is_checked.get(cell) != some(true) and last.get(cell) == some(level))
     or any mark in survey.marks { mark.puts(damage, cell) and mark.severity == level }
 }
 
@@ -38,14 +47,17 @@ pub spec fn invents_nothing(
   damage: Damage,
   last: [Level],
   survey: Survey,
+  is_checked: [Bool],
 ) -> Bool {
   (every cell in 0..shown.size {
-    shown[cell] == 0
-      or any level: Level { level > 0 and is_found(cell, level, damage, last, survey) }
+    shown[cell] == 0 or any level: Level {
+      level > 0 and is_found(cell, level, damage, last, survey, is_checked)
+    }
   })
     and every defect in defects {
-      defect.damage != damage
-        or any cell in defect.cells { is_found(cell, defect.severity, damage, last, survey) }
+      defect.damage != damage or any cell in defect.cells {
+        is_found(cell, defect.severity, damage, last, survey, is_checked)
+      }
     }
 }
 
@@ -80,9 +92,15 @@ pub spec fn is_drawn_as(bridge: Bridge, shown: [Level], defect: DefectReport) ->
     and every cell in defect.cells { cell < shown.size and shown[cell] == defect.severity }
 }
 
-pub spec fn is_all_checked(cells: [Size], survey: Survey) -> Bool {
+// **No crack is forgotten.** Each cell of an old one shows a crack on or beside it, unless a check
+// and a repair or dismissal both cover it.
+pub spec fn keeps_cracks(bridge: Bridge, shown: [Level], last: [Level], survey: Survey) -> Bool {
   opaque
-  every cell in cells { survey.has_checked(cell) }
+  every cell, level in last {
+    if level > 0 and not (survey.has_checked(cell) and survey.has_accounted(cell)) {
+      any other in 0..shown.size { bridge.touches(cell, other) and shown[other] > 0 }
+    }
+  }
 }
 
 // **Uninspected defects.** One is `same` or `improved` only if checks cover all of it, and all of
@@ -92,11 +110,11 @@ pub spec fn flatters_none(
   defects: [DefectReport],
   damage: Damage,
   earlier: [Defect],
-  survey: Survey,
+  is_checked: [Bool],
 ) -> Bool {
   every defect in defects {
     if defect.damage == damage and defect.trend() is :same | :improved {
-      is_rechecked(bridge, defect, earlier, survey)
+      is_rechecked(bridge, defect, earlier, is_checked)
     }
   }
 }
@@ -105,11 +123,11 @@ pub spec fn is_rechecked(
   bridge: Bridge,
   defect: DefectReport,
   earlier: [Defect],
-  survey: Survey,
+  is_checked: [Bool],
 ) -> Bool {
   opaque
-  is_all_checked(defect.cells, survey) and every was in earlier {
-    if bridge.meet(was.cells, defect.cells) { is_all_checked(was.cells, survey) }
+  all_checked(defect.cells, is_checked) and every was in earlier {
+    if bridge.meet(was.cells, defect.cells) { all_checked(was.cells, is_checked) }
   }
 }
 
@@ -167,11 +185,11 @@ pub spec fn tells_trends(
   of_kind: [DefectReport],
   last: [Level],
   earlier: [Defect],
-  survey: Survey,
+  is_checked: [Bool],
 ) -> Bool {
   opaque
   every defect in of_kind {
-    has_true_trend(bridge, defect, of_kind, last, earlier, survey)
+    has_true_trend(bridge, defect, of_kind, last, earlier, is_checked)
   }
 }
 
@@ -181,7 +199,7 @@ pub spec fn has_true_trend(
   of_kind: [DefectReport],
   last: [Level],
   earlier: [Defect],
-  survey: Survey,
+  is_checked: [Bool],
 ) -> Bool {
   opaque
   is_old = any was in earlier { bridge.meet(was.cells, defect.cells) }
@@ -202,16 +220,16 @@ pub spec fn has_true_trend(
   match defect.trend() {
     :new => not is_old
     :worse => has_grown
-    :unchecked => is_old and not has_grown and not is_rechecked(bridge, defect, earlier, survey)
+    :unchecked => is_old and not has_grown and not is_rechecked(bridge, defect, earlier, is_checked)
     :same => is_unchanged and not has_grown
     :improved => is_old and not is_unchanged and not has_grown
   }
 }
 
 // Whether checks cover all these cells, and no damage is shown on or beside them.
-pub spec fn is_cleared(bridge: Bridge, shown: [Level], cells: [Size], survey: Survey) -> Bool {
+pub spec fn is_cleared(bridge: Bridge, shown: [Level], cells: [Size], is_checked: [Bool]) -> Bool {
   opaque
-  is_all_checked(cells, survey) and every cell in cells {
+  all_checked(cells, is_checked) and every cell in cells {
     every other in 0..shown.size {
       if bridge.touches(cell, other) { shown[other] == 0 }
     }
@@ -225,16 +243,16 @@ pub spec fn lists_gone(
   gone: [DefectReport],
   damage: Damage,
   earlier: [Defect],
-  survey: Survey,
+  is_checked: [Bool],
 ) -> Bool {
   (every report in gone {
     if report.damage == damage {
-      is_cleared(bridge, shown, report.cells, survey)
+      is_cleared(bridge, shown, report.cells, is_checked)
         and any was in earlier { report.cells == was.cells }
     }
   })
     and every was in earlier {
-      if is_cleared(bridge, shown, was.cells, survey) {
+      if is_cleared(bridge, shown, was.cells, is_checked) {
         any report in gone { report.damage == damage and report.cells == was.cells }
       }
     }
@@ -255,16 +273,15 @@ pub proof fn trend_is_true(
   of_kind: [DefectReport],
   last: [Level],
   before: Layer,
-  survey: Survey,
   is_checked: [Bool],
 ) {
-  require survey.has_checked_just(is_checked) and before.defect_at.size == is_checked.size
+  require before.defect_at.size == is_checked.size
   require every cell in defect.cells { cell < is_checked.size }
   require defect.is_compared(bridge, before.defects, of_kind, is_checked)
   require defect.has_advanced
     == (defect.damage is :crack and reaches_new_steel(bridge, defect.cells, last))
-  claim defect.is_checked == is_rechecked(bridge, defect, before.defects, survey)
-  claim has_true_trend(bridge, defect, of_kind, last, before.defects, survey)
+  claim defect.is_checked == is_rechecked(bridge, defect, before.defects, is_checked)
+  claim has_true_trend(bridge, defect, of_kind, last, before.defects, is_checked)
 }
 
 // An old defect's unchecked cell would still be damaged, and so in a defect that overlaps it.
@@ -273,15 +290,35 @@ pub proof fn gone_is_cleared(
   was: Defect,
   now: Layer,
   shown: [Level],
-  survey: Survey,
+  is_checked: [Bool],
 ) {
   require now.defect_at.size == shown.size == bridge.cell_count
   require every cell in 0..shown.size { (shown[cell] > 0) == (now.defect_at[cell] is not none) }
   require every cell in was.cells {
-    cell < shown.size and (survey.has_checked(cell) or shown[cell] > 0)
+    cell < shown.size and (is_checked.get(cell) == some(true) or shown[cell] > 0)
   }
 
-  claim is_gone(bridge, was, now) == is_cleared(bridge, shown, was.cells, survey)
+  claim is_gone(bridge, was, now) == is_cleared(bridge, shown, was.cells, is_checked)
+
+  touching_is_mutual(bridge)
+}
+
+pub proof fn cracks_are_kept(
+  bridge: Bridge,
+  shown: [Level],
+  last: [Level],
+  before: Layer,
+  survey: Survey,
+  is_checked: [Bool],
+) {
+  require shown.size == last.size == before.defect_at.size == is_checked.size == bridge.cell_count
+  require every cell, level in last { (level > 0) == (before.defect_at[cell] is not none) }
+  require every cell in 0..bridge.cell_count {
+    is_checked[cell] == counts_as_checked(bridge, survey, before.defects, cell)
+  }
+
+  require shows_all(shown, :crack, last, survey, is_checked)
+  claim keeps_cracks(bridge, shown, last, survey)
 
   touching_is_mutual(bridge)
 }

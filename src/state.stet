@@ -12,6 +12,7 @@ import ./rejection { Rejection }
 import ./resolution_reports { report_resolution, ResolutionReport }
 import ./saved_baseline {
   has_crack, LastDamage, LastGrades, load_damage, load_grades, save_damage, save_grades,
+  was_cracked,
 }
 import ./sheet { Sheet }
 import ./survey { Survey }
@@ -182,11 +183,21 @@ fn State.record(edit self, bridge: Bridge, key: EntryKey, entry: Entry) {
   claim @entries.differs_only_at(old @entries, key)
 
   // A new entry that's on its face is accepted, while the inspection is open and there's quota
-  // left.
-  claim if (old self).has_room_for(key, entry)
-      and any face in bridge.faces { face.name == entry.face and entry.finding.fits(face) } {
-    succeeds
+  // left. A repair or dismissal also has to be from a lead, and on an old crack.
+  spec is_plain = entry.finding is not :resolution(_, _)
+  claim every face in bridge.faces {
+    if (old self).has_room_for(key, entry)
+        and face.name == entry.face
+        and entry.finding.fits(face) {
+      succeeds
+        == (is_plain
+          or (bridge.leads.has(key.1) and any cell: Size {
+            entry.finding.covers(face, cell) and was_cracked(old @last_damage, face, cell)
+          }))
+    }
   }
+
+  claim if succeeds { is_plain or bridge.leads.has(key.1) }
 
   is_resolution = entry.finding is :resolution(_, _)
   if is_resolution and not bridge.leads.has(key.1) { fail Rejection.forbidden }
@@ -272,6 +283,13 @@ spec fn State.has_checked(self, bridge: Bridge, cell: Int) -> Bool {
   }
 }
 
+// Whether a saved repair or dismissal of the open inspection covers the cell.
+spec fn State.has_accounted(self, bridge: Bridge, cell: Int) -> Bool {
+  any key: EntryKey {
+    @open_entry(key) is some(entry) and entry.accounts_for(bridge, cell)
+  }
+}
+
 // Whether a saved mark of the open inspection gives the cell this damage.
 spec fn State.has_marked(
   self,
@@ -286,9 +304,16 @@ spec fn State.has_marked(
 }
 
 pub fn State.sheet(self, bridge: Bridge) -> Sheet {
-  // **Saved entries.** A cell is checked just if a saved check covers it, and every saved mark
-  // shows.
-  claim every cell in 0..bridge.cell_count { result.is_checked[cell] == @has_checked(bridge, cell) }
+  // **Saved entries.** A cell is checked only if a saved check covers it, which is enough unless
+  // it's on an old crack and isn't accounted for. Every saved mark shows.
+  claim every cell in 0..bridge.cell_count {
+    if result.is_checked[cell] != @has_checked(bridge, cell) {
+      not result.is_checked[cell]
+        and @baseline(bridge).cracks[cell] > 0
+        and not @has_accounted(bridge, cell)
+    }
+  }
+
   claim every cell in 0..bridge.cell_count {
     every severity: Severity {
       (not @has_marked(bridge, cell, :crack, severity) or result.cracks[cell] >= severity)
@@ -319,6 +344,7 @@ pub fn State.resolutions(self, bridge: Bridge, sheet: Sheet) -> List<ResolutionR
 fn State.survey(self, bridge: Bridge) -> Survey {
   // **Saved entries.** It has all of the open inspection's, and nothing else.
   claim every cell: Size { result.has_checked(cell) == @has_checked(bridge, cell) }
+  claim every cell: Size { result.has_accounted(cell) == @has_accounted(bridge, cell) }
   claim every cell: Size {
     every damage: Damage {
       every severity: Severity {
@@ -340,6 +366,14 @@ fn State.survey(self, bridge: Bridge) -> Survey {
         not _rest.rows_left().has(key)
           and @open_entry(key) is some(entry)
           and entry.checks(bridge, cell)
+      }
+    }
+
+    invariant every cell: Size {
+      survey.has_accounted(cell) == any key: EntryKey {
+        not _rest.rows_left().has(key)
+          and @open_entry(key) is some(entry)
+          and entry.accounts_for(bridge, cell)
       }
     }
 

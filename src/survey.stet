@@ -21,6 +21,10 @@ pub fn Survey.add(edit self, bridge: Bridge, inspector: Name, entry: Entry) {
   }
 
   claim every cell: Size {
+    @has_accounted(cell) == ((old self).has_accounted(cell) or entry.accounts_for(bridge, cell))
+  }
+
+  claim every cell: Size {
     every damage: Damage {
       every severity: Severity {
         @has_marked(cell, damage, severity)
@@ -44,8 +48,12 @@ pub spec fn Survey.has_checked(self, cell: Int) -> Bool {
   any check in @checks { check.has(cell) }
 }
 
-pub spec fn Survey.has_checked_just(self, is_checked: [Bool]) -> Bool {
-  every cell in 0..is_checked.size { is_checked[cell] == @has_checked(cell) }
+pub spec fn Survey.has_accounted(self, cell: Int) -> Bool {
+  any resolution in @resolutions { resolution.has(cell) }
+}
+
+pub spec fn Survey.has_crack(self, cell: Int) -> Bool {
+  any mark in @marks { mark.puts(:crack, cell) }
 }
 
 pub spec fn Survey.has_marked(self, cell: Int, damage: Damage, severity: Severity) -> Bool {
@@ -75,10 +83,18 @@ pub fn Survey.checked(self, cell_count: Size) -> List<Bool> {
 
 // Says for each cell whether a repair or dismissal covers it.
 pub fn Survey.accounted(self, cell_count: Size) -> List<Bool> {
+  claim result.size == cell_count
+  claim every cell in 0..cell_count { result[cell] == @has_accounted(cell) }
+
   covered_by(@resolutions, cell_count)
 }
 
 fn covered_by(groups: [List<Size>], cell_count: Size) -> List<Bool> {
+  claim result.size == cell_count
+  claim every cell in 0..cell_count {
+    result[cell] == any cells in groups { cells.has(cell) }
+  }
+
   var is_covered = List.filled(cell_count, false)
   for cells in groups {
     for cell in cells { is_covered[cell] = true }
