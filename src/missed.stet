@@ -137,3 +137,16 @@ fn Coverage.overlooks(self, bridge: Bridge, cell: Size) -> Bool {
     and @marked[cell] == 0
     and bridge.neighbors(cell).all(neighbor => @marked[neighbor] == 0)
 }
+
+// ## Lemmas
+
+pub proof fn same_are_missed(bridge: Bridge, survey: Survey, other: Survey) {
+  require survey.differs_only_by_unchecked_repairs(other)
+  claim every crack: Defect {
+    is_missed(bridge, survey, crack) == is_missed(bridge, other, crack)
+  }
+
+  prove every at: Size {
+    is_overlooked(bridge, survey, at) == is_overlooked(bridge, other, at)
+  }
+}

@@ -16,6 +16,32 @@ pub data ResolutionReport {
   state: ResolutionState,
 }
 
+// **States.** An entry has the first that applies to the cells that it covers.
+pub spec fn is_state_of(
+  state: ResolutionState,
+  bridge: Bridge,
+  sheet: Sheet,
+  entry: Entry,
+  is_open: Bool,
+) -> Bool {
+  opaque
+  is_cracked = any cell: Size {
+    entry.covers(bridge, cell)
+      and ((sheet.marked_cracks.get(cell) else 0) > 0
+        or (not is_open and (sheet.cracks.get(cell) else 0) > 0))
+  }
+
+  is_checked = every cell: Size {
+    if entry.covers(bridge, cell) { sheet.is_checked.get(cell) == some(true) }
+  }
+
+  match state {
+    :cracked => is_cracked
+    :unchecked => not is_cracked and not is_checked
+    :clear => not is_cracked and is_checked
+  }
+}
+
 // `is_open` says whether the entry is from the open inspection.
 pub fn report_resolution(
   bridge: Bridge,
@@ -24,6 +50,9 @@ pub fn report_resolution(
   entry: Entry,
   is_open: Bool,
 ) -> ResolutionReport {
+  claim result.key == key
+  claim if sheet.agrees_with_marks() { is_state_of(result.state, bridge, sheet, entry, is_open) }
+
   :resolution(kind, areas) = entry.finding else panic("only a repair or dismissal has a report")
   face = bridge.face_named(entry.face) else panic("a face can't be removed once it's drawn on")
   ResolutionReport {

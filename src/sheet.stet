@@ -25,6 +25,14 @@ pub data Sheet {
   members: List<MemberReport>,  // In the same order as the bridge's.
 }
 
+// Whether each marked crack shows, and a checked cell shows no other.
+pub spec fn Sheet.agrees_with_marks(self) -> Bool {
+  opaque
+  @is_checked.size == @cracks.size == @marked_cracks.size and every cell, level in @cracks {
+    if @marked_cracks[cell] > 0 { level > 0 } else { level == 0 or not @is_checked[cell] }
+  }
+}
+
 spec fn Sheet.evidence(self) -> Evidence {
   Evidence { is_checked: @is_checked, cracks: @cracks, rust: @rust, defects: @defects }
 }
@@ -40,6 +48,7 @@ pub fn Sheet.new(bridge: Bridge, last: Baseline, survey: Survey) -> Sheet {
     (result.marked_cracks[cell] > 0) == survey.has_crack(cell)
   }
 
+  claim result.agrees_with_marks()
   claim lists_missed(bridge, survey, old_cracks, result.missed)
   claim keeps_cracks(bridge, result.cracks, last.cracks, survey)
 
@@ -128,6 +137,28 @@ pub proof fn shown_damage_is_reported(
   claim if Sheet(bridge, last, survey) returns sheet {
     sheet.members[number].condition is :damaged or sheet.cracks[cell] == sheet.rust[cell] == 0
   }
+}
+
+// **A repair clears nothing by itself.** Repairs and dismissals of cells that no check covers make
+// no difference to which cells are checked or damaged, anywhere on the bridge.
+pub proof fn unchecked_repairs_clear_nothing(
+  bridge: Bridge,
+  last: Baseline,
+  survey: Survey,
+  other: Survey,
+  cell: Size,
+) {
+  require survey.differs_only_by_unchecked_repairs(other) and cell < bridge.cell_count
+  require last.cracks.size == bridge.cell_count
+  claim if Layer(bridge, last.cracks) returns _
+      and Sheet(bridge, last, survey) returns a
+      and Sheet(bridge, last, other) returns b {
+    a.is_checked[cell] == b.is_checked[cell]
+      and (a.cracks[cell] > 0) == (b.cracks[cell] > 0)
+      and (a.rust[cell] > 0) == (b.rust[cell] > 0)
+  }
+
+  missed.same_are_missed(bridge, survey, other)
 }
 
 // Returns each cell's level of one kind of damage, and the defects of that kind. `before` has the

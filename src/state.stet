@@ -9,7 +9,7 @@ import ./grid { Side }
 import ./names { Name }
 import ./protocol { Write }
 import ./rejection { Rejection }
-import ./resolution_reports { report_resolution, ResolutionReport }
+import ./resolution_reports { is_state_of, report_resolution, ResolutionReport }
 import ./saved_baseline {
   has_crack, LastDamage, LastGrades, load_damage, load_grades, save_damage, save_grades,
   was_cracked,
@@ -327,10 +327,47 @@ pub fn State.sheet(self, bridge: Bridge) -> Sheet {
   Sheet(bridge, @baseline(bridge), @survey(bridge))
 }
 
+spec fn State.is_listed(self, key: EntryKey) -> Bool {
+  @entries.row(key) is some(entry)
+    and entry.finding is :resolution(kind, _)
+    and (kind is :repair or key.0 == @inspection)
+}
+
 // Reports on every repair and on the open inspection's dismissals, in the order of their keys.
 pub fn State.resolutions(self, bridge: Bridge, sheet: Sheet) -> List<ResolutionReport> {
+  proved require sheet.agrees_with_marks()
+  claim every key: EntryKey {
+    @is_listed(key) == any report in result { report.key == key }
+  }
+
+  claim every report in result {
+    @entries.row(report.key) is some(entry)
+      and is_state_of(report.state, bridge, sheet, entry, report.key.0 == @inspection)
+  }
+
+  // **Clear repairs.** All of one is checked, and none of it shows a crack.
+  claim every report in result {
+    if report.state is :clear and @entries.row(report.key) is some(entry) {
+      every cell: Size {
+        if entry.covers(bridge, cell) { sheet.is_checked[cell] and sheet.cracks[cell] == 0 }
+      }
+    }
+  }
+
   var reports = List<ResolutionReport>()
   for row in @entries.all_by(it => it.resolutions) {
+    invariant every key: EntryKey {
+      if _rest.rows_left().get(key) is some(entry) { @entries.row(key) == some(entry) }
+    }
+
+    invariant every key: EntryKey {
+      if @is_listed(key) and not _rest.rows_left().has(key) {
+        any report in reports { report.key == key }
+      }
+    }
+
+    invariant every report in reports { @is_listed(report.key) }
+
     (key, entry) = (row.key(), row.value())
     is_open = key.0 == @inspection
     if is_open or entry.finding is :resolution(:repair, _) {

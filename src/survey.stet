@@ -69,6 +69,12 @@ pub spec fn Survey.is_blank(self) -> Bool {
   }
 }
 
+pub spec fn Survey.differs_only_by_unchecked_repairs(self, other: Survey) -> Bool {
+  identical(@checks, other.checks) and identical(@marks, other.marks) and every cell: Size {
+    if @has_checked(cell) { @has_accounted(cell) == other.has_accounted(cell) }
+  }
+}
+
 pub spec fn Mark.puts(self, damage: Damage, cell: Int) -> Bool {
   @damage == damage and @cells.has(cell)
 }
