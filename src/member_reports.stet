@@ -103,7 +103,7 @@ pub fn report_members(
   evidence: Evidence,
 ) -> List<MemberReport> {
   proved require every defect in evidence.defects { defect.extent.lies_on(bridge, defect.cells) }
-  claim result.size == bridge.members.size
+  claim result.size == bridge.members.size <= last_grades.size
   claim every number, member in bridge.members {
     is_graded(result[number], bridge.grading, member, last_grades[number], evidence)
       and is_labeled(result[number], member, evidence)
