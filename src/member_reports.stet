@@ -142,6 +142,7 @@ fn defects_by_member(bridge: Bridge, defects: [DefectReport]) -> List<List<Size>
 
   var positions = List.filled(bridge.members.size, List<Size>())
   for done, defect in defects {
+    // Each member has just those of the first `done` defects that reach it.
     invariant every number, member in bridge.members {
       every at: Size {
         positions[number].has(at) == (at < done and reaches(defects[at], member))

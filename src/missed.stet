@@ -145,8 +145,4 @@ pub proof fn same_are_missed(bridge: Bridge, survey: Survey, other: Survey) {
   claim every crack: Defect {
     is_missed(bridge, survey, crack) == is_missed(bridge, other, crack)
   }
-
-  prove every at: Size {
-    is_overlooked(bridge, survey, at) == is_overlooked(bridge, other, at)
-  }
 }
