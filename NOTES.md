@@ -33,6 +33,8 @@ None.
   it still stands, and they can withdraw it but not send it again.
 - A repair or dismissal accounts for every old crack in its areas, and any marked crack keeps the old
   cells beside it from making theirs missed, even if it was meant as a different crack.
+- A missed crack's old cells merge with whatever is drawn beside them, so one that's partly redrawn a
+  cell off can measure longer, and be `worse`, until it's no longer missed.
 - A crack's length is the columns and rows that it passes through, less one, so a second, slightly
   different drawing adds only those that are new. One that runs around a girder is counted in full
   while it stays on one ring of faces. If it wanders onto the next ring, or an end plate, its way down

@@ -3,7 +3,8 @@
 A TCP server for the tablets of several inspectors who examine one railway bridge at once. They mark
 cracks and rust on gridded drawings of its faces. The server merges marks of the same damage, follows
 it around corners, compares it with the last inspection, and grades each member by the railway's
-table. Every tablet is sent the merged damage, and the surfaces that nobody has checked.
+table. Every tablet is sent the merged damage, and the surfaces that nobody has checked. A crack stays
+on the sheet until a repair or a dismissal accounts for it.
 
 ## Running it
 Build it with `stet release`, and start it with a name and a token for each inspector:
@@ -49,6 +50,41 @@ Bob's tablet prints:
     ROW side 0 crack=...... rust=......
     ROW side 1 crack=...... rust=......
 
+### A repair, from start to end
+Ann closes that inspection. In the next, Bob checks the whole girder and draws nothing:
+
+    tablet 'HELLO ann-0123456789abcdef' 'CLOSE 1'
+    tablet 'HELLO bob-0123456789abcdef' 'CHECK 2 c1 web 0,0:11,2' 'CHECK 2 c2 flange 0,0:11,1' SHEET
+
+Cracks don't heal, so among the sheet's lines are:
+
+    MEMBER girder damaged grade=D? checked=55/60 trend=unchecked was=D
+    MISSED crack@web:3,0 severity=3 size=6 at=web:3,0:4,2+flange:4,0:4,1 look=web:3,0:4,2+flange:4,0:4,1
+
+This one has been welded, which Ann records on each face:
+
+    tablet 'HELLO ann-0123456789abcdef' 'REPAIR 2 w1 web 3,0:4,2' 'REPAIR 2 w2 flange 4,0:4,1' SHEET
+
+Now Bob's checks count:
+
+    MEMBER girder sound grade=A checked=60/60 trend=improved was=D
+    GONE crack@web:3,0 severity=3 size=6 at=web:3,0:4,2+flange:4,0:4,1
+    REPAIR 2/ann/w1 at=web:3,0:4,2 state=clear
+    REPAIR 2/ann/w2 at=flange:4,0:4,1 state=clear
+
+The repairs stay on every later sheet. In the next inspection, Bob finds a crack in one:
+
+    tablet 'HELLO ann-0123456789abcdef' 'CLOSE 2'
+    tablet 'HELLO bob-0123456789abcdef' 'CRACK 3 k1 web 1 4,1' SHEET
+
+Their lines become:
+
+    REPAIR 2/ann/w1 at=web:3,0:4,2 state=cracked
+    REPAIR 2/ann/w2 at=flange:4,0:4,1 state=unchecked
+
+A crack that's found and repaired within one inspection has its repair recorded in the next. So has a
+repair that nobody checked before closing.
+
 ## The bridge's file
 examples/mill-lane.json shows each part. A name has 1 to 40 letters, digits, `-` or `_`.
 - `members` have a `kind`, and `faces` that are grids of equal cells. `0,0` is the top left.
@@ -60,7 +96,7 @@ examples/mill-lane.json shows each part. A name has 1 to 40 letters, digits, `-`
   defect of that `damage` with at least that `severity` and `size`, and at least that `percent` of its
   cells have that kind of damage. The worst row that applies wins. The table has to cover even the
   slightest crack and rust on each kind of member.
-- `leads` are the inspectors who may close an inspection.
+- `leads` are the inspectors who may close an inspection, and record repairs and dismissals.
 
 ## The protocol
 Each request is a line, and the first is `HELLO token`, which gets `OK inspector inspection`. A point
@@ -71,9 +107,11 @@ is `x,y`, an area is a point or two corners as in `0,0:7,2`, and a severity goes
 | `CRACK inspection label face severity point…` | Marks a crack along straight lines between the points |
 | `RUST inspection label face severity area…` | Marks rust on the areas |
 | `CHECK inspection label face area…` | Says "I've examined these areas and drawn all that I found", so send it once the marks are confirmed. It stands even if one was refused |
-| `WITHDRAW inspection label` | Takes back one of your own marks or checks |
+| `REPAIR inspection label face area…` | For a lead: says that the old cracks in the areas have been repaired |
+| `DISMISS inspection label face area…` | For a lead: says that they were drawn in error |
+| `WITHDRAW inspection label` | Takes back one of your own entries, which are those above |
 | `CLOSE inspection` | For a lead: ends the inspection, and opens the next |
-| `ENTRIES inspection` | Lists your marks and checks, as the requests that made them |
+| `ENTRIES inspection` | Lists your entries, as the requests that made them |
 | `BRIDGE` | Lists the grades, and the faces with their sizes and members |
 | `SHEET` | Lists the sheet, including every write that has been confirmed |
 | `WATCH` | Lists the sheet, and from then on sends its changes |
@@ -93,6 +131,9 @@ which close the connection as `unknown` does: `hello` and `token` (not signed in
 | `MEMBER name` | `sound`, `damaged` or `unchecked`, its grade, how many cells are checked, and how the grade compares with the last one that it `was` given |
 | `DEFECT id` | Its severity, its size (rust's area or a crack's length, in cells), its bounds on each face, who drew it, and how it compares with the `severity/size` of each of the last inspection's defects that it overlaps or touches |
 | `GONE id` | A defect of the last inspection whose cells are all checked, with no such damage on or beside them now |
+| `MISSED id` | A missed crack, as on a `GONE` line, and where to `look`: the bounds, on each face, of the cells that make it missed |
+| `REPAIR inspection/inspector/label` | The bounds and `state` of a repair from any inspection, unless it was withdrawn |
+| `DISMISS inspection/inspector/label` | The same for a dismissal, until its inspection closes. The two kinds are sorted together, by inspection, inspector and label |
 | `ROW face y` | A character for each cell. If it's checked, `.` is sound and `1` to `5` is a severity. If it isn't, `?` is unknown and `a` to `e` is a severity |
 
 Until all of a member is checked, its grade ends in `?`, and is never better than its last. It's just
@@ -110,6 +151,23 @@ After `WATCH`, `UPDATE n` and n lines can arrive before any reply, but never ins
 replaces the one with its key, and `DROP key` removes one. A slow tablet skips revisions. Its copy
 is brought up to date before a later `SHEET` is listed, so it may keep either.
 
+### Missed cracks and repairs
+An *old crack* is one that the last inspection showed. A repair or dismissal has to cover a cell of one,
+or it gets `ERR uncracked` if nothing else refuses it. Neither is a check, and neither affects any mark.
+A cell is *accounted for* if a repair or dismissal of the open inspection covers it.
+
+An old crack is *missed* while it has a cell that a check covers, that isn't accounted for, and that has
+no crack marked on or beside it in the open inspection. The order of the entries doesn't matter. While
+it's missed, all of its cells that aren't accounted for count as unchecked, for every purpose, even for
+the rust on them. The checks stay saved, and count again once it's no longer missed. A missed crack
+doesn't prevent `CLOSE`. Elsewhere, a check alone clears rust.
+
+A repair's or dismissal's `state` goes by the cells in its areas, and is the first of these that applies:
+1. `cracked`: a crack is marked on one of them in the open inspection, or the entry is from an earlier
+   inspection and one of them shows a crack.
+2. `unchecked`: one of them isn't checked.
+3. `clear`.
+
 ### Limits
 A crack that doubles back, branches, or wanders from one girder segment to the next can be measured
 short, and is graded on that length. A diagonal is measured long, by up to 41%.
@@ -125,7 +183,8 @@ and 1.2 GB. The quota is for each inspector, and 56 who had all used theirs took
 server stops if it runs out of memory while it's redrawing the sheet.
 
 Closed inspections stay in memory, and repeated points in a crack cost no quota, so one inspector can
-add about 170 MB in an inspection.
+add about 170 MB in an inspection. Each redraw goes over the repairs of every inspection. With one
+lead's whole quota in single cells, that took 0.1 s, and the server used 520 MB after listing them.
 
 ## What's proved
 These hold for every bridge. They follow a write from the saved entries to the sheet, and stop before
@@ -140,28 +199,38 @@ Trends and grades depend on a crack's length, and measuring that is only tested.
 - Nothing that one inspector sends adds, alters or removes another's entries, and a withdrawal removes
   only the entry that it names.
 - A new entry for the open inspection is accepted if it's found to be on its face and within the quota.
-  Working those two out is only tested, and so is accepting a withdrawal.
-- The sheet is made from all of the open inspection's saved entries, and no others. Each covers just
-  the cells in its areas, or nearest to its lines.
+  Working those two out is only tested, and so is accepting a withdrawal. A repair or dismissal is then
+  accepted exactly when it's from a lead and covers a cell of an old crack.
+- Apart from its lines for earlier repairs, the sheet is made from all of the open inspection's saved
+  entries, and no others. Each covers just the cells in its areas, or nearest to its lines.
 - Each change to the entries or the inspection has a later revision.
 
 **Damage** (src/sheet.stet)
-- A cell counts as checked exactly when a check covers it. It shows damage exactly when someone has
-  marked it, or it was damaged last time and is unchecked. The character for sound is chosen only for
-  a checked cell with no damage, though putting it in its place in a `ROW` is only tested.
+- A cell counts as checked exactly when a check covers it, and it's either accounted for or not on a
+  missed crack. It shows damage exactly when someone has marked it, or it was damaged last time and is
+  unchecked. The character for sound is chosen only for a checked cell with no damage, though putting
+  it in its place in a `ROW` is only tested.
 - Each damaged cell is in exactly one defect of that kind. Two share a defect exactly when a chain of
   such cells links them, each touching the next on a face or across a join. Reading which cells meet
   from the file's `joins` is only tested.
 - A defect has just the worst severity of the marks and the unchecked old damage in it. Rust's size
   counts each of its cells once.
-- A defect is `same` or `improved` only if checks cover all of it, and all of each old defect that it
+- A defect is `same` or `improved` only if all of it is checked, and all of each old defect that it
   overlaps or touches. It's `new` exactly when there are none of those. Otherwise it's `worse` exactly
   when it's more severe than one of them, or the defects now on and beside one of them add up to more
   than it did, or it's a crack that has reached new steel.
 - A crack that has reached new steel is never `same`, `improved` or `unchecked`, however it's measured.
 - While nothing is checked or marked in the open inspection, no defect is `worse`. That closing leaves
   the next one with no entries is only tested.
-- An old defect is `GONE` exactly when checks cover all of it, and there's no such damage on or beside it.
+- An old defect is `GONE` exactly when all of it is checked, and there's no such damage on or beside it.
+
+**Old cracks and repairs** (src/sheet.stet and src/state.stet)
+- Every cell of an old crack still shows a crack on or beside it, unless it's both checked and accounted for.
+- An old crack is listed as `MISSED` exactly when it's missed.
+- A repair or dismissal never hides a marked crack. Where no check covers it, it makes no difference to
+  which cells are checked or show damage, there or anywhere else.
+- Every saved repair is listed, and every dismissal of the open inspection, and no other. Each has the
+  state that's given above, and is never `clear` unless all of it is checked and none of it shows a crack.
 
 **Members** (src/sheet.stet)
 - A member is `damaged` exactly when one of its cells shows damage. Otherwise it's `sound` exactly when
@@ -186,8 +255,9 @@ redrawn, the server stops, so that no tablet goes on watching a stale one.
 ### Only tested
 A slow model checks the whole text of the sheet through random inspections of one small bridge, and a
 watching tablet's copy of it. That's what covers a defect's id, bounds, `by` and `was`, the numbers on a
-`GONE` line, and a member's count of checked cells. Random boxes, cut into panels, test which cells touch
-across joins, how long a crack around a box is, and that no crack gets shorter by growing. Examples cover
-signing in, turning a line into the right write by the right inspector, the listings, and refusing a
-bridge's file that doesn't fit the saved data. Simulations test that confirmed writes survive crashes,
+`GONE` or `MISSED` line, where to `look`, a repair's word and bounds, and a member's count of checked cells.
+Random boxes, cut into panels, test which cells touch across joins, how long a crack around a box is, and
+that no crack gets shorter by growing. Examples cover signing in, turning a line into the right write by
+the right inspector, which refusal comes first, the listings, the order of the sheet's lines, and refusing
+a bridge's file that doesn't fit the saved data. Simulations test that confirmed writes survive crashes,
 and that tablets which act at once end up with the same sheet.
