@@ -22,6 +22,7 @@ type Model {
   inspection: Int = 1,
   revision: Int = 0,
   drawn: List<Drawn> = [],
+  checked: Set<Cell> = Set(),
   last: List<Blob> = [],
   last_grades: Map<Text, Int> = Map(),
   earlier_repairs: List<(Int, Drawn)> = [],  // Each has its inspection.
@@ -82,10 +83,15 @@ fn Model.overlooked(self, was: Blob) -> List<Cell> {
 
 fn Model.is_missed(self, was: Blob) -> Bool { not @overlooked(was).is_empty() }
 
-fn Model.is_checked(self, cell: Cell) -> Bool {
-  @has(:check, cell)
-    and (@is_accounted(cell) or not @last.any(was => was.cells.has(cell) and @is_missed(was)))
+// This runs after each step, since it's too slow to work out for every question about a cell.
+fn Model.count_checks(edit self) {
+  missed = cracked_cells(@last.filter(was => @is_missed(was)))
+  @checked = Set.of(
+    all_cells().filter(cell => @has(:check, cell) and (@is_accounted(cell) or not missed.has(cell)))
+  )
 }
+
+fn Model.is_checked(self, cell: Cell) -> Bool { @checked.has(cell) }
 
 fn cracked_cells(blobs: [Blob]) -> List<Cell> {
   blobs.filter(blob => blob.kind is :crack).flat_map(blob => blob.cells)
@@ -385,6 +391,7 @@ test "the sheet, and a tablet's copy of it, agree with the model through several
     tablet.receive(watched.all_lines())
     for step in 0..40 {
       take_random_step(edit server, edit model, "e{step}")
+      model.count_checks()
       (page, expected) = (server.page(), model.lines())
       expect page.all_lines().sorted() == expected
 
