@@ -1,7 +1,11 @@
 # Notes
 
 ## Open questions
-None.
+- Should `REOPEN` work once the next inspection has entries? The ticket wants the sheet as it was before
+  the `CLOSE`, and the next inspection started afresh. That would take those entries off the sheet and
+  then lose them, against rules 4 and 7. So it gets `ERR started` until their senders have withdrawn them
+  all, checks and repairs included. They could instead be hidden until the next `CLOSE`, if it's
+  acceptable for a newly marked crack to be off the sheet meanwhile.
 
 ## Rules that must always hold
 1. Damage that two of us marked counts once, at the worse severity.
@@ -18,6 +22,9 @@ None.
     accounted for by a repair or dismissal of the open inspection.
 11. A repair or dismissal never hides a marked crack, and clears nothing until somebody checks that spot.
 12. A repair is never `clear` unless all of it is checked and none of it shows a crack.
+13. Reopening and closing again, with nothing changed between, gives the next inspection the same old
+    damage and last grades as the first close did.
+14. Only a lead can reopen an inspection, and a closed one's entries never change unless it's reopened.
 
 ## Other rules
 - Two marks of one kind are one defect if they overlap or touch, even at a corner of a cell or across a
@@ -53,11 +60,14 @@ None.
 - A member's grade can improve only if all of it is checked within one inspection.
 - A defect's id is its first cell, so it changes when the defect grows up or to the left.
 - An inspection can be closed with surfaces unchecked. Afterward its entries can be listed, but its
-  sheet can't, and a late write or a repeated `CLOSE` gets `ERR closed`.
-- A withdrawn label can't be used again in that inspection, and still counts toward the 10,000.
+  sheet can't, and a late write or a repeated `CLOSE` gets `ERR closed`, unless it has been reopened.
+- The server can't tell a delayed `CLOSE` or `REOPEN` from a new one, so one that's sent again after the
+  other has undone it takes effect again.
+- A withdrawn label can't be used again in that inspection, and still counts toward the 10,000. That
+  holds even if the inspection before it is reopened and closed again.
 - The bridge's file and the tokens are read at startup. The server refuses to start, with exit code 2,
   if the file renames the bridge, drops or resizes a face that has been drawn on, or drops a member's
-  last grade from the list. Other edits apply at once. A renamed member keeps its damage, but loses its
-  last grade.
+  last grade from the list, including one that `REOPEN` would bring back. Other edits apply at once. A
+  renamed member keeps its damage, but loses its last grade.
 - A signed-in tablet is never dropped for being quiet, but is if it reads nothing that it's sent for a
   minute.
