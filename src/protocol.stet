@@ -10,6 +10,7 @@ pub type Write =
   | record(inspection: Int, label: Name, entry: Entry)
   | withdraw(inspection: Int, label: Name)
   | close(inspection: Int)
+  | reopen(inspection: Int)
 
 pub fn parse(line: [u8]) -> Request {
   text = line.utf8() else fail Rejection.unknown
@@ -27,12 +28,14 @@ pub fn parse(line: [u8]) -> Request {
     ["WITHDRAW", inspection, label] =>
       :write(:withdraw(parse_number(inspection), parse_name(label)))
     ["CLOSE", inspection] => :write(:close(parse_number(inspection)))
+    ["REOPEN", inspection] => :write(:reopen(parse_number(inspection)))
     ["ENTRIES", inspection] => :entries(parse_number(inspection))
     ["BRIDGE"] => :bridge
     ["SHEET"] => :sheet
     ["WATCH"] => :watch
     ["CHECK" | "CRACK" | "RUST" | "REPAIR" | "DISMISS", ..] => fail Rejection.bad
-    ["WITHDRAW" | "CLOSE" | "ENTRIES" | "BRIDGE" | "SHEET" | "WATCH", ..] => fail Rejection.bad
+    ["WITHDRAW" | "CLOSE" | "REOPEN", ..] => fail Rejection.bad
+    ["ENTRIES" | "BRIDGE" | "SHEET" | "WATCH", ..] => fail Rejection.bad
     else => fail Rejection.unknown
   }
 }

@@ -35,8 +35,8 @@ pub const example_json: Str = embed "../examples/mill-lane.json"
 
 // The requests that check all of that bridge.
 pub fn example_checks(inspection: Int) -> List<Text> {
-  ["web 0,0:11,2", "flange 0,0:11,1", "side 0,0:5,1"].map(
-    place => "CHECK {inspection} {place.cut(' ').0} {place}"
+  ["c1 web 0,0:11,2", "c2 flange 0,0:11,1", "c3 side 0,0:5,1"].map(
+    check => "CHECK {inspection} {check}"
   )
 }
 

@@ -148,3 +148,10 @@ pub fn load_grades(saved: LastGrades, bridge: Bridge) -> List<Grade?> {
     bridge.grading.grade_named(last.name) else panic("the grades were checked at startup")
   })
 }
+
+// Leaves `target` with just the rows that `source` has. That includes any for a member that the
+// bridge's file no longer names.
+pub fn copy_rows<V: Copy + Owned>(edit target: store.Table<Name, V>, source: store.Table<Name, V>) {
+  target.clear()
+  for row in source.all() { target.put(row.key(), row.value()) }
+}

@@ -11,7 +11,7 @@ import ./protocol { Write }
 import ./rejection { Rejection }
 import ./resolution_reports { is_state_of, report_resolution, ResolutionReport }
 import ./saved_baseline {
-  has_crack, LastDamage, LastGrades, load_damage, load_grades, save_damage, save_grades,
+  copy_rows, has_crack, LastDamage, LastGrades, load_damage, load_grades, save_damage, save_grades,
   was_cracked,
 }
 import ./sheet { Sheet }
@@ -49,6 +49,11 @@ pub type State {
   // The baseline, by the names of faces and members.
   last_damage: LastDamage = store.Table(),
   last_grades: LastGrades = store.Table(),
+
+  // The baseline that the latest close replaced, and whether that close can still be undone.
+  replaced_damage: LastDamage = store.Table(),
+  replaced_grades: LastGrades = store.Table(),
+  can_undo_close: Bool = false,
 
   // What the entries were drawn on, since the bridge's file can be edited between runs.
   bridge_name: Name? = none,
@@ -88,11 +93,22 @@ pub State is saved_state.Stored {
     is_same_inspection = after.inspection == before.inspection
     is_same_baseline = after.last_damage.all_changes(before.last_damage, (_, _, _) => false)
       and after.last_grades.all_changes(before.last_grades, (_, _, _) => false)
+      and after.replaced_damage.all_changes(before.replaced_damage, (_, _, _) => false)
+      and after.replaced_grades.all_changes(before.replaced_grades, (_, _, _) => false)
+      and after.can_undo_close == before.can_undo_close
+    is_close = after.inspection - 1 == before.inspection
+    is_undo = after.inspection + 1 == before.inspection
+      and before.can_undo_close
+      and not after.can_undo_close
     kept_baseline = tx.keeps_rule(
-      "the last damage and grades change only when the next inspection opens",
-      if is_same_inspection { is_same_baseline } else { after.inspection - 1 == before.inspection },
+      "the last damage and grades change only by a close, or by undoing the latest",
+      if is_same_inspection { is_same_baseline } else { is_close or is_undo },
     )
     proved require kept_baseline
+
+    none_is_hidden = not is_undo or after.entries.count_under(before.inspection) == 0
+    kept_shown = tx.keeps_rule("reopening takes no entry off the sheet", none_is_hidden)
+    proved require kept_shown
 
     // The page is only redrawn for a new revision.
     is_same_sheet =
@@ -150,6 +166,7 @@ pub fn State.apply(edit self, bridge: Bridge, inspector: Name, write: Write) {
     :record(inspection, label, entry) => @record(bridge, (inspection, inspector, label), entry)
     :withdraw(inspection, label) => @withdraw((inspection, inspector, label))
     :close(inspection) => @close(bridge, inspection, inspector)
+    :reopen(inspection) => @reopen(bridge, inspection, inspector)
   }
 }
 
@@ -261,9 +278,29 @@ fn State.close(edit self, bridge: Bridge, inspection: Int, inspector: Name) {
   @check_is_open(inspection)
 
   sheet = @sheet(bridge)
+  copy_rows(edit @replaced_damage, @last_damage)
+  copy_rows(edit @replaced_grades, @last_grades)
   save_damage(edit @last_damage, bridge, sheet.cracks, sheet.rust)
   save_grades(edit @last_grades, bridge, sheet.members)
+  @can_undo_close = true
   @inspection += 1
+  @revision += 1
+}
+
+// Undoes the latest close. Naming the open inspection changes nothing, so a tablet can safely
+// retry.
+fn State.reopen(edit self, bridge: Bridge, inspection: Int, inspector: Name) {
+  if not bridge.leads.has(inspector) { fail Rejection.forbidden }
+  if inspection == @inspection { return }
+  if not @can_undo_close or inspection != @inspection - 1 { fail Rejection.closed }
+
+  // Going back would take these confirmed entries off the sheet.
+  if @entries.count_under(@inspection) > 0 { fail Rejection.started }
+
+  copy_rows(edit @last_damage, @replaced_damage)
+  copy_rows(edit @last_grades, @replaced_grades)
+  @can_undo_close = false
+  @inspection -= 1
   @revision += 1
 }
 

@@ -32,6 +32,20 @@ test "one inspector's entries are limited in area, and withdrawing one makes roo
   state.record(bridge, (1, "ann", "more"), check_of_web(1_000, 800))
 }
 
+test "a reopened inspection's quota carries on from where it stood" {
+  var state = State {}
+  bridge = read_bridge(bridge_json.replace(`8, "height": 4`, `1000, "height": 100`))
+  for label in 0..40 {
+    state.record(bridge, (1, "ann", "{label}"), check_of_web(1_000, 100))
+  }
+
+  state.close(bridge, 1, "ann")
+  state.reopen(bridge, 1, "ann")
+  expect state.record(bridge, (1, "ann", "more"), check_of_web(1, 1)) fails :quota
+  state.withdraw((1, "ann", "0"))
+  state.record(bridge, (1, "ann", "more"), check_of_web(1_000, 100))
+}
+
 test "a repair or dismissal uses quota, and one that's over it is refused for that first" {
   var state = State {}
   bridge = read_bridge(bridge_json.replace(`8, "height": 4`, `1000, "height": 800`))
@@ -56,7 +70,14 @@ fn rule_broken_by(make_edit: fn(edit State) fails Rejection, new_revisions: Int 
   }
 
   before.withdraw((1, "ann", "b"))
+  rule_broken_from(before, make_edit, new_revisions)
+}
 
+fn rule_broken_from(
+  before: State,
+  make_edit: fn(edit State) fails Rejection,
+  new_revisions: Int = 1,
+) -> Text {
   var after = copy before, tx = saved_state.fake_tx("", Moment.epoch())
   make_edit(edit after)
   after.revision = before.revision + new_revisions
@@ -85,12 +106,35 @@ test "the store refuses to bring back a withdrawn entry, or to forget that it wa
 fn damage_to_one_cell() -> FaceDamage { FaceDamage { cracks: [1], rust: [0] } }
 
 test "the store refuses to change the baseline during an inspection, or to skip an inspection" {
-  rule = "the last damage and grades change only when the next inspection opens"
+  rule = "the last damage and grades change only by a close, or by undoing the latest"
   bridge = sample_bridge()
   expect rule_broken_by(state => state.close(bridge, 1, "ann")) == ""
   expect rule_broken_by(state => state.last_damage.put("web", damage_to_one_cell())) == rule
   expect rule_broken_by(state => state.last_grades.put("beam", LastGrade { name: "A" })) == rule
   expect rule_broken_by(state => state.inspection = each(0, 3)) == rule
+  expect rule_broken_by(state => state.replaced_damage.put("web", damage_to_one_cell())) == rule
+  expect rule_broken_by(state => state.replaced_grades.put("beam", LastGrade { name: "A" })) == rule
+  expect rule_broken_by(state => state.can_undo_close = true) == rule
+}
+
+test "the store refuses to go back more than one close, or past an entry" {
+  var before = State {}
+  bridge = sample_bridge()
+  for inspection in 1..=2 { before.close(bridge, inspection, "ann") }
+
+  rule = "the last damage and grades change only by a close, or by undoing the latest"
+  expect rule_broken_from(before, state => state.reopen(bridge, 2, "ann")) == ""
+  expect rule_broken_from(before, state => state.inspection = 2) == rule
+  expect rule_broken_from(before, state => state.force_back_to(1)) == rule
+
+  before.record(bridge, (3, "bob", "a"), check_of_web(1, 1))
+  expect rule_broken_from(before, state => state.force_back_to(2))
+    == "reopening takes no entry off the sheet"
+}
+
+fn State.force_back_to(edit self, inspection: Int) {
+  @inspection = inspection
+  @can_undo_close = false
 }
 
 test "the store refuses a change that tablets wouldn't be told of" {
