@@ -520,6 +520,36 @@ test "an inspection can't be reopened until the next one's entries are withdrawn
   })
 }
 
+test "the bridge's file can't drop a grade while reopening could bring it back" {
+  is_closed_for_good = each(false, true)
+  with_edited_file(bridge_json.replace(`"B"`, `"E"`), () => {
+    sign_in("ann")
+    expect send("ann", "RUST 1 r side 2 0,0\nCLOSE 1") == "OK 1\nOK 2"
+    expect send("ann", "CHECK 2 c side 0,0:4,2\nCLOSE 2") == "OK 3\nOK 4"
+    if is_closed_for_good { expect send("ann", "CLOSE 3") == "OK 5" }
+    expect restart_on_edited_file() == is_closed_for_good
+  })
+}
+
+test "a reopened sheet shows an edit to the bridge's file" {
+  with_edited_file(bridge_json.replace(`"beam"`, `"joist"`), () => {
+    sign_in("ann")
+    expect send("ann", "RUST 1 r side 2 0,0\nCRACK 1 k web 1 0,0\nCLOSE 1") == "OK 1\nOK 2\nOK 3"
+    before = send("ann", "SHEET")
+    expect send("ann", "CLOSE 2") == "OK 4"
+    expect restart_on_edited_file()
+
+    close("ann")
+    sign_in("ann")
+    expect send("ann", "REOPEN 2") == "OK 5"
+    expect send("ann", "SHEET")
+      == before
+        .replace("revision=3", "revision=5")
+        .replace("beam", "joist")
+        .replace("was=B", "was=-")
+  })
+}
+
 test "a sheet shows the write that came just before it" {
   with_server(() => {
     sign_in("ann")

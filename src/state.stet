@@ -153,6 +153,13 @@ pub fn State.check_fits(self, bridge: Bridge) {
       fail Mistake { reason: "a member was last graded {grade.name}, so that has to stay a grade" }
     }
   }
+
+  // Once a close has been undone, these are the same as the last grades.
+  for grade in @replaced_grades.all().values() {
+    if bridge.grading.grade_named(grade.name) is none {
+      fail Mistake { reason: "REOPEN would bring back {grade.name}, so that has to stay a grade" }
+    }
+  }
 }
 
 // The inspector is the one who signed in, so a request can't name anyone else's entry.
