@@ -4,6 +4,7 @@ import sim
 import ./bridge { Bridge }
 import ./page { Page }
 import ./protocol
+import ./rejection { Rejection }
 import ./samples { sample_bridge, Tablet }
 import ./state { State }
 
@@ -26,6 +27,7 @@ type Model {
   last: List<Blob> = [],
   last_grades: Map<Text, Int> = Map(),
   earlier_repairs: List<(Int, Drawn)> = [],  // Each has its inspection.
+  before_close: Box<Model>? = none,
 }
 
 fn all_cells() -> List<Cell> {
@@ -153,6 +155,7 @@ fn Model.grade(self, member: Str, blobs: [Blob]) -> Int {
 }
 
 fn Model.close(edit self) {
+  @before_close = Box.of(Model { ..self, before_close: none })
   blobs = @blobs()
   for member in ["girder", "beam"] {
     grade = @grade(member, blobs)
@@ -383,14 +386,56 @@ fn take_random_step(edit server: Server, edit model: Model, label: Str) {
   }
 }
 
+// Unlike `take_random_step`, this often closes an inspection or tries to reopen the last.
+fn step_back_and_forth(edit server: Server, edit model: Model, label: Str) {
+  match Sim.below(5) {
+    0 => {
+      server.send("ann", "CLOSE {model.inspection}")
+      model.revision += 1
+      model.close()
+    }
+    1 => try_reopening(edit server, edit model)
+    else => take_random_step(edit server, edit model, label)
+  }
+}
+
+fn try_reopening(edit server: Server, edit model: Model) {
+  request = "REOPEN {model.inspection - 1}"
+  earlier = model.before_close else {
+    expect server.send("ann", request) fails :closed
+    return
+  }
+
+  if not model.drawn.is_empty() {
+    expect server.send("ann", request) fails :started
+    if Sim.below(2) == 0 { return }
+  }
+
+  for drawn in model.drawn {
+    server.send(drawn.inspector, "WITHDRAW {model.inspection} {drawn.label}")
+  }
+
+  server.send("ann", request)
+  model = Model { ..earlier, revision: model.revision + model.drawn.size + 1 }
+}
+
 test "the sheet, and a tablet's copy of it, agree with the model through several inspections" {
   set_time_limit(120s)
+  compare_with_model(take_random_step)
+}
+
+test "they also agree with it when inspections are reopened" {
+  set_time_limit(120s)
+  compare_with_model(step_back_and_forth)
+}
+
+fn compare_with_model(take_step: fn(edit Server, edit Model, Str) fails Rejection) {
   simulate(() => {
     var server = Server { bridge: sample_bridge() }, model = Model {}
     var watched = server.page(), tablet = Tablet {}
     tablet.receive(watched.all_lines())
     for step in 0..40 {
-      take_random_step(edit server, edit model, "e{step}")
+      take_step(edit server, edit model, "e{step}")
       model.count_checks()
       (page, expected) = (server.page(), model.lines())
       expect page.all_lines().sorted() == expected
