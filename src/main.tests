@@ -635,6 +635,18 @@ test "a mark that races the closing of an inspection is either carried over or r
   })
 }
 
+test "when a mark in the next inspection races a reopening, just one of them is accepted" {
+  with_old_crack(() => {
+    (reopened, marked) = simulate(
+      only: [],
+      () => tasks.all(() => send("ann", "REOPEN 1"), () => send("bob", "CRACK 2 j side 2 3,0")),
+    )
+
+    expect (reopened, marked) is ("OK 6", "ERR closed") | ("ERR started", "OK 6")
+    expect send("ann", "SHEET").contains("\nDEFECT crack@side:3,0 ") == (marked == "OK 6")
+  })
+}
+
 test "a write that can't be saved isn't shown to anyone" {
   with_server(() => {
     for inspector in ["ann", "bob"] { sign_in(inspector) }
@@ -665,5 +677,20 @@ test "whatever fails, a confirmed write is kept, and an inspection closes whole 
     expect is_closed or not closed.starts_with("OK")
     expect sheet.contains(" trend=unchecked was=3/4\n") == (has_crack and is_closed)
     expect sheet.contains(" trend=unchecked was=C\n") == (has_crack and is_closed)
+  })
+}
+
+test "whatever fails, an inspection reopens whole or not at all" {
+  set_time_limit(120s)
+  with_server(() => {
+    sign_in("ann")
+    expect send("ann", "RUST 1 r side 2 0,0\nCLOSE 1\nCRACK 2 k web 3 0,0") == "OK 1\nOK 2\nOK 3"
+    reopened = send("ann", "SHEET").replace("revision=3", "revision=5")
+    expect send("ann", "CLOSE 2") == "OK 4"
+    closed = send("ann", "SHEET")
+    reply = simulate(() => send("ann", "REOPEN 2"))
+
+    shown = send("reader", "HELLO bob-0123456789abcdef\nSHEET")
+    expect shown == "OK bob 2\n{reopened}" or (reply != "OK 5" and shown == "OK bob 3\n{closed}")
   })
 }
