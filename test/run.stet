@@ -107,6 +107,17 @@ fn scatter_rust(edit drawer: Tablet, edit watcher: Tablet) {
   }
 }
 
+// Both the old damage that comes back and the damage that it replaces reach all over the bridge.
+fn close_and_reopen(edit lead: Tablet) {
+  before = lead.list("SHEET")
+  _ = lead.ask("CLOSE 2")
+  revision = lead.ask("REOPEN 2")
+
+  after = lead.list("SHEET")
+  expect_line(after, "INSPECTION 2 revision={revision}")
+  if after[1..] != before[1..] { panic("the reopened sheet isn't as it was") }
+}
+
 // Cracks cross the whole bridge, and are then redrawn a row lower. One stops short and turns down.
 fn move_cracks(edit tablet: Tablet) {
   _ = tablet.ask("CHECK 3 all top 0,0:999,999")
@@ -170,6 +181,7 @@ fn main() {
   cover_with_rust(edit tablets)
   _ = tablets[0].ask("CLOSE 1")
   scatter_rust(edit tablets[0], edit tablets[1])
+  close_and_reopen(edit tablets[0])
   _ = tablets[0].ask("CLOSE 2")
   move_cracks(edit tablets[0])
   _ = tablets[0].ask("CLOSE 4")
