@@ -149,9 +149,44 @@ pub fn load_grades(saved: LastGrades, bridge: Bridge) -> List<Grade?> {
   })
 }
 
+pub spec fn has_same_rows<V: Copy + Owned>(
+  a: store.Table<Name, V>,
+  b: store.Table<Name, V>,
+) -> Bool {
+  every name: Name { identical(a.row(name), b.row(name)) }
+}
+
+pub proof fn copied_damage_loads_alike(a: LastDamage, b: LastDamage, bridge: Bridge) {
+  require has_same_rows(a, b)
+  claim if load_damage(a, bridge) returns from_a and load_damage(b, bridge) returns from_b {
+    from_a == from_b
+  }
+
+  if load_damage(a, bridge) returns loaded { damage_reads_back(b, bridge, loaded.0, loaded.1) }
+}
+
+pub proof fn copied_grades_load_alike(a: LastGrades, b: LastGrades, bridge: Bridge) {
+  require has_same_rows(a, b)
+  claim if load_grades(a, bridge) returns from_a and load_grades(b, bridge) returns from_b {
+    from_a == from_b
+  }
+}
+
 // Leaves `target` with just the rows that `source` has. That includes any for a member that the
 // bridge's file no longer names.
 pub fn copy_rows<V: Copy + Owned>(edit target: store.Table<Name, V>, source: store.Table<Name, V>) {
+  claim has_same_rows(target, source)
+
   target.clear()
-  for row in source.all() { target.put(row.key(), row.value()) }
+  for row in source.all() {
+    invariant every name: Name {
+      if _rest.rows_left().has(name) {
+        identical(_rest.rows_left().get(name), source.row(name))
+      } else {
+        identical(target.row(name), source.row(name))
+      }
+    }
+
+    target.put(row.key(), row.value())
+  }
 }

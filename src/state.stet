@@ -11,8 +11,8 @@ import ./protocol { Write }
 import ./rejection { Rejection }
 import ./resolution_reports { is_state_of, report_resolution, ResolutionReport }
 import ./saved_baseline {
-  copy_rows, has_crack, LastDamage, LastGrades, load_damage, load_grades, save_damage, save_grades,
-  was_cracked,
+  copy_rows, has_crack, has_same_rows, LastDamage, LastGrades, load_damage, load_grades,
+  save_damage, save_grades, was_cracked,
 }
 import ./sheet { Sheet }
 import ./survey { Survey }
@@ -169,6 +169,12 @@ pub fn State.apply(edit self, bridge: Bridge, inspector: Name, write: Write) {
     key.1 == inspector or @entries.row(key) == (old @entries).row(key)
   }
 
+  // **Closed inspections.** Only a lead's REOPEN goes back to one, and only to the one that it
+  // names.
+  claim if @inspection < old @inspection {
+    bridge.leads.has(inspector) and write == :reopen(@inspection)
+  }
+
   match write {
     :record(inspection, label, entry) => @record(bridge, (inspection, inspector, label), entry)
     :withdraw(inspection, label) => @withdraw((inspection, inspector, label))
@@ -281,6 +287,12 @@ fn State.close(edit self, bridge: Bridge, inspection: Int, inspector: Name) {
 
   claim if succeeds { @inspection == inspection + 1 }
 
+  claim if succeeds {
+    @can_undo_close
+      and has_same_rows(@replaced_damage, old @last_damage)
+      and has_same_rows(@replaced_grades, old @last_grades)
+  }
+
   if not bridge.leads.has(inspector) { fail Rejection.forbidden }
   @check_is_open(inspection)
 
@@ -297,6 +309,14 @@ fn State.close(edit self, bridge: Bridge, inspection: Int, inspector: Name) {
 // Undoes the latest close. Naming the open inspection changes nothing, so a tablet can safely
 // retry.
 fn State.reopen(edit self, bridge: Bridge, inspection: Int, inspector: Name) {
+  spec is_open = inspection == old @inspection
+  spec is_undoable = old @can_undo_close
+    and inspection + 1 == old @inspection
+    and (old @entries).count_under(old @inspection) == 0
+  claim succeeds == (bridge.leads.has(inspector) and (is_open or is_undoable))
+  claim if fails or is_open { identical(self, old self) }
+  claim if succeeds { @inspection == inspection }
+
   if not bridge.leads.has(inspector) { fail Rejection.forbidden }
   if inspection == @inspection { return }
   if not @can_undo_close or inspection != @inspection - 1 { fail Rejection.closed }
@@ -309,6 +329,52 @@ fn State.reopen(edit self, bridge: Bridge, inspection: Int, inspector: Name) {
   @can_undo_close = false
   @inspection -= 1
   @revision += 1
+}
+
+// **Reopening.** A lead can undo a close at once, which brings back the sheet, the labels and the
+// quotas as they were.
+pub fn reopening_undoes_close(edit state: State, bridge: Bridge, lead: Name) {
+  proved require bridge.leads.has(lead) and state.entries.count_under(state.inspection + 1) == 0
+  spec before = old state
+  claim succeeds
+  claim if state.sheet(bridge) returns now and before.sheet(bridge) returns was {
+    identical(now, was)
+  }
+
+  claim identical(state.entries, before.entries)
+  claim identical(state.withdrawn, before.withdrawn) and identical(state.usage, before.usage)
+
+  inspection = state.inspection
+  state.close(bridge, inspection, lead)
+  state.reopen(bridge, inspection, lead)
+  proof same_rows_give_same_sheet(state, before, bridge)
+}
+
+// **Closing again.** With nothing changed between, it gives the same old damage and last grades.
+pub fn closing_again_is_the_same(edit state: State, bridge: Bridge, lead: Name) -> Bool {
+  claim if succeeds { result }
+
+  inspection = state.inspection
+  state.close(bridge, inspection, lead)
+  first = state.baseline(bridge)
+  state.reopen(bridge, inspection, lead)
+  proof same_rows_give_same_sheet(state, old state, bridge)
+  state.close(bridge, inspection, lead)
+  state.baseline(bridge) == first
+}
+
+proof fn same_rows_give_same_sheet(a: State, b: State, bridge: Bridge) {
+  require a.inspection == b.inspection and identical(a.entries, b.entries)
+  require has_same_rows(a.last_damage, b.last_damage)
+    and has_same_rows(a.last_grades, b.last_grades)
+  claim if a.baseline(bridge) returns of_a and b.baseline(bridge) returns of_b {
+    identical(of_a, of_b)
+  }
+
+  claim if a.sheet(bridge) returns of_a and b.sheet(bridge) returns of_b { identical(of_a, of_b) }
+
+  saved_baseline.copied_damage_loads_alike(a.last_damage, b.last_damage, bridge)
+  saved_baseline.copied_grades_load_alike(a.last_grades, b.last_grades, bridge)
 }
 
 // Returns each of an inspector's entries with its label, in the order of the labels.
