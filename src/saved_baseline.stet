@@ -165,13 +165,6 @@ pub proof fn copied_damage_loads_alike(a: LastDamage, b: LastDamage, bridge: Bri
   if load_damage(a, bridge) returns loaded { damage_reads_back(b, bridge, loaded.0, loaded.1) }
 }
 
-pub proof fn copied_grades_load_alike(a: LastGrades, b: LastGrades, bridge: Bridge) {
-  require has_same_rows(a, b)
-  claim if load_grades(a, bridge) returns from_a and load_grades(b, bridge) returns from_b {
-    from_a == from_b
-  }
-}
-
 // Leaves `target` with just the rows that `source` has. That includes any for a member that the
 // bridge's file no longer names.
 pub fn copy_rows<V: Copy + Owned>(edit target: store.Table<Name, V>, source: store.Table<Name, V>) {

@@ -374,7 +374,6 @@ proof fn same_rows_give_same_sheet(a: State, b: State, bridge: Bridge) {
   claim if a.sheet(bridge) returns of_a and b.sheet(bridge) returns of_b { identical(of_a, of_b) }
 
   saved_baseline.copied_damage_loads_alike(a.last_damage, b.last_damage, bridge)
-  saved_baseline.copied_grades_load_alike(a.last_grades, b.last_grades, bridge)
 }
 
 // Returns each of an inspector's entries with its label, in the order of the labels.
