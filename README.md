@@ -96,7 +96,7 @@ examples/mill-lane.json shows each part. A name has 1 to 40 letters, digits, `-`
   defect of that `damage` with at least that `severity` and `size`, and at least that `percent` of its
   cells have that kind of damage. The worst row that applies wins. The table has to cover even the
   slightest crack and rust on each kind of member.
-- `leads` are the inspectors who may close an inspection, and record repairs and dismissals.
+- `leads` are the inspectors who may close or reopen an inspection, and record repairs and dismissals.
 
 ## The protocol
 Each request is a line, and the first is `HELLO token`, which gets `OK inspector inspection`. A point
@@ -111,6 +111,7 @@ is `x,y`, an area is a point or two corners as in `0,0:7,2`, and a severity goes
 | `DISMISS inspection label face area…` | For a lead: says that they were drawn in error |
 | `WITHDRAW inspection label` | Takes back one of your own entries, which are those above |
 | `CLOSE inspection` | For a lead: ends the inspection, and opens the next |
+| `REOPEN inspection` | For a lead: undoes the latest `CLOSE`, which closed that inspection. It goes back only one step |
 | `ENTRIES inspection` | Lists your entries, as the requests that made them |
 | `BRIDGE` | Lists the grades, and the faces with their sizes and members |
 | `SHEET` | Lists the sheet, including every write that has been confirmed |
@@ -168,6 +169,17 @@ A repair's or dismissal's `state` goes by the cells in its areas, and is the fir
 2. `unchecked`: one of them isn't checked.
 3. `clear`.
 
+### Reopening an inspection
+`REOPEN 1` makes inspection 1 the open one again, with its sheet, labels and quotas as they were before
+`CLOSE 1`. Closing it again starts inspection 2 from the corrected sheet. That can be done any number of
+times. Naming the inspection that's already open changes nothing, and gets `OK` and the current revision.
+
+It reaches back one step, and any other number gets `ERR closed`. Once inspection 2 has been closed, 1 is
+closed for good, even if 2 is reopened. So is an inspection that was closed before the server had `REOPEN`.
+
+While the next inspection has any entries, `REOPEN` gets `ERR started`, since it would take them off the
+sheet. Their senders have to withdraw them first, and can send them again later under new labels.
+
 ### Limits
 A crack that doubles back, branches, or wanders from one girder segment to the next can be measured
 short, and is graded on that length. A diagonal is measured long, by up to 41%.
@@ -195,7 +207,7 @@ Trends and grades depend on a crack's length, and measuring that is only tested.
 
 **Entries** (src/state.stet)
 - An entry is saved as it was sent, and stays so until it's withdrawn. A withdrawn one never comes back,
-  and a closed inspection's never change.
+  and a closed inspection's never change unless it's reopened.
 - Nothing that one inspector sends adds, alters or removes another's entries, and a withdrawal removes
   only the entry that it names.
 - A new entry for the open inspection is accepted if it's found to be on its face and within the quota.
@@ -243,8 +255,20 @@ Trends and grades depend on a crack's length, and measuring that is only tested.
 **Closing** (src/state.stet)
 - Only a lead can close the open inspection, and a lead isn't refused.
 - The next inspection starts from just the damage that the sheet showed, checked or not, and from each
-  member's grade. A member that had none keeps its last. Those change only when an inspection opens.
-  Carrying them over an edit of the bridge's file is only tested.
+  member's grade. A member that had none keeps its last. Those change only when an inspection is closed
+  or reopened. Carrying them over an edit of the bridge's file is only tested.
+
+**Reopening** (src/state.stet)
+- Only a lead's `REOPEN` goes back to a closed inspection. It goes back one step, never twice without a
+  close between, and never while the inspection that it leaves has an entry.
+- If the next inspection has no entries, a lead can undo a close straight away. That gives the same sheet
+  as before, apart from its revision, and the same entries, labels and quotas.
+- Closing again, with nothing changed between, gives the next inspection the same old damage and last
+  grades as the first close did.
+- A lead who names the open inspection isn't refused, and changes nothing.
+
+Reopening after a restart, an edit of the bridge's file, or the withdrawal of the next inspection's entries
+is only tested.
 
 ### Checked as it runs
 A write isn't saved if it would put an entry or damage on a face whose size hasn't been recorded, or
@@ -253,9 +277,10 @@ the proofs don't cover a call in which one of those fails. If that happens while
 redrawn, the server stops, so that no tablet goes on watching a stale one.
 
 ### Only tested
-A slow model checks the whole text of the sheet through random inspections of one small bridge, and a
-watching tablet's copy of it. That's what covers a defect's id, bounds, `by` and `was`, the numbers on a
-`GONE` or `MISSED` line, where to `look`, a repair's word and bounds, and a member's count of checked cells.
+A slow model checks the whole text of the sheet through random inspections of one small bridge, some of
+them reopened, and a watching tablet's copy of it. That's what covers a defect's id, bounds, `by` and `was`,
+the numbers on a `GONE` or `MISSED` line, where to `look`, a repair's word and bounds, and a member's count
+of checked cells.
 Random boxes, cut into panels, test which cells touch across joins, how long a crack around a box is, and
 that no crack gets shorter by growing. Examples cover signing in, turning a line into the right write by
 the right inspector, which refusal comes first, the listings, the order of the sheet's lines, and refusing
