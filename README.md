@@ -182,7 +182,8 @@ sheet. Their senders have to withdraw them first, and can send them again later 
 
 ### Limits
 A crack that doubles back, branches, or wanders from one girder segment to the next can be measured
-short, and is graded on that length. A diagonal is measured long, by up to 41%.
+short, and is graded on that length. So can one that's on two or more faces of a bridge with a skew
+member, which is a bug (REVIEWS.md). A diagonal is measured long, by up to 41%.
 
 A crack that creeps a single cell without getting longer isn't `worse`, since that cell is beside the
 old crack. One that's redrawn partly two cells off is `worse`, even if it hasn't moved.
@@ -202,19 +203,23 @@ lead's whole quota in single cells, that took 0.1 s, and the server used 520 MB 
 These hold for every bridge. They follow a write from the saved entries to the sheet, and stop before
 the sheet is turned into lines of text. They take the store's word for how its tables behave.
 
-Trends and grades depend on a crack's length, and measuring that is only tested. It can be short or long, as
-"Limits" says. Whether a crack has reached new steel doesn't depend on it.
+Two things that they rest on are only tested:
+- Reading the bridge's file: its members, faces, joins, table and leads.
+- Measuring a crack's length, which trends and grades depend on. It can be short or long, as "Limits" says,
+  so a member can be graded better than its crack's true length calls for. Whether a crack has reached new
+  steel doesn't depend on its length.
 
 **Entries** (src/state.stet)
 - An entry is saved as it was sent, and stays so until it's withdrawn. A withdrawn one never comes back,
   and a closed inspection's never change unless it's reopened.
 - Nothing that one inspector sends adds, alters or removes another's entries, and a withdrawal removes
   only the entry that it names.
-- A new entry for the open inspection is accepted if it's found to be on its face and within the quota.
-  Working those two out is only tested, and so is accepting a withdrawal. A repair or dismissal is then
-  accepted exactly when it's from a lead and covers a cell of an old crack.
+- A new mark or check for the open inspection is accepted if it fits its face and the quota. So is a repair
+  or dismissal, but only if it's from a lead and covers a cell of an old crack. Working out whether an entry
+  fits is only tested, and so is accepting a withdrawal.
 - Apart from its lines for earlier repairs, the sheet is made from all of the open inspection's saved
-  entries, and no others. Each covers just the cells in its areas, or nearest to its lines.
+  entries, and no others. Each covers just the cells in its areas, or nearest to its lines. That a line
+  has no gaps is only tested.
 - Each change to the entries or the inspection has a later revision.
 
 **Damage** (src/sheet.stet)
@@ -223,14 +228,14 @@ Trends and grades depend on a crack's length, and measuring that is only tested.
   unchecked. The character for sound is chosen only for a checked cell with no damage, though putting
   it in its place in a `ROW` is only tested.
 - Each damaged cell is in exactly one defect of that kind. Two share a defect exactly when a chain of
-  such cells links them, each touching the next on a face or across a join. Reading which cells meet
-  from the file's `joins` is only tested.
+  such cells links them, each touching the next on a face or across a join.
 - A defect has just the worst severity of the marks and the unchecked old damage in it. Rust's size
   counts each of its cells once.
 - A defect is `same` or `improved` only if all of it is checked, and all of each old defect that it
-  overlaps or touches. It's `new` exactly when there are none of those. Otherwise it's `worse` exactly
-  when it's more severe than one of them, or the defects now on and beside one of them add up to more
-  than it did, or it's a crack that has reached new steel.
+  overlaps or touches.
+- A defect is `new` exactly when it neither overlaps nor touches an old one. Otherwise it's `worse` exactly
+  when it's more severe than such an old defect, or that defect has grown (adding up its pieces), or it's a
+  crack that has reached new steel.
 - A crack that has reached new steel is never `same`, `improved` or `unchecked`, however it's measured.
 - While nothing is checked or marked in the open inspection, no defect is `worse`. That closing leaves
   the next one with no entries is only tested.
@@ -238,6 +243,8 @@ Trends and grades depend on a crack's length, and measuring that is only tested.
 
 **Old cracks and repairs** (src/sheet.stet and src/state.stet)
 - Every cell of an old crack still shows a crack on or beside it, unless it's both checked and accounted for.
+  That doesn't keep its length or severity: one that's redrawn a cell short, as dots or as less severe can be
+  `improved` with no repair, and so can its member.
 - An old crack is listed as `MISSED` exactly when it's missed.
 - A repair or dismissal never hides a marked crack. Where no check covers it, it makes no difference to
   which cells are checked or show damage, there or anywhere else.
@@ -249,7 +256,7 @@ Trends and grades depend on a crack's length, and measuring that is only tested.
   they're all checked.
 - Its grade is the worst that the table gives for the defects that reach it and the share of its cells
   that show damage. Until it's all checked, it keeps its last grade if that's worse. More or worse
-  defects never make the table give a better grade. Reading the table from the file is only tested.
+  defects never make the table give a better grade.
 - A member with an unchecked cell is never `same` or `improved`, and never has the best grade.
 
 **Closing** (src/state.stet)
@@ -261,7 +268,7 @@ Trends and grades depend on a crack's length, and measuring that is only tested.
 **Reopening** (src/state.stet)
 - Only a lead's `REOPEN` goes back to a closed inspection. It goes back one step, never twice without a
   close between, and never while the inspection that it leaves has an entry.
-- If the next inspection has no entries, a lead can undo a close straight away. That gives the same sheet
+- A lead can undo a close straight away, if the next inspection has no entries. That gives the same sheet
   as before, apart from its revision, and the same entries, labels and quotas.
 - Closing again, with nothing changed between, gives the next inspection the same old damage and last
   grades as the first close did.
@@ -281,8 +288,8 @@ A slow model checks the whole text of the sheet through random inspections of on
 them reopened, and a watching tablet's copy of it. That's what covers a defect's id, bounds, `by` and `was`,
 the numbers on a `GONE` or `MISSED` line, where to `look`, a repair's word and bounds, and a member's count
 of checked cells.
-Random boxes, cut into panels, test which cells touch across joins, how long a crack around a box is, and
-that no crack gets shorter by growing. Examples cover signing in, turning a line into the right write by
-the right inspector, which refusal comes first, the listings, the order of the sheet's lines, and refusing
-a bridge's file that doesn't fit the saved data. Simulations test that confirmed writes survive crashes,
-and that tablets which act at once end up with the same sheet.
+Random square-cornered boxes, cut into panels, test which cells touch across joins, how long a crack around
+a box is, and that no crack gets shorter by growing. Examples cover signing in, turning a line into the right
+write by the right inspector, which refusal comes first, the listings, the order of the sheet's lines, and
+refusing a bridge's file that doesn't fit the saved data. Simulations test that confirmed writes survive
+crashes, and that tablets which act at once end up with the same sheet.
