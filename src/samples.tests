@@ -2,7 +2,7 @@
 // the beam's right end meets the web's column 5. The beam is drawn upside down.
 import json
 import ./bridge { Bridge }
-import ./bridge_file { BridgeFile }
+import ./bridge_file { BridgeFile, Edge, Face, Member, Row }
 
 pub const bridge_json = """
   \{
@@ -45,6 +45,38 @@ pub fn read_bridge(text: Str) -> Bridge { Bridge(json.decode_strict<BridgeFile>(
 pub fn sample_file() -> BridgeFile { json.decode_strict<BridgeFile>(bridge_json) }
 
 pub fn sample_bridge() -> Bridge { Bridge(sample_file()) }
+
+// A bridge whose table gives B for rust, C for a crack, and D for one of size 8. A face is written
+// as in "girder web 12 3", and a join as in "web 0,2 11,2  flange 0,0 11,0".
+pub fn file_with(faces: [Str], joins: [Str]) -> BridgeFile {
+  BridgeFile {
+    name: "drawn",
+    leads: ["ann"],
+    members: faces.map(face => face.words().list()).chunks_by(words => words[0]).map(member_of),
+    joins: joins.map(join => join.words().list()).map(
+      words => (edge_of(words[..3]), edge_of(words[3..]))
+    ),
+    grades: ["A", "B", "C", "D"],
+    table: [
+      Row { damage: :rust, grade: "B" },
+      Row { damage: :crack, grade: "C" },
+      Row { damage: :crack, size: 8, grade: "D" },
+    ],
+  }
+}
+
+fn member_of(lines: [List<Str>]) -> Member {
+  faces =
+    lines.map(words => Face { name: words[1], width: number(words[2]), height: number(words[3]) })
+  Member { name: lines[0][0], kind: "main", faces }
+}
+
+fn edge_of(words: [Str]) -> Edge {
+  (from, to) = (words[1].split(',').map(number), words[2].split(',').map(number))
+  Edge { face: words[0], from: (from[0], from[1]), to: (to[0], to[1]) }
+}
+
+fn number(word: Str) -> Int { word.to_int() else panic("that isn't a number") }
 
 // A tablet's copy of the sheet.
 pub data Tablet { lines: Map<Text, Text> = Map() }

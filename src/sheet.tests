@@ -2,7 +2,9 @@
 import ./names { Name }
 import ./page { Page }
 import ./protocol
-import ./samples { bridge_json, example_checks, example_json, read_bridge, sample_bridge }
+import ./samples {
+  bridge_json, example_checks, example_json, file_with, read_bridge, sample_bridge,
+}
 import ./state { State }
 
 // Each request begins with the inspector who sends it.
@@ -440,12 +442,17 @@ const all_checked = "all checked"
 const old_crack: List<Str> = ["ann CRACK 1 k web 4 2,0 8,0", all_checked, "ann CLOSE 1"]
 const repair = "ann REPAIR 2 w17 web 2,0:8,1"
 
+fn example_after(requests: [Str]) -> List<Text> { page_on(read_bridge(example_json), requests) }
+
 // Among the requests, `all_checked` stands for checks of every face in the inspection that's open.
-fn example_after(requests: [Str]) -> List<Text> {
+fn page_on(bridge: Bridge, requests: [Str]) -> List<Text> {
   var sent = List<Text>(), inspection = 1
   for request in requests {
     if request == all_checked {
-      sent += example_checks(inspection).map(check => "ann {check}")
+      for i, face in bridge.faces {
+        area = "0,0:{face.width - 1},{face.height - 1}"
+        sent.push("ann CHECK {inspection} c{i + 1} {face.name} {area}")
+      }
     } else {
       sent.push(request)
     }
@@ -453,7 +460,7 @@ fn example_after(requests: [Str]) -> List<Text> {
     if request.contains(" CLOSE ") { inspection += 1 }
   }
 
-  page_after(sent.map(request => request[..]), read_bridge(example_json))
+  page_after(sent.map(request => request[..]), bridge)
 }
 
 fn resolution_lines(page: [Text]) -> List<Text> {
@@ -616,4 +623,60 @@ test "a repair's state goes by the cells in its areas, and not by its bounds" {
       + ["ann REPAIR 2 w web 8,0 2,1", "bob CRACK 2 k web 4 5,0", "bob CHECK 2 c web 2,1 8,0"]
   )
   expect lines_of(page, "REPAIR") == ["2/ann/w at=web:2,0:8,1 state=clear"]
+}
+
+// ## Cracks on faces that are joined in more than one way
+
+// A plate is welded onto a web along its top and left edges, or along all four.
+fn patched_bridge(weld_count: Int) -> Bridge {
+  welds: List<Str> = [
+    "web 3,2 8,2  plate 0,0 5,0",
+    "web 3,2 3,5  plate 0,0 0,3",
+    "web 3,5 8,5  plate 0,3 5,3",
+    "web 8,2 8,5  plate 5,0 5,3",
+  ]
+  Bridge(file_with(["girder web 12 8", "girder plate 6 4"], welds[..weld_count]))
+}
+
+// Returns the size of the sheet's only defect.
+fn size_on(page: [Text]) -> Int {
+  defects = lines_of(page, "DEFECT")
+  expect defects.size == 1
+  defects[0].words().list()[2].trim_prefix("size=").to_int() else panic("it has a size")
+}
+
+test "a crack that's drawn on both sides of a patch plate's weld counts once, and can get worse" {
+  bridge = patched_bridge(each(2, 4))
+  (on_web, on_plate) = each(("4,2 7,2", "1,0 4,0"), ("3,2 6,2", "0,0 3,0"))
+  marks = ["ann CRACK 1 k web 3 {on_web}", "bob CRACK 1 k plate 3 {on_plate}"]
+  first = marks.map(mark => mark[..]) + [all_checked]
+  page = page_on(bridge, first)
+  expect size_on(page) == 5
+  expect lines_of(page, "DEFECT")[0].contains(" by=ann,bob ")
+  expect lines_of(page, "MEMBER girder") == ["damaged grade=C checked=120/120 trend=new was=-"]
+
+  grown = page_on(bridge, first + ["ann CLOSE 1", "ann CRACK 2 k web 3 3,2 8,2", all_checked])
+  expect lines_of(grown, "DEFECT")
+    == ["crack@web:3,2 severity=3 size=6 at=web:3,2:8,2 by=ann trend=worse was=3/5"]
+  expect lines_of(grown, "MEMBER girder") == ["damaged grade=C checked=120/120 trend=same was=C"]
+}
+
+test "a crack that's drawn on both faces of a stiffener's edge counts once" {
+  bridge = Bridge(
+    file_with(
+      ["girder web 12 6", "girder flange 12 3", "girder front 3 6", "girder back 3 6"],
+      [
+        "web 0,5 11,5  flange 0,0 11,0",
+        "web 5,0 5,5  front 0,0 0,5",
+        "web 6,0 6,5  back 0,0 0,5",
+        "front 2,0 2,5  back 2,0 2,5",
+        "flange 5,0 5,2  front 0,5 2,5",
+        "flange 6,0 6,2  back 0,5 2,5",
+      ],
+    )
+  )
+  page =
+    page_on(bridge, ["ann CRACK 1 k front 3 2,0 2,5", "bob CRACK 1 k back 3 2,0 2,5", all_checked])
+  expect size_on(page) == 7
+  expect lines_of(page, "MEMBER girder") == ["damaged grade=C checked=144/144 trend=new was=-"]
 }
