@@ -1,0 +1,150 @@
+// Draws cracks on bridges whose faces are joined at random: on any row or column, either way up, in
+// loops that don't close square, and to themselves. What's expected here holds whatever the joins.
+import random { Rng }
+import ./bridge { Bridge }
+import ./bridge_file { BridgeFile, Edge, Face, Member }
+import ./extent { Extent }
+import ./samples { sample_file }
+
+data Spot { face: Int, x: Int, y: Int }
+
+// A cell, and whether something runs along its row or its column.
+data Track { spot: Spot, is_row: Bool }
+
+// For each pair of cells that meet at a join, the tracks that lead across it.
+type Weld = List<(Track, Track)>
+
+data Tangle { faces: List<Face>, welds: List<Weld> }
+
+fn Track.turned(self) -> Track { Track { ..self, is_row: not @is_row } }
+
+fn Track.moved(self, by: Int) -> Track {
+  Spot { face, x, y } = @spot
+  Track {
+    ..self,
+    spot: if @is_row { Spot { face, x: x + by, y } } else { Spot { face, x, y: y + by } },
+  }
+}
+
+fn Tangle.has(self, spot: Spot) -> Bool {
+  0 <= spot.x < @faces[spot.face].width and 0 <= spot.y < @faces[spot.face].height
+}
+
+fn Tangle.random_track(self, edit rng: Rng) -> Track {
+  face = rng.below(@faces.size)
+  spot = Spot { face, x: rng.below(@faces[face].width), y: rng.below(@faces[face].height) }
+  Track { spot, is_row: rng.below(2) == 0 }
+}
+
+fn random_sign(edit rng: Rng) -> Int { 2 * rng.below(2) - 1 }
+
+// One side of a join, which is most often at the edge of its face. It's none if it doesn't fit.
+fn Tangle.random_side(self, edit rng: Rng, length: Int) -> List<Track>? {
+  var first = @random_track(edit rng)
+  if rng.below(3) > 0 {
+    outward = random_sign(edit rng)
+    while @has(first.moved(outward).spot) { first = first.moved(outward) }
+  }
+
+  sign = random_sign(edit rng)
+  side = List.filled_by(length, i => first.turned().moved(sign * i).turned())
+  if side.all(track => @has(track.spot)) { side } else { none }
+}
+
+fn random_tangle(edit rng: Rng) -> Tangle {
+  faces = List.filled_by(2 + rng.below(4), i => Face {
+    name: "f{i}",
+    width: 2 + rng.below(6),
+    height: 2 + rng.below(6),
+  })
+
+  var tangle = Tangle { faces, welds: [] }
+  weld_count = 2 + rng.below(8)
+  while tangle.welds.size < weld_count {
+    length = 2 + rng.below(5)
+    near = tangle.random_side(edit rng, length) else continue
+    far = tangle.random_side(edit rng, length) else continue
+    if near[0].spot.face == far[0].spot.face and rng.below(5) > 0 { continue }
+    tangle.welds.push(List.filled_by(length, i => (near[i], far[i])))
+  }
+
+  tangle
+}
+
+fn edge_between(from: Spot, to: Spot) -> Edge {
+  Edge { face: "f{from.face}", from: (from.x, from.y), to: (to.x, to.y) }
+}
+
+fn Tangle.bridge(self) -> Bridge {
+  Bridge(BridgeFile {
+    ..sample_file(),
+    members: @faces.map(face => Member { name: face.name, kind: "main", faces: [face] }),
+    joins: @welds.map(weld => {
+      (first, last) = (weld[0], weld[weld.size - 1])
+      (edge_between(first.0.spot, last.0.spot), edge_between(first.1.spot, last.1.spot))
+    }),
+  })
+}
+
+fn Tangle.across(self, track: Track) -> List<Track> {
+  pairs = @welds.flat_map(weld => weld)
+  pairs.filter(pair => pair.0 == track).map(pair => pair.1)
+    + pairs.filter(pair => pair.1 == track).map(pair => pair.0)
+}
+
+// Goes straight on from a cell, and over joins, until it stops at random or runs into itself.
+fn Tangle.random_straight(self, edit rng: Rng, start: Track) -> List<Track> {
+  var path: List<Track> = [start], sign = random_sign(edit rng), has_just_crossed = false
+  while rng.below(12) > 0 {
+    tip = path[path.size - 1]
+    var next = tip.moved(sign)
+    exits = if has_just_crossed { List<Track>() } else { @across(tip) }
+    has_just_crossed = not exits.is_empty() and (not @has(next.spot) or rng.below(2) == 0)
+    if has_just_crossed {
+      next = exits[rng.below(exits.size)]
+      sign = random_sign(edit rng)
+      if not @has(next.moved(sign).spot) { sign = -sign }
+    }
+
+    if not @has(next.spot) or path.any(track => track.spot == next.spot) { break }
+    path.push(next)
+  }
+
+  path
+}
+
+fn cell_at(bridge: Bridge, spot: Spot) -> Size {
+  bridge.faces[spot.face].first_cell + spot.y * bridge.faces[spot.face].width + spot.x
+}
+
+fn length_of(bridge: Bridge, crack: [Track]) -> Int {
+  Extent(
+    bridge,
+    :crack,
+    Set.of(crack.map(track => cell_at(bridge, track.spot))).keys().sorted(),
+  ).size
+}
+
+// Whether the join's two sides are on one row or column, where two drawings are just a longer
+// crack.
+fn is_on_one_line(weld: Weld) -> Bool {
+  (near, far) = weld[0]
+  near.spot.face == far.spot.face
+    and near.is_row == far.is_row
+    and if near.is_row { near.spot.x == far.spot.x } else { near.spot.y == far.spot.y }
+}
+
+test "drawing a straight crack again, across a join that it runs along, adds one cell at most" (
+  seed: u64,
+) {
+  var rng = random.new(seed)
+  tangle = random_tangle(edit rng)
+  bridge = tangle.bridge()
+  for weld in tangle.welds.filter(weld => not is_on_one_line(weld)) {
+    for pairs in [weld, weld.map(pair => (pair.1, pair.0))] {
+      crack = tangle.random_straight(edit rng, pairs[rng.below(pairs.size)].0.turned())
+      again = pairs.filter(pair => crack.has(pair.0.turned())).map(pair => pair.1)
+      expect length_of(bridge, crack + again) <= crack.size + 1
+    }
+  }
+}
