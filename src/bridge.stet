@@ -142,6 +142,7 @@ fn Bridge.crossings(self, edge: Edge) -> List<Crossing> {
     cell: face.cell_at(point),
     lane: if is_row { face.row_lane(point) } else { face.column_lane(point) },
     is_row,
+    edge_lane: if is_row { face.column_lane(point) } else { face.row_lane(point) },
   })
 }
 

@@ -1,8 +1,8 @@
 // Where a defect lies, and how large it is.
 import ./bridge { Bridge }
+import ./crack_length { crack_length }
 import ./entries { Damage }
 import ./grid { Area, Point }
-import ./unfolding { Strip }
 
 // The piece of a defect that's on one face.
 pub data Part { face: Size, bounds: Area }
@@ -75,58 +75,4 @@ pub fn bounds_of(points: [Point]) -> Area {
   }
 
   Area { first, last }
-}
-
-// Counting cells would double a crack that two people drew one cell apart, or on both sides of a
-// corner. So this counts the columns and rows that it passes through, as if the faces were
-// unfolded. A straight or L-shaped line passes through one more of those than it has cells.
-fn crack_length(bridge: Bridge, cells: [Size]) -> Int {
-  on_faces = cells.chunks_by(cell => bridge.face_of(cell)).map(run => lanes_through(bridge, run))
-  var unfolded = Set<Size>(), strips = Set<Size>(), most = 0
-  for on_face in on_faces {
-    most = max(most, on_face.columns.size + on_face.rows.size)
-    for lane in on_face.columns.union(on_face.rows) {
-      unfolded.add(bridge.unfolding.joined_lane(lane))
-      if bridge.unfolding.strip_of(lane) is some(strip) { strips.add(strip) }
-    }
-  }
-
-  // Unfolding the whole bridge can lay one lane over another, as an end plate does with the rows of
-  // a box girder's two webs. So each face and each strip is also unfolded alone, and the longest
-  // counts. How they unfold doesn't depend on the crack, so it never gets shorter by growing.
-  for strip in strips {
-    most = max(most, count_on_strip(bridge, bridge.unfolding.strips[strip], on_faces))
-  }
-
-  max(most, unfolded.size) - 1
-}
-
-// The lanes that a crack passes through on one face.
-data Lanes { face: Size, columns: Set<Size> = Set(), rows: Set<Size> = Set() }
-
-fn lanes_through(bridge: Bridge, on_face: [Size]) -> Lanes {
-  var lanes = Lanes { face: bridge.face_of(on_face[0]) }
-  face = bridge.faces[lanes.face]
-  for cell in on_face {
-    point = face.point_at(cell)
-    lanes.columns.add(face.column_lane(point))
-    lanes.rows.add(face.row_lane(point))
-  }
-
-  lanes
-}
-
-// The lanes that run along a strip continue from face to face, but each one across it is separate.
-fn count_on_strip(bridge: Bridge, strip: Strip, on_faces: [Lanes]) -> Int {
-  var along = Set<Size>(), across = 0
-  for on_face in on_faces {
-    is_along_rows = strip.get(on_face.face) else continue
-    for lane in if is_along_rows { on_face.rows } else { on_face.columns } {
-      along.add(bridge.unfolding.joined_lane(lane))
-    }
-
-    across += if is_along_rows { on_face.columns.size } else { on_face.rows.size }
-  }
-
-  along.size + across
 }

@@ -53,9 +53,9 @@ pub fn file_with(faces: [Str], joins: [Str]) -> BridgeFile {
     name: "drawn",
     leads: ["ann"],
     members: faces.map(face => face.words().list()).chunks_by(words => words[0]).map(member_of),
-    joins: joins.map(join => join.words().list()).map(
-      words => (edge_of(words[..3]), edge_of(words[3..]))
-    ),
+    joins: joins
+      .map(join => join.words().list())
+      .map(words => (edge_of(words[..3]), edge_of(words[3..]))),
     grades: ["A", "B", "C", "D"],
     table: [
       Row { damage: :rust, grade: "B" },

@@ -661,6 +661,26 @@ test "a crack that's drawn on both sides of a patch plate's weld counts once, an
   expect lines_of(grown, "MEMBER girder") == ["damaged grade=C checked=120/120 trend=same was=C"]
 }
 
+test "a third drawing along the weld, one cell off, adds only a cell too" {
+  page = page_on(patched_bridge(each(2, 4)), [
+    "ann CRACK 1 k web 3 3,2 8,2",
+    "bob CRACK 1 k plate 3 0,0 5,0",
+    each("cy CRACK 1 k web 3 3,1 8,1", "cy CRACK 1 k plate 3 0,1 5,1"),
+  ])
+  expect size_on(page) == 8
+}
+
+test "a crack that slants around a plate's edge counts on both faces, though their tops meet too" {
+  bridge = Bridge(
+    file_with(
+      ["gusset front 5 4", "gusset back 5 4"],
+      ["front 4,0 4,3  back 4,0 4,3", "front 0,0 4,0  back 0,0 4,0"],
+    )
+  )
+  page = page_on(bridge, ["ann CRACK 1 a front 3 0,1 4,2", "ann CRACK 1 b back 3 4,2 0,3"])
+  expect size_on(page) == 12
+}
+
 test "a crack that's drawn on both faces of a stiffener's edge counts once" {
   bridge = Bridge(
     file_with(

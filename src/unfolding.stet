@@ -2,8 +2,11 @@
 // a lane is.
 import graph
 
-// One cell of an edge, and the lane that crosses the edge there.
-pub data Crossing { face: Size, cell: Size, lane: Size, is_row: Bool }
+// One cell of an edge, and the lane that crosses the edge there. The edge lies along `edge_lane`.
+pub data Crossing { face: Size, cell: Size, lane: Size, is_row: Bool, edge_lane: Size }
+
+// Leads across a join, from a cell to the one that it faces.
+pub data Link { near: Crossing, far: Crossing }
 
 // The faces that a lane and its continuations run through, such as those around a girder. It says
 // for each whether they run along its rows.
@@ -11,6 +14,7 @@ pub type Strip = Map<Size, Bool>
 
 pub type Unfolding {
   pub readonly strips: List<Strip> = [],
+  pub readonly links: Map<Size, List<Link>> = Map(),  // By the cell that they lead from.
   joined_lanes: List<Size> = [],
   strip_numbers: Map<Size, Size> = Map(),  // By joined lane. Many lanes share a strip.
 }
@@ -32,7 +36,18 @@ pub fn Unfolding.new(lane_count: Size, pairs: [(Crossing, Crossing)]) -> Unfoldi
     strip_numbers[lane] = numbers.get_or_insert(route.sorted(), numbers.size)
   }
 
-  Unfolding { strips: numbers.map((route, _) => Map.of_pairs(route)), joined_lanes, strip_numbers }
+  strips = numbers.map((route, _) => Map.of_pairs(route))
+  Unfolding { strips, links: links_of(pairs), joined_lanes, strip_numbers }
+}
+
+fn links_of(pairs: [(Crossing, Crossing)]) -> Map<Size, List<Link>> {
+  var links = Map<Size, List<Link>>()
+  for (a, b) in pairs {
+    links.get_or_insert(a.cell, []).push_unique(Link { near: a, far: b })
+    links.get_or_insert(b.cell, []).push_unique(Link { near: b, far: a })
+  }
+
+  links
 }
 
 // Lanes that continue one another all give the same number.

@@ -1,0 +1,19 @@
+// Sorts a few large numbers into groups. A UnionFind alone needs room for every smaller number.
+import graph
+
+pub type Groups {
+  positions: Map<Size, Size> = Map(),
+  sets: graph.UnionFind = graph.UnionFind.new(),
+}
+
+pub fn Groups.new() -> Groups { Groups {} }
+
+// Merges two numbers' groups, and returns whether they were separate.
+pub fn Groups.link(edit self, a: Size, b: Size) -> Bool {
+  (first, second) = (@position_of(a), @position_of(b))
+  @sets.union(first, second)
+}
+
+fn Groups.position_of(edit self, number: Size) -> Size {
+  @positions.get_or_insert(number, @positions.size)
+}
