@@ -700,3 +700,41 @@ test "a crack that's drawn on both faces of a stiffener's edge counts once" {
   expect size_on(page) == 7
   expect lines_of(page, "MEMBER girder") == ["damaged grade=C checked=144/144 trend=new was=-"]
 }
+
+// ## Cracks on a bridge whose joins don't close square
+
+// Two girders carry a deck. A cross beam meets the left one at column 4, and the right one at this.
+fn skew_bridge(column: Int) -> Bridge {
+  Bridge(
+    file_with(
+      ["left web 12 3", "left flange 12 4", "right web2 12 3", "deck plate 12 6", "beam top 4 6"],
+      [
+        "web 0,2 11,2  flange 0,0 11,0",
+        "web 0,0 11,0  plate 0,0 11,0",
+        "web2 0,0 11,0  plate 0,5 11,5",
+        "web 4,1 7,1  top 0,0 3,0",
+        "web2 {column},1 {column + 3},1  top 0,5 3,5",
+      ],
+    )
+  )
+}
+
+test "an L-shaped crack on one girder has its true length, wherever the beam meets the other" {
+  page = page_on(skew_bridge(each(4, 5, 6, 8)), [
+    "ann CRACK 1 a web 4 4,2 8,2",
+    "ann CRACK 1 b flange 4 8,0 8,3",
+    all_checked,
+  ])
+  expect lines_of(page, "MEMBER left") == ["damaged grade=D checked=84/84 trend=new was=-"]
+  expect lines_of(page, "DEFECT")
+    == ["crack@web:4,2 severity=4 size=9 at=web:4,2:8,2+flange:8,0:8,3 by=ann trend=new was=-"]
+}
+
+test "so does one that runs from the deck, down the web, and along the flange" {
+  page = page_on(skew_bridge(each(4, 5, 6, 8)), [
+    "ann CRACK 1 a plate 4 8,2 8,0",
+    "ann CRACK 1 b web 4 8,0 8,2",
+    "ann CRACK 1 c flange 4 8,0 8,2 4,2",
+  ])
+  expect size_on(page) == 13
+}
