@@ -125,13 +125,63 @@ fn length_of(bridge: Bridge, crack: [Track]) -> Int {
   ).size
 }
 
-// Whether the join's two sides are on one row or column, where two drawings are just a longer
-// crack.
-fn is_on_one_line(weld: Weld) -> Bool {
-  (near, far) = weld[0]
-  near.spot.face == far.spot.face
-    and near.is_row == far.is_row
-    and if near.is_row { near.spot.x == far.spot.x } else { near.spot.y == far.spot.y }
+// The row or column that a track runs along.
+fn Track.lane(self) -> (Int, Bool, Int) {
+  (@spot.face, @is_row, if @is_row { @spot.y } else { @spot.x })
+}
+
+// The row or column that each side of a join lies along.
+fn sides_of(pair: (Track, Track)) -> List<(Int, Bool, Int)> {
+  [pair.0.turned().lane(), pair.1.turned().lane()].sorted()
+}
+
+// Whether a path could only be one drawing: it doesn't come back to a cell, or to the other side of
+// a join from one, and it crosses no join twice.
+fn Tangle.is_one_drawing(self, path: [Track], corner_count: Int) -> Bool {
+  spots = Set.of(path.map(track => track.spot))
+  facing =
+    @welds.flat_map(weld => weld).filter(pair => spots.has(pair.0.spot) and spots.has(pair.1.spot))
+  steps = List.filled_by(path.size - 1, i => (path[i], path[i + 1]))
+  spots.size == path.size - corner_count
+    and facing.all(pair => steps.has(pair) or steps.has((pair.1, pair.0)))
+    and Set.of(facing.map(sides_of)).size == facing.size
+}
+
+test "a straight or L-shaped crack is as long as it has cells" (seed: u64) {
+  var rng = random.new(seed)
+  tangle = random_tangle(edit rng)
+  bridge = tangle.bridge()
+  for _ in 0..10 {
+    corner = tangle.random_track(edit rng)
+    straight = tangle.random_straight(edit rng, corner)
+    if tangle.is_one_drawing(straight, corner_count: 0) {
+      expect length_of(bridge, straight) == straight.size
+    }
+
+    bent = straight.reversed() + tangle.random_straight(edit rng, corner.turned())
+    if tangle.is_one_drawing(bent, corner_count: 1) {
+      expect length_of(bridge, bent) == bent.size - 1
+    }
+  }
+}
+
+test "a crack of any shape on two joined faces has the same length whatever else is joined" (
+  seed: u64,
+) {
+  var rng = random.new(seed)
+  tangle = random_tangle(edit rng)
+  (near, far) = tangle.welds[0][0]
+  faces = [near.spot.face, far.spot.face]
+  own = tangle.welds.filter(
+    weld => faces.has(weld[0].0.spot.face) and faces.has(weld[0].1.spot.face)
+  )
+  (whole, alone) = (tangle.bridge(), Tangle { ..tangle, welds: own }.bridge())
+  var cells: List<Size> = [cell_at(alone, near.spot)]
+  for _ in 0..30 {
+    from = cells[if rng.below(8) == 0 { rng.below(cells.size) } else { cells.size - 1 }]
+    cells.push(rng.choice(alone.neighbors(from).filter(cell => not cells.has(cell))) else continue)
+    expect Extent(whole, :crack, cells.sorted()).size == Extent(alone, :crack, cells.sorted()).size
+  }
 }
 
 test "drawing a straight crack again, across a join that it runs along, adds one cell at most" (
@@ -140,7 +190,10 @@ test "drawing a straight crack again, across a join that it runs along, adds one
   var rng = random.new(seed)
   tangle = random_tangle(edit rng)
   bridge = tangle.bridge()
-  for weld in tangle.welds.filter(weld => not is_on_one_line(weld)) {
+  for weld in tangle.welds {
+    // If a row is joined to itself, the two drawings are just a longer crack.
+    sides = sides_of(weld[0])
+    if sides[0] == sides[1] { continue }
     for pairs in [weld, weld.map(pair => (pair.1, pair.0))] {
       crack = tangle.random_straight(edit rng, pairs[rng.below(pairs.size)].0.turned())
       again = pairs.filter(pair => crack.has(pair.0.turned())).map(pair => pair.1)
