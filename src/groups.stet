@@ -14,6 +14,12 @@ pub fn Groups.link(edit self, a: Size, b: Size) -> Bool {
   @sets.union(first, second)
 }
 
+// Gives each number that has been linked the same one of its group's as the others get.
+pub fn Groups.leaders(self) -> Map<Size, Size> {
+  (numbers, roots) = (@positions.keys(), @sets.labels(@positions.size))
+  Map.of_pairs(@positions.map((number, at) => (number, numbers[roots[at]])))
+}
+
 fn Groups.position_of(edit self, number: Size) -> Size {
   @positions.get_or_insert(number, @positions.size)
 }

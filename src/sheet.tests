@@ -701,7 +701,7 @@ test "a crack that's drawn on both faces of a stiffener's edge counts once" {
   expect lines_of(page, "MEMBER girder") == ["damaged grade=C checked=144/144 trend=new was=-"]
 }
 
-// ## Cracks on a bridge whose joins don't close square
+// ## Straight and L-shaped cracks, where the joins make loops
 
 // Two girders carry a deck. A cross beam meets the left one at column 4, and the right one at this.
 fn skew_bridge(column: Int) -> Bridge {
@@ -737,4 +737,40 @@ test "so does one that runs from the deck, down the web, and along the flange" {
     "ann CRACK 1 c flange 4 8,0 8,2 4,2",
   ])
   expect size_on(page) == 13
+}
+
+test "a crack that crosses a patch plate's welds is as long as it has cells" {
+  (on_web, on_plate, beyond, size) = each(
+    ("0,3 3,3", "0,1 5,1", "0,3", 10),
+    ("0,2 3,2", "0,0 5,0", "0,2", 10),
+    ("0,3 3,3", "0,1 5,1", "8,3 11,3", 14),
+    ("0,4 3,4", "0,2 3,2 3,0", "6,2 6,0", 13),
+  )
+  marks = [
+    "ann CRACK 1 a web 3 {on_web}",
+    "ann CRACK 1 b plate 3 {on_plate}",
+    "ann CRACK 1 c web 3 {beyond}",
+  ]
+  expect size_on(page_on(patched_bridge(4), marks.map(mark => mark[..]))) == size
+}
+
+// The random bridges in joins.tests found this one.
+test "so is one that crosses several joins at cells where it also lies along them" {
+  bridge = Bridge(
+    file_with(
+      ["girder web 5 7", "girder lug 2 5"],
+      [
+        "web 0,0 0,2  lug 0,2 0,4",
+        "lug 1,2 1,4  web 3,6 1,6",
+        "lug 0,4 1,4  lug 0,3 0,2",
+        "web 1,2 1,3  web 0,6 1,6",
+      ],
+    )
+  )
+  page = page_on(bridge, [
+    "ann CRACK 1 a web 3 2,2 2,6",
+    "ann CRACK 1 b lug 3 1,3 0,3 0,4",
+    "ann CRACK 1 c web 3 1,2 0,2 0,6",
+  ])
+  expect size_on(page) == 14
 }

@@ -1,6 +1,7 @@
 // How the lanes of the bridge's faces continue one another across its joins. bridge.stet says what
 // a lane is.
 import graph
+import ./groups { Groups }
 
 // One cell of an edge, and the lane that crosses the edge there. The edge lies along `edge_lane`.
 pub data Crossing { face: Size, cell: Size, lane: Size, is_row: Bool, edge_lane: Size }
@@ -12,10 +13,21 @@ pub data Link { near: Crossing, far: Crossing }
 // for each whether they run along its rows.
 pub type Strip = Map<Size, Bool>
 
+// Two faces, and for each whether its rows or its columns cross to the other. All the joins between
+// them that run that way are one hinge.
+pub type Hinge = ((Size, Bool), (Size, Bool))
+
+pub fn hinge_between(a: Crossing, b: Crossing) -> Hinge {
+  first = (a.face, a.is_row)
+  second = (b.face, b.is_row)
+  if first < second { (first, second) } else { (second, first) }
+}
+
 pub type Unfolding {
   pub readonly strips: List<Strip> = [],
-  pub readonly links: Map<Size, List<Link>> = Map(),  // By the cell that they lead from.
+  links: List<Link> = [],  // In the order of the cells that they lead from.
   joined_lanes: List<Size> = [],
+  hinged_lanes: Map<Hinge, Map<Size, Size>> = Map(),
   strip_numbers: Map<Size, Size> = Map(),  // By joined lane. Many lanes share a strip.
 }
 
@@ -37,21 +49,47 @@ pub fn Unfolding.new(lane_count: Size, pairs: [(Crossing, Crossing)]) -> Unfoldi
   }
 
   strips = numbers.map((route, _) => Map.of_pairs(route))
-  Unfolding { strips, links: links_of(pairs), joined_lanes, strip_numbers }
+  Unfolding {
+    strips,
+    links: links_of(pairs),
+    joined_lanes,
+    hinged_lanes: hinged_lanes_of(pairs),
+    strip_numbers,
+  }
 }
 
-fn links_of(pairs: [(Crossing, Crossing)]) -> Map<Size, List<Link>> {
-  var links = Map<Size, List<Link>>()
+fn hinged_lanes_of(pairs: [(Crossing, Crossing)]) -> Map<Hinge, Map<Size, Size>> {
+  var groups = Map<Hinge, Groups>()
   for (a, b) in pairs {
-    links.get_or_insert(a.cell, []).push_unique(Link { near: a, far: b })
-    links.get_or_insert(b.cell, []).push_unique(Link { near: b, far: a })
+    _ = groups.get_or_insert(hinge_between(a, b), Groups()).link(a.lane, b.lane)
   }
 
+  Map.of_pairs(groups.map((hinge, lanes) => (hinge, lanes.leaders())))
+}
+
+fn links_of(pairs: [(Crossing, Crossing)]) -> List<Link> {
+  var links = List<Link>()
+  for (a, b) in pairs {
+    links.extend([Link { near: a, far: b }, Link { near: b, far: a }])
+  }
+
+  links.sort_by_int(link => link.near.cell)
   links
 }
 
-// Lanes that continue one another all give the same number.
-pub fn Unfolding.joined_lane(self, lane: Size) -> Size { @joined_lanes[lane] }
+pub fn Unfolding.links_from(self, cell: Size) -> [Link] {
+  start = @links.partition_point(link => link.near.cell < cell)
+  var end = start
+  while end < @links.size and @links[end].near.cell == cell { end += 1 }
+  @links[start..end]
+}
+
+// Lanes that continue one another all give the same number. If a hinge is given, no other join
+// counts.
+pub fn Unfolding.joined_lane(self, lane: Size, hinge: Hinge? = none) -> Size {
+  only = hinge else return @joined_lanes[lane]
+  @hinged_lanes[only].get(lane) else lane
+}
 
 // Returns the position of the lane's strip, or none if it crosses no join.
 pub fn Unfolding.strip_of(self, lane: Size) -> Size? { @strip_numbers.get(@joined_lane(lane)) }
