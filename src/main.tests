@@ -1,9 +1,10 @@
 // These tests run the real main on a simulated network, disk and clock.
+import json
 import tasks
 import server/scenarios {
   checkpoint, close, power_loss, send_sigterm, set_disk_fault, start, wait, write_bytes,
 }
-import ./samples { bridge_json, example_checks, example_json, Tablet }
+import ./samples { bridge_json, example_checks, example_json, spliced_file, Tablet }
 
 with scenarios
 
@@ -164,6 +165,17 @@ test "the bridge's file can be edited, but not so that saved inspections would b
     close("ann")
     sign_in("ann")
     expect send("ann", "SHEET").contains("\nROW web 0 crack=a??????? ")
+  })
+}
+
+test "the server starts with a join of one cell only if it's between the ends of two narrow faces" {
+  (splice, is_allowed) = each(
+    ("e1 5,0 5,0  e2 0,0 0,0", true),
+    ("e1 4,0 4,0  e2 0,0 0,0", false),
+    ("e1 5,0 5,0  f2 0,0 0,0", false),
+  )
+  with_edited_file(json.encode(spliced_file(splice)), () => {
+    expect restart_on_edited_file() == is_allowed
   })
 }
 

@@ -65,6 +65,14 @@ pub fn file_with(faces: [Str], joins: [Str]) -> BridgeFile {
   }
 }
 
+// Two lengths of flange, and their edges, which this join splices.
+pub fn spliced_file(splice: Str) -> BridgeFile {
+  file_with(
+    ["girder f1 6 3", "girder f2 6 3", "girder e1 6 1", "girder e2 6 1"],
+    ["f1 5,0 5,2  f2 0,0 0,2", "f1 0,2 5,2  e1 0,0 5,0", "f2 0,2 5,2  e2 0,0 5,0", splice],
+  )
+}
+
 fn member_of(lines: [List<Str>]) -> Member {
   faces =
     lines.map(words => Face { name: words[1], width: number(words[2]), height: number(words[3]) })

@@ -3,7 +3,7 @@ import ./names { Name }
 import ./page { Page }
 import ./protocol
 import ./samples {
-  bridge_json, example_checks, example_json, file_with, read_bridge, sample_bridge,
+  bridge_json, example_checks, example_json, file_with, read_bridge, sample_bridge, spliced_file,
 }
 import ./state { State }
 
@@ -773,4 +773,17 @@ test "so is one that crosses several joins at cells where it also lies along the
     "ann CRACK 1 c web 3 1,2 0,2 0,6",
   ])
   expect size_on(page) == 14
+}
+
+// ## Faces that are one cell high
+
+test "a crack along a flange's edge is one crack across a splice" {
+  page = page_on(Bridge(spliced_file("e1 5,0 5,0  e2 0,0 0,0")), [
+    "ann CRACK 1 a e1 3 2,0 5,0",
+    "ann CRACK 1 b e2 3 0,0 3,0",
+    all_checked,
+  ])
+  expect lines_of(page, "MEMBER girder") == ["damaged grade=D checked=48/48 trend=new was=-"]
+  expect lines_of(page, "DEFECT")
+    == ["crack@e1:2,0 severity=3 size=8 at=e1:2,0:5,0+e2:0,0:3,0 by=ann trend=new was=-"]
 }
