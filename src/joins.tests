@@ -2,7 +2,7 @@
 // loops that don't close square, and to themselves. What's expected here holds whatever the joins.
 import random { Rng }
 import ./bridge { Bridge }
-import ./bridge_file { BridgeFile, Edge, Face, Member }
+import ./bridge_file { BridgeFile, Edge, Face, Member, Mistake }
 import ./extent { Extent }
 import ./samples { sample_file }
 
@@ -38,6 +38,12 @@ fn Tangle.random_track(self, edit rng: Rng) -> Track {
 
 fn random_sign(edit rng: Rng) -> Int { 2 * rng.below(2) - 1 }
 
+// Whether the track's face goes on in just one direction, which is along the track.
+fn Tangle.is_narrow_end(self, track: Track) -> Bool {
+  [-1, 1].count(by => @has(track.moved(by).spot)) == 1
+    and [-1, 1].all(by => not @has(track.turned().moved(by).spot))
+}
+
 // One side of a join, which is most often at the edge of its face. It's none if it doesn't fit.
 fn Tangle.random_side(self, edit rng: Rng, length: Int) -> List<Track>? {
   var first = @random_track(edit rng)
@@ -46,22 +52,25 @@ fn Tangle.random_side(self, edit rng: Rng, length: Int) -> List<Track>? {
     while @has(first.moved(outward).spot) { first = first.moved(outward) }
   }
 
+  if length == 1 and not @is_narrow_end(first) { return none }
   sign = random_sign(edit rng)
   side = List.filled_by(length, i => first.turned().moved(sign * i).turned())
   if side.all(track => @has(track.spot)) { side } else { none }
 }
 
-fn random_tangle(edit rng: Rng) -> Tangle {
-  faces = List.filled_by(2 + rng.below(4), i => Face {
-    name: "f{i}",
-    width: 2 + rng.below(6),
-    height: 2 + rng.below(6),
-  })
+// A third of them are one cell high or wide.
+fn random_face(edit rng: Rng, number: Int) -> Face {
+  var sides = [2 + rng.below(6), 2 + rng.below(6)]
+  if rng.below(3) == 0 { sides[rng.below(2)] = 1 }
+  Face { name: "f{number}", width: sides[0], height: sides[1] }
+}
 
+fn random_tangle(edit rng: Rng) -> Tangle {
+  faces = List.filled_by(2 + rng.below(4), i => random_face(edit rng, i))
   var tangle = Tangle { faces, welds: [] }
   weld_count = 2 + rng.below(8)
   while tangle.welds.size < weld_count {
-    length = 2 + rng.below(5)
+    length = 1 + rng.below(6)
     near = tangle.random_side(edit rng, length) else continue
     far = tangle.random_side(edit rng, length) else continue
     if near[0].spot.face == far[0].spot.face and rng.below(5) > 0 { continue }
@@ -199,5 +208,28 @@ test "drawing a straight crack again, across a join that it runs along, adds one
       again = pairs.filter(pair => crack.has(pair.0.turned())).map(pair => pair.1)
       expect length_of(bridge, crack + again) <= crack.size + 1
     }
+  }
+}
+
+test "a join of one cell is accepted exactly when each side is the end of a narrow face" {
+  faces = List.filled_by(2, i => Face { name: "f{i}", width: each(1..=3), height: each(1..=3) })
+  tangle = Tangle { faces, welds: [] }
+  spots = List.filled_by(2, face => Spot {
+    face,
+    x: each(0..faces[face].width),
+    y: each(0..faces[face].height),
+  })
+
+  weld: Weld = [(Track { spot: spots[0], is_row: true }, Track { spot: spots[1], is_row: true })]
+  joined = Tangle { ..tangle, welds: [weld] }
+  if spots.all(spot => [false, true].any(is_row => tangle.is_narrow_end(Track { spot, is_row }))) {
+    bridge = joined.bridge()
+    ends = spots.map(spot => cell_at(bridge, spot))
+    for cell in 0..bridge.faces[1].first_cell {
+      across = bridge.neighbors(cell).filter(other => other >= bridge.faces[1].first_cell)
+      expect Set.of(across).keys() == if cell == ends[0] { ends[1..] } else { [] }
+    }
+  } else {
+    expect joined.bridge() fails Mistake { .. }
   }
 }
