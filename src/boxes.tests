@@ -33,7 +33,7 @@ fn Panel.transposed(self) -> Panel {
   Panel { ..self, width: @height, height: @width, across: @down, down: @across }
 }
 
-// Cuts 0..size into pieces. They're even, since a join has to be at least two cells long.
+// Cuts 0..size into pieces. They're even, since most joins have to be at least two cells long.
 fn random_pieces(edit rng: Rng, size: Int) -> List<(Int, Int)> {
   var pieces = List<(Int, Int)>(), start = 0
   for end in 2..=size by 2 {

@@ -132,11 +132,12 @@ fn Bridge.crossings(self, edge: Edge) -> List<Crossing> {
     fail Mistake { reason: "a join runs off {face.name}" }
   }
 
-  if (from.x == to.x) == (from.y == to.y) {
+  is_splice = from == to and face.is_narrow_end(from)
+  if (from.x == to.x) == (from.y == to.y) and not is_splice {
     fail Mistake { reason: "a join on {face.name} isn't two or more cells of one row or column" }
   }
 
-  is_row = from.x == to.x
+  is_row = if is_splice { face.height == 1 } else { from.x == to.x }
   grid.line_between(from, to).map(point => Crossing {
     face: number,
     cell: face.cell_at(point),
@@ -187,6 +188,8 @@ fn Bridge.link_past_ends(edit self, joins: [Join], pairs: [(Crossing, Crossing)]
   }
 
   for (a, b) in joins {
+    // A splice has no direction to follow. The joins that end beside it link its corners.
+    if a.from == a.to { continue }
     for (near, far) in [
       (a, b),
       (b, a),
@@ -347,6 +350,13 @@ pub spec fn Face.row_of(self, cell: Int) -> Int {
 }
 
 pub fn Face.has(self, point: Point) -> Bool { point.x < @width and point.y < @height }
+
+// Whether this is an end cell of a face that's one cell high or wide, and longer the other way.
+// Only there does a join of one cell say which way the face continues.
+fn Face.is_narrow_end(self, point: Point) -> Bool {
+  (@height == 1 and @width > 1 and (point.x == 0 or point.x == @width - 1))
+    or (@width == 1 and @height > 1 and (point.y == 0 or point.y == @height - 1))
+}
 
 pub fn Face.cell_at(self, point: Point) -> Size {
   require @has(point)

@@ -1,5 +1,5 @@
 import json
-import ./samples { bridge_json, read_bridge, sample_bridge }
+import ./samples { bridge_json, read_bridge, sample_bridge, spliced_file }
 
 // Returns what's wrong with the sample file after an edit.
 fn mistake_after(from: Str, to: Str) -> Text {
@@ -34,6 +34,22 @@ test "cells touch each other both ways" {
   bridge = sample_bridge()
   for cell in 0..bridge.cell_count {
     expect bridge.neighbors(cell).all(other => bridge.neighbors(other).has(cell))
+  }
+}
+
+test "cells touch around a splice just as if the faces were whole" {
+  spliced = Bridge(spliced_file(each("e1 5,0 5,0  e2 0,0 0,0", "e2 0,0 0,0  e1 5,0 5,0")))
+  corners = List.filled_by(4, face => (face % 2 * 6, face / 2 * 3))
+  places = List.filled_by(spliced.cell_count, cell => {
+    face = spliced.face_of(cell)
+    point = spliced.faces[face].point_at(cell)
+    (corners[face].0 + point.x, corners[face].1 + point.y)
+  })
+
+  for a, (x, y) in places {
+    for b, other in places {
+      expect spliced.neighbors(a).has(b) == ((x - other.0).abs() <= 1 and (y - other.1).abs() <= 1)
+    }
   }
 }
 
