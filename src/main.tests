@@ -380,6 +380,21 @@ test "a watching tablet is told when a crack is missed, and when it's found" {
   })
 }
 
+test "a watching tablet sees a repair crack at a corner across a join, until that's withdrawn" {
+  with_example(() => {
+    expect send("ann", "CRACK 1 k web 4 2,2 4,2\nCLOSE 1\nREPAIR 2 w web 2,2:4,2")
+      == "OK 1\nOK 2\nOK 3"
+    check_all(2)
+
+    repair = "REPAIR 2/ann/w at=web:2,2:4,2"
+    expect send("bob", "WATCH").lines().has("{repair} state=clear")
+    expect send("ann", "CRACK 2 k flange 2 5,0 5,1") == "OK 7"
+    expect receive("bob").lines().has("{repair} state=cracked")
+    expect send("ann", "WITHDRAW 2 k") == "OK 8"
+    expect receive("bob").lines().has("{repair} state=clear")
+  })
+}
+
 test "a repair stays on the sheet through closes and a restart, and shows a crack that comes back" {
   with_old_crack(() => {
     expect send("ann", "REPAIR 2 w17 web 2,0:8,1") == "OK 6"

@@ -524,18 +524,39 @@ test "a repair and a check clear a crack, in either order, until the repair is w
   expect lines_of(withdrawn, "REPAIR") == []
 }
 
-test "part of a crack can be repaired, which hides no mark there" {
-  requests = old_crack + ["ann REPAIR 2 w web 2,0:5,0", "ann CRACK 2 k web 4 6,0 8,0", all_checked]
+test "part of a crack can be repaired or dismissed, which hides no mark there" {
+  (command, state) = each(("REPAIR", "cracked"), ("DISMISS", "clear"))
+  entry = "ann {command} 2 w web 2,0:5,0"
+  requests = old_crack + [entry[..], "ann CRACK 2 k web 4 6,0 8,0", all_checked]
   rest = "crack@web:6,0 severity=4 size=3 at=web:6,0:8,0 by=ann trend=improved was=4/7"
   page = example_after(requests)
   expect lines_of(page, "MEMBER girder") == ["damaged grade=C checked=60/60 trend=improved was=D"]
   expect lines_of(page, "DEFECT") == [rest]
-  expect lines_of(page, "REPAIR") == ["2/ann/w at=web:2,0:5,0 state=clear"]
+  expect resolution_lines(page) == ["{command} 2/ann/w at=web:2,0:5,0 state={state}"]
 
   marked = example_after(requests + ["bob CRACK 2 j web 1 3,0"])
   expect lines_of(marked, "DEFECT")
     == ["crack@web:3,0 severity=1 size=1 at=web:3,0 by=bob trend=improved was=4/7", rest]
-  expect lines_of(marked, "REPAIR") == ["2/ann/w at=web:2,0:5,0 state=cracked"]
+  expect resolution_lines(marked) == ["{command} 2/ann/w at=web:2,0:5,0 state=cracked"]
+}
+
+test "an earlier repair is cracked while a crack runs along its edge, but not a row further off" {
+  apart = old_crack + [
+    "ann REPAIR 2 w web 2,0:8,0",
+    all_checked,
+    "ann CLOSE 2",
+    "ann CRACK 3 j web 5 2,2 8,2",
+    all_checked,
+  ]
+  expect lines_of(example_after(apart), "REPAIR") == ["2/ann/w at=web:2,0:8,0 state=clear"]
+
+  beside = apart + ["ann WITHDRAW 3 j", "ann CRACK 3 k web 5 2,1 8,1"]
+  page = example_after(beside)
+  expect lines_of(page, "DEFECT")
+    == ["crack@web:2,1 severity=5 size=7 at=web:2,1:8,1 by=ann trend=new was=-"]
+  for shown in [page, example_after(beside + ["ann CLOSE 3"])] {
+    expect lines_of(shown, "REPAIR") == ["2/ann/w at=web:2,0:8,0 state=cracked"]
+  }
 }
 
 test "a crack around a corner has to be accounted for on both faces, and keeps the rust under it" {
