@@ -257,9 +257,12 @@ fn Model.defect_line(self, blob: Blob, blobs: [Blob]) -> Text {
 }
 
 fn Model.repair_line(self, inspection: Int, drawn: Drawn, blobs: [Blob]) -> Text {
-  state = if drawn.cells.any(cell => @has(:crack, cell)) {
+  watched = all_cells().filter(
+    cell => drawn.cells.any(at => at == cell or (drawn.kind is :repair and touch(at, cell)))
+  )
+  state = if watched.any(cell => @has(:crack, cell)) {
     "cracked"
-  } else if inspection < @inspection and cracked_cells(blobs).any(cell => drawn.cells.has(cell)) {
+  } else if inspection < @inspection and cracked_cells(blobs).any(cell => watched.has(cell)) {
     "cracked"
   } else if drawn.cells.any(cell => not @is_checked(cell)) {
     "unchecked"

@@ -16,7 +16,8 @@ pub data ResolutionReport {
   state: ResolutionState,
 }
 
-// **States.** An entry has the first that applies to the cells that it covers.
+// **States.** An entry has the first that applies. A repair also answers for the cells beside those
+// that it covers, since it's likeliest to fail at the toe of its weld.
 pub spec fn is_state_of(
   state: ResolutionState,
   bridge: Bridge,
@@ -25,10 +26,13 @@ pub spec fn is_state_of(
   is_open: Bool,
 ) -> Bool {
   opaque
+  is_repair = entry.finding is :resolution(:repair, _)
   is_cracked = any cell: Size {
-    entry.covers(bridge, cell)
-      and ((sheet.marked_cracks.get(cell) else 0) > 0
-        or (not is_open and (sheet.cracks.get(cell) else 0) > 0))
+    entry.covers(bridge, cell) and any other: Size {
+      (if is_repair { bridge.touches(cell, other) } else { other == cell })
+        and ((sheet.marked_cracks.get(other) else 0) > 0
+          or (not is_open and (sheet.cracks.get(other) else 0) > 0))
+    }
   }
 
   is_checked = every cell: Size {

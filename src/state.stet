@@ -463,6 +463,19 @@ pub fn State.resolutions(self, bridge: Bridge, sheet: Sheet) -> List<ResolutionR
     }
   }
 
+  // **Failed repairs.** No crack is marked on or beside one that's clear.
+  claim every report in result {
+    if report.state is :clear
+        and @entries.row(report.key) is some(entry)
+        and entry.finding is :resolution(:repair, _) {
+      every cell: Size {
+        every other, level in sheet.marked_cracks {
+          if entry.covers(bridge, cell) and bridge.touches(cell, other) { level == 0 }
+        }
+      }
+    }
+  }
+
   var reports = List<ResolutionReport>()
   for row in @entries.all_by(it => it.resolutions) {
     invariant every key: EntryKey {
