@@ -1,10 +1,11 @@
 // What the sheet says about each repair and dismissal.
-import ./bridge { Bridge }
+import ./bridge { Bridge, touching_is_mutual }
 import ./entries { Entry, EntryKey, Resolution }
 import ./extent { bounds_of }
 import ./grid { Area }
 import ./names { Name }
 import ./sheet { Sheet }
+import ./survey { Level }
 
 pub type ResolutionState = cracked | unchecked | clear
 
@@ -46,14 +47,65 @@ pub spec fn is_state_of(
   }
 }
 
+// For each cell, whether a crack is marked on or beside it, and whether one shows there. Repairs
+// pile up and can overlap, so this is worked out once for all of them.
+pub data NearCracks { marked: List<Bool>, shown: List<Bool> }
+
+pub spec fn NearCracks.is_of(self, bridge: Bridge, sheet: Sheet) -> Bool {
+  is_spread_from(@marked, bridge, sheet.marked_cracks)
+    and is_spread_from(@shown, bridge, sheet.cracks)
+}
+
+pub fn NearCracks.new(bridge: Bridge, sheet: Sheet) -> NearCracks {
+  claim result.is_of(bridge, sheet)
+
+  NearCracks {
+    marked: on_or_beside(bridge, sheet.marked_cracks),
+    shown: on_or_beside(bridge, sheet.cracks),
+  }
+}
+
+spec fn is_spread_from(is_near: [Bool], bridge: Bridge, levels: [Level]) -> Bool {
+  opaque
+  is_near.size == bridge.cell_count and every cell in 0..bridge.cell_count {
+    is_near[cell]
+      == any other in 0..levels.size { bridge.touches(cell, other) and levels[other] > 0 }
+  }
+}
+
+fn on_or_beside(bridge: Bridge, levels: [Level]) -> List<Bool> {
+  claim is_spread_from(result, bridge, levels)
+
+  proof touching_is_mutual(bridge)
+  var is_near = List.filled(bridge.cell_count, false)
+  for cell, level in levels {
+    invariant is_spread_from(is_near, bridge, levels[..cell])
+
+    if level == 0 { continue }
+    spec before = is_near
+    neighbors = bridge.neighbors(cell)
+    for done, neighbor in neighbors {
+      invariant every other in 0..bridge.cell_count {
+        is_near[other] == (before[other] or neighbors[..done].has(other))
+      }
+
+      is_near[neighbor] = true
+    }
+  }
+
+  is_near
+}
+
 // `is_open` says whether the entry is from the open inspection.
 pub fn report_resolution(
   bridge: Bridge,
   sheet: Sheet,
+  near: NearCracks,
   key: EntryKey,
   entry: Entry,
   is_open: Bool,
 ) -> ResolutionReport {
+  proved require near.is_of(bridge, sheet)
   claim result.key == key
   claim if sheet.agrees_with_marks() { is_state_of(result.state, bridge, sheet, entry, is_open) }
 
@@ -64,13 +116,25 @@ pub fn report_resolution(
     kind,
     face: entry.face,
     bounds: bounds_of(areas.flat_map(area => [area.first, area.last])),
-    state: state_of(sheet, entry.finding.cells(face), is_open),
+    state: state_of(sheet, near, kind, entry.finding.cells(face), is_open),
   }
 }
 
-fn state_of(sheet: Sheet, cells: [Size], is_open: Bool) -> ResolutionState {
+fn state_of(
+  sheet: Sheet,
+  near: NearCracks,
+  kind: Resolution,
+  cells: [Size],
+  is_open: Bool,
+) -> ResolutionState {
   // The crack that a new repair is for still shows until it's checked, which isn't a fault in it.
   cracks = if is_open { sheet.marked_cracks } else { sheet.cracks }
-  if cells.any(cell => cracks[cell] > 0) { return :cracked }
+  is_near = if is_open { near.marked } else { near.shown }
+  is_cracked = match kind {
+    :repair => cells.any(cell => is_near[cell])
+    :dismissal => cells.any(cell => cracks[cell] > 0)
+  }
+
+  if is_cracked { return :cracked }
   if cells.all(cell => sheet.is_checked[cell]) { :clear } else { :unchecked }
 }

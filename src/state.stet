@@ -9,7 +9,7 @@ import ./grid { Side }
 import ./names { Name }
 import ./protocol { Write }
 import ./rejection { Rejection }
-import ./resolution_reports { is_state_of, report_resolution, ResolutionReport }
+import ./resolution_reports { is_state_of, NearCracks, report_resolution, ResolutionReport }
 import ./saved_baseline {
   copy_rows, has_crack, has_same_rows, LastDamage, LastGrades, load_damage, load_grades,
   save_damage, save_grades, was_cracked,
@@ -476,6 +476,10 @@ pub fn State.resolutions(self, bridge: Bridge, sheet: Sheet) -> List<ResolutionR
     }
   }
 
+  // A bridge that has never been repaired needn't pay for looking around every crack.
+  if @entries.all_by(it => it.resolutions).first() is none { return [] }
+
+  near = NearCracks(bridge, sheet)
   var reports = List<ResolutionReport>()
   for row in @entries.all_by(it => it.resolutions) {
     invariant every key: EntryKey {
@@ -493,7 +497,7 @@ pub fn State.resolutions(self, bridge: Bridge, sheet: Sheet) -> List<ResolutionR
     (key, entry) = (row.key(), row.value())
     is_open = key.0 == @inspection
     if is_open or entry.finding is :resolution(:repair, _) {
-      reports.push(report_resolution(bridge, sheet, key, entry, is_open))
+      reports.push(report_resolution(bridge, sheet, near, key, entry, is_open))
     }
   }
 
