@@ -256,6 +256,29 @@ test "only a lead can close an inspection, which can then be read but not change
   })
 }
 
+test "the server doesn't start if no lead has a token, and leaves the saved data alone" {
+  with_edited_file(bridge_json.replace(`["ann"]`, each("[]", `["anne"]`)), () => {
+    sign_in("ann")
+    expect send("ann", "CRACK 1 k web 3 0,0") == "OK 1"
+    sheet = send("ann", "SHEET")
+    since = checkpoint()
+    expect not restart_on_edited_file()
+    expect since.was_logged("no lead has a token")
+
+    start(["--listen", "127.0.0.1:8090", "--bridge", "bridge.json"])
+    sign_in("bob")
+    expect send("bob", "SHEET") == sheet
+  })
+}
+
+test "one lead with a token is enough" {
+  with_edited_file(example_json.replace(`["ann"]`, `["anne", "bob"]`), () => {
+    expect restart_on_edited_file()
+    sign_in("bob")
+    expect send("bob", "CLOSE 1") == "OK 1"
+  })
+}
+
 // Runs on README.md's bridge, with Ann and Bob signed in.
 fn with_example(scenario: fn()) {
   with_edited_file(example_json, () => {
