@@ -279,6 +279,21 @@ test "one lead with a token is enough" {
   })
 }
 
+test "whoever the leads are, the server starts exactly when somebody could close an inspection" {
+  inspectors: List<Str> = ["ann", "bob", "cy"]
+  names = inspectors + ["Ann", "an", "ann-0123456789abcdef"]
+  leads = names.filter(_ => each(false, true)).map(name => Text(name))
+  with_edited_file(bridge_json.replace(`["ann"]`, json.encode(leads)), () => {
+    if not restart_on_edited_file() {
+      expect not inspectors.any(inspector => leads.has(inspector))
+      return
+    }
+
+    for inspector in inspectors { sign_in(inspector) }
+    expect inspectors.any(inspector => send(inspector, "CLOSE 1") == "OK 1")
+  })
+}
+
 // Runs on README.md's bridge, with Ann and Bob signed in.
 fn with_example(scenario: fn()) {
   with_edited_file(example_json, () => {
