@@ -58,6 +58,10 @@ fn main() {
   tokens = read_tokens()
   file = settings.json_file<BridgeFile>(options.bridge.path())
   bridge = Bridge(file) catch mistake { fail bad_bridge(mistake) }
+  if not bridge.leads.any(lead => tokens.has(lead)) {
+    fail bad_bridge(Mistake { reason: "no lead has a token, so nobody could close an inspection" })
+  }
+
   data: Path = options.data?.path() else "data"
   with saved_state.Store = database.open_in(data, saved_state.Options {}) {
     database.state().check_fits(bridge) catch mistake { fail bad_bridge(mistake) }
