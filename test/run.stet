@@ -1,4 +1,4 @@
-// Runs the built server on the largest bridge that it allows, with real sockets and a real disk.
+// Runs the built server on the largest bridges that it allows, with real sockets and a real disk.
 //
 // This starts in an empty folder, with the program's path in PROGRAM and a free port in PORT.
 import exec
@@ -163,12 +163,52 @@ fn repair_cracks(edit lead: Tablet, edit checker: Tablet) {
   expect_line(lead.list("SHEET"), "REPAIR 5/i0/all0 at=top:0,0:999,999 state=unchecked")
 }
 
-fn main() {
+// As many faces as a bridge may have, each one cell high, and spliced end to end.
+const edge_count = 10_000
+
+fn spliced_json() -> Text {
+  faces = List.filled_by(edge_count, i => "\{\"name\": \"e{i}\", \"width\": 100, \"height\": 1}")
+  joins = List.filled_by(edge_count - 1, i => "[{end_json(i, 99)}, {end_json(i + 1, 0)}]")
+  bridge_json
+    .replace(`{"name": "top", "width": 1000, "height": 1000}`, faces.join(","))
+    .replace(`"grades"`, "\"joins\": [{joins.join(",")}], \"grades\"")
+}
+
+fn end_json(face: Int, x: Int) -> Text {
+  "\{\"face\": \"e{face}\", \"from\": [{x}, 0], \"to\": [{x}, 0]}"
+}
+
+// One crack runs along all of them. Then the first is repaired, and the crack goes on beside it.
+fn crack_every_edge(edit lead: Tablet) {
+  for batch in 0..edge_count by 100 {
+    for i in batch..batch + 100 { lead.socket.add("CRACK 1 k{i} e{i} 2 0,0 99,0\n".bytes) }
+    if not lead.read_lines("100").all(reply => reply.starts_with("OK ")) { panic("a mark failed") }
+  }
+
+  if not lead.list("SHEET")[2].starts_with("DEFECT crack@e0:0,0 severity=2 size=1000000 ") {
+    panic("the crack isn't whole")
+  }
+
+  for request in ["CLOSE 1", "REPAIR 2 w e0 0,0:99,0", "CHECK 2 c e0 0,0:99,0", "CLOSE 2"] {
+    _ = lead.ask(request)
+  }
+
+  expect_line(lead.list("SHEET"), "REPAIR 2/i0/w at=e0:0,0:99,0 state=cracked")
+}
+
+// Runs the server on this bridge, with its data in this folder.
+fn start_server(data: Str, bridge: Str, port: net.Port) -> exec.Child {
   program = Env.get("PROGRAM") else panic("PROGRAM isn't set")
-  port = settings.port("PORT") else panic("PORT isn't set")
-  io.save("bridge.json", bridge_json)
+  io.save("bridge.json", bridge)
   tokens = List.filled_by(inspector_count, i => "i{i}:{token_of(i)}").join(",")
-  command = exec.any_program(program, ["--listen", "127.0.0.1:{port}", "--bridge", "bridge.json"])
+  command = exec.any_program(program, [
+    "--listen",
+    "127.0.0.1:{port}",
+    "--bridge",
+    "bridge.json",
+    "--data",
+    data,
+  ])
   :started(server) = exec.start(command, exec.Start {
     output: :pipe,
     error: :inherit,
@@ -176,7 +216,20 @@ fn main() {
   }) else panic("the server didn't start")
 
   if Exec.stream(server, :output)?.next() is none { panic("the server didn't start") }
+  server
+}
 
+fn stop_server(take server: exec.Child) {
+  // On Windows, :term is a kill.
+  stopped = exec.stop(server, :term, 10s)
+  if stopped is not :exited(0) and Process.system() is not :windows {
+    panic("the server didn't stop cleanly")
+  }
+}
+
+fn main() {
+  port = settings.port("PORT") else panic("PORT isn't set")
+  server = start_server("slab", bridge_json, port)
   var tablets = List.filled_by(inspector_count, i => Tablet(port, i))
   cover_with_rust(edit tablets)
   _ = tablets[0].ask("CLOSE 1")
@@ -186,10 +239,10 @@ fn main() {
   move_cracks(edit tablets[0])
   _ = tablets[0].ask("CLOSE 4")
   repair_cracks(edit tablets[0], edit tablets[2])
+  stop_server(server)
 
-  // On Windows, :term is a kill.
-  stopped = exec.stop(server, :term, 10s)
-  if stopped is not :exited(0) and Process.system() is not :windows {
-    panic("the server didn't stop cleanly")
-  }
+  spliced = start_server("spliced", spliced_json(), port)
+  var lead = Tablet(port, 0)
+  crack_every_edge(edit lead)
+  stop_server(spliced)
 }
