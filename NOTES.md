@@ -1,12 +1,5 @@
 # Notes
 
-## Open questions
-- Should `REOPEN` work once the next inspection has entries? The ticket wants the sheet as it was before
-  the `CLOSE`, and the next inspection started afresh. That would take those entries off the sheet and
-  then lose them, against rules 4 and 7. So it gets `ERR started` until their senders have withdrawn them
-  all, checks and repairs included. They could instead be hidden until the next `CLOSE`, if it's
-  acceptable for a newly marked crack to be off the sheet meanwhile.
-
 ## Rules that must always hold
 1. Damage that two of us marked counts once, at the worse severity.
 2. When I withdraw my mark, everyone else's stays as it was.
@@ -25,6 +18,12 @@
 13. Reopening and closing again, with nothing changed between, gives the next inspection the same old
     damage and last grades as the first close did.
 14. Only a lead can reopen an inspection, and a closed one's entries never change unless it's reopened.
+15. A confirmed crack is never off the sheet for the sake of a `REOPEN`. That gets `ERR started` while the
+    next inspection has any entries, checks and repairs included.
+16. A crack on one face, or on two that are joined, is never measured shorter because of a member that it
+    doesn't reach.
+17. Drawing a straight crack again, across a join that it runs along, adds one cell to its length at most.
+18. A repair is never `clear` while a crack is marked on or beside it.
 
 ## Other rules
 - Two marks of one kind are one defect if they overlap or touch, even at a corner of a cell or across a
@@ -47,6 +46,12 @@
   while it stays on one ring of faces. If it wanders onto the next ring, or an end plate, its way down
   one side may count as doubling back on its way up the other. This measure isn't to be sharpened,
   since a crack's cells can't tell a hook from a second person's drawing.
+- Where a crack's cells could be either one drawing or two, rule 17 makes them two. So one that runs along a
+  patch plate's top weld, on the plate and on the web at both ends, measures a cell less than it has.
+- Old cracks are measured as new ones are, but last grades stay as they were given. So a member can be
+  `worse` or `improved` with the same damage, once, if its crack was measured wrongly when it was graded.
+- A repair of the open inspection can be `clear` beside an old crack that still shows, if nobody has marked
+  that one again. It's `cracked` once the inspection closes.
 - The pieces of an old defect that has split are added up, so two patches of 6 cells where there was
   one of 9 are both `worse`. That errs toward alarm: the two halves of a wide or hooked crack can measure
   more than the whole did, and so be `worse` after a partial repair.

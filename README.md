@@ -91,12 +91,15 @@ examples/mill-lane.json shows each part. A name has 1 to 40 letters, digits, `-`
 - `joins` are pairs of equally long stretches of a row or a column, whose cells meet in order from
   `from` to `to`. A stretch has at least two cells, and may be in the middle of a face, where another
   member abuts it. Cells also touch diagonally across a join, including just past its ends.
+  A join may have one cell on each side if each is an end cell of a face that's one cell high or wide,
+  and longer the other way. The two faces then continue in line.
 - `grades` go from best to worst. A member with no damage gets the first.
 - `table` has the railway's rows. One applies if the member (of that `kind`, if it's given) has a
   defect of that `damage` with at least that `severity` and `size`, and at least that `percent` of its
   cells have that kind of damage. The worst row that applies wins. The table has to cover even the
   slightest crack and rust on each kind of member.
 - `leads` are the inspectors who may close or reopen an inspection, and record repairs and dismissals.
+  If none of them has a token, the server refuses to start, with exit code 2.
 
 ## The protocol
 Each request is a line, and the first is `HELLO token`, which gets `OK inspector inspection`. A point
@@ -165,7 +168,8 @@ doesn't prevent `CLOSE`. Elsewhere, a check alone clears rust.
 
 A repair's or dismissal's `state` goes by the cells in its areas, and is the first of these that applies:
 1. `cracked`: a crack is marked on one of them in the open inspection, or the entry is from an earlier
-   inspection and one of them shows a crack.
+   inspection and one of them shows a crack. For a repair, a crack beside one of them counts too, including
+   at a corner or across a join. So one that stops short of a redrawn crack's end is `cracked`.
 2. `unchecked`: one of them isn't checked.
 3. `clear`.
 
@@ -181,9 +185,22 @@ While the next inspection has any entries, `REOPEN` gets `ERR started`, since it
 sheet. Their senders have to withdraw them first, and can send them again later under new labels.
 
 ### Limits
-A crack that doubles back, branches, or wanders from one girder segment to the next can be measured
-short, and is graded on that length. So can one that's on two or more faces of a bridge with a skew
-member, which is a bug (REVIEWS.md). A diagonal is measured long, by up to 41%.
+A straight or L-shaped crack is as long as it has cells, over any number of joins, and one around a box
+girder counts in full. Drawing a straight one again, across a join that it runs along, adds a cell at most.
+A crack on one face, or on two that are joined, is measured by those faces' own joins alone.
+
+These can still be measured short, and are graded on that length:
+- A crack that doubles back, branches, or wanders from one girder segment to the next.
+- One that slants or wavers over three or more faces, if joins make a loop near it, as a skew beam or an
+  end plate does.
+- One that's on both sides of the same join in two places, which is taken for two drawings there.
+
+These can be measured long:
+- A diagonal, by up to 41%.
+- Drawings on both sides of a join, between faces that are also joined another way, as a patch plate or a
+  stiffener is. They can count twice wherever they spread over more than three rows, counting across the
+  join, since they could be a crack that goes out on one face and back on the other. On such faces, a crack
+  can also measure a cell less for having grown.
 
 A crack that creeps a single cell without getting longer isn't `worse`, since that cell is beside the
 old crack. One that's redrawn partly two cells off is `worse`, even if it hasn't moved.
@@ -193,7 +210,8 @@ an inspector may make 10,000 entries, and those not withdrawn may cover 4,000,00
 With a million cells and 600 entries, a change reached the sheet in under 0.1 s and the server used
 70 MB. Extreme cases, such as 250,000 separate defects or damage all over 10,000 faces, took up to 4 s
 and 1.2 GB. The quota is for each inspector, and 56 who had all used theirs took 17 s and 1.8 GB. The
-server stops if it runs out of memory while it's redrawing the sheet.
+server stops if it runs out of memory while it's redrawing the sheet. Joins take memory too: with every
+one of a million cells on a join, the server used 350 MB at startup, and 610 MB and 1 s once all were cracked.
 
 Closed inspections stay in memory, and repeated points in a crack cost no quota, so one inspector can
 add about 170 MB in an inspection. Each redraw goes over the repairs of every inspection. With one
@@ -250,6 +268,8 @@ Two things that they rest on are only tested:
   which cells are checked or show damage, there or anywhere else.
 - Every saved repair is listed, and every dismissal of the open inspection, and no other. Each has the
   state that's given above, and is never `clear` unless all of it is checked and none of it shows a crack.
+- A repair is never `clear` while a crack is marked on or beside it. Which cells are beside each other across
+  a join comes from the bridge's file, and so is only tested.
 
 **Members** (src/sheet.stet)
 - A member is `damaged` exactly when one of its cells shows damage. Otherwise it's `sound` exactly when
@@ -288,8 +308,10 @@ A slow model checks the whole text of the sheet through random inspections of on
 them reopened, and a watching tablet's copy of it. That's what covers a defect's id, bounds, `by` and `was`,
 the numbers on a `GONE` or `MISSED` line, where to `look`, a repair's word and bounds, and a member's count
 of checked cells.
-Random square-cornered boxes, cut into panels, test which cells touch across joins, how long a crack around
-a box is, and that no crack gets shorter by growing. Examples cover signing in, turning a line into the right
-write by the right inspector, which refusal comes first, the listings, the order of the sheet's lines, and
-refusing a bridge's file that doesn't fit the saved data. Simulations test that confirmed writes survive
-crashes, and that tablets which act at once end up with the same sheet.
+Random square-cornered boxes, cut into panels, test which cells touch across joins, how long a crack around a
+box is, and that no crack on one gets shorter by growing. Bridges whose faces are joined at random test the
+length of straight and L-shaped cracks, what a second drawing adds, and that other members make no difference
+to a crack on two faces. Examples cover joins of one cell, starting only with a lead, signing in, turning a
+line into the right write by the right inspector, which refusal comes first, the listings, the order of the
+sheet's lines, and refusing a bridge's file that doesn't fit the saved data. Simulations test that confirmed
+writes survive crashes, and that tablets which act at once end up with the same sheet.
