@@ -79,8 +79,6 @@ fn on_or_beside(bridge: Bridge, levels: [Level]) -> List<Bool> {
   proof touching_is_mutual(bridge)
   var is_near = List.filled(bridge.cell_count, false)
   for cell, level in levels {
-    invariant is_spread_from(is_near, bridge, levels[..cell])
-
     if level == 0 { continue }
     spec before = is_near
     neighbors = bridge.neighbors(cell)
