@@ -1,29 +1,29 @@
 # Notes
 
 ## Rules that must always hold
-1. Damage that two of us marked counts once, at the worse severity.
+1. Damage that two of us marked counts once, at the worse severity. So drawing a straight crack again,
+   across a join that it runs along, adds one cell to its length at most.
 2. When I withdraw my mark, everyone else's stays as it was.
 3. A surface that nobody has inspected is never shown as sound or as improved.
-4. Known damage stays on the sheet until somebody checks that spot.
-5. A crack that continues around a corner is one crack.
-6. A member is never graded better than the railway's table says.
-7. A mark that the server confirmed is never lost, and every tablet ends up showing the same sheet.
-8. A crack that has reached a cell that's neither on nor beside the last inspection's cracks is never
+4. Known damage stays on the sheet until somebody checks that spot. Every cell of an old crack still
+   shows a crack on or beside it, unless it's both checked and accounted for by a repair or dismissal of
+   the open inspection.
+5. A repair or dismissal never hides a marked crack, and clears nothing until somebody checks that spot.
+6. A repair is never `clear` unless all of it is checked, none of it shows a crack, and no crack is marked
+   on or beside it.
+7. A crack that continues around a corner is one crack.
+8. A crack on one face, or on two that are joined, is never measured shorter because of a member that it
+   doesn't reach.
+9. A crack that has reached a cell that's neither on nor beside the last inspection's cracks is never
    shown as `same`, `improved` or `unchecked`.
-9. Closing an inspection never makes a crack `worse` by itself.
-10. Every cell of an old crack still shows a crack on or beside it, unless it's both checked and
-    accounted for by a repair or dismissal of the open inspection.
-11. A repair or dismissal never hides a marked crack, and clears nothing until somebody checks that spot.
-12. A repair is never `clear` unless all of it is checked and none of it shows a crack.
-13. Reopening and closing again, with nothing changed between, gives the next inspection the same old
-    damage and last grades as the first close did.
+10. A member is never graded better than the railway's table says.
+11. A mark that the server confirmed is never lost, nor taken off the sheet by a `REOPEN`, which gets
+    `ERR started` while the next inspection has an entry of any kind.
+12. Every tablet ends up showing the same sheet.
+13. Closing an inspection never makes a crack `worse` by itself.
 14. Only a lead can reopen an inspection, and a closed one's entries never change unless it's reopened.
-15. A confirmed crack is never off the sheet for the sake of a `REOPEN`. That gets `ERR started` while the
-    next inspection has any entries, checks and repairs included.
-16. A crack on one face, or on two that are joined, is never measured shorter because of a member that it
-    doesn't reach.
-17. Drawing a straight crack again, across a join that it runs along, adds one cell to its length at most.
-18. A repair is never `clear` while a crack is marked on or beside it.
+15. Reopening and closing again, with nothing changed between, gives the next inspection the same old
+    damage and last grades as the first close did.
 
 ## Other rules
 - Two marks of one kind are one defect if they overlap or touch, even at a corner of a cell or across a
@@ -46,7 +46,7 @@
   while it stays on one ring of faces. If it wanders onto the next ring, or an end plate, its way down
   one side may count as doubling back on its way up the other. This measure isn't to be sharpened,
   since a crack's cells can't tell a hook from a second person's drawing.
-- Where a crack's cells could be either one drawing or two, rule 17 makes them two. So one that runs along a
+- Where a crack's cells could be either one drawing or two, rule 1 makes them two. So one that runs along a
   patch plate's top weld, on the plate and on the web at both ends, measures a cell less than it has.
 - Old cracks are measured as new ones are, but last grades stay as they were given. So a member can be
   `worse` or `improved` with the same damage, once, if its crack was measured wrongly when it was graded.
