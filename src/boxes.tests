@@ -4,7 +4,7 @@ import random { Rng }
 import ./bridge { Bridge }
 import ./bridge_file { BridgeFile, Edge, Join }
 import ./extent { Extent }
-import ./samples { sample_file }
+import ./samples { footbridge_file }
 
 // A place in space, in half cells, so that the middles of cells and of their sides are whole.
 type Place = [Int; 3]
@@ -112,7 +112,7 @@ fn random_solid(edit rng: Rng) -> Solid {
     height: panel.height,
   })
 
-  var file = sample_file()
+  var file = footbridge_file()
   file.members = [bridge_file.Member { name: "box", kind: "main", faces }]
   file.joins = []
   for i, a in panels {

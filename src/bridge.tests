@@ -1,37 +1,40 @@
 import json
-import ./samples { bridge_json, read_bridge, sample_bridge, spliced_file }
+import ./samples { footbridge_json, read_bridge, footbridge, spliced_file }
 
 // Returns what's wrong with the sample file after an edit.
 fn mistake_after(from: Str, to: Str) -> Text {
-  _ = read_bridge(bridge_json.replace(from, to)) catch Mistake(mistake) { return mistake.reason }
+  _ = read_bridge(footbridge_json.replace(from, to)) catch Mistake(mistake) {
+    return mistake.reason
+  }
+
   "nothing"
 }
 
 test "cells are numbered face by face" {
-  bridge = sample_bridge()
+  bridge = footbridge()
   expect bridge.faces.map(face => face.first_cell) == [0, 32, 48]
   expect bridge.members.map(member => (member.first_cell, member.end_cell)) == [(0, 48), (48, 63)]
 }
 
 test "a file whose members or faces don't make sense is refused" {
-  expect mistake_after(`"name": "beam"`, `"name": "girder"`) == "two members are named girder"
-  expect mistake_after(`"name": "side"`, `"name": "web"`) == "two faces are named web"
-  expect mistake_after(`{"name": "side", "width": 5, "height": 3}`, "") == "beam has no faces"
+  expect mistake_after(`"name": "brace"`, `"name": "truss"`) == "two members are named truss"
+  expect mistake_after(`"name": "rib"`, `"name": "stem"`) == "two faces are named stem"
+  expect mistake_after(`{"name": "rib", "width": 5, "height": 3}`, "") == "brace has no faces"
   expect mistake_after(`5, "height": 3`, `1000, "height": 1000`) == "there are over 1000000 cells"
-  expect read_bridge(bridge_json.replace(`"width": 5`, `"width": 0`)) fails json.Error { .. }
+  expect read_bridge(footbridge_json.replace(`"width": 5`, `"width": 0`)) fails json.Error { .. }
 }
 
 test "a file whose joins don't make sense is refused" {
-  expect mistake_after(`"face": "side"`, `"face": "top"`) == "a join names top, which isn't a face"
-  expect mistake_after("[7, 0]", "[8, 0]") == "a join runs off flange"
+  expect mistake_after(`"face": "rib"`, `"face": "top"`) == "a join names top, which isn't a face"
+  expect mistake_after("[7, 0]", "[8, 0]") == "a join runs off foot"
   expect mistake_after("[7, 0]", each("[7, 1]", "[0, 0]"))
-    == "a join on flange isn't two or more cells of one row or column"
+    == "a join on foot isn't two or more cells of one row or column"
   expect mistake_after("[7, 0]", "[6, 0]")
-    == "web and flange are joined by edges of different lengths"
+    == "stem and foot are joined by edges of different lengths"
 }
 
 test "cells touch each other both ways" {
-  bridge = sample_bridge()
+  bridge = footbridge()
   for cell in 0..bridge.cell_count {
     expect bridge.neighbors(cell).all(other => bridge.neighbors(other).has(cell))
   }

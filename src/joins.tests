@@ -4,7 +4,7 @@ import random { Rng }
 import ./bridge { Bridge }
 import ./bridge_file { BridgeFile, Edge, Face, Member, Mistake }
 import ./extent { Extent }
-import ./samples { sample_file }
+import ./samples { footbridge_file }
 
 data Spot { face: Int, x: Int, y: Int }
 
@@ -86,7 +86,7 @@ fn edge_between(from: Spot, to: Spot) -> Edge {
 
 fn Tangle.bridge(self) -> Bridge {
   Bridge(BridgeFile {
-    ..sample_file(),
+    ..footbridge_file(),
     members: @faces.map(face => Member { name: face.name, kind: "main", faces: [face] }),
     joins: @welds.map(weld => {
       (first, last) = (weld[0], weld[weld.size - 1])

@@ -4,20 +4,20 @@ import tasks
 import server/scenarios {
   checkpoint, close, power_loss, send_sigterm, set_disk_fault, start, wait, write_bytes,
 }
-import ./samples { bridge_json, example_checks, example_json, spliced_file, Tablet }
+import ./samples { footbridge_json, example_checks, mill_lane_json, spliced_file, Tablet }
 
 with scenarios
 
 const tokens = "TOKENS=ann:ann-0123456789abcdef,bob:bob-0123456789abcdef,cy:cy-0123456789abcdef"
 
-fn with_server(scenario: fn()) { with_edited_file(bridge_json, scenario) }
+fn with_server(scenario: fn()) { with_edited_file(footbridge_json, scenario) }
 
 // The server starts on bridge.json, and `restart_on_edited_file` switches it to the other file.
 fn with_edited_file(edited: Str, scenario: fn()) {
   scenarios.run(
     main,
     settings: ["--listen", "127.0.0.1:8090", "--bridge", "bridge.json", tokens],
-    files: [("bridge.json", bridge_json.bytes), ("edited.json", edited.bytes)],
+    files: [("bridge.json", footbridge_json.bytes), ("edited.json", edited.bytes)],
     scenario,
   )
 }
@@ -49,13 +49,13 @@ fn sign_in(inspector: Str) {
 
 test "nothing runs until a tablet has signed in" {
   with_server(() => {
-    for (first_line, refusal) in [("HELLO guess", "token"), ("CHECK 1 a web 0,0", "hello")] {
-      reply = write_bytes(refusal, "{first_line}\nCHECK 1 b web 0,0\n", 1s)
+    for (first_line, refusal) in [("HELLO guess", "token"), ("CHECK 1 a stem 0,0", "hello")] {
+      reply = write_bytes(refusal, "{first_line}\nCHECK 1 b stem 0,0\n", 1s)
       expect reply.bytes() == "ERR {refusal}\n" and reply.is_closed()
     }
 
     expect send("ann", "HELLO ann-0123456789abcdef") == "OK ann 1"
-    expect send("ann", "CHECK 1 c web 0,0") == "OK 1"
+    expect send("ann", "CHECK 1 c stem 0,0") == "OK 1"
   })
 }
 
@@ -63,34 +63,34 @@ test "a bad request is told why, and changes nothing" {
   with_server(() => {
     sign_in("ann")
     for (request, rejection) in [
-      ("CHECK 1 a web", "bad"),
-      ("CHECK one a web 0,0", "bad"),
-      ("CHECK 1 a,b web 0,0", "bad"),
-      ("CHECK 1 a web 0", "bad"),
-      ("CHECK 1 a web 0,0:", "bad"),
-      ("CHECK 1 a web -1,0", "bad"),
-      ("CHECK 1 a web 0,99999999999999999999", "bad"),
-      ("CRACK 1 a web 3", "bad"),
-      ("CRACK 1 a web 0 0,0", "bad"),
-      ("CRACK 1 a web 3 0,0:1,1", "bad"),
-      ("RUST 1 a web 6 0,0", "bad"),
-      ("REPAIR 1 a web", "bad"),
-      ("DISMISS 1 a web", "bad"),
-      ("DISMISS 1 a web 3 0,0", "bad"),
+      ("CHECK 1 a stem", "bad"),
+      ("CHECK one a stem 0,0", "bad"),
+      ("CHECK 1 a,b stem 0,0", "bad"),
+      ("CHECK 1 a stem 0", "bad"),
+      ("CHECK 1 a stem 0,0:", "bad"),
+      ("CHECK 1 a stem -1,0", "bad"),
+      ("CHECK 1 a stem 0,99999999999999999999", "bad"),
+      ("CRACK 1 a stem 3", "bad"),
+      ("CRACK 1 a stem 0 0,0", "bad"),
+      ("CRACK 1 a stem 3 0,0:1,1", "bad"),
+      ("RUST 1 a stem 6 0,0", "bad"),
+      ("REPAIR 1 a stem", "bad"),
+      ("DISMISS 1 a stem", "bad"),
+      ("DISMISS 1 a stem 3 0,0", "bad"),
       ("ENTRIES", "bad"),
-      ("CRACK 1 a web 3 0,0 8,0 1,1", "outside"),
-      ("RUST 1 a flange 3 0,0:0,2", "outside"),
+      ("CRACK 1 a stem 3 0,0 8,0 1,1", "outside"),
+      ("RUST 1 a foot 3 0,0:0,2", "outside"),
       ("CHECK 1 a deck 0,0", "face"),
-      ("CHECK 1 a web 0,0 0,0:8,3", "outside"),
-      ("CHECK 1 a web 0,4", "outside"),
-      ("CHECK 2 a web 0,0", "closed"),
+      ("CHECK 1 a stem 0,0 0,0:8,3", "outside"),
+      ("CHECK 1 a stem 0,4", "outside"),
+      ("CHECK 2 a stem 0,0", "closed"),
       ("REPAIR 1 a deck 0,0", "face"),
-      ("REPAIR 1 a web 0,0", "uncracked"),
+      ("REPAIR 1 a stem 0,0", "uncracked"),
     ] {
       expect send("ann", request) == "ERR {rejection}"
     }
 
-    expect send("ann", "CHECK 1 a web 0,0") == "OK 1"
+    expect send("ann", "CHECK 1 a stem 0,0") == "OK 1"
   })
 }
 
@@ -98,7 +98,7 @@ test "a line that isn't a command, or is too long, closes the connection" {
   with_server(() => {
     for (line, refusal) in [(Text("EAT pears"), "unknown"), ("x".repeat(5_000), "long")] {
       sign_in("ann")
-      reply = write_bytes("ann", "{line}\nCHECK 1 a web 0,0\n", 1s)
+      reply = write_bytes("ann", "{line}\nCHECK 1 a stem 0,0\n", 1s)
       expect reply.bytes() == "ERR {refusal}\n" and reply.is_closed()
     }
   })
@@ -107,16 +107,16 @@ test "a line that isn't a command, or is too long, closes the connection" {
 test "a confirmed entry survives a power failure, and sending it again is harmless" {
   with_server(() => {
     sign_in("ann")
-    expect send("ann", "CHECK 1 a web 0,0:3,2") == "OK 1"
+    expect send("ann", "CHECK 1 a stem 0,0:3,2") == "OK 1"
 
     power_loss()
     start([])
     close("ann")
     sign_in("ann")
-    expect send("ann", "CHECK 1 a web 0,0:1,1") == "ERR exists"
-    expect send("ann", "CHECK 1 a web 0,0:3,2") == "OK 1"
+    expect send("ann", "CHECK 1 a stem 0,0:1,1") == "ERR exists"
+    expect send("ann", "CHECK 1 a stem 0,0:3,2") == "OK 1"
     sign_in("bob")
-    expect send("bob", "CHECK 1 a web 0,0:1,1") == "OK 2"
+    expect send("bob", "CHECK 1 a stem 0,0:1,1") == "OK 2"
   })
 }
 
@@ -124,7 +124,7 @@ test "a quiet tablet stays connected, but doesn't hold up a shutdown" {
   with_server(() => {
     sign_in("ann")
     wait(3h, jumps: 5)
-    expect send("ann", "CHECK 1 a web 0,0") == "OK 1"
+    expect send("ann", "CHECK 1 a stem 0,0") == "OK 1"
     expect send("ann", "WATCH").starts_with("OK ")
 
     since = checkpoint()
@@ -139,10 +139,10 @@ test "a tablet can ask for the drawings" {
     sign_in("ann")
     expect send("ann", "BRIDGE") == """
       OK 4
-      BRIDGE mill-lane grades=A,B,C,D
-      FACE web 8x4 member=girder kind=main
-      FACE flange 8x2 member=girder kind=main
-      FACE side 5x3 member=beam kind=cross
+      BRIDGE footbridge grades=A,B,C,D
+      FACE stem 8x4 member=truss kind=main
+      FACE foot 8x2 member=truss kind=main
+      FACE rib 5x3 member=brace kind=cross
       """
   })
 }
@@ -151,20 +151,20 @@ test "the bridge's file can be edited, but not so that saved inspections would b
   (from, to, is_allowed) = each(
     (`"width": 5`, `"width": 6`, true),
     (`"height": 4`, `"height": 5`, false),
-    (`"web"`, `"plate"`, false),
-    ("mill-lane", "canal", false),
+    (`"stem"`, `"plate"`, false),
+    ("footbridge", "canal", false),
     (`"D"`, `"E"`, true),
     (`"C"`, `"E"`, false),
   )
-  with_edited_file(bridge_json.replace(from, to), () => {
+  with_edited_file(footbridge_json.replace(from, to), () => {
     sign_in("ann")
-    expect send("ann", "CRACK 1 a web 1 0,0\nCLOSE 1") == "OK 1\nOK 2"
+    expect send("ann", "CRACK 1 a stem 1 0,0\nCLOSE 1") == "OK 1\nOK 2"
     expect restart_on_edited_file() == is_allowed
     if not is_allowed { return }
 
     close("ann")
     sign_in("ann")
-    expect send("ann", "SHEET").contains("\nROW web 0 crack=a??????? ")
+    expect send("ann", "SHEET").contains("\nROW stem 0 crack=a??????? ")
   })
 }
 
@@ -181,15 +181,15 @@ test "the server starts with a join of one cell only if it's between the ends of
 
 test "the last inspection's damage and grades keep their places when the file is rearranged" {
   post = `{"name": "post", "kind": "cross", "faces": [{"name": "front", "width": 3, "height": 1}]}`
-  edited = bridge_json
+  edited = footbridge_json
     .replace(`"members": [`, `"members": [` + post + ",")
     .replace(`["A", "B"`, `["A", "A2", "B"`)
   with_edited_file(edited, () => {
     sign_in("ann")
-    expect send("ann", "CRACK 1 k flange 2 1,1 2,1\nRUST 1 r side 3 0,2\nCLOSE 1")
+    expect send("ann", "CRACK 1 k foot 2 1,1 2,1\nRUST 1 r rib 3 0,2\nCLOSE 1")
       == "OK 1\nOK 2\nOK 3"
     before = send("ann", "SHEET").lines()
-    expect before.has("MEMBER beam damaged grade=B? checked=0/15 trend=unchecked was=B")
+    expect before.has("MEMBER brace damaged grade=B? checked=0/15 trend=unchecked was=B")
     expect restart_on_edited_file()
 
     close("ann")
@@ -206,13 +206,12 @@ test "the last inspection's damage and grades keep their places when the file is
 test "inspectors can read back their own entries" {
   with_server(() => {
     for inspector in ["ann", "bob"] { sign_in(inspector) }
-    expect send("ann", "RUST 1 r flange 2 3,1:0,0 7,1") == "OK 1"
-    expect send("ann", "CRACK 1 k web 3 4,0 6,3") == "OK 2"
-    expect send("bob", "CHECK 1 k web 0,0:7,3") == "OK 3"
+    expect send("ann", "RUST 1 r foot 2 3,1:0,0 7,1") == "OK 1"
+    expect send("ann", "CRACK 1 k stem 3 4,0 6,3") == "OK 2"
+    expect send("bob", "CHECK 1 k stem 0,0:7,3") == "OK 3"
 
-    expect send("ann", "ENTRIES 1")
-      == "OK 2\nCRACK 1 k web 3 4,0 6,3\nRUST 1 r flange 2 0,0:3,1 7,1"
-    expect send("bob", "ENTRIES 1") == "OK 1\nCHECK 1 k web 0,0:7,3"
+    expect send("ann", "ENTRIES 1") == "OK 2\nCRACK 1 k stem 3 4,0 6,3\nRUST 1 r foot 2 0,0:3,1 7,1"
+    expect send("bob", "ENTRIES 1") == "OK 1\nCHECK 1 k stem 0,0:7,3"
     expect send("bob", "ENTRIES 2") == "OK 0"
   })
 }
@@ -220,46 +219,46 @@ test "inspectors can read back their own entries" {
 test "inspectors can withdraw only their own entries, and a retry can't bring one back" {
   with_server(() => {
     for inspector in ["ann", "bob", "cy"] { sign_in(inspector) }
-    expect send("ann", "CRACK 1 k web 3 4,0 4,3") == "OK 1"
-    expect send("bob", "CRACK 1 k web 2 4,0 4,3") == "OK 2"
+    expect send("ann", "CRACK 1 k stem 3 4,0 4,3") == "OK 1"
+    expect send("bob", "CRACK 1 k stem 2 4,0 4,3") == "OK 2"
     expect send("cy", "WITHDRAW 1 k") == "ERR missing"
     expect send("ann", "WITHDRAW 2 k") == "ERR closed"
 
     for _ in 0..2 { expect send("ann", "WITHDRAW 1 k") == "OK 3" }
-    expect send("ann", "CRACK 1 k web 3 4,0 4,3") == "ERR withdrawn"
+    expect send("ann", "CRACK 1 k stem 3 4,0 4,3") == "ERR withdrawn"
     expect send("ann", "ENTRIES 1") == "OK 0"
-    expect send("bob", "ENTRIES 1") == "OK 1\nCRACK 1 k web 2 4,0 4,3"
+    expect send("bob", "ENTRIES 1") == "OK 1\nCRACK 1 k stem 2 4,0 4,3"
   })
 }
 
 test "one inspector's sheet shows what another has drawn" {
   with_server(() => {
     for inspector in ["ann", "bob"] { sign_in(inspector) }
-    expect send("ann", "CRACK 1 k side 3 1,2 3,2") == "OK 1"
-    expect send("bob", "SHEET").ends_with("\nROW side 2 crack=?ccc? rust=?????")
+    expect send("ann", "CRACK 1 k rib 3 1,2 3,2") == "OK 1"
+    expect send("bob", "SHEET").ends_with("\nROW rib 2 crack=?ccc? rust=?????")
   })
 }
 
 test "only a lead can close an inspection, which can then be read but not changed" {
   with_server(() => {
     for inspector in ["ann", "bob"] { sign_in(inspector) }
-    expect send("bob", "CRACK 1 k web 3 0,0") == "OK 1"
+    expect send("bob", "CRACK 1 k stem 3 0,0") == "OK 1"
     expect send("bob", "CLOSE 1") == "ERR forbidden"
     expect send("ann", "CLOSE 1") == "OK 2"
 
     expect send("ann", "CLOSE 1") == "ERR closed"
-    expect send("bob", "CHECK 1 late web 0,0") == "ERR closed"
+    expect send("bob", "CHECK 1 late stem 0,0") == "ERR closed"
     expect send("bob", "WITHDRAW 1 k") == "ERR closed"
     expect send("bob", "WITHDRAW 2 k") == "ERR missing"
-    expect send("bob", "ENTRIES 1") == "OK 1\nCRACK 1 k web 3 0,0"
+    expect send("bob", "ENTRIES 1") == "OK 1\nCRACK 1 k stem 3 0,0"
     expect send("cy", "HELLO cy-0123456789abcdef") == "OK cy 2"
   })
 }
 
 test "the server doesn't start if no lead has a token, and leaves the saved data alone" {
-  with_edited_file(bridge_json.replace(`["ann"]`, each("[]", `["anne"]`)), () => {
+  with_edited_file(footbridge_json.replace(`["ann"]`, each("[]", `["anne"]`)), () => {
     sign_in("ann")
-    expect send("ann", "CRACK 1 k web 3 0,0") == "OK 1"
+    expect send("ann", "CRACK 1 k stem 3 0,0") == "OK 1"
     sheet = send("ann", "SHEET")
     since = checkpoint()
     expect not restart_on_edited_file()
@@ -272,7 +271,7 @@ test "the server doesn't start if no lead has a token, and leaves the saved data
 }
 
 test "one lead with a token is enough" {
-  with_edited_file(example_json.replace(`["ann"]`, `["anne", "bob"]`), () => {
+  with_edited_file(mill_lane_json.replace(`["ann"]`, `["anne", "bob"]`), () => {
     expect restart_on_edited_file()
     sign_in("bob")
     expect send("bob", "CLOSE 1") == "OK 1"
@@ -283,7 +282,7 @@ test "whoever the leads are, the server starts exactly when somebody could close
   inspectors: List<Str> = ["ann", "bob", "cy"]
   names = inspectors + ["Ann", "an", "ann-0123456789abcdef"]
   leads = names.filter(_ => each(false, true)).map(name => Text(name))
-  with_edited_file(bridge_json.replace(`["ann"]`, json.encode(leads)), () => {
+  with_edited_file(footbridge_json.replace(`["ann"]`, json.encode(leads)), () => {
     if not restart_on_edited_file() {
       expect not inspectors.any(inspector => leads.has(inspector))
       return
@@ -296,7 +295,7 @@ test "whoever the leads are, the server starts exactly when somebody could close
 
 // Runs on README.md's bridge, with Ann and Bob signed in.
 fn with_example(scenario: fn()) {
-  with_edited_file(example_json, () => {
+  with_edited_file(mill_lane_json, () => {
     expect restart_on_edited_file()
     for inspector in ["ann", "bob"] { sign_in(inspector) }
     scenario()
@@ -352,9 +351,9 @@ test "only a lead can repair or dismiss, and only an old crack" {
 test "neither old rust nor a crack that was found in the open inspection can be repaired" {
   with_server(() => {
     sign_in("ann")
-    expect send("ann", "RUST 1 r side 2 0,0\nCLOSE 1\nCRACK 2 k side 2 1,0") == "OK 1\nOK 2\nOK 3"
-    expect send("ann", "REPAIR 2 w side 0,0:1,0") == "ERR uncracked"
-    expect send("ann", "CLOSE 2\nREPAIR 3 w side 0,0:1,0") == "OK 4\nOK 5"
+    expect send("ann", "RUST 1 r rib 2 0,0\nCLOSE 1\nCRACK 2 k rib 2 1,0") == "OK 1\nOK 2\nOK 3"
+    expect send("ann", "REPAIR 2 w rib 0,0:1,0") == "ERR uncracked"
+    expect send("ann", "CLOSE 2\nREPAIR 3 w rib 0,0:1,0") == "OK 4\nOK 5"
   })
 }
 
@@ -365,31 +364,32 @@ test "a watching tablet is sent the lines that change, and can still send reques
     expect sheet.starts_with("OK 12\nINSPECTION 1 revision=0\n")
     expect send("bob", "WATCH") == sheet
 
-    expect send("ann", "CRACK 1 k side 3 1,2 2,2") == "OK 1"
+    expect send("ann", "CRACK 1 k rib 3 1,2 2,2") == "OK 1"
     expect receive("bob") == """
       UPDATE 4
       INSPECTION 1 revision=1
-      MEMBER beam damaged grade=C? checked=0/15 trend=unchecked was=-
-      DEFECT crack@side:1,2 severity=3 size=2 at=side:1,2:2,2 by=ann trend=new was=-
-      ROW side 2 crack=?cc?? rust=?????
+      MEMBER brace damaged grade=C? checked=0/15 trend=unchecked was=-
+      DEFECT crack@rib:1,2 severity=3 size=2 at=rib:1,2:2,2 by=ann trend=new was=-
+      ROW rib 2 crack=?cc?? rust=?????
       """
 
     expect send("ann", "WITHDRAW 1 k") == "OK 2"
     expect receive("bob") == """
       UPDATE 4
       INSPECTION 1 revision=2
-      MEMBER beam unchecked grade=? checked=0/15 trend=unchecked was=-
-      ROW side 2 crack=????? rust=?????
-      DROP DEFECT crack@side:1,2
+      MEMBER brace unchecked grade=? checked=0/15 trend=unchecked was=-
+      ROW rib 2 crack=????? rust=?????
+      DROP DEFECT crack@rib:1,2
       """
 
-    expect send("bob", "CHECK 1 c web 0,0").starts_with("OK 3\nUPDATE 3\nINSPECTION 1 revision=3\n")
+    expect send("bob", "CHECK 1 c stem 0,0")
+      .starts_with("OK 3\nUPDATE 3\nINSPECTION 1 revision=3\n")
     expect receive("ann") == ""
   })
 }
 
 test "a watching tablet sees a crack get worse as an unchecked branch is drawn, until it's withdrawn" {
-  with_edited_file(example_json, () => {
+  with_edited_file(mill_lane_json, () => {
     expect restart_on_edited_file()
     for inspector in ["ann", "bob"] { sign_in(inspector) }
     expect send("ann", "CRACK 1 k web 2 0,0 8,0 8,2\nCLOSE 1") == "OK 1\nOK 2"
@@ -587,19 +587,19 @@ test "an inspection can't be reopened until the next one's entries are withdrawn
 
 test "the bridge's file can't drop a grade while reopening could bring it back" {
   is_closed_for_good = each(false, true)
-  with_edited_file(bridge_json.replace(`"B"`, `"E"`), () => {
+  with_edited_file(footbridge_json.replace(`"B"`, `"E"`), () => {
     sign_in("ann")
-    expect send("ann", "RUST 1 r side 2 0,0\nCLOSE 1") == "OK 1\nOK 2"
-    expect send("ann", "CHECK 2 c side 0,0:4,2\nCLOSE 2") == "OK 3\nOK 4"
+    expect send("ann", "RUST 1 r rib 2 0,0\nCLOSE 1") == "OK 1\nOK 2"
+    expect send("ann", "CHECK 2 c rib 0,0:4,2\nCLOSE 2") == "OK 3\nOK 4"
     if is_closed_for_good { expect send("ann", "CLOSE 3") == "OK 5" }
     expect restart_on_edited_file() == is_closed_for_good
   })
 }
 
 test "a reopened sheet shows an edit to the bridge's file" {
-  with_edited_file(bridge_json.replace(`"beam"`, `"joist"`), () => {
+  with_edited_file(footbridge_json.replace(`"brace"`, `"joist"`), () => {
     sign_in("ann")
-    expect send("ann", "RUST 1 r side 2 0,0\nCRACK 1 k web 1 0,0\nCLOSE 1") == "OK 1\nOK 2\nOK 3"
+    expect send("ann", "RUST 1 r rib 2 0,0\nCRACK 1 k stem 1 0,0\nCLOSE 1") == "OK 1\nOK 2\nOK 3"
     before = send("ann", "SHEET")
     expect send("ann", "CLOSE 2") == "OK 4"
     expect restart_on_edited_file()
@@ -610,7 +610,7 @@ test "a reopened sheet shows an edit to the bridge's file" {
     expect send("ann", "SHEET")
       == before
         .replace("revision=3", "revision=5")
-        .replace("beam", "joist")
+        .replace("brace", "joist")
         .replace("was=B", "was=-")
   })
 }
@@ -618,7 +618,7 @@ test "a reopened sheet shows an edit to the bridge's file" {
 test "a sheet shows the write that came just before it" {
   with_server(() => {
     sign_in("ann")
-    reply = simulate(only: [], () => send("ann", "CHECK 1 c side 0,0:4,2\nSHEET"))
+    reply = simulate(only: [], () => send("ann", "CHECK 1 c rib 0,0:4,2\nSHEET"))
     expect reply.starts_with("OK 1\nOK 12\nINSPECTION 1 revision=1\n")
   })
 }
@@ -635,13 +635,13 @@ test "when inspectors draw and withdraw at once, every tablet ends up with the s
     inspectors: List<Str> = ["ann", "bob", "cy"]
     for inspector in inspectors { sign_in(inspector) }
     received = simulate(only: [], () => tasks.map_index(3, i => {
-      crack = "CRACK 1 k web {i + 1} {i},1 {i + 2},1"
-      send(inspectors[i], "WATCH\nRUST 1 r side 2 0,0\n{crack}\nWITHDRAW 1 r")
+      crack = "CRACK 1 k stem {i + 1} {i},1 {i + 2},1"
+      send(inspectors[i], "WATCH\nRUST 1 r rib 2 0,0\n{crack}\nWITHDRAW 1 r")
     }))
 
     sheet = shown_after(send("late", "HELLO cy-0123456789abcdef\nSHEET").cut('\n').1 else "")
     expect sheet.filter(line => line.starts_with("DEFECT "))
-      == ["DEFECT crack@web:0,1 severity=3 size=5 at=web:0,1:4,1 by=ann,bob,cy trend=new was=-"]
+      == ["DEFECT crack@stem:0,1 severity=3 size=5 at=stem:0,1:4,1 by=ann,bob,cy trend=new was=-"]
     for i, inspector in inspectors {
       expect shown_after("{received[i]}\n{receive(inspector)}") == sheet
     }
@@ -666,7 +666,7 @@ test "a repair, a check and a mark that are sent at once give every tablet the s
 }
 
 test "a watching tablet that also asks for the sheet isn't left with a withdrawn mark" {
-  large = bridge_json.replace(`"width": 5, "height": 3`, `"width": 1000, "height": 100`)
+  large = footbridge_json.replace(`"width": 5, "height": 3`, `"width": 1000, "height": 100`)
   with_edited_file(large, () => {
     expect restart_on_edited_file()
     sign_in("ann")
@@ -674,7 +674,7 @@ test "a watching tablet that also asks for the sheet isn't left with a withdrawn
     first = send("slow", "WATCH")
 
     // The sheet is too large to send at once, and the mark is withdrawn while it's on its way.
-    begun = write_bytes("slow", "CRACK 1 k web 3 0,0\nSHEET\n", 0s).bytes().utf8_lossy()
+    begun = write_bytes("slow", "CRACK 1 k stem 3 0,0\nSHEET\n", 0s).bytes().utf8_lossy()
     wait(1s)
     expect send("ann", "WITHDRAW 1 k") == "OK 2"
     lines = (begun + receive("slow")).lines().map(line => Text(line))
@@ -692,7 +692,7 @@ test "a mark that races the closing of an inspection is either carried over or r
     for inspector in ["ann", "bob"] { sign_in(inspector) }
     (_, reply) = simulate(
       only: [],
-      () => tasks.all(() => send("ann", "CLOSE 1"), () => send("bob", "CRACK 1 k web 3 0,0")),
+      () => tasks.all(() => send("ann", "CLOSE 1"), () => send("bob", "CRACK 1 k stem 3 0,0")),
     )
 
     expect reply is "OK 1" | "ERR closed"
@@ -715,14 +715,14 @@ test "when a mark in the next inspection races a reopening, just one of them is 
 test "a write that can't be saved isn't shown to anyone" {
   with_server(() => {
     for inspector in ["ann", "bob"] { sign_in(inspector) }
-    expect send("ann", "CHECK 1 a web 0,0") == "OK 1"
+    expect send("ann", "CHECK 1 a stem 0,0") == "OK 1"
     sheet = send("bob", "WATCH")
     set_disk_fault(:full)
-    expect send("ann", "CHECK 1 c side 0,0:4,2") == "ERR down"
+    expect send("ann", "CHECK 1 c rib 0,0:4,2") == "ERR down"
     expect send("bob", "SHEET") == sheet
 
     set_disk_fault(:ok)
-    expect send("bob", "CHECK 1 c web 0,0").starts_with("OK 2\n")
+    expect send("bob", "CHECK 1 c stem 0,0").starts_with("OK 2\n")
   })
 }
 
@@ -733,10 +733,10 @@ test "whatever fails, a confirmed write is kept, and an inspection closes whole 
   with_server(() => {
     sign_in("ann")
     (marked, closed) =
-      simulate(() => (send("ann", "CRACK 1 k side 3 0,1 3,1"), send("ann", "CLOSE 1")))
+      simulate(() => (send("ann", "CRACK 1 k rib 3 0,1 3,1"), send("ann", "CLOSE 1")))
 
     sheet = send("reader", "HELLO bob-0123456789abcdef\nSHEET")
-    has_crack = sheet.contains("\nROW side 1 crack=cccc? ")
+    has_crack = sheet.contains("\nROW rib 1 crack=cccc? ")
     is_closed = sheet.starts_with("OK bob 2\n")
     expect has_crack or marked != "OK 1"
     expect is_closed or not closed.starts_with("OK")
@@ -749,7 +749,7 @@ test "whatever fails, an inspection reopens whole or not at all" {
   set_time_limit(120s)
   with_server(() => {
     sign_in("ann")
-    expect send("ann", "RUST 1 r side 2 0,0\nCLOSE 1\nCRACK 2 k web 3 0,0") == "OK 1\nOK 2\nOK 3"
+    expect send("ann", "RUST 1 r rib 2 0,0\nCLOSE 1\nCRACK 2 k stem 3 0,0") == "OK 1\nOK 2\nOK 3"
     reopened = send("ann", "SHEET").replace("revision=3", "revision=5")
     expect send("ann", "CLOSE 2") == "OK 4"
     closed = send("ann", "SHEET")

@@ -1,17 +1,17 @@
 // Compares the sheet with a slow model of README.md's rules, which shares no code with the server.
-// It's a model of the bridge in samples.tests, and knows the joins and the table by heart.
+// It's a model of the footbridge in samples.tests, and knows the joins and the table by heart.
 import sim
 import ./bridge { Bridge }
 import ./page { Page }
 import ./protocol
 import ./rejection { Rejection }
-import ./samples { sample_bridge, Tablet }
+import ./samples { footbridge, Tablet }
 import ./state { State }
 
 table Face | width: Int | height: Int | member: Str {
-  web      | 8          | 4           | "girder"
-  flange   | 8          | 2           | "girder"
-  side     | 5          | 3           | "beam"
+  stem     | 8          | 4           | "truss"
+  foot     | 8          | 2           | "truss"
+  rib      | 5          | 3           | "brace"
 }
 
 type Kind = check | crack | rust | repair | dismiss
@@ -42,8 +42,8 @@ fn is_close(a: Int, b: Int) -> Bool { (a - b).abs() <= 1 }
 
 fn crosses(a: Cell, b: Cell) -> Bool {
   match (a.face, b.face) {
-    (:web, :flange) => a.y == 3 and b.y == 0 and is_close(a.x, b.x)
-    (:web, :side) => a.x == 5 and b.x == 4 and is_close(a.y, 2 - b.y)
+    (:stem, :foot) => a.y == 3 and b.y == 0 and is_close(a.x, b.x)
+    (:stem, :rib) => a.x == 5 and b.x == 4 and is_close(a.y, 2 - b.y)
     else => false
   }
 }
@@ -59,9 +59,9 @@ fn Blob.touches(self, other: Blob) -> Bool {
 fn Blob.size(self) -> Int {
   if @kind is :rust { return @cells.size }
   lanes = @cells.flat_map(cell => match cell.face {
-    :web => List<Text>() + ["girder column {cell.x}", "web row {cell.y}"]
-    :flange => List<Text>() + ["girder column {cell.x}", "flange row {cell.y}"]
-    :side => List<Text>() + ["side column {cell.x}", "web row {2 - cell.y}"]
+    :stem => List<Text>() + ["truss column {cell.x}", "stem row {cell.y}"]
+    :foot => List<Text>() + ["truss column {cell.x}", "foot row {cell.y}"]
+    :rib => List<Text>() + ["rib column {cell.x}", "stem row {2 - cell.y}"]
   })
 
   Set.of(lanes).size - 1
@@ -143,9 +143,7 @@ fn Model.grade(self, member: Str, blobs: [Blob]) -> Int {
   var grade = 0
   if rust.any(blob => blob.severity >= 2) { grade = 1 }
   if not cracks.is_empty() or rusty * 100 >= 40 * cells.size { grade = 2 }
-  if member == "girder" and cracks.any(blob => blob.severity >= 3 and blob.size() >= 4) {
-    grade = 3
-  }
+  if member == "truss" and cracks.any(blob => blob.severity >= 3 and blob.size() >= 4) { grade = 3 }
 
   if cells.all(cell => @is_checked(cell)) {
     grade
@@ -157,7 +155,7 @@ fn Model.grade(self, member: Str, blobs: [Blob]) -> Int {
 fn Model.close(edit self) {
   @before_close = Box.of(Model { ..self, before_close: none })
   blobs = @blobs()
-  for member in ["girder", "beam"] {
+  for member in ["truss", "brace"] {
     grade = @grade(member, blobs)
     if grade > 0 or cells_of(member).all(cell => @is_checked(cell)) { @last_grades[member] = grade }
   }
@@ -287,7 +285,7 @@ fn Model.symbols(self, blobs: [Blob], kind: Kind, face: Face, y: Int) -> Text {
 
 fn Model.lines(self) -> List<Text> {
   blobs = @blobs()
-  var lines = ["girder", "beam"].map(member => @member_line(member, blobs))
+  var lines = ["truss", "brace"].map(member => @member_line(member, blobs))
   lines.push("INSPECTION {@inspection} revision={@revision}")
   lines += blobs.map(blob => @defect_line(blob, blobs))
   lines += @last
@@ -434,7 +432,7 @@ test "they also agree with it when inspections are reopened" {
 
 fn compare_with_model(take_step: fn(edit Server, edit Model, Str) fails Rejection) {
   simulate(() => {
-    var server = Server { bridge: sample_bridge() }, model = Model {}
+    var server = Server { bridge: footbridge() }, model = Model {}
     var watched = server.page(), tablet = Tablet {}
     tablet.receive(watched.all_lines())
     for step in 0..40 {

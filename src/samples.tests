@@ -1,23 +1,25 @@
-// The small bridge and the tablet that the tests share. The flange meets the bottom of the web, and
-// the beam's right end meets the web's column 5. The beam is drawn upside down.
+// The bridges and the tablet that the tests share. The footbridge and Mill Lane have no member's or
+// face's name in common, so a request shows which one it's for.
 import json
 import ./bridge { Bridge }
 import ./bridge_file { BridgeFile, Edge, Face, Member, Row }
 
-pub const bridge_json = """
+// The foot meets the bottom of the stem, and the brace's right end meets the stem's column 5. The
+// brace is drawn upside down.
+pub const footbridge_json = """
   \{
-    "name": "mill-lane",
+    "name": "footbridge",
     "leads": ["ann"],
     "members": [
-      \{"name": "girder", "kind": "main", "faces": [
-        \{"name": "web", "width": 8, "height": 4},
-        \{"name": "flange", "width": 8, "height": 2}
+      \{"name": "truss", "kind": "main", "faces": [
+        \{"name": "stem", "width": 8, "height": 4},
+        \{"name": "foot", "width": 8, "height": 2}
       ]},
-      \{"name": "beam", "kind": "cross", "faces": [\{"name": "side", "width": 5, "height": 3}]}
+      \{"name": "brace", "kind": "cross", "faces": [\{"name": "rib", "width": 5, "height": 3}]}
     ],
     "joins": [
-      [\{"face": "web", "from": [0, 3], "to": [7, 3]}, \{"face": "flange", "from": [0, 0], "to": [7, 0]}],
-      [\{"face": "web", "from": [5, 0], "to": [5, 2]}, \{"face": "side", "from": [4, 2], "to": [4, 0]}]
+      [\{"face": "stem", "from": [0, 3], "to": [7, 3]}, \{"face": "foot", "from": [0, 0], "to": [7, 0]}],
+      [\{"face": "stem", "from": [5, 0], "to": [5, 2]}, \{"face": "rib", "from": [4, 2], "to": [4, 0]}]
     ],
     "grades": ["A", "B", "C", "D"],
     "table": [
@@ -30,8 +32,8 @@ pub const bridge_json = """
   }
   """
 
-// The bridge that README.md uses.
-pub const example_json: Str = embed "../examples/mill-lane.json"
+// README.md's bridge. Its girder has a web and a flange, and its beam has a side.
+pub const mill_lane_json: Str = embed "../examples/mill-lane.json"
 
 // The requests that check all of that bridge.
 pub fn example_checks(inspection: Int) -> List<Text> {
@@ -42,9 +44,9 @@ pub fn example_checks(inspection: Int) -> List<Text> {
 
 pub fn read_bridge(text: Str) -> Bridge { Bridge(json.decode_strict<BridgeFile>(text)) }
 
-pub fn sample_file() -> BridgeFile { json.decode_strict<BridgeFile>(bridge_json) }
+pub fn footbridge_file() -> BridgeFile { json.decode_strict<BridgeFile>(footbridge_json) }
 
-pub fn sample_bridge() -> Bridge { Bridge(sample_file()) }
+pub fn footbridge() -> Bridge { Bridge(footbridge_file()) }
 
 // A bridge whose table gives B for rust, C for a crack, and D for one of size 8. A face is written
 // as in "girder web 12 3", and a join as in "web 0,2 11,2  flange 0,0 11,0".

@@ -3,12 +3,12 @@ import ./names { Name }
 import ./page { Page }
 import ./protocol
 import ./samples {
-  bridge_json, example_checks, example_json, file_with, read_bridge, sample_bridge, spliced_file,
+  footbridge_json, example_checks, mill_lane_json, file_with, read_bridge, footbridge, spliced_file,
 }
 import ./state { State }
 
 // Each request begins with the inspector who sends it.
-fn page_after(requests: [Str], bridge: Bridge = sample_bridge()) -> List<Text> {
+fn page_after(requests: [Str], bridge: Bridge = footbridge()) -> List<Text> {
   var state = State.new()
   for request in requests {
     (name, line) = request.cut(' ')
@@ -27,121 +27,122 @@ fn lines_of(page: [Text], prefix: Str) -> List<Text> {
 
 test "only a checked cell is shown as sound" {
   page = page_after([
-    "ann CHECK 1 c web 0,0:3,1",
-    "bob CRACK 1 k web 2 2,0 5,3",
-    "bob RUST 1 r web 1 3,0:4,0",
+    "ann CHECK 1 c stem 0,0:3,1",
+    "bob CRACK 1 k stem 2 2,0 5,3",
+    "bob RUST 1 r stem 1 3,0:4,0",
   ])
-  expect lines_of(page, "ROW web") == [
+  expect lines_of(page, "ROW stem") == [
     "0 crack=..2.???? rust=...1a???",
     "1 crack=...2???? rust=....????",
     "2 crack=????b??? rust=????????",
     "3 crack=?????b?? rust=????????",
   ]
-  expect lines_of(page, "ROW flange 0") == ["crack=???????? rust=????????"]
+  expect lines_of(page, "ROW foot 0") == ["crack=???????? rust=????????"]
 }
 
 test "a cell that two people marked has the worse severity, until that mark is withdrawn" {
-  marks: List<Str> = ["ann RUST 1 r side 4 1,0:2,0", "bob RUST 1 r side 2 1,0:2,0"]
-  expect lines_of(page_after(each(marks, marks.reversed())), "ROW side 0")
+  marks: List<Str> = ["ann RUST 1 r rib 4 1,0:2,0", "bob RUST 1 r rib 2 1,0:2,0"]
+  expect lines_of(page_after(each(marks, marks.reversed())), "ROW rib 0")
     == ["crack=????? rust=?dd??"]
-  expect lines_of(page_after(marks + ["ann WITHDRAW 1 r"]), "ROW side 0")
+  expect lines_of(page_after(marks + ["ann WITHDRAW 1 r"]), "ROW rib 0")
     == ["crack=????? rust=?bb??"]
 }
 
 test "a cell is unchecked again once every check of it is withdrawn" {
-  page =
-    page_after(["ann CHECK 1 c side 0,0:3,0", "bob CHECK 1 c side 0,0:1,0", "ann WITHDRAW 1 c"])
-  expect lines_of(page, "ROW side 0") == ["crack=..??? rust=..???"]
+  page = page_after(["ann CHECK 1 c rib 0,0:3,0", "bob CHECK 1 c rib 0,0:1,0", "ann WITHDRAW 1 c"])
+  expect lines_of(page, "ROW rib 0") == ["crack=..??? rust=..???"]
 }
 
 test "damage that two people marked counts once, at the worse severity" {
-  page = page_after(["ann RUST 1 r web 2 0,0:2,1", "bob RUST 1 r web 4 1,1:3,2"])
+  page = page_after(["ann RUST 1 r stem 2 0,0:2,1", "bob RUST 1 r stem 4 1,1:3,2"])
   expect lines_of(page, "DEFECT")
-    == ["rust@web:0,0 severity=4 size=10 at=web:0,0:3,2 by=ann,bob trend=new was=-"]
-  expect lines_of(page, "ROW web 0") == ["crack=???????? rust=ddd?????"]
+    == ["rust@stem:0,0 severity=4 size=10 at=stem:0,0:3,2 by=ann,bob trend=new was=-"]
+  expect lines_of(page, "ROW stem 0") == ["crack=???????? rust=ddd?????"]
 }
 
 test "a crack that's drawn twice, one cell apart, isn't twice as long" {
-  page = page_after(["ann CRACK 1 k web 3 0,1 6,1", "bob CRACK 1 k web 1 6,2 0,2"])
+  page = page_after(["ann CRACK 1 k stem 3 0,1 6,1", "bob CRACK 1 k stem 1 6,2 0,2"])
   expect lines_of(page, "DEFECT")
-    == ["crack@web:0,1 severity=3 size=8 at=web:0,1:6,2 by=ann,bob trend=new was=-"]
+    == ["crack@stem:0,1 severity=3 size=8 at=stem:0,1:6,2 by=ann,bob trend=new was=-"]
 }
 
 test "marks stay apart if they're of different kinds, or a cell lies between them" {
-  page =
-    page_after(["ann CRACK 1 k web 3 7,0", "bob CRACK 1 k web 1 0,1", "bob RUST 1 r web 2 7,0 7,2"])
+  page = page_after([
+    "ann CRACK 1 k stem 3 7,0",
+    "bob CRACK 1 k stem 1 0,1",
+    "bob RUST 1 r stem 2 7,0 7,2",
+  ])
   expect lines_of(page, "DEFECT") == [
-    "crack@web:7,0 severity=3 size=1 at=web:7,0 by=ann trend=new was=-",
-    "crack@web:0,1 severity=1 size=1 at=web:0,1 by=bob trend=new was=-",
-    "rust@web:7,0 severity=2 size=1 at=web:7,0 by=bob trend=new was=-",
-    "rust@web:7,2 severity=2 size=1 at=web:7,2 by=bob trend=new was=-",
+    "crack@stem:7,0 severity=3 size=1 at=stem:7,0 by=ann trend=new was=-",
+    "crack@stem:0,1 severity=1 size=1 at=stem:0,1 by=bob trend=new was=-",
+    "rust@stem:7,0 severity=2 size=1 at=stem:7,0 by=bob trend=new was=-",
+    "rust@stem:7,2 severity=2 size=1 at=stem:7,2 by=bob trend=new was=-",
   ]
 }
 
 test "withdrawing the mark that linked two others leaves each as it was drawn" {
-  others: List<Str> = ["bob CRACK 1 k web 1 0,0 2,0", "cy CRACK 1 k web 2 5,0 7,0"]
-  linked = others + ["ann CRACK 1 k web 5 2,0 5,0"]
+  others: List<Str> = ["bob CRACK 1 k stem 1 0,0 2,0", "cy CRACK 1 k stem 2 5,0 7,0"]
+  linked = others + ["ann CRACK 1 k stem 5 2,0 5,0"]
   expect lines_of(page_after(linked), "DEFECT")
-    == ["crack@web:0,0 severity=5 size=8 at=web:0,0:7,0 by=ann,bob,cy trend=new was=-"]
+    == ["crack@stem:0,0 severity=5 size=8 at=stem:0,0:7,0 by=ann,bob,cy trend=new was=-"]
   expect page_after(linked + ["ann WITHDRAW 1 k"]) == page_after(others)
 }
 
 test "a crack that continues around a corner is one crack" {
-  page = page_after(["ann CRACK 1 k web 2 2,1 2,3", "bob CRACK 1 k flange 3 2,0 2,1"])
+  page = page_after(["ann CRACK 1 k stem 2 2,1 2,3", "bob CRACK 1 k foot 3 2,0 2,1"])
   expect lines_of(page, "DEFECT")
-    == ["crack@web:2,1 severity=3 size=5 at=web:2,1:2,3+flange:2,0:2,1 by=ann,bob trend=new was=-"]
+    == ["crack@stem:2,1 severity=3 size=5 at=stem:2,1:2,3+foot:2,0:2,1 by=ann,bob trend=new was=-"]
 }
 
 test "cracks are joined only where they touch across the corner" {
   (start, defect_count) = each(("1,0", 1), ("3,0", 1), ("0,0", 2), ("4,0", 2), ("2,1", 2))
-  page = page_after(["ann CRACK 1 k web 2 2,1 2,3", "bob CRACK 1 k flange 3 {start}"])
+  page = page_after(["ann CRACK 1 k stem 2 2,1 2,3", "bob CRACK 1 k foot 3 {start}"])
   expect lines_of(page, "DEFECT").size == defect_count
 }
 
 test "a crack that slants around a corner is one crack, even where one join ends and the next begins" {
-  halves = bridge_json.replace(
-    `[7, 3]}, {"face": "flange", "from": [0, 0], "to": [7, 0]}]`,
-    `[3, 3]}, {"face": "flange", "from": [0, 0], "to": [3, 0]}],`
-      + `[{"face": "web", "from": [4, 3], "to": [7, 3]}, {"face": "flange", "from": [4, 0], "to": [7, 0]}]`,
+  halves = footbridge_json.replace(
+    `[7, 3]}, {"face": "foot", "from": [0, 0], "to": [7, 0]}]`,
+    `[3, 3]}, {"face": "foot", "from": [0, 0], "to": [3, 0]}],`
+      + `[{"face": "stem", "from": [4, 3], "to": [7, 3]}, {"face": "foot", "from": [4, 0], "to": [7, 0]}]`,
   )
   page = page_after(
-    ["ann CRACK 1 k web 3 2,2 3,3", "bob CRACK 1 k flange 3 4,0 5,1"],
-    read_bridge(each(Text(bridge_json), halves)),
+    ["ann CRACK 1 k stem 3 2,2 3,3", "bob CRACK 1 k foot 3 4,0 5,1"],
+    read_bridge(each(Text(footbridge_json), halves)),
   )
   expect lines_of(page, "DEFECT")
-    == ["crack@web:2,2 severity=3 size=7 at=web:2,2:3,3+flange:4,0:5,1 by=ann,bob trend=new was=-"]
-  expect lines_of(page, "MEMBER girder")[0].contains(" grade=D? ")
+    == ["crack@stem:2,2 severity=3 size=7 at=stem:2,2:3,3+foot:4,0:5,1 by=ann,bob trend=new was=-"]
+  expect lines_of(page, "MEMBER truss")[0].contains(" grade=D? ")
 }
 
 test "a join can run backward, and meet the middle of another member's face" {
-  on_web: List<Str> = ["ann RUST 1 r web 1 5,0"]
-  expect lines_of(page_after(on_web + ["bob RUST 1 r side 1 4,0"]), "DEFECT").size == 2
-  expect lines_of(page_after(on_web + ["bob RUST 1 r side 1 4,2"]), "DEFECT")
-    == ["rust@web:5,0 severity=1 size=2 at=web:5,0+side:4,2 by=ann,bob trend=new was=-"]
+  on_stem: List<Str> = ["ann RUST 1 r stem 1 5,0"]
+  expect lines_of(page_after(on_stem + ["bob RUST 1 r rib 1 4,0"]), "DEFECT").size == 2
+  expect lines_of(page_after(on_stem + ["bob RUST 1 r rib 1 4,2"]), "DEFECT")
+    == ["rust@stem:5,0 severity=1 size=2 at=stem:5,0+rib:4,2 by=ann,bob trend=new was=-"]
 }
 
 test "a crack along a corner isn't twice as long for being drawn on both faces" {
-  page = page_after(["ann CRACK 1 k web 2 0,3 6,3", "bob CRACK 1 k flange 2 0,0 6,0"])
+  page = page_after(["ann CRACK 1 k stem 2 0,3 6,3", "bob CRACK 1 k foot 2 0,0 6,0"])
   expect lines_of(page, "DEFECT")[0].contains(" size=8 ")
 }
 
 test "a face can be joined to itself, as on a round column" {
-  column = bridge_json.replace(
-    `"web", "from": [5, 0], "to": [5, 2]`,
-    `"side", "from": [0, 2], "to": [0, 0]`,
+  column = footbridge_json.replace(
+    `"stem", "from": [5, 0], "to": [5, 2]`,
+    `"rib", "from": [0, 2], "to": [0, 0]`,
   )
-  page =
-    page_after(["ann CRACK 1 j side 2 0,1 1,1", "ann CRACK 1 k side 2 4,1"], read_bridge(column))
+  page = page_after(["ann CRACK 1 j rib 2 0,1 1,1", "ann CRACK 1 k rib 2 4,1"], read_bridge(column))
   expect lines_of(page, "DEFECT")
-    == ["crack@side:0,1 severity=2 size=3 at=side:0,1:4,1 by=ann trend=new was=-"]
+    == ["crack@rib:0,1 severity=2 size=3 at=rib:0,1:4,1 by=ann trend=new was=-"]
 }
 
 test "a join that leads back to the same face doesn't shorten a crack" {
-  twisted = bridge_json.replace(
-    `"web", "from": [5, 0], "to": [5, 2]`,
-    `"side", "from": [0, 0], "to": [0, 2]`,
+  twisted = footbridge_json.replace(
+    `"stem", "from": [5, 0], "to": [5, 2]`,
+    `"rib", "from": [0, 0], "to": [0, 2]`,
   )
-  page = page_after(["ann CRACK 1 k side 2 2,0 2,2"], read_bridge(twisted))
+  page = page_after(["ann CRACK 1 k rib 2 2,0 2,2"], read_bridge(twisted))
   expect lines_of(page, "DEFECT")[0].contains(" size=3 ")
 }
 
@@ -187,99 +188,98 @@ test "a crack that grows down a box girder's second web is longer, whatever clos
   expect lines_of(page, "MEMBER box") == ["damaged grade=D? checked=0/300 trend=worse was=C"]
 }
 
-// Returns the beam's line, once it has been checked all over and has these marks.
-fn checked_beam_with(marks: [Str]) -> Text {
-  lines_of(page_after(marks + ["cy CHECK 1 c side 0,0:4,2"]), "MEMBER beam")[0]
+// Returns the brace's line, once it has been checked all over and has these marks.
+fn checked_brace_with(marks: [Str]) -> Text {
+  lines_of(page_after(marks + ["cy CHECK 1 c rib 0,0:4,2"]), "MEMBER brace")[0]
 }
 
 test "a member is sound only once every cell of every face is checked" {
-  most: List<Str> = ["ann CHECK 1 c web 0,0:7,3", "bob CHECK 1 c flange 0,0:7,0 0,0:6,1"]
+  most: List<Str> = ["ann CHECK 1 c stem 0,0:7,3", "bob CHECK 1 c foot 0,0:7,0 0,0:6,1"]
   expect lines_of(page_after(most), "MEMBER") == [
-    "girder unchecked grade=? checked=47/48 trend=unchecked was=-",
-    "beam unchecked grade=? checked=0/15 trend=unchecked was=-",
+    "truss unchecked grade=? checked=47/48 trend=unchecked was=-",
+    "brace unchecked grade=? checked=0/15 trend=unchecked was=-",
   ]
-  expect lines_of(page_after(most + ["cy CHECK 1 c flange 7,1"]), "MEMBER girder")
+  expect lines_of(page_after(most + ["cy CHECK 1 c foot 7,1"]), "MEMBER truss")
     == ["sound grade=A checked=48/48 trend=new was=-"]
 }
 
 test "the worst row of the table that applies gives the grade" {
-  expect checked_beam_with(["ann RUST 1 r side 1 0,0:4,0"])
+  expect checked_brace_with(["ann RUST 1 r rib 1 0,0:4,0"])
     == "damaged grade=A checked=15/15 trend=new was=-"
-  expect checked_beam_with(["ann RUST 1 r side 2 0,0"])
+  expect checked_brace_with(["ann RUST 1 r rib 2 0,0"])
     == "damaged grade=B checked=15/15 trend=new was=-"
-  expect checked_beam_with(["ann RUST 1 r side 1 0,0:4,0 0,2"])
+  expect checked_brace_with(["ann RUST 1 r rib 1 0,0:4,0 0,2"])
     == "damaged grade=C checked=15/15 trend=new was=-"
-  expect checked_beam_with(["ann CRACK 1 k side 5 0,0 4,0"])
+  expect checked_brace_with(["ann CRACK 1 k rib 5 0,0 4,0"])
     == "damaged grade=C checked=15/15 trend=new was=-"
 }
 
 test "rust that two people marked counts once toward the share of a member that's rusty" {
-  expect checked_beam_with(["ann RUST 1 r side 1 0,0:4,0", "bob RUST 1 r side 1 0,0:4,0"])
+  expect checked_brace_with(["ann RUST 1 r rib 1 0,0:4,0", "bob RUST 1 r rib 1 0,0:4,0"])
     == "damaged grade=A checked=15/15 trend=new was=-"
 }
 
 test "damage grades a member before it's all checked, but never with the best grade" {
-  expect lines_of(page_after(["ann RUST 1 r side 1 0,0"]), "MEMBER beam")
+  expect lines_of(page_after(["ann RUST 1 r rib 1 0,0"]), "MEMBER brace")
     == ["damaged grade=? checked=0/15 trend=unchecked was=-"]
-  expect lines_of(page_after(["ann RUST 1 r side 2 0,0"]), "MEMBER beam")
+  expect lines_of(page_after(["ann RUST 1 r rib 2 0,0"]), "MEMBER brace")
     == ["damaged grade=B? checked=0/15 trend=unchecked was=-"]
 }
 
 test "a crack counts in full against each member that it reaches" {
-  page = page_after(["ann CRACK 1 k web 1 5,1", "bob CRACK 1 k side 3 2,1 4,1"])
+  page = page_after(["ann CRACK 1 k stem 1 5,1", "bob CRACK 1 k rib 3 2,1 4,1"])
   expect lines_of(page, "MEMBER") == [
-    "girder damaged grade=D? checked=0/48 trend=unchecked was=-",
-    "beam damaged grade=C? checked=0/15 trend=unchecked was=-",
+    "truss damaged grade=D? checked=0/48 trend=unchecked was=-",
+    "brace damaged grade=C? checked=0/15 trend=unchecked was=-",
   ]
 }
 
-// Returns the sheet after these requests. The first inspection found a crack across the beam's
-// middle row, and nothing else on the beam.
-fn page_after_cracked_beam(requests: [Str]) -> List<Text> {
-  first: List<Str> = ["bob CHECK 1 c side 0,0:4,2", "bob CRACK 1 k side 3 0,1 3,1", "ann CLOSE 1"]
+// Returns the sheet after these requests. The first inspection found a crack across the brace's
+// middle row, and nothing else on the brace.
+fn page_after_cracked_brace(requests: [Str]) -> List<Text> {
+  first: List<Str> = ["bob CHECK 1 c rib 0,0:4,2", "bob CRACK 1 k rib 3 0,1 3,1", "ann CLOSE 1"]
   page_after(first + requests)
 }
 
 test "damage stays on the sheet until someone checks it, however many inspections that takes" {
-  page = page_after_cracked_beam(["ann CLOSE 2", "ann CLOSE 3"][..each(0..3)])
-  expect lines_of(page, "MEMBER beam") == ["damaged grade=C? checked=0/15 trend=unchecked was=C"]
-  expect lines_of(page, "ROW side 1") == ["crack=cccc? rust=?????"]
+  page = page_after_cracked_brace(["ann CLOSE 2", "ann CLOSE 3"][..each(0..3)])
+  expect lines_of(page, "MEMBER brace") == ["damaged grade=C? checked=0/15 trend=unchecked was=C"]
+  expect lines_of(page, "ROW rib 1") == ["crack=cccc? rust=?????"]
 }
 
 test "a lighter mark replaces the old damage only where it's checked" {
-  page = page_after_cracked_beam(["bob CRACK 2 k side 1 0,1 3,1", "bob CHECK 2 c side 0,1:2,1"])
-  expect lines_of(page, "ROW side 1") == ["crack=333c? rust=...??"]
+  page = page_after_cracked_brace(["bob CRACK 2 k rib 1 0,1 3,1", "bob CHECK 2 c rib 0,1:2,1"])
+  expect lines_of(page, "ROW rib 1") == ["crack=333c? rust=...??"]
 
-  rechecked =
-    page_after_cracked_beam(["bob CRACK 2 k side 1 0,1 3,1", "bob CHECK 2 c side 0,1:3,1"])
-  expect lines_of(rechecked, "ROW side 1") == ["crack=1111? rust=....?"]
+  rechecked = page_after_cracked_brace(["bob CRACK 2 k rib 1 0,1 3,1", "bob CHECK 2 c rib 0,1:3,1"])
+  expect lines_of(rechecked, "ROW rib 1") == ["crack=1111? rust=....?"]
 }
 
-const beam_repair = "ann REPAIR 2 w side 0,1:3,1"
+const brace_repair = "ann REPAIR 2 w rib 0,1:3,1"
 
 test "a repaired member improves only once all of it is checked" {
-  most: List<Str> = [beam_repair, "bob CHECK 2 c side 0,0:4,1"]
-  expect lines_of(page_after_cracked_beam(most), "MEMBER beam")
+  most: List<Str> = [brace_repair, "bob CHECK 2 c rib 0,0:4,1"]
+  expect lines_of(page_after_cracked_brace(most), "MEMBER brace")
     == ["unchecked grade=C? checked=10/15 trend=unchecked was=C"]
-  expect lines_of(page_after_cracked_beam(most + ["ann CLOSE 2"]), "MEMBER beam")
+  expect lines_of(page_after_cracked_brace(most + ["ann CLOSE 2"]), "MEMBER brace")
     == ["unchecked grade=C? checked=0/15 trend=unchecked was=C"]
-  expect lines_of(page_after_cracked_beam(most + ["cy CHECK 2 c side 0,2:4,2"]), "MEMBER beam")
+  expect lines_of(page_after_cracked_brace(most + ["cy CHECK 2 c rib 0,2:4,2"]), "MEMBER brace")
     == ["sound grade=A checked=15/15 trend=improved was=C"]
 }
 
 test "a member that was sound last time isn't sound until it's checked again, but can get worse" {
-  first: List<Str> = ["bob CHECK 1 c side 0,0:4,2", "ann CLOSE 1", "ann CLOSE 2"]
-  expect lines_of(page_after(first), "MEMBER beam")
+  first: List<Str> = ["bob CHECK 1 c rib 0,0:4,2", "ann CLOSE 1", "ann CLOSE 2"]
+  expect lines_of(page_after(first), "MEMBER brace")
     == ["unchecked grade=? checked=0/15 trend=unchecked was=A"]
-  expect lines_of(page_after(first + ["bob CHECK 3 c side 0,0:4,2"]), "MEMBER beam")
+  expect lines_of(page_after(first + ["bob CHECK 3 c rib 0,0:4,2"]), "MEMBER brace")
     == ["sound grade=A checked=15/15 trend=same was=A"]
-  expect lines_of(page_after(first + ["bob RUST 3 r side 2 0,0"]), "MEMBER beam")
+  expect lines_of(page_after(first + ["bob RUST 3 r rib 2 0,0"]), "MEMBER brace")
     == ["damaged grade=B? checked=0/15 trend=worse was=A"]
 }
 
-// Returns how each defect compares with the cracked beam's.
+// Returns how each defect compares with the cracked brace's.
 fn trends_after(requests: [Str]) -> List<Text> {
-  lines_of(page_after_cracked_beam(requests), "DEFECT")
+  lines_of(page_after_cracked_brace(requests), "DEFECT")
     .map(line => Text(line.cut_text(" trend=").1 else ""))
 }
 
@@ -292,51 +292,53 @@ test "a defect is compared with the one that it overlaps or touches" {
     ("2 0,1 3,1", "improved"),
     ("3 0,1 2,1", "improved"),
   )
-  expect trends_after(["cy CHECK 2 c side 0,0:4,2", "cy CRACK 2 k side {crack}"])
+  expect trends_after(["cy CHECK 2 c rib 0,0:4,2", "cy CRACK 2 k rib {crack}"])
     == ["{trend} was=3/4"]
 }
 
 test "a defect isn't improved while any of it is unchecked, now or as it was" {
-  expect lines_of(page_after_cracked_beam([]), "DEFECT")
-    == ["crack@side:0,1 severity=3 size=4 at=side:0,1:3,1 by=- trend=unchecked was=3/4"]
-  expect trends_after([beam_repair, "cy CHECK 2 c side 0,1:3,1", "cy CRACK 2 k side 1 0,0"])
+  expect lines_of(page_after_cracked_brace([]), "DEFECT")
+    == ["crack@rib:0,1 severity=3 size=4 at=rib:0,1:3,1 by=- trend=unchecked was=3/4"]
+  expect trends_after([brace_repair, "cy CHECK 2 c rib 0,1:3,1", "cy CRACK 2 k rib 1 0,0"])
     == ["unchecked was=3/4"]
-  expect trends_after([beam_repair, "cy CHECK 2 c side 0,1:2,1", "cy CRACK 2 k side 1 0,1"])
+  expect trends_after([brace_repair, "cy CHECK 2 c rib 0,1:2,1", "cy CRACK 2 k rib 1 0,1"])
     == ["unchecked was=3/4", "unchecked was=3/4"]
 }
 
 test "a defect is gone only once all of it has been checked" {
-  expect lines_of(page_after_cracked_beam([beam_repair, "cy CHECK 2 c side 0,1:2,1"]), "GONE") == []
+  expect lines_of(page_after_cracked_brace([brace_repair, "cy CHECK 2 c rib 0,1:2,1"]), "GONE")
+    == []
 
-  page = page_after_cracked_beam([beam_repair, "cy CHECK 2 c side 0,1:3,1"])
-  expect lines_of(page, "GONE") == ["crack@side:0,1 severity=3 size=4 at=side:0,1:3,1"]
+  page = page_after_cracked_brace([brace_repair, "cy CHECK 2 c rib 0,1:3,1"])
+  expect lines_of(page, "GONE") == ["crack@rib:0,1 severity=3 size=4 at=rib:0,1:3,1"]
   expect lines_of(page, "DEFECT") == []
 }
 
 test "a patch that has spread isn't improved because a larger one beside it was repaired" {
   page = page_after([
-    "ann RUST 1 a web 2 0,0",
-    "ann RUST 1 b web 2 2,0:4,2",
+    "ann RUST 1 a stem 2 0,0",
+    "ann RUST 1 b stem 2 2,0:4,2",
     "ann CLOSE 1",
-    "ann CHECK 2 c web 0,0:7,3",
-    "ann RUST 2 a web 2 0,0:1,0",
+    "ann CHECK 2 c stem 0,0:7,3",
+    "ann RUST 2 a stem 2 0,0:1,0",
   ])
   expect lines_of(page, "DEFECT")
-    == ["rust@web:0,0 severity=2 size=2 at=web:0,0:1,0 by=ann trend=worse was=2/1,2/9"]
+    == ["rust@stem:0,0 severity=2 size=2 at=stem:0,0:1,0 by=ann trend=worse was=2/1,2/9"]
 }
 
 test "the pieces of a defect that has split are compared with it together" {
   (second_piece, trend) = each(("4,0:6,1", "worse"), ("4,0:6,0", "same"), ("4,0:5,0", "improved"))
   page = page_after([
-    "ann RUST 1 r web 2 2,0:4,2",
+    "ann RUST 1 r stem 2 2,0:4,2",
     "ann CLOSE 1",
-    "ann CHECK 2 c web 0,0:7,3",
-    "ann RUST 2 r web 2 0,0:2,1 {second_piece}",
+    "ann CHECK 2 c stem 0,0:7,3",
+    "ann RUST 2 r stem 2 0,0:2,1 {second_piece}",
   ])
   defects = lines_of(page, "DEFECT")
   expect defects.size == 2
-  expect defects[0] == "rust@web:0,0 severity=2 size=6 at=web:0,0:2,1 by=ann trend={trend} was=2/9"
-  expect defects[1].ends_with(" at=web:{second_piece} by=ann trend={trend} was=2/9")
+  expect defects[0]
+    == "rust@stem:0,0 severity=2 size=6 at=stem:0,0:2,1 by=ann trend={trend} was=2/9"
+  expect defects[1].ends_with(" at=stem:{second_piece} by=ann trend={trend} was=2/9")
 }
 
 // ## Cracks that run into new steel, on README.md's bridge
@@ -347,7 +349,7 @@ const hook: List<Str> = ["ann CRACK 1 k web 2 0,0 8,0 8,2", "ann CLOSE 1"]
 fn checked_page_after(requests: [Str]) -> List<Text> {
   inspection = 1 + requests.count(request => request.contains(" CLOSE "))
   checks = example_checks(inspection).map(check => "ann {check}")
-  page_after(requests + checks.map(check => check[..]), read_bridge(example_json))
+  page_after(requests + checks.map(check => check[..]), read_bridge(mill_lane_json))
 }
 
 test "a crack that has run back alongside itself is worse, though it measures the same" {
@@ -365,7 +367,7 @@ test "the steel that a crack has run into isn't new in the next inspection" {
     "ann CHECK 2 s side 0,0:5,1",
     "ann CLOSE 2",
   ]
-  expect lines_of(page_after(closed, read_bridge(example_json)), "DEFECT")
+  expect lines_of(page_after(closed, read_bridge(mill_lane_json)), "DEFECT")
     == ["crack@web:0,0 severity=2 size=11 at=web:0,0:8,2 by=- trend=unchecked was=2/11"]
   expect lines_of(checked_page_after(closed + ["ann CRACK 3 k web 2 0,0 8,0 8,2 0,2"]), "DEFECT")
     == ["crack@web:0,0 severity=2 size=11 at=web:0,0:8,2 by=ann trend=same was=2/11"]
@@ -442,7 +444,7 @@ const all_checked = "all checked"
 const old_crack: List<Str> = ["ann CRACK 1 k web 4 2,0 8,0", all_checked, "ann CLOSE 1"]
 const repair = "ann REPAIR 2 w17 web 2,0:8,1"
 
-fn example_after(requests: [Str]) -> List<Text> { page_on(read_bridge(example_json), requests) }
+fn example_after(requests: [Str]) -> List<Text> { page_on(read_bridge(mill_lane_json), requests) }
 
 // Among the requests, `all_checked` stands for checks of every face in the inspection that's open.
 fn page_on(bridge: Bridge, requests: [Str]) -> List<Text> {
@@ -606,30 +608,30 @@ test "a repair that nobody checked before closing has to be recorded again" {
 test "missed cracks follow the gone ones, and then repairs by inspection, inspector and label" {
   closes = List.filled_by(8, i => "ann CLOSE {i + 1}")
   marks: List<Str> = [
-    "bob CRACK 1 a side 1 0,0",
-    "bob CRACK 1 b web 1 0,2",
-    "bob CRACK 1 c web 1 7,0",
-    "bob CRACK 1 d web 1 0,0",
-    "bob RUST 1 r web 1 3,3",
+    "bob CRACK 1 a rib 1 0,0",
+    "bob CRACK 1 b stem 1 0,2",
+    "bob CRACK 1 c stem 1 7,0",
+    "bob CRACK 1 d stem 1 0,0",
+    "bob RUST 1 r stem 1 3,3",
   ]
   requests = marks + closes.map(close => close[..]) + [
-    "ann-2 REPAIR 9 z web 0,0",
+    "ann-2 REPAIR 9 z stem 0,0",
     "ann CLOSE 9",
-    "ann-2 REPAIR 10 a web 0,0",
-    "ann REPAIR 10 w9 web 0,0",
-    "ann DISMISS 10 w10 web 0,0",
-    "ann REPAIR 10 w1 web 0,0",
-    "bob CHECK 10 w web 0,0:7,3",
-    "bob CHECK 10 s side 0,0",
+    "ann-2 REPAIR 10 a stem 0,0",
+    "ann REPAIR 10 w9 stem 0,0",
+    "ann DISMISS 10 w10 stem 0,0",
+    "ann REPAIR 10 w1 stem 0,0",
+    "bob CHECK 10 w stem 0,0:7,3",
+    "bob CHECK 10 s rib 0,0",
   ]
-  page = page_after(requests, read_bridge(bridge_json.replace(`["ann"]`, `["ann", "ann-2"]`)))
+  page = page_after(requests, read_bridge(footbridge_json.replace(`["ann"]`, `["ann", "ann-2"]`)))
   expect page[4..15].map(line => line.words().list()[..2].join(" ")) == [
-    "DEFECT crack@side:0,0",
-    "GONE crack@web:0,0",
-    "GONE rust@web:3,3",
-    "MISSED crack@web:7,0",
-    "MISSED crack@web:0,2",
-    "MISSED crack@side:0,0",
+    "DEFECT crack@rib:0,0",
+    "GONE crack@stem:0,0",
+    "GONE rust@stem:3,3",
+    "MISSED crack@stem:7,0",
+    "MISSED crack@stem:0,2",
+    "MISSED crack@rib:0,0",
     "REPAIR 9/ann-2/z",
     "REPAIR 10/ann/w1",
     "DISMISS 10/ann/w10",
