@@ -4,7 +4,9 @@ import tasks
 import server/scenarios {
   checkpoint, close, power_loss, send_sigterm, set_disk_fault, start, wait, write_bytes,
 }
-import ./samples { footbridge_json, example_checks, mill_lane_json, spliced_file, Tablet }
+import ./samples {
+  footbridge_json, checks_of_every_face, mill_lane, mill_lane_json, spliced_file, Tablet,
+}
 
 with scenarios
 
@@ -321,7 +323,9 @@ fn with_old_crack(scenario: fn()) {
 }
 
 fn check_all(inspection: Int) {
-  for check in example_checks(inspection) { expect send("ann", check).starts_with("OK ") }
+  for check in checks_of_every_face(mill_lane(), inspection) {
+    expect send("ann", check).starts_with("OK ")
+  }
 }
 
 test "only a lead can repair or dismiss, and only an old crack" {

@@ -35,22 +35,25 @@ pub const footbridge_json = """
 // README.md's bridge. Its girder has a web and a flange, and its beam has a side.
 pub const mill_lane_json: Str = embed "../examples/mill-lane.json"
 
-// The requests that check all of that bridge.
-pub fn example_checks(inspection: Int) -> List<Text> {
-  ["c1 web 0,0:11,2", "c2 flange 0,0:11,1", "c3 side 0,0:5,1"].map(
-    check => "CHECK {inspection} {check}"
-  )
-}
-
 pub fn read_bridge(text: Str) -> Bridge { Bridge(json.decode_strict<BridgeFile>(text)) }
 
 pub fn footbridge_file() -> BridgeFile { json.decode_strict<BridgeFile>(footbridge_json) }
 
 pub fn footbridge() -> Bridge { Bridge(footbridge_file()) }
 
-// A bridge whose table gives B for rust, C for a crack, and D for one of size 8. A face is written
-// as in "girder web 12 3", and a join as in "web 0,2 11,2  flange 0,0 11,0".
-pub fn file_with(faces: [Str], joins: [Str]) -> BridgeFile {
+pub fn mill_lane() -> Bridge { read_bridge(mill_lane_json) }
+
+// The requests that check all of a bridge. Their labels are c1, c2 and so on.
+pub fn checks_of_every_face(bridge: Bridge, inspection: Int) -> List<Text> {
+  List.filled_by(bridge.faces.size, i => {
+    face = bridge.faces[i]
+    "CHECK {inspection} c{i + 1} {face.name} 0,0:{face.width - 1},{face.height - 1}"
+  })
+}
+
+// A bridge whose table gives B for rust, C for a crack, and D for a long one. A face is written as
+// in "girder web 12 3", and a join as in "web 0,2 11,2  flange 0,0 11,0".
+pub fn file_with(faces: [Str], joins: [Str], long_crack: Size = 8) -> BridgeFile {
   BridgeFile {
     name: "drawn",
     leads: ["ann"],
@@ -62,7 +65,7 @@ pub fn file_with(faces: [Str], joins: [Str]) -> BridgeFile {
     table: [
       Row { damage: :rust, grade: "B" },
       Row { damage: :crack, grade: "C" },
-      Row { damage: :crack, size: 8, grade: "D" },
+      Row { damage: :crack, size: long_crack, grade: "D" },
     ],
   }
 }
