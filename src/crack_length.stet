@@ -198,7 +198,7 @@ fn Crack.longest_bend(self, bridge: Bridge) -> Int {
   for cell in @cells {
     face = bridge.faces[bridge.face_of(cell)]
     point = face.point_at(cell)
-    (a, b) = lines_of(lines, face.column_lane(point), face.row_lane(point))
+    (a, b) = lines_through(lines, face.column_lane(point), face.row_lane(point))
     on_line.increment(a)
     if b != a { on_line.increment(b) }
     on_both.increment((a, b))
@@ -206,7 +206,7 @@ fn Crack.longest_bend(self, bridge: Bridge) -> Int {
 
   var repeated = Map<(Size, Size), Int>()
   for (near, far), count in @repeats() {
-    repeated.get_or_insert(lines_of(lines, near, far), 0) += count
+    repeated.get_or_insert(lines_through(lines, near, far), 0) += count
   }
 
   var most = 0
@@ -223,7 +223,7 @@ fn Crack.longest_bend(self, bridge: Bridge) -> Int {
 }
 
 // The lines that two lanes are on, in order. A lane that isn't in the map is a line by itself.
-fn lines_of(lines: Map<Size, Size>, a: Size, b: Size) -> (Size, Size) {
+fn lines_through(lines: Map<Size, Size>, a: Size, b: Size) -> (Size, Size) {
   (first, second) = (lines.get(a) else a, lines.get(b) else b)
   (min(first, second), max(first, second))
 }
