@@ -2,36 +2,63 @@
 import json
 import tasks
 import server/scenarios {
-  checkpoint, close, power_loss, send_sigterm, set_disk_fault, start, wait, write_bytes,
+  checkpoint, close, power_loss, send_sigterm, set_disk_fault, start, wait, write_bytes, write_file,
 }
 import ./samples {
-  footbridge_json, checks_of_every_face, mill_lane, mill_lane_json, spliced_file, Tablet,
+  checks_of_every_face, footbridge_json, mill_lane, mill_lane_json, spliced_file, Tablet,
 }
 
 with scenarios
 
-const tokens = "TOKENS=ann:ann-0123456789abcdef,bob:bob-0123456789abcdef,cy:cy-0123456789abcdef"
+const inspectors: List<Str> = ["ann", "bob", "cy"]
 
-fn with_server(scenario: fn()) { with_edited_file(footbridge_json, scenario) }
+fn token_of(inspector: Str) -> Text { "{inspector}-0123456789abcdef" }
 
-// The server starts on bridge.json, and `restart_on_edited_file` switches it to the other file.
-fn with_edited_file(edited: Str, scenario: fn()) {
-  scenarios.run(
-    main,
-    settings: ["--listen", "127.0.0.1:8090", "--bridge", "bridge.json", tokens],
-    files: [("bridge.json", footbridge_json.bytes), ("edited.json", edited.bytes)],
-    scenario,
-  )
+// The setting that gives each of these inspectors a token.
+fn tokens_for(names: [Str]) -> Text {
+  "TOKENS=" + names.map(name => "{name}:{token_of(name)}").join(",")
 }
 
-// Returns whether the server accepted the file.
-fn restart_on_edited_file() -> Bool {
-  send_sigterm()
+// Runs a server on this bridge's file. Each inspector is signed in, on a connection of that name.
+fn with_server(file: Str, scenario: fn()) {
+  tokens = tokens_for(inspectors)
+  settings: List<Str> = ["--listen", "127.0.0.1:8090", "--bridge", "bridge.json", tokens]
+  scenarios.run(main, settings: settings, files: [("bridge.json", file.bytes)], () => {
+    for inspector in inspectors { sign_in(inspector) }
+    scenario()
+  })
+}
+
+// Stops the server if it's running, and starts it on this bridge's file and the same data. Returns
+// whether it accepted the file, in which case the inspectors are signed in again.
+fn restart_on(file: Str) -> Bool {
+  write_file("bridge.json", file)
   since = checkpoint()
-  start(["--listen", "127.0.0.1:8090", "--bridge", "edited.json"])
-  exit_codes = since.exit_codes()
-  expect exit_codes == [] or exit_codes == [2]
-  exit_codes.is_empty()
+  start([])
+  failures = since.exit_codes().filter(code => code != 0)
+  if not failures.is_empty() {
+    expect failures == [2]
+    return false
+  }
+
+  for inspector in inspectors { sign_in_again(inspector) }
+  true
+}
+
+// Runs on Mill Lane, whose first inspection checked everything and found one crack.
+fn with_old_crack(scenario: fn()) {
+  with_server(mill_lane_json, () => {
+    expect send("ann", "CRACK 1 k web 4 2,0 8,0") == "OK 1"
+    check_mill_lane(1)
+    expect send("ann", "CLOSE 1") == "OK 5"
+    scenario()
+  })
+}
+
+fn check_mill_lane(inspection: Int) {
+  for check in checks_of_every_face(mill_lane(), inspection) {
+    expect send("ann", check).starts_with("OK ")
+  }
 }
 
 // Sends a request on the named connection, which stays open. Returns all that arrives, which is
@@ -44,26 +71,36 @@ fn receive(connection: Str) -> Text {
   write_bytes(connection, "", 1s).bytes().utf8_lossy().trim_end()
 }
 
-// Opens a connection that's named after the inspector.
 fn sign_in(inspector: Str) {
-  expect send(inspector, "HELLO {inspector}-0123456789abcdef").starts_with("OK {inspector} ")
+  expect send(inspector, "HELLO {token_of(inspector)}").starts_with("OK {inspector} ")
+}
+
+fn sign_in_again(inspector: Str) {
+  close(inspector)
+  sign_in(inspector)
+}
+
+// Returns the sorted lines that a tablet shows after it has received all this.
+fn shown_after(received: Str) -> List<Text> {
+  var tablet = Tablet {}
+  tablet.receive(received.lines().map(line => Text(line)))
+  tablet.shown()
 }
 
 test "nothing runs until a tablet has signed in" {
-  with_server(() => {
+  with_server(footbridge_json, () => {
     for (first_line, refusal) in [("HELLO guess", "token"), ("CHECK 1 a stem 0,0", "hello")] {
       reply = write_bytes(refusal, "{first_line}\nCHECK 1 b stem 0,0\n", 1s)
       expect reply.bytes() == "ERR {refusal}\n" and reply.is_closed()
     }
 
-    expect send("ann", "HELLO ann-0123456789abcdef") == "OK ann 1"
-    expect send("ann", "CHECK 1 c stem 0,0") == "OK 1"
+    expect send("late", "HELLO ann-0123456789abcdef") == "OK ann 1"
+    expect send("late", "CHECK 1 c stem 0,0") == "OK 1"
   })
 }
 
 test "a bad request is told why, and changes nothing" {
-  with_server(() => {
-    sign_in("ann")
+  with_server(footbridge_json, () => {
     for (request, rejection) in [
       ("CHECK 1 a stem", "bad"),
       ("CHECK one a stem 0,0", "bad"),
@@ -97,34 +134,30 @@ test "a bad request is told why, and changes nothing" {
 }
 
 test "a line that isn't a command, or is too long, closes the connection" {
-  with_server(() => {
+  with_server(footbridge_json, () => {
     for (line, refusal) in [(Text("EAT pears"), "unknown"), ("x".repeat(5_000), "long")] {
-      sign_in("ann")
       reply = write_bytes("ann", "{line}\nCHECK 1 a stem 0,0\n", 1s)
       expect reply.bytes() == "ERR {refusal}\n" and reply.is_closed()
+      sign_in_again("ann")
     }
   })
 }
 
 test "a confirmed entry survives a power failure, and sending it again is harmless" {
-  with_server(() => {
-    sign_in("ann")
+  with_server(footbridge_json, () => {
     expect send("ann", "CHECK 1 a stem 0,0:3,2") == "OK 1"
 
     power_loss()
     start([])
-    close("ann")
-    sign_in("ann")
+    for inspector in inspectors { sign_in_again(inspector) }
     expect send("ann", "CHECK 1 a stem 0,0:1,1") == "ERR exists"
     expect send("ann", "CHECK 1 a stem 0,0:3,2") == "OK 1"
-    sign_in("bob")
     expect send("bob", "CHECK 1 a stem 0,0:1,1") == "OK 2"
   })
 }
 
 test "a quiet tablet stays connected, but doesn't hold up a shutdown" {
-  with_server(() => {
-    sign_in("ann")
+  with_server(footbridge_json, () => {
     wait(3h, jumps: 5)
     expect send("ann", "CHECK 1 a stem 0,0") == "OK 1"
     expect send("ann", "WATCH").starts_with("OK ")
@@ -137,8 +170,7 @@ test "a quiet tablet stays connected, but doesn't hold up a shutdown" {
 }
 
 test "a tablet can ask for the drawings" {
-  with_server(() => {
-    sign_in("ann")
+  with_server(footbridge_json, () => {
     expect send("ann", "BRIDGE") == """
       OK 4
       BRIDGE footbridge grades=A,B,C,D
@@ -158,14 +190,12 @@ test "the bridge's file can be edited, but not so that saved inspections would b
     (`"D"`, `"E"`, true),
     (`"C"`, `"E"`, false),
   )
-  with_edited_file(footbridge_json.replace(from, to), () => {
-    sign_in("ann")
+  edited = footbridge_json.replace(from, to)
+  with_server(footbridge_json, () => {
     expect send("ann", "CRACK 1 a stem 1 0,0\nCLOSE 1") == "OK 1\nOK 2"
-    expect restart_on_edited_file() == is_allowed
+    expect restart_on(edited) == is_allowed
     if not is_allowed { return }
 
-    close("ann")
-    sign_in("ann")
     expect send("ann", "SHEET").contains("\nROW stem 0 crack=a??????? ")
   })
 }
@@ -176,9 +206,8 @@ test "the server starts with a join of one cell only if it's between the ends of
     ("e1 4,0 4,0  e2 0,0 0,0", false),
     ("e1 5,0 5,0  f2 0,0 0,0", false),
   )
-  with_edited_file(json.encode(spliced_file(splice)), () => {
-    expect restart_on_edited_file() == is_allowed
-  })
+  edited = json.encode(spliced_file(splice))
+  with_server(footbridge_json, () => { expect restart_on(edited) == is_allowed })
 }
 
 test "the last inspection's damage and grades keep their places when the file is rearranged" {
@@ -186,16 +215,13 @@ test "the last inspection's damage and grades keep their places when the file is
   edited = footbridge_json
     .replace(`"members": [`, `"members": [` + post + ",")
     .replace(`["A", "B"`, `["A", "A2", "B"`)
-  with_edited_file(edited, () => {
-    sign_in("ann")
+  with_server(footbridge_json, () => {
     expect send("ann", "CRACK 1 k foot 2 1,1 2,1\nRUST 1 r rib 3 0,2\nCLOSE 1")
       == "OK 1\nOK 2\nOK 3"
     before = send("ann", "SHEET").lines()
     expect before.has("MEMBER brace damaged grade=B? checked=0/15 trend=unchecked was=B")
-    expect restart_on_edited_file()
+    expect restart_on(edited)
 
-    close("ann")
-    sign_in("ann")
     after = send("ann", "SHEET").lines()
     expect before[1..].all(line => after.has(line))
     expect after[1..].filter(line => not before.has(line)) == [
@@ -206,8 +232,7 @@ test "the last inspection's damage and grades keep their places when the file is
 }
 
 test "inspectors can read back their own entries" {
-  with_server(() => {
-    for inspector in ["ann", "bob"] { sign_in(inspector) }
+  with_server(footbridge_json, () => {
     expect send("ann", "RUST 1 r foot 2 3,1:0,0 7,1") == "OK 1"
     expect send("ann", "CRACK 1 k stem 3 4,0 6,3") == "OK 2"
     expect send("bob", "CHECK 1 k stem 0,0:7,3") == "OK 3"
@@ -219,8 +244,7 @@ test "inspectors can read back their own entries" {
 }
 
 test "inspectors can withdraw only their own entries, and a retry can't bring one back" {
-  with_server(() => {
-    for inspector in ["ann", "bob", "cy"] { sign_in(inspector) }
+  with_server(footbridge_json, () => {
     expect send("ann", "CRACK 1 k stem 3 4,0 4,3") == "OK 1"
     expect send("bob", "CRACK 1 k stem 2 4,0 4,3") == "OK 2"
     expect send("cy", "WITHDRAW 1 k") == "ERR missing"
@@ -234,16 +258,14 @@ test "inspectors can withdraw only their own entries, and a retry can't bring on
 }
 
 test "one inspector's sheet shows what another has drawn" {
-  with_server(() => {
-    for inspector in ["ann", "bob"] { sign_in(inspector) }
+  with_server(footbridge_json, () => {
     expect send("ann", "CRACK 1 k rib 3 1,2 3,2") == "OK 1"
     expect send("bob", "SHEET").ends_with("\nROW rib 2 crack=?ccc? rust=?????")
   })
 }
 
 test "only a lead can close an inspection, which can then be read but not changed" {
-  with_server(() => {
-    for inspector in ["ann", "bob"] { sign_in(inspector) }
+  with_server(footbridge_json, () => {
     expect send("bob", "CRACK 1 k stem 3 0,0") == "OK 1"
     expect send("bob", "CLOSE 1") == "ERR forbidden"
     expect send("ann", "CLOSE 1") == "OK 2"
@@ -253,79 +275,42 @@ test "only a lead can close an inspection, which can then be read but not change
     expect send("bob", "WITHDRAW 1 k") == "ERR closed"
     expect send("bob", "WITHDRAW 2 k") == "ERR missing"
     expect send("bob", "ENTRIES 1") == "OK 1\nCRACK 1 k stem 3 0,0"
-    expect send("cy", "HELLO cy-0123456789abcdef") == "OK cy 2"
+    expect send("late", "HELLO cy-0123456789abcdef") == "OK cy 2"
   })
 }
 
 test "the server doesn't start if no lead has a token, and leaves the saved data alone" {
-  with_edited_file(footbridge_json.replace(`["ann"]`, each("[]", `["anne"]`)), () => {
-    sign_in("ann")
+  edited = footbridge_json.replace(`["ann"]`, each("[]", `["anne"]`))
+  with_server(footbridge_json, () => {
     expect send("ann", "CRACK 1 k stem 3 0,0") == "OK 1"
     sheet = send("ann", "SHEET")
     since = checkpoint()
-    expect not restart_on_edited_file()
+    expect not restart_on(edited)
     expect since.was_logged("no lead has a token")
 
-    start(["--listen", "127.0.0.1:8090", "--bridge", "bridge.json"])
-    sign_in("bob")
+    expect restart_on(footbridge_json)
     expect send("bob", "SHEET") == sheet
   })
 }
 
 test "one lead with a token is enough" {
-  with_edited_file(mill_lane_json.replace(`["ann"]`, `["anne", "bob"]`), () => {
-    expect restart_on_edited_file()
-    sign_in("bob")
+  with_server(mill_lane_json.replace(`["ann"]`, `["anne", "bob"]`), () => {
     expect send("bob", "CLOSE 1") == "OK 1"
   })
 }
 
 test "whoever the leads are, the server starts exactly when somebody could close an inspection" {
-  inspectors: List<Str> = ["ann", "bob", "cy"]
   names = inspectors + ["Ann", "an", "ann-0123456789abcdef"]
   leads = names.filter(_ => each(false, true)).map(name => Text(name))
-  with_edited_file(footbridge_json.replace(`["ann"]`, json.encode(leads)), () => {
-    if not restart_on_edited_file() {
+  edited = footbridge_json.replace(`["ann"]`, json.encode(leads))
+  with_server(footbridge_json, () => {
+    if not restart_on(edited) {
       expect not inspectors.any(inspector => leads.has(inspector))
       return
     }
 
-    for inspector in inspectors { sign_in(inspector) }
     expect inspectors.any(inspector => send(inspector, "CLOSE 1") == "OK 1")
   })
-}
-
-// Runs on README.md's bridge, with Ann and Bob signed in.
-fn with_example(scenario: fn()) {
-  with_edited_file(mill_lane_json, () => {
-    expect restart_on_edited_file()
-    for inspector in ["ann", "bob"] { sign_in(inspector) }
-    scenario()
-  })
-}
-
-fn restart_and_sign_in() {
-  expect restart_on_edited_file()
-  for inspector in ["ann", "bob"] {
-    close(inspector)
-    sign_in(inspector)
-  }
-}
-
-// Runs on README.md's bridge, whose first inspection checked everything and found one crack.
-fn with_old_crack(scenario: fn()) {
-  with_example(() => {
-    expect send("ann", "CRACK 1 k web 4 2,0 8,0") == "OK 1"
-    check_all(1)
-    expect send("ann", "CLOSE 1") == "OK 5"
-    scenario()
-  })
-}
-
-fn check_all(inspection: Int) {
-  for check in checks_of_every_face(mill_lane(), inspection) {
-    expect send("ann", check).starts_with("OK ")
-  }
 }
 
 test "only a lead can repair or dismiss, and only an old crack" {
@@ -353,8 +338,7 @@ test "only a lead can repair or dismiss, and only an old crack" {
 }
 
 test "neither old rust nor a crack that was found in the open inspection can be repaired" {
-  with_server(() => {
-    sign_in("ann")
+  with_server(footbridge_json, () => {
     expect send("ann", "RUST 1 r rib 2 0,0\nCLOSE 1\nCRACK 2 k rib 2 1,0") == "OK 1\nOK 2\nOK 3"
     expect send("ann", "REPAIR 2 w rib 0,0:1,0") == "ERR uncracked"
     expect send("ann", "CLOSE 2\nREPAIR 3 w rib 0,0:1,0") == "OK 4\nOK 5"
@@ -362,8 +346,7 @@ test "neither old rust nor a crack that was found in the open inspection can be 
 }
 
 test "a watching tablet is sent the lines that change, and can still send requests" {
-  with_server(() => {
-    for inspector in ["ann", "bob"] { sign_in(inspector) }
+  with_server(footbridge_json, () => {
     sheet = send("bob", "SHEET")
     expect sheet.starts_with("OK 12\nINSPECTION 1 revision=0\n")
     expect send("bob", "WATCH") == sheet
@@ -393,9 +376,7 @@ test "a watching tablet is sent the lines that change, and can still send reques
 }
 
 test "a watching tablet sees a crack get worse as an unchecked branch is drawn, until it's withdrawn" {
-  with_edited_file(mill_lane_json, () => {
-    expect restart_on_edited_file()
-    for inspector in ["ann", "bob"] { sign_in(inspector) }
+  with_server(mill_lane_json, () => {
     expect send("ann", "CRACK 1 k web 2 0,0 8,0 8,2\nCLOSE 1") == "OK 1\nOK 2"
     expect send("ann", "WATCH").starts_with("OK ")
 
@@ -410,10 +391,9 @@ test "a watching tablet sees a crack get worse as an unchecked branch is drawn, 
 test "a watching tablet is told when a crack is missed, and when it's found" {
   with_old_crack(() => {
     missed = "MISSED crack@web:2,0 severity=4 size=7 at=web:2,0:8,0 look=web:6,0:8,0"
-    sign_in("cy")
     expect send("cy", "WATCH").starts_with("OK ")
     expect send("ann", "CRACK 2 k web 2 2,0 4,0") == "OK 6"
-    check_all(2)
+    check_mill_lane(2)
     expect receive("cy").lines().has(missed)
     expect send("bob", "CRACK 2 k web 4 5,0 8,0") == "OK 10"
     expect receive("cy").lines().has("DROP MISSED crack@web:2,0")
@@ -423,10 +403,10 @@ test "a watching tablet is told when a crack is missed, and when it's found" {
 }
 
 test "a watching tablet sees a repair crack at a corner across a join, until that's withdrawn" {
-  with_example(() => {
+  with_server(mill_lane_json, () => {
     expect send("ann", "CRACK 1 k web 4 2,2 4,2\nCLOSE 1\nREPAIR 2 w web 2,2:4,2")
       == "OK 1\nOK 2\nOK 3"
-    check_all(2)
+    check_mill_lane(2)
 
     repair = "REPAIR 2/ann/w at=web:2,2:4,2"
     expect send("bob", "WATCH").lines().has("{repair} state=clear")
@@ -440,12 +420,10 @@ test "a watching tablet sees a repair crack at a corner across a join, until tha
 test "a repair stays on the sheet through closes and a restart, and shows a crack that comes back" {
   with_old_crack(() => {
     expect send("ann", "REPAIR 2 w17 web 2,0:8,1") == "OK 6"
-    check_all(2)
+    check_mill_lane(2)
     expect send("ann", "CLOSE 2") == "OK 10"
-    expect restart_on_edited_file()
+    expect restart_on(mill_lane_json)
 
-    close("ann")
-    sign_in("ann")
     repair = "REPAIR 2/ann/w17 at=web:2,0:8,1"
     expect send("ann", "SHEET").lines().has("{repair} state=unchecked")
 
@@ -456,7 +434,7 @@ test "a repair stays on the sheet through closes and a restart, and shows a crac
     expect found.has("DEFECT {crack} by=ann trend=new was=-")
 
     expect send("ann", "CLOSE 3") == "OK 12"
-    check_all(4)
+    check_mill_lane(4)
     missed = send("ann", "SHEET").lines()
     expect missed.has("{repair} state=cracked")
     expect missed.has("MEMBER girder damaged grade=C? checked=58/60 trend=unchecked was=C")
@@ -492,10 +470,10 @@ test "reopening brings back the sheet from before the close, and closing again t
 
 test "a late mark is accepted once its inspection is reopened, through restarts" {
   with_old_crack(() => {
-    restart_and_sign_in()
+    expect restart_on(mill_lane_json)
     expect send("bob", "CRACK 1 j side 2 3,0 5,0") == "ERR closed"
     expect send("ann", "REOPEN 1") == "OK 6"
-    restart_and_sign_in()
+    expect restart_on(mill_lane_json)
     expect send("bob", "CRACK 1 j side 2 3,0 5,0") == "OK 7"
     expect send("ann", "CLOSE 1") == "OK 8"
 
@@ -520,7 +498,7 @@ test "no damage or grade is left over from a close that was undone" {
 test "a reopened inspection has its old cracks and its dismissals back" {
   with_old_crack(() => {
     expect send("ann", "DISMISS 2 d web 2,0:8,0") == "OK 6"
-    check_all(2)
+    check_mill_lane(2)
     expect send("ann", "CLOSE 2\nREOPEN 2") == "OK 10\nOK 11"
 
     crack = "crack@web:2,0 severity=4 size=7 at=web:2,0:8,0"
@@ -541,10 +519,10 @@ test "a reopened inspection has its old cracks and its dismissals back" {
 }
 
 test "a reopened inspection's labels are still taken" {
-  with_example(() => {
+  with_server(mill_lane_json, () => {
     expect send("ann", "RUST 1 r web 1 0,0\nWITHDRAW 1 r") == "OK 1\nOK 2"
     expect send("ann", "CRACK 1 k web 4 2,0 8,0") == "OK 3"
-    check_all(1)
+    check_mill_lane(1)
     expect send("ann", "CLOSE 1\nREOPEN 1") == "OK 7\nOK 8"
     expect send("ann", "RUST 1 r web 1 0,0") == "ERR withdrawn"
     expect send("ann", "RUST 1 k web 1 0,0") == "ERR exists"
@@ -552,7 +530,7 @@ test "a reopened inspection's labels are still taken" {
 }
 
 test "only a lead can reopen, and only one step back" {
-  with_example(() => {
+  with_server(mill_lane_json, () => {
     expect send("ann", "REOPEN") == "ERR bad"
     expect send("ann", "REOPEN 0") == "ERR closed"
     expect send("ann", "REOPEN 1") == "OK 0"
@@ -591,25 +569,23 @@ test "an inspection can't be reopened until the next one's entries are withdrawn
 
 test "the bridge's file can't drop a grade while reopening could bring it back" {
   is_closed_for_good = each(false, true)
-  with_edited_file(footbridge_json.replace(`"B"`, `"E"`), () => {
-    sign_in("ann")
+  edited = footbridge_json.replace(`"B"`, `"E"`)
+  with_server(footbridge_json, () => {
     expect send("ann", "RUST 1 r rib 2 0,0\nCLOSE 1") == "OK 1\nOK 2"
     expect send("ann", "CHECK 2 c rib 0,0:4,2\nCLOSE 2") == "OK 3\nOK 4"
     if is_closed_for_good { expect send("ann", "CLOSE 3") == "OK 5" }
-    expect restart_on_edited_file() == is_closed_for_good
+    expect restart_on(edited) == is_closed_for_good
   })
 }
 
 test "a reopened sheet shows an edit to the bridge's file" {
-  with_edited_file(footbridge_json.replace(`"brace"`, `"joist"`), () => {
-    sign_in("ann")
+  edited = footbridge_json.replace(`"brace"`, `"joist"`)
+  with_server(footbridge_json, () => {
     expect send("ann", "RUST 1 r rib 2 0,0\nCRACK 1 k stem 1 0,0\nCLOSE 1") == "OK 1\nOK 2\nOK 3"
     before = send("ann", "SHEET")
     expect send("ann", "CLOSE 2") == "OK 4"
-    expect restart_on_edited_file()
+    expect restart_on(edited)
 
-    close("ann")
-    sign_in("ann")
     expect send("ann", "REOPEN 2") == "OK 5"
     expect send("ann", "SHEET")
       == before
@@ -620,24 +596,14 @@ test "a reopened sheet shows an edit to the bridge's file" {
 }
 
 test "a sheet shows the write that came just before it" {
-  with_server(() => {
-    sign_in("ann")
+  with_server(footbridge_json, () => {
     reply = simulate(only: [], () => send("ann", "CHECK 1 c rib 0,0:4,2\nSHEET"))
     expect reply.starts_with("OK 1\nOK 12\nINSPECTION 1 revision=1\n")
   })
 }
 
-// Returns the sorted lines that a tablet shows after it has received all this.
-fn shown_after(received: Str) -> List<Text> {
-  var tablet = Tablet {}
-  tablet.receive(received.lines().map(line => Text(line)))
-  tablet.shown()
-}
-
 test "when inspectors draw and withdraw at once, every tablet ends up with the same sheet" {
-  with_server(() => {
-    inspectors: List<Str> = ["ann", "bob", "cy"]
-    for inspector in inspectors { sign_in(inspector) }
+  with_server(footbridge_json, () => {
     received = simulate(only: [], () => tasks.map_index(3, i => {
       crack = "CRACK 1 k stem {i + 1} {i},1 {i + 2},1"
       send(inspectors[i], "WATCH\nRUST 1 r rib 2 0,0\n{crack}\nWITHDRAW 1 r")
@@ -654,8 +620,6 @@ test "when inspectors draw and withdraw at once, every tablet ends up with the s
 
 test "a repair, a check and a mark that are sent at once give every tablet the same sheet" {
   with_old_crack(() => {
-    sign_in("cy")
-    inspectors: List<Str> = ["ann", "bob", "cy"]
     writes: List<Str> = ["REPAIR 2 w web 2,0:5,0", "CHECK 2 c web 0,0:11,2", "CRACK 2 k web 1 5,0"]
     received =
       simulate(only: [], () => tasks.map_index(3, i => send(inspectors[i], "WATCH\n{writes[i]}")))
@@ -671,9 +635,7 @@ test "a repair, a check and a mark that are sent at once give every tablet the s
 
 test "a watching tablet that also asks for the sheet isn't left with a withdrawn mark" {
   large = footbridge_json.replace(`"width": 5, "height": 3`, `"width": 1000, "height": 100`)
-  with_edited_file(large, () => {
-    expect restart_on_edited_file()
-    sign_in("ann")
+  with_server(large, () => {
     expect send("slow", "HELLO ann-0123456789abcdef") == "OK ann 1"
     first = send("slow", "WATCH")
 
@@ -692,8 +654,7 @@ test "a watching tablet that also asks for the sheet isn't left with a withdrawn
 }
 
 test "a mark that races the closing of an inspection is either carried over or refused" {
-  with_server(() => {
-    for inspector in ["ann", "bob"] { sign_in(inspector) }
+  with_server(footbridge_json, () => {
     (_, reply) = simulate(
       only: [],
       () => tasks.all(() => send("ann", "CLOSE 1"), () => send("bob", "CRACK 1 k stem 3 0,0")),
@@ -717,8 +678,7 @@ test "when a mark in the next inspection races a reopening, just one of them is 
 }
 
 test "a write that can't be saved isn't shown to anyone" {
-  with_server(() => {
-    for inspector in ["ann", "bob"] { sign_in(inspector) }
+  with_server(footbridge_json, () => {
     expect send("ann", "CHECK 1 a stem 0,0") == "OK 1"
     sheet = send("bob", "WATCH")
     set_disk_fault(:full)
@@ -734,8 +694,7 @@ test "a write that can't be saved isn't shown to anyone" {
 // full disk or a failed sync, at each write and sync in turn.
 test "whatever fails, a confirmed write is kept, and an inspection closes whole or not at all" {
   set_time_limit(120s)
-  with_server(() => {
-    sign_in("ann")
+  with_server(footbridge_json, () => {
     (marked, closed) =
       simulate(() => (send("ann", "CRACK 1 k rib 3 0,1 3,1"), send("ann", "CLOSE 1")))
 
@@ -751,8 +710,7 @@ test "whatever fails, a confirmed write is kept, and an inspection closes whole 
 
 test "whatever fails, an inspection reopens whole or not at all" {
   set_time_limit(120s)
-  with_server(() => {
-    sign_in("ann")
+  with_server(footbridge_json, () => {
     expect send("ann", "RUST 1 r rib 2 0,0\nCLOSE 1\nCRACK 2 k stem 3 0,0") == "OK 1\nOK 2\nOK 3"
     reopened = send("ann", "SHEET").replace("revision=3", "revision=5")
     expect send("ann", "CLOSE 2") == "OK 4"
