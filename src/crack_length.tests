@@ -61,6 +61,18 @@ test "a third drawing along the weld, one cell off, adds only a cell too" {
   expect size_on(page) == 8
 }
 
+test "a crack that's on both sides of a weld in two places is taken for two drawings there" {
+  page = page_after(patched_bridge(4), [
+    "ann CRACK 1 a web 3 0,2 3,2",
+    "ann CRACK 1 b plate 3 0,0 5,0",
+    "ann CRACK 1 c web 3 8,2 11,2",
+  ])
+
+  // It has 14 cells.
+  expect lines_of(page, "DEFECT")
+    == ["crack@web:0,2 severity=3 size=13 at=web:0,2:11,2+plate:0,0:5,0 by=ann trend=new was=-"]
+}
+
 test "a crack that's drawn on both faces of a stiffener's edge counts once" {
   bridge = Bridge(
     file_with(
@@ -182,6 +194,18 @@ test "so does one that runs from the deck, down the web, and along the flange" {
     "ann CRACK 1 c flange 4 8,0 8,2 4,2",
   ])
   expect size_on(page) == 13
+}
+
+test "a crack that slants over three faces is measured short if the beam is skew" {
+  (column, size) = each((4, 13), (5, 9))
+  page = page_after(skew_bridge(column), [
+    "ann CRACK 1 a plate 3 4,2 5,1 5,0",
+    "ann CRACK 1 b web 3 6,0 6,1 7,2",
+    "ann CRACK 1 c flange 3 7,0 8,1 8,2",
+  ])
+  places = "web:6,0:7,2+flange:7,0:8,2+plate:4,0:5,2"
+  expect lines_of(page, "DEFECT")
+    == ["crack@web:6,0 severity=3 size={size} at={places} by=ann trend=new was=-"]
 }
 
 test "a crack that crosses a patch plate's welds is as long as it has cells" {

@@ -25,18 +25,18 @@ pub fn with_server(file: Str, scenario: fn()) {
 }
 
 // Stops the server if it's running, and starts it on this bridge's file and the same data. Returns
-// whether it accepted the file, in which case the inspectors are signed in again.
-pub fn restart_on(file: Str) -> Bool {
+// whether it accepted the file, in which case those who have tokens are signed in again.
+pub fn restart_on(file: Str, with_tokens: [Str] = inspectors) -> Bool {
   write_file("bridge.json", file)
   since = checkpoint()
-  start([])
+  start([tokens_for(with_tokens)])
   failures = since.exit_codes().filter(code => code != 0)
   if not failures.is_empty() {
     expect failures == [2]
     return false
   }
 
-  for inspector in inspectors { sign_in_again(inspector) }
+  for inspector in with_tokens { sign_in_again(inspector) }
   true
 }
 
@@ -127,6 +127,17 @@ test "a bad request is told why, and changes nothing" {
     }
 
     expect send("ann", "CHECK 1 a stem 0,0") == "OK 1"
+  })
+}
+
+test "a label begins with a letter or digit, and a withdrawal that comes first doesn't stop its entry" {
+  with_server(mill_lane_json, () => {
+    for label in ["-a", "_a"] { expect send("ann", "CHECK 1 {label} side 0,0") == "ERR bad" }
+    expect send("ann", "WITHDRAW 1 a-") == "ERR missing"
+    expect send("ann", "CHECK 1 a- side 0,0:5,1") == "OK 1"
+    expect send("ann", "SHEET")
+      .lines()
+      .has("MEMBER beam sound grade=A checked=12/12 trend=new was=-")
   })
 }
 

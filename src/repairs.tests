@@ -82,6 +82,18 @@ test "part of a crack can be repaired or dismissed, which hides no mark there" {
   expect resolution_lines(marked) == ["{command} 2/ann/w at=web:2,0:5,0 state=cracked"]
 }
 
+test "a repair is clear beside the rest of its crack that nobody has marked, until the inspection closes" {
+  requests = old_crack + ["ann REPAIR 2 w web 2,0:5,0", "ann CHECK 2 c web 0,0:5,2"]
+  rest = "crack@web:6,0 severity=4 size=3 at=web:6,0:8,0 by=- trend=unchecked"
+  page = page_after(mill_lane(), requests)
+  expect lines_of(page, "DEFECT") == ["{rest} was=4/7"]
+  expect lines_of(page, "REPAIR") == ["2/ann/w at=web:2,0:5,0 state=clear"]
+
+  closed = page_after(mill_lane(), requests + ["ann CLOSE 2"])
+  expect lines_of(closed, "DEFECT") == ["{rest} was=4/3"]
+  expect lines_of(closed, "REPAIR") == ["2/ann/w at=web:2,0:5,0 state=cracked"]
+}
+
 test "an earlier repair is cracked while a crack runs along its edge, but not a row further off" {
   apart = old_crack + [
     "ann REPAIR 2 w web 2,0:8,0",

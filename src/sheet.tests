@@ -1,6 +1,6 @@
 // How one inspection's checks and marks are merged into cells and defects.
 import ./pages { lines_of, page_after }
-import ./samples { footbridge, footbridge_json, read_bridge }
+import ./samples { file_with, footbridge, footbridge_json, read_bridge }
 
 test "only a checked cell is shown as sound" {
   page = page_after(footbridge(), [
@@ -96,4 +96,22 @@ test "a join can run backward, and meet the middle of another member's face" {
     == 2
   expect lines_of(page_after(footbridge(), on_stem + ["bob RUST 1 r rib 1 4,2"]), "DEFECT")
     == ["rust@stem:5,0 severity=1 size=2 at=stem:5,0+rib:4,2 by=ann,bob trend=new was=-"]
+}
+
+test "two faces that abut the same column of a third touch only if they're joined too" {
+  faces: List<Str> = ["girder web 12 4", "girder a 4 4", "girder b 4 4"]
+  joins: List<Str> = ["web 5,0 5,3  a 3,0 3,3", "web 5,0 5,3  b 0,0 0,3"]
+  marks: List<Text> = ["ann CRACK 1 j a 3 0,1 3,1", "ann CRACK 1 k b 3 0,1 3,1"]
+  apart = page_after(Bridge(file_with(faces, joins)), marks)
+  expect lines_of(apart, "MEMBER girder") == ["damaged grade=C? checked=0/80 trend=unchecked was=-"]
+  expect lines_of(apart, "DEFECT") == [
+    "crack@a:0,1 severity=3 size=4 at=a:0,1:3,1 by=ann trend=new was=-",
+    "crack@b:0,1 severity=3 size=4 at=b:0,1:3,1 by=ann trend=new was=-",
+  ]
+
+  joined = page_after(Bridge(file_with(faces, joins + ["a 3,0 3,3  b 0,0 0,3"])), marks)
+  expect lines_of(joined, "MEMBER girder")
+    == ["damaged grade=D? checked=0/80 trend=unchecked was=-"]
+  expect lines_of(joined, "DEFECT")
+    == ["crack@a:0,1 severity=3 size=8 at=a:0,1:3,1+b:0,1:3,1 by=ann trend=new was=-"]
 }

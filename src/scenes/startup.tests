@@ -1,7 +1,8 @@
-// Which bridges' files the server starts on, and what an edit of one does to the saved data.
+// Which bridges' files the server starts on, and what new settings do to the saved data.
 import json
 import server/scenarios { checkpoint }
-import ../main { inspectors, restart_on, send, with_server }
+import ../bridge_file { BridgeFile }
+import ../main { check_mill_lane, inspectors, restart_on, send, with_old_crack, with_server }
 import ../samples { footbridge_json, mill_lane_json, spliced_file }
 
 with scenarios
@@ -115,5 +116,61 @@ test "a reopened sheet shows an edit to the bridge's file" {
         .replace("revision=3", "revision=5")
         .replace("brace", "joist")
         .replace("was=B", "was=-")
+  })
+}
+
+test "the entries of someone whose token is removed still count, until they can withdraw them" {
+  with_server(mill_lane_json, () => {
+    expect send("bob", "CHECK 1 c side 0,0:5,1") == "OK 1"
+    expect restart_on(mill_lane_json, with_tokens: ["ann"])
+    expect send("late", "HELLO bob-0123456789abcdef") == "ERR token"
+    expect send("ann", "WITHDRAW 1 c") == "ERR missing"
+    expect send("ann", "SHEET")
+      .lines()
+      .has("MEMBER beam sound grade=A checked=12/12 trend=new was=-")
+
+    expect restart_on(mill_lane_json, with_tokens: ["ann", "bob"])
+    expect send("bob", "WITHDRAW 1 c") == "OK 2"
+    sheet = send("ann", "SHEET").lines()
+    expect sheet.has("MEMBER beam unchecked grade=? checked=0/12 trend=unchecked was=-")
+  })
+}
+
+test "a former lead's repair stands, and they can withdraw it but not send it again" {
+  with_old_crack(() => {
+    repair = "REPAIR 2 w web 2,0:8,0"
+    expect send("ann", repair) == "OK 6"
+    check_mill_lane(2)
+    expect restart_on(mill_lane_json.replace(`["ann"]`, `["bob"]`))
+
+    repaired = send("ann", "SHEET").lines()
+    expect repaired.has("MEMBER girder sound grade=A checked=60/60 trend=improved was=D")
+    expect repaired.has("REPAIR 2/ann/w at=web:2,0:8,0 state=clear")
+    expect send("ann", repair) == "ERR forbidden"
+    expect send("ann", "WITHDRAW 2 w") == "OK 10"
+
+    missed = send("ann", "SHEET").lines()
+    expect not missed.any(line => line.starts_with("REPAIR "))
+    expect missed.has("MEMBER girder damaged grade=D? checked=53/60 trend=unchecked was=D")
+    expect missed.has("MISSED crack@web:2,0 severity=4 size=7 at=web:2,0:8,0 look=web:2,0:8,0")
+  })
+}
+
+test "easing the table can make a member improved with the same damage" {
+  var eased = json.decode_strict<BridgeFile>(mill_lane_json)
+  _ = eased.table.pop()
+  with_old_crack(() => {
+    expect send("ann", "CRACK 2 k web 4 2,0 8,0") == "OK 6"
+    check_mill_lane(2)
+    expect send("ann", "SHEET")
+      .lines()
+      .has("MEMBER girder damaged grade=D checked=60/60 trend=same was=D")
+    expect restart_on(json.encode(eased))
+
+    sheet = send("ann", "SHEET").lines()
+    expect sheet.has("MEMBER girder damaged grade=C checked=60/60 trend=improved was=D")
+    expect sheet.has(
+      "DEFECT crack@web:2,0 severity=4 size=7 at=web:2,0:8,0 by=ann trend=same was=4/7"
+    )
   })
 }
