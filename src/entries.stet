@@ -1,5 +1,6 @@
 // What an inspector records on a face.
-import ./bridge { Bridge, Face }
+import ./bridge { Bridge }
+import ./face { Face }
 import ./grid { Area, Point }
 import ./names { Name }
 

@@ -1,8 +1,9 @@
 // The sheet as tablets receive it. README.md explains each kind of line.
-import ./bridge { Bridge, Face, Member }
+import ./bridge { Bridge, Member }
 import ./condition { MemberReport }
 import ./defect_reports { DefectReport }
 import ./extent { Part }
+import ./face { Face }
 import ./grading { Grade }
 import ./listings { area_text, point_text }
 import ./resolution_reports { ResolutionReport }

@@ -1,8 +1,9 @@
 // Saves the baseline by the names of faces, members and grades, which stay the same when the
 // bridge's file is rearranged.
 import server/store
-import ./bridge { Bridge, Face, has_face, Member }
+import ./bridge { Bridge, has_face, Member }
 import ./condition { MemberReport }
+import ./face { Face }
 import ./grading { Grade, Grading }
 import ./names { Name }
 import ./survey { Level }
