@@ -1,14 +1,13 @@
-// The bridge's members and faces, and where they meet. All of its cells are numbered, face by face
-// and then row by row, so a face's cells are consecutive, and so are a member's.
-//
-// A *lane* is a column or a row of a face. They're numbered too, each face's columns before its
-// rows. A lane that crosses a join continues as one of the other face's.
+// The bridge's members and faces, and which of its cells touch. The cells are numbered face by
+// face, so a face's are consecutive, and so are a member's.
+part bridge/joins
+
 import ./bridge_file { BridgeFile, Edge, Join, Mistake }
 import ./face { Face }
 import ./grading { Grading }
 import ./grid { Point }
 import ./names { Name }
-import ./unfolding { Crossing, Unfolding }
+import ./unfolding { are_within, Crossing, Link, Unfolding }
 
 // These keep the sheet small enough to send to a tablet.
 pub const max_cells = 1_000_000
@@ -63,11 +62,7 @@ pub fn Bridge.new(file: BridgeFile) -> Bridge {
   if file.members.is_empty() { fail Mistake { reason: "the bridge has no members" } }
   var bridge = Bridge { name: file.name, leads: file.leads, grading: Grading(file) }
   for member in file.members { bridge.add_member(member) }
-
-  var pairs = List<(Crossing, Crossing)>()
-  for join in file.joins { bridge.add_join(join, edit pairs) }
-  bridge.unfolding = Unfolding(bridge.lane_count, pairs)
-  bridge.link_past_ends(file.joins, pairs)
+  bridge.add_joins(file.joins)
   bridge
 }
 
@@ -108,115 +103,6 @@ fn Bridge.add_face(edit self, face: bridge_file.Face) {
   @cell_count += width * height
   @lane_count += width + height
   @members[@members.size - 1].end_cell = @cell_count
-}
-
-fn Bridge.crossings(self, edge: Edge) -> List<Crossing> {
-  claim if succeeds {
-    every crossing in result { crossing.cell < @cell_count }
-  }
-
-  number = @face_numbers.get(edge.face)
-    else fail Mistake { reason: "a join names {edge.face}, which isn't a face" }
-  face = @faces[number]
-  from = Point { x: edge.from.0, y: edge.from.1 }
-  to = Point { x: edge.to.0, y: edge.to.1 }
-  if not (face.has(from) and face.has(to)) {
-    fail Mistake { reason: "a join runs off {face.name}" }
-  }
-
-  is_splice = from == to and face.is_narrow_end(from)
-  if (from.x == to.x) == (from.y == to.y) and not is_splice {
-    fail Mistake { reason: "a join on {face.name} isn't two or more cells of one row or column" }
-  }
-
-  is_row = if is_splice { face.height == 1 } else { from.x == to.x }
-  grid.line_between(from, to).map(point => Crossing {
-    face: number,
-    cell: face.cell_at(point),
-    lane: if is_row { face.row_lane(point) } else { face.column_lane(point) },
-    is_row,
-    edge_lane: if is_row { face.column_lane(point) } else { face.row_lane(point) },
-  })
-}
-
-spec fn Bridge.has_cells_of(self, pairs: [(Crossing, Crossing)]) -> Bool {
-  every pair in pairs { pair.0.cell < @cell_count and pair.1.cell < @cell_count }
-}
-
-fn Bridge.add_join(edit self, join: Join, edit pairs: List<(Crossing, Crossing)>) {
-  claim if (old self).has_cells_of(old pairs) { @has_cells_of(pairs) }
-
-  (near, far) = (@crossings(join.0), @crossings(join.1))
-  if near.size != far.size {
-    fail Mistake {
-      reason: "{join.0.face} and {join.1.face} are joined by edges of different lengths",
-    }
-  }
-
-  for i in 0..near.size {
-    pairs.push((near[i], far[i]))
-
-    // Cells touch diagonally across a join, as they do within a face.
-    for j in max(i - 1, 0)..min(i + 2, far.size) { @link(near[i].cell, far[j].cell) }
-  }
-}
-
-// By a cell and one of its lanes, the cells that it faces where that lane crosses a join.
-type Facing = Map<(Size, Size), List<Size>>
-
-// A cell at the end of a join also touches, at a corner, the one just past that end on the other
-// side. That may be on a third face, so all the joins have to be known.
-fn Bridge.link_past_ends(edit self, joins: [Join], pairs: [(Crossing, Crossing)]) {
-  proved require @has_cells_of(pairs)
-
-  var facing = Facing()
-  for (near, far) in pairs {
-    invariant every _, cells in facing {
-      every cell in cells { cell < @cell_count }
-    }
-
-    facing.get_or_insert((near.cell, near.lane), []).push(far.cell)
-    facing.get_or_insert((far.cell, far.lane), []).push(near.cell)
-  }
-
-  for (a, b) in joins {
-    // A splice has no direction to follow. The joins that end beside it link its corners.
-    if a.from == a.to { continue }
-    for (near, far) in [
-      (a, b),
-      (b, a),
-      (a.reversed(), b.reversed()),
-      (b.reversed(), a.reversed()),
-    ] {
-      last = @crossings(near).last() else panic("an edge has cells")
-      for cell in @cells_past(far, facing) { @link(last.cell, cell) }
-    }
-  }
-}
-
-// The cells that come next if an edge is followed past its end, on its own face or across a join.
-fn Bridge.cells_past(self, edge: Edge, facing: Facing) -> List<Size> {
-  proved require every _, cells in facing {
-    every cell in cells { cell < @cell_count }
-  }
-
-  claim every cell in result { cell < @cell_count }
-
-  face = @face_named(edge.face) else panic("its join has been checked")
-  last = Point { x: edge.to.0, y: edge.to.1 }
-  (x, y) = (last.x + (last.x - edge.from.0).sign(), last.y + (last.y - edge.from.1).sign())
-  if 0 <= x < face.width and 0 <= y < face.height { return [face.cell_at(Point { x, y })] }
-
-  lane = if y == last.y { face.row_lane(last) } else { face.column_lane(last) }
-  facing.get((face.cell_at(last), lane)) else []
-}
-
-fn Bridge.link(edit self, a: Size, b: Size) {
-  proved require a < @cell_count and b < @cell_count
-  claim @is_across(a, b)
-
-  @across.get_or_insert(a, []).push(b)
-  @across.get_or_insert(b, []).push(a)
 }
 
 pub fn Bridge.face_named(self, name: Name) -> read Face? { @faces[try @face_numbers.get(name)] }

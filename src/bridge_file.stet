@@ -7,7 +7,7 @@ import ./names { Name }
 
 pub data BridgeFile is Json {
   name: Name,
-  leads: List<Name>,  // The inspectors who may close an inspection.
+  leads: List<Name>,  // Those who may close, reopen, repair and dismiss. One has to have a token.
   members: List<Member>,
   joins: List<Join> = [],
   grades: List<Name>,  // From best to worst.
@@ -23,9 +23,8 @@ pub data Face is Json { name: Name, width: Side, height: Side }
 pub type Join = (Edge, Edge)
 
 // A stretch of one row or column. It can be in the middle of a face, where another member abuts.
+// It has two cells or more, unless it's an end of a face that's one cell high or wide.
 pub data Edge is Json { face: Name, from: (Coordinate, Coordinate), to: (Coordinate, Coordinate) }
-
-pub fn Edge.reversed(self) -> Edge { Edge { ..self, from: @to, to: @from } }
 
 pub type Percent = Int where 0 <= it <= 100
 

@@ -12,7 +12,7 @@ import graph
 import ./bridge { Bridge }
 import ./grid { Point, steps_between }
 import ./groups { Groups }
-import ./unfolding { Crossing, Hinge, hinge_between, Link, Strip }
+import ./unfolding { Crossing, Hinge, Link, Strip }
 
 // A crack's first and last cell on one lane.
 data Span { first: Point, last: Point }
@@ -99,9 +99,7 @@ fn Crack.most_lanes(self, bridge: Bridge) -> Int {
 fn Crack.hinges(self) -> Set<Hinge> {
   var hinges = Set<Hinge>()
   for link in @contacts {
-    if link.far.face != link.near.face and @on_faces.has(link.far.face) {
-      hinges.add(hinge_between(link.near, link.far))
-    }
+    if link.far.face != link.near.face and @on_faces.has(link.far.face) { hinges.add(link.hinge()) }
   }
 
   hinges
@@ -161,7 +159,7 @@ fn Crack.count_on_strip(
     for lane, _ in lanes.running(not is_along_rows) {
       across += 1
       for far in doubles.get(lane) else continue {
-        if strip.get(far.face) == some(not far.is_row) and doubled.link(lane, far.lane) {
+        if strip.get(far.face) == some(not far.is_row) and doubled.merge(lane, far.lane) {
           across -= 1
         }
       }
@@ -191,7 +189,7 @@ fn Crack.repeats(self) -> Map<(Size, Size), Int> {
 // or L-shaped crack, however many faces it crosses and however they're joined elsewhere.
 fn Crack.longest_bend(self, bridge: Bridge) -> Int {
   var groups = Groups()
-  for link in @crossed { _ = groups.link(link.near.lane, link.far.lane) }
+  for link in @crossed { _ = groups.merge(link.near.lane, link.far.lane) }
   lines = groups.leaders()
 
   var on_line = Map<Size, Int>(), on_both = Map<(Size, Size), Int>()

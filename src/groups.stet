@@ -9,12 +9,12 @@ pub type Groups {
 pub fn Groups.new() -> Groups { Groups {} }
 
 // Merges two numbers' groups, and returns whether they were separate.
-pub fn Groups.link(edit self, a: Size, b: Size) -> Bool {
+pub fn Groups.merge(edit self, a: Size, b: Size) -> Bool {
   (first, second) = (@position_of(a), @position_of(b))
   @sets.union(first, second)
 }
 
-// Gives each number that has been linked the same one of its group's as the others get.
+// Gives each number that has been merged the same one of its group's as the others get.
 pub fn Groups.leaders(self) -> Map<Size, Size> {
   (numbers, roots) = (@positions.keys(), @sets.labels(@positions.size))
   Map.of_pairs(@positions.map((number, at) => (number, numbers[roots[at]])))

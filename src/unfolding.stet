@@ -1,4 +1,4 @@
-// How the lanes of the bridge's faces continue one another across its joins. bridge.stet says what
+// How the lanes of the bridge's faces continue one another across its joins. face.stet says what
 // a lane is.
 import graph
 import ./groups { Groups }
@@ -9,6 +9,10 @@ pub data Crossing { face: Size, cell: Size, lane: Size, is_row: Bool, edge_lane:
 // Leads across a join, from a cell to the one that it faces.
 pub data Link { near: Crossing, far: Crossing }
 
+pub spec fn are_within(links: [Link], cell_count: Int) -> Bool {
+  every link in links { link.near.cell < cell_count and link.far.cell < cell_count }
+}
+
 // The faces that a lane and its continuations run through, such as those around a girder. It says
 // for each whether they run along its rows.
 pub type Strip = Map<Size, Bool>
@@ -17,28 +21,32 @@ pub type Strip = Map<Size, Bool>
 // them that run that way are one hinge.
 pub type Hinge = ((Size, Bool), (Size, Bool))
 
-pub fn hinge_between(a: Crossing, b: Crossing) -> Hinge {
-  first = (a.face, a.is_row)
-  second = (b.face, b.is_row)
+pub fn Link.hinge(self) -> Hinge {
+  first = (@near.face, @near.is_row)
+  second = (@far.face, @far.is_row)
   if first < second { (first, second) } else { (second, first) }
 }
 
 pub type Unfolding {
   pub readonly strips: List<Strip> = [],
-  links: List<Link> = [],  // In the order of the cells that they lead from.
+  pub readonly links: List<Link> = [],  // They lead both ways, and are in the order of `rank`.
   joined_lanes: List<Size> = [],
   hinged_lanes: Map<Hinge, Map<Size, Size>> = Map(),
   strip_numbers: Map<Size, Size> = Map(),  // By joined lane. Many lanes share a strip.
 }
 
-// The crossings in each pair face each other across a join.
-pub fn Unfolding.new(lane_count: Size, pairs: [(Crossing, Crossing)]) -> Unfolding {
+// `links` has one for each pair of cells that face each other, which may lead either way.
+pub fn Unfolding.new(lane_count: Size, links: [Link]) -> Unfolding {
+  claim every count: Size {
+    if are_within(links, count) { are_within(result.links, count) }
+  }
+
   var lanes = graph.UnionFind.new()
-  for (near, far) in pairs { _ = lanes.union(near.lane, far.lane) }
+  for Link { near, far } in links { _ = lanes.union(near.lane, far.lane) }
   joined_lanes = lanes.labels(lane_count)
 
   var routes = Map<Size, List<(Size, Bool)>>()
-  for (near, far) in pairs {
+  for Link { near, far } in links {
     routes.get_or_insert(joined_lanes[near.lane], [])
       .extend([(near.face, near.is_row), (far.face, far.is_row)])
   }
@@ -51,36 +59,55 @@ pub fn Unfolding.new(lane_count: Size, pairs: [(Crossing, Crossing)]) -> Unfoldi
   strips = numbers.map((route, _) => Map.of_pairs(route))
   Unfolding {
     strips,
-    links: links_of(pairs),
+    links: both_ways(links),
     joined_lanes,
-    hinged_lanes: hinged_lanes_of(pairs),
+    hinged_lanes: hinged_lanes_of(links),
     strip_numbers,
   }
 }
 
-fn hinged_lanes_of(pairs: [(Crossing, Crossing)]) -> Map<Hinge, Map<Size, Size>> {
+fn hinged_lanes_of(links: [Link]) -> Map<Hinge, Map<Size, Size>> {
   var groups = Map<Hinge, Groups>()
-  for (a, b) in pairs {
-    _ = groups.get_or_insert(hinge_between(a, b), Groups()).link(a.lane, b.lane)
+  for link in links {
+    _ = groups.get_or_insert(link.hinge(), Groups()).merge(link.near.lane, link.far.lane)
   }
 
   Map.of_pairs(groups.map((hinge, lanes) => (hinge, lanes.leaders())))
 }
 
-fn links_of(pairs: [(Crossing, Crossing)]) -> List<Link> {
-  var links = List<Link>()
-  for (a, b) in pairs {
-    links.extend([Link { near: a, far: b }, Link { near: b, far: a }])
+fn both_ways(links: [Link]) -> List<Link> {
+  claim every count: Size {
+    if are_within(links, count) { are_within(result, count) }
   }
 
-  links.sort_by_int(link => link.near.cell)
-  links
+  var all = List<Link>()
+  for link in links { all.extend([link, Link { near: link.far, far: link.near }]) }
+  all.sort_by_int(link => link.rank())
+  all
 }
 
+// This keeps a cell's links together, with those along its column before those along its row.
+fn rank(cell: Size, is_row: Bool) -> Int {
+  2 * cell + if is_row { 1 } else { 0 }
+}
+
+fn Link.rank(self) -> Int { rank(@near.cell, @near.is_row) }
+
 pub fn Unfolding.links_from(self, cell: Size) -> [Link] {
-  start = @links.partition_point(link => link.near.cell < cell)
+  @links_ranked(rank(cell, false), rank(cell, true))
+}
+
+// Those that lead from a cell along just its row, or just its column.
+pub fn Unfolding.links_along(self, cell: Size, is_row: Bool) -> [Link] {
+  @links_ranked(rank(cell, is_row), rank(cell, is_row))
+}
+
+fn Unfolding.links_ranked(self, first: Int, last: Int) -> [Link] {
+  claim every link in result { @links.has(link) }
+
+  start = @links.partition_point(link => link.rank() < first)
   var end = start
-  while end < @links.size and @links[end].near.cell == cell { end += 1 }
+  while end < @links.size and @links[end].rank() <= last { end += 1 }
   @links[start..end]
 }
 
