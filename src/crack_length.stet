@@ -1,18 +1,48 @@
-// Measures a crack.
+// Measures a crack, in cells.
 //
-// Counting cells would double a crack that two people drew one cell apart, or on both sides of a
-// corner. So this counts the columns and rows that it passes through, as if the faces were
-// unfolded. A straight or L-shaped line passes through one more of those than it has cells.
+// Counting its cells would double a crack that two people drew one cell apart, or on both sides of
+// a corner. Its cells can't tell a second drawing from a hook, so no count is right for every
+// shape. Its length is the larger of the first two measures here, but no more than the third:
 //
-// A bridge can't be unfolded flat without laying one lane over another. An end plate does that to
-// the rows of a box girder's two webs, and a skew beam to the columns of a single web. So a crack
-// is measured on several parts of the bridge, each unfolded alone, and the longest counts.
-// Unfolding just the faces that it's on would be simpler, but then growing could make it shorter.
+// 1. *Unfolded.* The columns and rows that it passes through, less one, as if the faces were laid
+//    flat. A second drawing adds only those that are new. But a bridge can't be laid flat without
+//    putting one lane over another. An end plate does that to the rows of a box girder's two webs,
+//    and a skew beam to the columns of a single web. So several parts of the bridge are each
+//    unfolded alone, and the longest counts. Unfolding just the faces that the crack is on would be
+//    simpler, but then growing could make it shorter.
+// 2. *Bent.* The most cells that it has on two lines which meet. That's the whole of a straight or
+//    L-shaped crack, even where every part that's unfolded hides some of it.
+// 3. *Traced.* Its cells, with one more for each diagonal step. Unfolding can give more than that,
+//    if the crack crosses a join that the part leaves out.
+//
+// Each allows for a crack that's drawn on both sides of a join, the first by `redrawn_lanes` and
+// the other two by `redrawn_cells`. README.md says which cracks still come out short or long.
+//
+// This file and unfolding.stet use these terms:
+// - A *lane* is one column or row of one face.
+// - A *link* leads across a join, from a cell to the one that it faces. The lane that crosses the
+//   join there continues as a lane of the other face.
+// - A *hinge* is all the joins between two faces that the same lanes cross, such as the columns of
+//   one and the rows of the other.
+// - A *strip* is the faces that a lane and its continuations run through, as around a girder.
+// - A *line* is a lane, with those that continue it where the crack itself crosses a join.
 import graph
 import ./bridge { Bridge }
 import ./grid { Point, steps_between }
 import ./groups { Groups }
 import ./unfolding { Crossing, Hinge, Link, Strip }
+
+// The cells have to be in order, and in one piece.
+pub fn crack_length(bridge: Bridge, cells: [Size]) -> Int {
+  crack = Crack(bridge, cells)
+
+  // Most cracks cross no join, and then the other two measures make no difference.
+  if crack.on_faces.size == 1 and crack.crossed.is_empty() { return crack.most_on_a_face() - 1 }
+
+  redrawn = crack.redrawn_cells()
+  longest = max(crack.unfolded_length(bridge), crack.bent_length(bridge, redrawn))
+  min(longest, crack.traced_length(bridge, redrawn))
+}
 
 // A crack's first and last cell on one lane.
 data Span { first: Point, last: Point }
@@ -23,16 +53,8 @@ data Lanes { columns: Map<Size, Span> = Map(), rows: Map<Size, Span> = Map() }
 type Crack {
   cells: [Size],
   on_faces: Map<Size, Lanes> = Map(),
-  contacts: List<Link> = [],  // Those that lead from one of its cells, to a cracked one or not.
-  crossed: List<Link> = [],   // Those that lead to a cracked one.
-}
-
-// The cells have to be in order, and in one piece.
-pub fn crack_length(bridge: Bridge, cells: [Size]) -> Int {
-  crack = Crack(bridge, cells)
-  if crack.on_faces.size == 1 and crack.crossed.is_empty() { return crack.most_on_a_face() - 1 }
-  longest = max(crack.most_lanes(bridge) - 1, crack.longest_bend(bridge))
-  min(longest, crack.traced_length(bridge))
+  links: List<Link> = [],    // Those that lead from one of its cells.
+  crossed: List<Link> = [],  // Those that also lead to one.
 }
 
 fn Crack.new(bridge: Bridge, cells: [Size]) -> Crack {
@@ -46,13 +68,13 @@ fn Crack.new(bridge: Bridge, cells: [Size]) -> Crack {
       span = Span { first: point, last: point }
       lanes.columns.get_or_insert(face.column_lane(point), span).last = point
       lanes.rows.get_or_insert(face.row_lane(point), span).last = point
-      crack.contacts.extend(bridge.unfolding.links_from(cell))
+      crack.links.extend(bridge.unfolding.links_from(cell))
     }
 
     crack.on_faces[number] = lanes
   }
 
-  crack.crossed = crack.contacts.filter(link => crack.position_of(link.far.cell) is not none)
+  crack.crossed = crack.links.filter(link => crack.position_of(link.far.cell) is not none)
   crack
 }
 
@@ -65,40 +87,79 @@ fn Crack.position_of(self, cell: Size) -> Size? {
   if @cells.get(at) == some(cell) { at } else { none }
 }
 
-// ## Counting lanes
+// ## Second drawings
 
-// The parts are each face, each hinge that it reaches, each strip, and the whole bridge.
-fn Crack.most_lanes(self, bridge: Bridge) -> Int {
-  (doubles, hinges) = (@doubles(bridge), @hinges())
-  var most = @most_on_a_face()
-  for hinge in hinges {
-    strip = Map.of_pairs([hinge.0, hinge.1])
-    most = max(most, @count_on_strip(bridge, strip, strip.keys(), doubles, hinge))
+// By lane, the far side of each join where the next lane shows the same bit of crack.
+type RedrawnLanes = Map<Size, List<Crossing>>
+
+// Two lanes that meet at a join show the same bit of crack if both keep to the join, or one strays
+// by a single cell. Any more could be a crack that goes out on one face and back on the other.
+fn Crack.redrawn_lanes(self, bridge: Bridge) -> RedrawnLanes {
+  var redrawn = RedrawnLanes()
+  for link in @links {
+    near = @stray_from(bridge, link.near) else continue
+    far = @stray_from(bridge, link.far) else continue
+    if near + far <= 1 { redrawn.get_or_insert(link.near.lane, []).push(link.far) }
   }
 
-  // The larger parts depend on members that it doesn't reach, so they're left out if they can be.
-  if @on_faces.size == 1 or (@on_faces.size == 2 and not hinges.is_empty()) { return most }
+  redrawn
+}
 
-  var unfolded = Set<Size>(), strips = Set<Size>()
+// How far the crack gets from a join, on the lane that crosses it. It's none if it isn't on that
+// lane.
+fn Crack.stray_from(self, bridge: Bridge, crossing: Crossing) -> Int? {
+  lanes = try @on_faces.get(crossing.face)
+  span = try lanes.running(crossing.is_row).get(crossing.lane)
+  point = bridge.faces[crossing.face].point_at(crossing.cell)
+  max(steps_between(point, span.first), steps_between(point, span.last))
+}
+
+// By the two lanes that a join lies along, how many of the crack's cells there shouldn't count.
+type RedrawnCells = Map<(Size, Size), Int>
+
+// Where a crack is on both sides of a join, one side should add only a cell. This counts the rest
+// of that side's cells.
+fn Crack.redrawn_cells(self) -> RedrawnCells {
+  var sides = Map<(Size, Size), Set<Size>>()
+  for link in @crossed {
+    // This also leaves out a row that's joined to itself, along which a crack is only one drawing.
+    if link.near.edge_lane >= link.far.edge_lane { continue }
+    sides.get_or_insert((link.near.edge_lane, link.far.edge_lane), Set()).add(link.near.cell)
+  }
+
+  Map.of_pairs(sides.map((lanes, cells) => (lanes, cells.size - 1)))
+}
+
+// ## The unfolded length
+
+// The parts are each face, each hinge that it reaches, each strip, and the whole bridge.
+fn Crack.unfolded_length(self, bridge: Bridge) -> Int {
+  (redrawn, hinges) = (@redrawn_lanes(bridge), @hinges())
+  var most = @most_on_a_face()
+  for hinge in hinges { most = max(most, @count_on_hinge(bridge, hinge, redrawn)) }
+
+  // The larger parts depend on members that it doesn't reach, so they're left out if they can be.
+  if @on_faces.size == 1 or (@on_faces.size == 2 and not hinges.is_empty()) { return most - 1 }
+
+  var on_bridge = Set<Size>(), strips = Set<Size>()
   for _, lanes in @on_faces {
     for lane in lanes.columns.keys() + lanes.rows.keys() {
-      unfolded.add(bridge.unfolding.joined_lane(lane))
+      on_bridge.add(bridge.unfolding.joined_lane(lane))
       if bridge.unfolding.strip_of(lane) is some(strip) { strips.add(strip) }
     }
   }
 
-  faces = @on_faces.keys()
   for strip in strips {
-    most = max(most, @count_on_strip(bridge, bridge.unfolding.strips[strip], faces, doubles))
+    most = max(most, @count_on_strip(bridge, bridge.unfolding.strips[strip], redrawn))
   }
 
-  max(most, unfolded.size)
+  max(most, on_bridge.size) - 1
 }
 
 // Those between two of its faces, where it has a cell on one of the joins.
 fn Crack.hinges(self) -> Set<Hinge> {
   var hinges = Set<Hinge>()
-  for link in @contacts {
+  for link in @links {
     if link.far.face != link.near.face and @on_faces.has(link.far.face) { hinges.add(link.hinge()) }
   }
 
@@ -111,83 +172,51 @@ fn Crack.most_on_a_face(self) -> Int {
   most
 }
 
-// By lane, the far side of each join where the next lane shows the same bit of crack.
-type Doubles = Map<Size, List<Crossing>>
+// Counts its lanes on a hinge's two faces, as if nothing else joined them.
+fn Crack.count_on_hinge(self, bridge: Bridge, hinge: Hinge, redrawn: RedrawnLanes) -> Int {
+  faces = [hinge.0, hinge.1]
+  joined = bridge.unfolding.lanes_joined_by(hinge)
+  @count_along(faces, lane => joined.get(lane) else lane)
+    + @count_across(faces, Map.of_pairs(faces), redrawn)
+}
 
-// Two lanes that meet at a join show the same bit of crack if both keep to the join, or one strays
-// by a single cell. Any more could be a crack that goes out on one face and back on the other.
-fn Crack.doubles(self, bridge: Bridge) -> Doubles {
-  var doubles = Doubles()
-  for link in @contacts {
-    near = @stray_from(bridge, link.near) else continue
-    far = @stray_from(bridge, link.far) else continue
-    if near + far <= 1 { doubles.get_or_insert(link.near.lane, []).push(link.far) }
+// Counts its lanes on the faces of one strip.
+fn Crack.count_on_strip(self, bridge: Bridge, strip: Strip, redrawn: RedrawnLanes) -> Int {
+  faces = @on_faces.filter_map((face, _) => (face, try strip.get(face)))
+  @count_along(faces, lane => bridge.unfolding.joined_lane(lane))
+    + @count_across(faces, strip, redrawn)
+}
+
+// The lanes that run along a strip continue from face to face, and `joined` gives all the pieces of
+// one the same number. `faces` has the strip's entries for those that the crack is on.
+fn Crack.count_along(self, faces: [(Size, Bool)], joined: fn(Size) -> Size) -> Int {
+  var along = Set<Size>()
+  for (face, is_along_rows) in faces {
+    for lane, _ in @on_faces[face].running(is_along_rows) { along.add(joined(lane)) }
   }
 
-  doubles
+  along.size
 }
 
-// How far the crack gets from a join, on the lane that crosses it. It's none if it isn't on that
-// lane.
-fn Crack.stray_from(self, bridge: Bridge, crossing: Crossing) -> Int? {
-  lanes = try @on_faces.get(crossing.face)
-  span = try lanes.running(crossing.is_row).get(crossing.lane)
-  point = bridge.faces[crossing.face].point_at(crossing.cell)
-  max(steps_between(point, span.first), steps_between(point, span.last))
-}
-
-// The lanes that run along a strip continue from face to face. Each one across it is separate,
-// unless two of its faces are also joined side by side, and the crack is drawn on both there.
-// `faces` has to include those of the strip's that it's on. If the strip is a hinge's two faces,
-// only that hinge joins their lanes.
-fn Crack.count_on_strip(
-  self,
-  bridge: Bridge,
-  strip: Strip,
-  faces: [Size],
-  doubles: Doubles,
-  hinge: Hinge? = none,
-) -> Int {
-  var along = Set<Size>(), across = 0, doubled = Groups()
-  for face in faces {
-    is_along_rows = strip.get(face) else continue
-    lanes = @on_faces[face]
-    for lane, _ in lanes.running(is_along_rows) {
-      along.add(bridge.unfolding.joined_lane(lane, hinge))
-    }
-
-    for lane, _ in lanes.running(not is_along_rows) {
-      across += 1
-      for far in doubles.get(lane) else continue {
-        if strip.get(far.face) == some(not far.is_row) and doubled.merge(lane, far.lane) {
-          across -= 1
-        }
+// Each lane across a strip is separate, unless two of its faces are also joined side by side, and
+// the crack is drawn on both there.
+fn Crack.count_across(self, faces: [(Size, Bool)], strip: Strip, redrawn: RedrawnLanes) -> Int {
+  var count = 0, same = Groups()
+  for (face, is_along_rows) in faces {
+    for lane, _ in @on_faces[face].running(not is_along_rows) {
+      count += 1
+      for far in redrawn.get(lane) else continue {
+        if strip.get(far.face) == some(not far.is_row) and same.merge(lane, far.lane) { count -= 1 }
       }
     }
   }
 
-  along.size + across
+  count
 }
 
-// ## Counting cells
+// ## The bent length
 
-// Where a crack is drawn on both sides of a join, one side should add only a cell. This counts the
-// rest of that side's cells, by the two lanes that the join lies along.
-fn Crack.repeats(self) -> Map<(Size, Size), Int> {
-  var sides = Map<(Size, Size), Set<Size>>()
-  for link in @crossed {
-    // This also leaves out a row that's joined to itself, along which a crack is only one drawing.
-    if link.near.edge_lane >= link.far.edge_lane { continue }
-    sides.get_or_insert((link.near.edge_lane, link.far.edge_lane), Set()).add(link.near.cell)
-  }
-
-  Map.of_pairs(sides.map((lanes, cells) => (lanes, cells.size - 1)))
-}
-
-// A *line* is a lane, and those that continue it where the crack itself crosses a join. This counts
-// the most cells that are on two lines which meet at a cracked cell. That's the whole of a straight
-// or L-shaped crack, however many faces it crosses and however they're joined elsewhere.
-fn Crack.longest_bend(self, bridge: Bridge) -> Int {
+fn Crack.bent_length(self, bridge: Bridge, redrawn: RedrawnCells) -> Int {
   var groups = Groups()
   for link in @crossed { _ = groups.merge(link.near.lane, link.far.lane) }
   lines = groups.leaders()
@@ -202,16 +231,16 @@ fn Crack.longest_bend(self, bridge: Bridge) -> Int {
     on_both.increment((a, b))
   }
 
-  var repeated = Map<(Size, Size), Int>()
-  for (near, far), count in @repeats() {
-    repeated.get_or_insert(lines_through(lines, near, far), 0) += count
+  var extra = Map<(Size, Size), Int>()  // The redrawn cells, by the lines on the join's two sides.
+  for (near, far), count in redrawn {
+    extra.get_or_insert(lines_through(lines, near, far), 0) += count
   }
 
   var most = 0
   for (a, b), shared in on_both {
-    var count = on_line[a] - (repeated.get((a, a)) else 0)
+    var count = on_line[a] - (extra.get((a, a)) else 0)
     if b != a {
-      count += on_line[b] - (repeated.get((b, b)) else 0) - shared - (repeated.get((a, b)) else 0)
+      count += on_line[b] - (extra.get((b, b)) else 0) - shared - (extra.get((a, b)) else 0)
     }
 
     most = max(most, count)
@@ -226,9 +255,10 @@ fn lines_through(lines: Map<Size, Size>, a: Size, b: Size) -> (Size, Size) {
   (min(first, second), max(first, second))
 }
 
-// A crack is no longer than its cells, less the repeats, with one more for each diagonal step.
-// Counting lanes can give more than that, if the crack crosses a join that wasn't unfolded.
-fn Crack.traced_length(self, bridge: Bridge) -> Int {
+// ## The traced length
+
+// Pieces that don't meet side by side or straight across a join are a diagonal step apart.
+fn Crack.traced_length(self, bridge: Bridge, redrawn: RedrawnCells) -> Int {
   var pieces = graph.UnionFind.new(), diagonals = @cells.size - 1
   for at, cell in @cells {
     face = bridge.faces[bridge.face_of(cell)]
@@ -245,6 +275,6 @@ fn Crack.traced_length(self, bridge: Bridge) -> Int {
     if pieces.union(at, across) { diagonals -= 1 }
   }
 
-  // A cell can be on several joins, so taking off the repeats at all of them could leave too few.
-  @cells.size + diagonals - (@repeats().values().max() else 0)
+  // A cell can be on several joins, so taking off those redrawn at all of them could leave too few.
+  @cells.size + diagonals - (redrawn.values().max() else 0)
 }

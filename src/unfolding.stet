@@ -1,24 +1,21 @@
-// How the lanes of the bridge's faces continue one another across its joins. face.stet says what
-// a lane is.
+// How the lanes of the bridge's faces continue one another across its joins. The top of
+// crack_length.stet says what this is for, and what a lane, a link, a hinge and a strip are.
 import graph
 import ./groups { Groups }
 
 // One cell of an edge, and the lane that crosses the edge there. The edge lies along `edge_lane`.
 pub data Crossing { face: Size, cell: Size, lane: Size, is_row: Bool, edge_lane: Size }
 
-// Leads across a join, from a cell to the one that it faces.
 pub data Link { near: Crossing, far: Crossing }
 
 pub spec fn are_within(links: [Link], cell_count: Int) -> Bool {
   every link in links { link.near.cell < cell_count and link.far.cell < cell_count }
 }
 
-// The faces that a lane and its continuations run through, such as those around a girder. It says
-// for each whether they run along its rows.
+// For each of its faces, whether it runs along that face's rows.
 pub type Strip = Map<Size, Bool>
 
-// Two faces, and for each whether its rows or its columns cross to the other. All the joins between
-// them that run that way are one hinge.
+// Two faces, and for each whether its rows cross to the other.
 pub type Hinge = ((Size, Bool), (Size, Bool))
 
 pub fn Link.hinge(self) -> Hinge {
@@ -111,11 +108,13 @@ fn Unfolding.links_ranked(self, first: Int, last: Int) -> [Link] {
   @links[start..end]
 }
 
-// Lanes that continue one another all give the same number. If a hinge is given, no other join
-// counts.
-pub fn Unfolding.joined_lane(self, lane: Size, hinge: Hinge? = none) -> Size {
-  only = hinge else return @joined_lanes[lane]
-  @hinged_lanes[only].get(lane) else lane
+// Lanes that continue one another, over any joins, all give the same number.
+pub fn Unfolding.joined_lane(self, lane: Size) -> Size { @joined_lanes[lane] }
+
+// Has each lane that crosses this hinge, and gives the same number to those that continue one
+// another across it.
+pub fn Unfolding.lanes_joined_by(self, hinge: Hinge) -> read Map<Size, Size> {
+  @hinged_lanes[hinge]
 }
 
 // Returns the position of the lane's strip, or none if it crosses no join.
