@@ -91,20 +91,16 @@ fn rank(cell: Size, is_row: Bool) -> Int {
 fn Link.rank(self) -> Int { rank(@near.cell, @near.is_row) }
 
 pub fn Unfolding.links_from(self, cell: Size) -> [Link] {
-  @links_ranked(rank(cell, false), rank(cell, true))
+  start = @links.partition_point(link => link.near.cell < cell)
+  var end = start
+  while end < @links.size and @links[end].near.cell == cell { end += 1 }
+  @links[start..end]
 }
 
 // Those that lead from a cell along just its row, or just its column.
 pub fn Unfolding.links_along(self, cell: Size, is_row: Bool) -> [Link] {
-  @links_ranked(rank(cell, is_row), rank(cell, is_row))
-}
-
-fn Unfolding.links_ranked(self, first: Int, last: Int) -> [Link] {
-  claim every link in result { @links.has(link) }
-
-  start = @links.partition_point(link => link.rank() < first)
-  var end = start
-  while end < @links.size and @links[end].rank() <= last { end += 1 }
+  start = @links.partition_point(link => link.rank() < rank(cell, is_row))
+  end = @links.partition_point(link => link.rank() <= rank(cell, is_row))
   @links[start..end]
 }
 
