@@ -5,6 +5,7 @@ import ./entries { Damage, Severity }
 import ./extent { Extent }
 import ./layer { Defect, Layer, is_whole }
 import ./names { Name }
+import ./nearness { is_on_or_beside }
 import ./survey { Level, Mark }
 
 // One of the last inspection's defects. `size_now` is the total of those that overlap or touch it.
@@ -17,7 +18,7 @@ pub data DefectReport {
   severity: Severity,
   extent: Extent,
   is_checked: Bool,  // Whether all of it has been checked, and all of each defect in `earlier`.
-  has_advanced: Bool = false,  // Whether it's a crack with a cell that's clear of all the old ones.
+  has_advanced: Bool = false,  // Whether it's a crack that has reached new steel.
   inspectors: List<Name> = [],
   earlier: List<Earlier> = [],  // The last inspection's defects that it overlaps or touches.
 }
@@ -91,15 +92,27 @@ pub spec fn is_gone(bridge: Bridge, was: Defect, now: Layer) -> Bool {
   every defect in now.defects { not bridge.meet(was.cells, defect.cells) }
 }
 
+// Whether one of these cells is neither on nor beside any that was damaged last time.
+pub spec fn reaches_new_steel(bridge: Bridge, cells: [Size], last: [Level]) -> Bool {
+  opaque
+  any cell in cells {
+    every other in 0..last.size {
+      if bridge.touches(cell, other) { last[other] == 0 }
+    }
+  }
+}
+
+// `old_levels` has each cell's level in the last inspection.
 pub fn compare(
   bridge: Bridge,
   damage: Damage,
+  old_levels: [Level],
   last: Layer,
   now: Layer,
   is_checked: [Bool],
   marks: [Mark],
 ) -> Comparison {
-  proved require last.defect_at.size == now.defect_at.size == bridge.cell_count
+  proved require old_levels.size == last.defect_at.size == now.defect_at.size == bridge.cell_count
   claim result.standing.size == now.defects.size
   claim every number, report in result.standing {
     report.describes(bridge, damage, now.defects[number])
@@ -110,7 +123,8 @@ pub fn compare(
   }
 
   claim every report in result.standing {
-    report.has_advanced == (damage is :crack and last.is_clear_of_any(bridge, report.cells))
+    report.has_advanced
+      == (damage is :crack and reaches_new_steel(bridge, report.cells, old_levels))
   }
 
   claim every report in result.gone {
@@ -127,7 +141,7 @@ pub fn compare(
   var comparison = Comparison {
     standing: now.defects.map(defect => DefectReport {
       ..describe(bridge, damage, defect, is_checked),
-      has_advanced: damage is :crack and last.misses_any(bridge, defect.cells),
+      has_advanced: damage is :crack and is_on_new_steel(bridge, defect.cells, old_levels),
     }),
   }
 
@@ -203,6 +217,13 @@ pub fn compare(
   }
 
   comparison
+}
+
+fn is_on_new_steel(bridge: Bridge, cells: [Size], old_levels: [Level]) -> Bool {
+  proved require old_levels.size == bridge.cell_count
+  claim result == reaches_new_steel(bridge, cells, old_levels)
+
+  cells.any(cell => not is_on_or_beside(bridge, old_levels, cell))
 }
 
 pub fn describe(
@@ -307,7 +328,7 @@ pub proof fn unchanged_is_not_worse(
   require every number, report in now {
     report.describes(bridge, damage, layer.defects[number])
       and report.is_compared(bridge, layer.defects, now, is_checked)
-      and (not report.has_advanced or layer.is_clear_of_any(bridge, report.cells))
+      and (not report.has_advanced or reaches_new_steel(bridge, report.cells, levels))
   }
 
   claim every report in now { report.trend() is not :worse }

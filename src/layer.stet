@@ -165,29 +165,6 @@ pub fn Layer.levels(self) -> List<Level> {
   @defect_at.map(at => if at is some(number) { Level(@defects[number].severity) } else { Level(0) })
 }
 
-// Whether one of these cells has no defect on or beside it.
-pub fn Layer.misses_any(self, bridge: Bridge, cells: [Size]) -> Bool {
-  proved require @defect_at.size == bridge.cell_count
-  claim result == @is_clear_of_any(bridge, cells)
-
-  proof touching_is_mutual(bridge)
-
-  // A cell that's on a defect needs no list of neighbors, which is slow to make.
-  cells.any(
-    cell => @defect_at[cell] is none
-      and bridge.neighbors(cell).all(neighbor => @defect_at[neighbor] is none)
-  )
-}
-
-pub spec fn Layer.is_clear_of_any(self, bridge: Bridge, cells: [Size]) -> Bool {
-  opaque
-  any cell in cells {
-    every other in 0..@defect_at.size {
-      if bridge.touches(cell, other) { @defect_at[other] is none }
-    }
-  }
-}
-
 // Returns the positions of the defects that overlap or touch these cells.
 pub fn Layer.defects_near(self, bridge: Bridge, cells: [Size]) -> Set<Size> {
   claim every number: Size {

@@ -1,8 +1,9 @@
 // Cracks don't heal, so a check that finds nothing where one was is taken to have overlooked it.
-import ./bridge { Bridge, touching_is_mutual }
+import ./bridge { Bridge }
 import ./defect_reports { DefectReport, describe }
 import ./extent { Part, parts_of }
 import ./layer { Defect, Layer }
+import ./nearness { is_on_or_beside }
 import ./survey { Level, Survey }
 
 // `look` bounds the cells that make it missed.
@@ -15,7 +16,7 @@ spec fn is_overlooked(bridge: Bridge, survey: Survey, cell: Size) -> Bool {
   survey.has_checked(cell)
     and not survey.has_accounted(cell)
     and every other in 0..bridge.cell_count {
-      if bridge.touches(cell, other) { not survey.has_crack(other) }
+      if bridge.touches(cell, other) { not survey.has_marked_crack(other) }
     }
 }
 
@@ -66,7 +67,7 @@ spec fn Coverage.is_of(self, bridge: Bridge, survey: Survey) -> Bool {
     and every cell in 0..bridge.cell_count {
       @has_check[cell] == survey.has_checked(cell)
         and @is_accounted[cell] == survey.has_accounted(cell)
-        and (@marked[cell] > 0) == survey.has_crack(cell)
+        and (@marked[cell] > 0) == survey.has_marked_crack(cell)
     }
 }
 
@@ -79,7 +80,7 @@ pub fn find_missed(
   marked: [Level],
 ) -> (List<Bool>, List<MissedCrack>) {
   proved require old_cracks.defect_at.size == marked.size == bridge.cell_count
-  proved require every cell, level in marked { (level > 0) == survey.has_crack(cell) }
+  proved require every cell, level in marked { (level > 0) == survey.has_marked_crack(cell) }
   claim result.0.size == bridge.cell_count
   claim every cell in 0..bridge.cell_count {
     result.0[cell] == counts_as_checked(bridge, survey, old_cracks.defects, cell)
@@ -125,17 +126,12 @@ pub fn find_missed(
 
 // Whether this cell of an old crack makes it missed.
 fn Coverage.overlooks(self, bridge: Bridge, cell: Size) -> Bool {
+  proved require @marked.size == bridge.cell_count
   claim every survey: Survey {
     if @is_of(bridge, survey) { result == is_overlooked(bridge, survey, cell) }
   }
 
-  proof touching_is_mutual(bridge)
-
-  // A cell that's marked needs no list of neighbors, which is slow to make.
-  @has_check[cell]
-    and not @is_accounted[cell]
-    and @marked[cell] == 0
-    and bridge.neighbors(cell).all(neighbor => @marked[neighbor] == 0)
+  @has_check[cell] and not @is_accounted[cell] and not is_on_or_beside(bridge, @marked, cell)
 }
 
 // ## Lemmas

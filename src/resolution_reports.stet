@@ -1,11 +1,11 @@
 // What the sheet says about each repair and dismissal.
-import ./bridge { Bridge, touching_is_mutual }
+import ./bridge { Bridge }
 import ./entries { Entry, EntryKey, Resolution }
 import ./extent { bounds_of }
 import ./grid { Area }
 import ./names { Name }
+import ./nearness { is_spread_from, on_or_beside_by_cell }
 import ./sheet { Sheet }
-import ./survey { Level }
 
 pub type ResolutionState = cracked | unchecked | clear
 
@@ -60,38 +60,9 @@ pub fn NearCracks.new(bridge: Bridge, sheet: Sheet) -> NearCracks {
   claim result.is_of(bridge, sheet)
 
   NearCracks {
-    marked: on_or_beside(bridge, sheet.marked_cracks),
-    shown: on_or_beside(bridge, sheet.cracks),
+    marked: on_or_beside_by_cell(bridge, sheet.marked_cracks),
+    shown: on_or_beside_by_cell(bridge, sheet.cracks),
   }
-}
-
-spec fn is_spread_from(is_near: [Bool], bridge: Bridge, levels: [Level]) -> Bool {
-  opaque
-  is_near.size == bridge.cell_count and every cell in 0..bridge.cell_count {
-    is_near[cell]
-      == any other in 0..levels.size { bridge.touches(cell, other) and levels[other] > 0 }
-  }
-}
-
-fn on_or_beside(bridge: Bridge, levels: [Level]) -> List<Bool> {
-  claim is_spread_from(result, bridge, levels)
-
-  proof touching_is_mutual(bridge)
-  var is_near = List.filled(bridge.cell_count, false)
-  for cell, level in levels {
-    if level == 0 { continue }
-    spec before = is_near
-    neighbors = bridge.neighbors(cell)
-    for done, neighbor in neighbors {
-      invariant every other in 0..bridge.cell_count {
-        is_near[other] == (before[other] or neighbors[..done].has(other))
-      }
-
-      is_near[neighbor] = true
-    }
-  }
-
-  is_near
 }
 
 // `is_open` says whether the entry is from the open inspection.

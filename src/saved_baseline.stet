@@ -99,7 +99,7 @@ pub spec fn was_cracked(saved: LastDamage, face: Face, cell: Int) -> Bool {
 }
 
 // Whether any of these cells of the face was cracked.
-pub fn has_crack(saved: LastDamage, face: Face, cells: [Size]) -> Bool {
+pub fn has_old_crack(saved: LastDamage, face: Face, cells: [Size]) -> Bool {
   claim result == any cell in cells { was_cracked(saved, face, cell) }
 
   saved.read(face.name, damage => cells.any(cell => damage.cracks[cell - face.first_cell] > 0))

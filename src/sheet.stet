@@ -45,7 +45,7 @@ pub fn Sheet.new(bridge: Bridge, last: Baseline, survey: Survey) -> Sheet {
   }
 
   claim every cell in 0..bridge.cell_count {
-    (result.marked_cracks[cell] > 0) == survey.has_crack(cell)
+    (result.marked_cracks[cell] > 0) == survey.has_marked_crack(cell)
   }
 
   claim result.agrees_with_marks()
@@ -197,7 +197,7 @@ fn merge(
   levels = standing(last, survey.drawn(bridge.cell_count, damage), is_checked)
   now = Layer(bridge, levels)
   shown = now.levels()
-  comparison = defect_reports.compare(bridge, damage, before, now, is_checked, survey.marks)
+  comparison = defect_reports.compare(bridge, damage, last, before, now, is_checked, survey.marks)
   prove every defect in comparison.standing {
     defect.is_checked == sheet_rules.is_rechecked(bridge, defect, before.defects, is_checked)
       and sheet_rules.has_true_trend(

@@ -2,7 +2,7 @@
 // the sheet's level for each cell, `last` is the last inspection's, and `earlier` has its defects.
 // `is_checked` says which cells count as checked, which missed.stet decides.
 import ./bridge { Bridge, touching_is_mutual }
-import ./defect_reports { all_checked, DefectReport, is_gone, size_now }
+import ./defect_reports { all_checked, DefectReport, is_gone, reaches_new_steel, size_now }
 import ./entries { Damage }
 import ./extent { Extent }
 import ./layer { Defect, Layer, is_ascending, is_one_piece, is_whole }
@@ -150,16 +150,6 @@ pub spec fn hides_no_growth(
       if defect.trend() is :same | :improved and bridge.meet(was.cells, defect.cells) {
         size_now(bridge, was, of_kind) <= Extent(bridge, damage, was.cells).size
       }
-    }
-  }
-}
-
-// Whether one of these cells is neither on nor beside any that was damaged last time.
-pub spec fn reaches_new_steel(bridge: Bridge, cells: [Size], last: [Level]) -> Bool {
-  opaque
-  any cell in cells {
-    every other in 0..last.size {
-      if bridge.touches(cell, other) { last[other] == 0 }
     }
   }
 }

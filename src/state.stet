@@ -11,7 +11,7 @@ import ./protocol { Write }
 import ./rejection { Rejection }
 import ./resolution_reports { is_state_of, NearCracks, report_resolution, ResolutionReport }
 import ./saved_baseline {
-  copy_rows, has_crack, has_same_rows, LastDamage, LastGrades, load_damage, load_grades,
+  copy_rows, has_old_crack, has_same_rows, LastDamage, LastGrades, load_damage, load_grades,
   save_damage, save_grades, was_cracked,
 }
 import ./sheet { Sheet }
@@ -241,7 +241,7 @@ fn State.record(edit self, bridge: Bridge, key: EntryKey, entry: Entry) {
   }
 
   @add_usage(key, Usage { entry_count: 1, cost: entry.finding.cost() })
-  if is_resolution and not has_crack(@last_damage, face, entry.finding.cells(face)) {
+  if is_resolution and not has_old_crack(@last_damage, face, entry.finding.cells(face)) {
     fail Rejection.uncracked
   }
 

@@ -52,7 +52,7 @@ pub spec fn Survey.has_accounted(self, cell: Int) -> Bool {
   any resolution in @resolutions { resolution.has(cell) }
 }
 
-pub spec fn Survey.has_crack(self, cell: Int) -> Bool {
+pub spec fn Survey.has_marked_crack(self, cell: Int) -> Bool {
   any mark in @marks { mark.puts(:crack, cell) }
 }
 
