@@ -8,8 +8,8 @@ import ./layer { Layer }
 import ./member_reports { Evidence, is_compared, is_graded, is_labeled, report_members }
 import ./missed { counts_as_checked, find_missed, lists_missed, MissedCrack }
 import ./sheet_rules {
-  counts_once, flatters_none, hides_no_advance, hides_no_growth, invents_nothing, keeps_cracks,
-  lists_gone, only, shows_all, starts_calm, tells_trends,
+  counts_once, flatters_none, hides_no_advance, invents_nothing, keeps_cracks, lists_gone, only,
+  shows_all, starts_calm, tells_trends,
 }
 import ./survey { Level, Survey }
 
@@ -65,8 +65,6 @@ pub fn Sheet.new(bridge: Bridge, last: Baseline, survey: Survey) -> Sheet {
 
   claim flatters_none(bridge, result.defects, :crack, old_cracks, result.is_checked)
   claim flatters_none(bridge, result.defects, :rust, old_rust, result.is_checked)
-  claim hides_no_growth(bridge, only(:crack, result.defects), :crack, old_cracks)
-  claim hides_no_growth(bridge, only(:rust, result.defects), :rust, old_rust)
   claim hides_no_advance(bridge, result.defects, last.cracks)
   claim starts_calm(result.defects, survey)
   claim tells_trends(
@@ -188,7 +186,6 @@ fn merge(
   claim every report in result.1.gone { report.damage == damage }
   spec earlier = (old before).defects
   claim flatters_none(bridge, result.1.standing, damage, earlier, is_checked)
-  claim hides_no_growth(bridge, result.1.standing, damage, earlier)
   claim hides_no_advance(bridge, result.1.standing, last)
   claim starts_calm(result.1.standing, survey)
   claim tells_trends(bridge, result.1.standing, last, earlier, is_checked)

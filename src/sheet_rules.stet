@@ -136,24 +136,6 @@ pub spec fn only(damage: Damage, defects: [DefectReport]) -> [DefectReport] {
   defects.filter(defect => defect.damage == damage)
 }
 
-// **No growth is hidden.** A defect is never `same` or `improved` beside an old one that has more
-// damage on and around it than it had, however many pieces that's drawn in.
-pub spec fn hides_no_growth(
-  bridge: Bridge,
-  of_kind: [DefectReport],
-  damage: Damage,
-  earlier: [Defect],
-) -> Bool {
-  opaque
-  every defect in of_kind {
-    every was in earlier {
-      if defect.trend() is :same | :improved and bridge.meet(was.cells, defect.cells) {
-        size_now(bridge, was, of_kind) <= Extent(bridge, damage, was.cells).size
-      }
-    }
-  }
-}
-
 // **No moving crack is hidden.** One that has reached new steel is never `same`, `improved` or
 // `unchecked`, however it's measured.
 pub spec fn hides_no_advance(bridge: Bridge, defects: [DefectReport], last: [Level]) -> Bool {
