@@ -102,38 +102,37 @@ pub spec fn reaches_new_steel(bridge: Bridge, cells: [Size], last: [Level]) -> B
   }
 }
 
-// `old_levels` has each cell's level in the last inspection.
+// `last` has each cell's level in the last inspection.
 pub fn compare(
   bridge: Bridge,
   damage: Damage,
-  old_levels: [Level],
-  last: Layer,
+  last: [Level],
+  last_layer: Layer,
   now: Layer,
   is_checked: [Bool],
   marks: [Mark],
 ) -> Comparison {
-  proved require old_levels.size == last.defect_at.size == now.defect_at.size == bridge.cell_count
+  proved require last.size == last_layer.defect_at.size == now.defect_at.size == bridge.cell_count
   claim result.standing.size == now.defects.size
   claim every number, report in result.standing {
     report.describes(bridge, damage, now.defects[number])
   }
 
   claim every report in result.standing {
-    report.is_compared(bridge, last.defects, result.standing, is_checked)
+    report.is_compared(bridge, last_layer.defects, result.standing, is_checked)
   }
 
   claim every report in result.standing {
-    report.has_advanced
-      == (damage is :crack and reaches_new_steel(bridge, report.cells, old_levels))
+    report.has_advanced == (damage is :crack and reaches_new_steel(bridge, report.cells, last))
   }
 
   claim every report in result.gone {
-    any was in last.defects {
+    any was in last_layer.defects {
       report.describes(bridge, damage, was) and is_gone(bridge, was, now)
     }
   }
 
-  claim every was in last.defects {
+  claim every was in last_layer.defects {
     not is_gone(bridge, was, now)
       or any report in result.gone { report.describes(bridge, damage, was) }
   }
@@ -141,7 +140,7 @@ pub fn compare(
   var comparison = Comparison {
     standing: now.defects.map(defect => DefectReport {
       ..describe(bridge, damage, defect, is_checked),
-      has_advanced: damage is :crack and is_on_new_steel(bridge, defect.cells, old_levels),
+      has_advanced: damage is :crack and is_on_new_steel(bridge, defect.cells, last),
     }),
   }
 
@@ -158,24 +157,24 @@ pub fn compare(
     }
   }
 
-  for done, defect in last.defects {
+  for done, defect in last_layer.defects {
     invariant every number, report in comparison.standing {
       report.describes(bridge, damage, now.defects[number])
     }
 
     invariant every report in comparison.standing {
-      report.is_compared(bridge, last.defects[..done], described, is_checked)
+      report.is_compared(bridge, last_layer.defects[..done], described, is_checked)
     }
 
     invariant every report in comparison.gone {
-      any was in last.defects {
+      any was in last_layer.defects {
         report.describes(bridge, damage, was) and is_gone(bridge, was, now)
       }
     }
 
     invariant every i in 0..done {
-      not is_gone(bridge, last.defects[i], now)
-        or any report in comparison.gone { report.describes(bridge, damage, last.defects[i]) }
+      not is_gone(bridge, last_layer.defects[i], now)
+        or any report in comparison.gone { report.describes(bridge, damage, last_layer.defects[i]) }
     }
 
     before = describe(bridge, damage, defect, is_checked)
@@ -196,7 +195,7 @@ pub fn compare(
         report.describes(bridge, damage, now.defects[n])
           and report.is_compared(
             bridge,
-            last.defects[..if _rest.has(n) { done } else { done + 1 }],
+            last_layer.defects[..if _rest.has(n) { done } else { done + 1 }],
             described,
             is_checked,
           )
@@ -210,7 +209,7 @@ pub fn compare(
     if successors.is_empty() { comparison.gone.push(before) }
   }
 
-  prove every was in last.defects {
+  prove every was in last_layer.defects {
     size_now(bridge, was, comparison.standing) == size_now(bridge, was, described)
   } by {
     same_size_now(bridge, was, comparison.standing, described)
@@ -219,11 +218,11 @@ pub fn compare(
   comparison
 }
 
-fn is_on_new_steel(bridge: Bridge, cells: [Size], old_levels: [Level]) -> Bool {
-  proved require old_levels.size == bridge.cell_count
-  claim result == reaches_new_steel(bridge, cells, old_levels)
+fn is_on_new_steel(bridge: Bridge, cells: [Size], last: [Level]) -> Bool {
+  proved require last.size == bridge.cell_count
+  claim result == reaches_new_steel(bridge, cells, last)
 
-  cells.any(cell => not is_on_or_beside(bridge, old_levels, cell))
+  cells.any(cell => not is_on_or_beside(bridge, last, cell))
 }
 
 pub fn describe(

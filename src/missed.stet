@@ -75,18 +75,18 @@ spec fn Coverage.is_of(self, bridge: Bridge, survey: Survey) -> Bool {
 // survey's cracks.
 pub fn find_missed(
   bridge: Bridge,
-  old_cracks: Layer,
+  last_layer: Layer,
   survey: Survey,
   marked: [Level],
 ) -> (List<Bool>, List<MissedCrack>) {
-  proved require old_cracks.defect_at.size == marked.size == bridge.cell_count
+  proved require last_layer.defect_at.size == marked.size == bridge.cell_count
   proved require every cell, level in marked { (level > 0) == survey.has_marked_crack(cell) }
   claim result.0.size == bridge.cell_count
   claim every cell in 0..bridge.cell_count {
-    result.0[cell] == counts_as_checked(bridge, survey, old_cracks.defects, cell)
+    result.0[cell] == counts_as_checked(bridge, survey, last_layer.defects, cell)
   }
 
-  claim lists_missed(bridge, survey, old_cracks.defects, result.1)
+  claim lists_missed(bridge, survey, last_layer.defects, result.1)
 
   coverage = Coverage {
     has_check: survey.checked(bridge.cell_count),
@@ -95,10 +95,10 @@ pub fn find_missed(
   }
 
   var is_checked = coverage.has_check, missed = List<MissedCrack>()
-  for done, crack in old_cracks.defects {
-    invariant lists_missed(bridge, survey, old_cracks.defects[..done], missed)
+  for done, crack in last_layer.defects {
+    invariant lists_missed(bridge, survey, last_layer.defects[..done], missed)
     invariant every cell in 0..bridge.cell_count {
-      is_checked[cell] == counts_as_checked(bridge, survey, old_cracks.defects[..done], cell)
+      is_checked[cell] == counts_as_checked(bridge, survey, last_layer.defects[..done], cell)
     }
 
     overlooked = crack.cells.filter(cell => coverage.overlooks(bridge, cell))

@@ -101,13 +101,22 @@ pub fn Sheet.new(bridge: Bridge, last: Baseline, survey: Survey) -> Sheet {
       and is_compared(result.members[number], member, last.grades[number], result.evidence())
   }
 
-  cracked = Layer(bridge, last.cracks)
-  spec before = cracked
+  last_layer = Layer(bridge, last.cracks)
   marked_cracks = survey.drawn(bridge.cell_count, :crack)
-  (is_checked, missed) = find_missed(bridge, cracked, survey, marked_cracks)
-  (cracks, of_cracks) = merge(bridge, :crack, last.cracks, cracked, survey, is_checked)
-  (rust, of_rust) = merge(bridge, :rust, last.rust, Layer(bridge, last.rust), survey, is_checked)
-  proof sheet_rules.cracks_are_kept(bridge, cracks, last.cracks, before, survey, is_checked)
+  (is_checked, missed) = find_missed(bridge, last_layer, survey, marked_cracks)
+  (cracks, of_cracks) =
+    merge(bridge, :crack, last.cracks, last_layer, marked_cracks, survey, is_checked)
+  marked_rust = survey.drawn(bridge.cell_count, :rust)
+  (rust, of_rust) =
+    merge(bridge, :rust, last.rust, Layer(bridge, last.rust), marked_rust, survey, is_checked)
+  proof sheet_rules.cracks_are_kept(
+    bridge,
+    cracks,
+    last.cracks,
+    Layer(bridge, last.cracks),
+    survey,
+    is_checked,
+  )
   proof sheet_rules.kinds_come_apart(of_cracks.standing, of_rust.standing)
   defects = of_cracks.standing + of_rust.standing
   members = report_members(bridge, last.grades, Evidence { is_checked, cracks, rust, defects })
@@ -159,24 +168,29 @@ pub proof fn unchecked_repairs_clear_nothing(
   missed.same_are_missed(bridge, survey, other)
 }
 
-// Returns each cell's level of one kind of damage, and the defects of that kind. `before` has the
-// defects in `last`, and is taken so that its memory is freed before the other kind is merged.
+// Returns each cell's level of one kind of damage, and the defects of that kind. `last_layer` has
+// the defects in `last`, and is taken so that its memory is freed before the other kind is merged.
 fn merge(
   bridge: Bridge,
   damage: Damage,
   last: [Level],
-  take before: Layer,
+  take last_layer: Layer,
+  marked: [Level],
   survey: Survey,
   is_checked: [Bool],
 ) -> (List<Level>, Comparison) {
-  proved require is_checked.size == bridge.cell_count
+  proved require is_checked.size == marked.size == bridge.cell_count
+  proved require survey.merges_to(marked, damage)
   proved require every cell in 0..is_checked.size {
     survey.has_checked(cell) or not is_checked[cell]
   }
 
-  proved require if Layer(bridge, last) returns layer { identical(before, layer) }
-  proved require before.defect_at.size == last.size == bridge.cell_count
-  proved require every cell, level in last { (level > 0) == (before.defect_at[cell] is not none) }
+  proved require if Layer(bridge, last) returns layer { identical(last_layer, layer) }
+  proved require last_layer.defect_at.size == last.size == bridge.cell_count
+  proved require every cell, level in last {
+    (level > 0) == (last_layer.defect_at[cell] is not none)
+  }
+
   claim result.0.size == last.size == bridge.cell_count
   claim every report in result.1.standing { report.damage == damage and report.is_placed(bridge) }
 
@@ -184,27 +198,28 @@ fn merge(
   claim invents_nothing(result.0, result.1.standing, damage, last, survey, is_checked)
   claim counts_once(bridge, result.0, result.1.standing, damage)
   claim every report in result.1.gone { report.damage == damage }
-  spec earlier = (old before).defects
+  spec earlier = (old last_layer).defects
   claim flatters_none(bridge, result.1.standing, damage, earlier, is_checked)
   claim hides_no_advance(bridge, result.1.standing, last)
   claim starts_calm(result.1.standing, survey)
   claim tells_trends(bridge, result.1.standing, last, earlier, is_checked)
   claim lists_gone(bridge, result.0, result.1.gone, damage, earlier, is_checked)
 
-  levels = standing(last, survey.drawn(bridge.cell_count, damage), is_checked)
+  levels = standing(last, marked, is_checked)
   now = Layer(bridge, levels)
   shown = now.levels()
-  comparison = defect_reports.compare(bridge, damage, last, before, now, is_checked, survey.marks)
+  comparison =
+    defect_reports.compare(bridge, damage, last, last_layer, now, is_checked, survey.marks)
   prove every defect in comparison.standing {
-    defect.is_checked == sheet_rules.is_rechecked(bridge, defect, before.defects, is_checked)
+    defect.is_checked == sheet_rules.is_rechecked(bridge, defect, last_layer.defects, is_checked)
       and sheet_rules.has_true_trend(
-        bridge, defect, comparison.standing, last, before.defects, is_checked,
+        bridge, defect, comparison.standing, last, last_layer.defects, is_checked,
       )
   } by {
-    sheet_rules.trend_is_true(bridge, defect, comparison.standing, last, before, is_checked)
+    sheet_rules.trend_is_true(bridge, defect, comparison.standing, last, last_layer, is_checked)
   }
 
-  prove every was in before.defects {
+  prove every was in last_layer.defects {
     defect_reports.is_gone(bridge, was, now)
       == sheet_rules.is_cleared(bridge, shown, was.cells, is_checked)
   } by {
@@ -215,9 +230,9 @@ fn merge(
     every defect in comparison.standing { defect.trend() is not :worse }
   } by {
     prove identical(levels, last)
-    prove identical(now, before)
+    prove identical(now, last_layer)
     defect_reports.unchanged_is_not_worse(
-      bridge, damage, last, before, comparison.standing, is_checked,
+      bridge, damage, last, last_layer, comparison.standing, is_checked,
     )
   }
 

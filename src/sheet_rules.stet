@@ -244,16 +244,16 @@ pub proof fn trend_is_true(
   defect: DefectReport,
   of_kind: [DefectReport],
   last: [Level],
-  before: Layer,
+  last_layer: Layer,
   is_checked: [Bool],
 ) {
-  require before.defect_at.size == is_checked.size
+  require last_layer.defect_at.size == is_checked.size
   require every cell in defect.cells { cell < is_checked.size }
-  require defect.is_compared(bridge, before.defects, of_kind, is_checked)
+  require defect.is_compared(bridge, last_layer.defects, of_kind, is_checked)
   require defect.has_advanced
     == (defect.damage is :crack and reaches_new_steel(bridge, defect.cells, last))
-  claim defect.is_checked == is_rechecked(bridge, defect, before.defects, is_checked)
-  claim has_true_trend(bridge, defect, of_kind, last, before.defects, is_checked)
+  claim defect.is_checked == is_rechecked(bridge, defect, last_layer.defects, is_checked)
+  claim has_true_trend(bridge, defect, of_kind, last, last_layer.defects, is_checked)
 }
 
 // An old defect's unchecked cell would still be damaged, and so in a defect that overlaps it.
@@ -279,14 +279,18 @@ pub proof fn cracks_are_kept(
   bridge: Bridge,
   shown: [Level],
   last: [Level],
-  before: Layer,
+  last_layer: Layer,
   survey: Survey,
   is_checked: [Bool],
 ) {
-  require shown.size == last.size == before.defect_at.size == is_checked.size == bridge.cell_count
-  require every cell, level in last { (level > 0) == (before.defect_at[cell] is not none) }
+  require shown.size
+    == last.size
+    == last_layer.defect_at.size
+    == is_checked.size
+    == bridge.cell_count
+  require every cell, level in last { (level > 0) == (last_layer.defect_at[cell] is not none) }
   require every cell in 0..bridge.cell_count {
-    is_checked[cell] == counts_as_checked(bridge, survey, before.defects, cell)
+    is_checked[cell] == counts_as_checked(bridge, survey, last_layer.defects, cell)
   }
 
   require shows_all(shown, :crack, last, survey, is_checked)

@@ -109,22 +109,24 @@ fn covered_by(groups: [List<Size>], cell_count: Size) -> List<Bool> {
   is_covered
 }
 
+// **Merging.** No mark on a cell is worse than its level, and its level is some mark's. So marks
+// never add up, and their order doesn't matter.
+pub spec fn Survey.merges_to(self, levels: [Level], damage: Damage) -> Bool {
+  (every cell in 0..levels.size {
+    every mark in @marks {
+      if mark.puts(damage, cell) { levels[cell] >= mark.severity }
+    }
+  })
+    and every cell in 0..levels.size {
+      levels[cell] == 0
+        or any mark in @marks { mark.puts(damage, cell) and mark.severity == levels[cell] }
+    }
+}
+
 // Returns the worst severity that anyone has drawn on each cell.
 pub fn Survey.drawn(self, cell_count: Size, damage: Damage) -> List<Level> {
   claim result.size == cell_count
-
-  // **Merging.** No mark on a cell is worse than its level, and its level is some mark's. So marks
-  // never add up, and their order doesn't matter.
-  claim every cell in 0..cell_count {
-    every mark in @marks {
-      if mark.puts(damage, cell) { result[cell] >= mark.severity }
-    }
-  }
-
-  claim every cell in 0..cell_count {
-    result[cell] == 0
-      or any mark in @marks { mark.puts(damage, cell) and mark.severity == result[cell] }
-  }
+  claim @merges_to(result, damage)
 
   var levels = List<Level>.filled(cell_count, 0)
   for mark in @marks {
