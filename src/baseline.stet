@@ -8,6 +8,9 @@ pub data Baseline {
   grades: List<Grade?>,  // For each member, the last grade that it was given, if any.
 }
 
+// How a member's grade, or a defect, compares with the last inspection's.
+pub type Trend = new | worse | unchecked | same | improved
+
 // Returns the damage that stands on each cell. Only a check lets what's drawn now replace what was
 // known before.
 pub fn standing(earlier: [Level], drawn: [Level], is_checked: [Bool]) -> List<Level> {

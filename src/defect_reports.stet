@@ -1,6 +1,6 @@
 // What the sheet says about each defect, and how it compares with the last inspection.
+import ./baseline { Trend }
 import ./bridge { Bridge, touching_is_mutual }
-import ./condition { Trend }
 import ./entries { Damage, Severity }
 import ./extent { Extent }
 import ./layer { Defect, Layer, is_whole }

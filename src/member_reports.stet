@@ -1,101 +1,30 @@
-// Grades each member on the defects that reach it.
+// What the sheet says about each member, which is graded on the defects that reach it.
+import ./baseline { Trend }
 import ./bridge { Bridge, Member }
 import ./bridge_file { Percent }
-import ./condition { MemberReport, report_member }
 import ./defect_reports { DefectReport }
 import ./grading { best_grade, Flaw, Grade, Grading, Rule }
+import ./member_rules {
+  damaged_cells, is_all_checked, is_cause, is_cautious, is_compared, is_graded, is_labeled, reaches,
+}
 import ./survey { Level }
+
+pub type Condition = sound | damaged | unchecked
+
+pub data MemberReport {
+  condition: Condition,
+  checked_cells: Size,
+  is_complete: Bool,
+
+  // Until every cell is checked, this says only that the member is no better, and it's none if
+  // nothing that's known rules out the best grade.
+  grade: Grade?,
+  last_grade: Grade?,
+  trend: Trend,
+}
 
 // The rest of the sheet, on which the members are graded.
 pub data Evidence { is_checked: [Bool], cracks: [Level], rust: [Level], defects: [DefectReport] }
-
-spec fn reaches(defect: DefectReport, member: Member) -> Bool {
-  opaque
-  any cell in defect.cells { member.holds(cell) }
-}
-
-spec fn damaged_cells(member: Member, levels: [Level]) -> Int {
-  range_list(member.first_cell, member.end_cell).count(cell => (levels.get(cell) else 0) > 0)
-}
-
-// Whether this row of the table applies to the member because of this defect.
-spec fn is_cause(defect: DefectReport, rule: Rule, member: Member, evidence: Evidence) -> Bool {
-  opaque
-  levels = if defect.damage is :crack { evidence.cracks } else { evidence.rust }
-  reaches(defect, member)
-    and (rule.kind else member.kind) == member.kind
-    and defect.damage == rule.least.damage
-    and defect.severity >= rule.least.severity
-    and defect.extent.size >= rule.least.size
-    and 100 * damaged_cells(member, levels)
-      >= rule.least.percent * (member.end_cell - member.first_cell)
-}
-
-spec fn is_all_checked(member: Member, is_checked: [Bool]) -> Bool {
-  every cell in member.first_cell..member.end_cell { is_checked.get(cell) == some(true) }
-}
-
-// **Grades.** A member has the worst grade that the table gives for any defect on it. Until it's
-// all checked, it may keep its last grade instead, if that's worse.
-pub spec fn is_graded(
-  report: MemberReport,
-  grading: Grading,
-  member: Member,
-  last_grade: Grade?,
-  evidence: Evidence,
-) -> Bool {
-  opaque
-  grade = report.grade else best_grade
-  is_bad_enough = every rule in grading.rules {
-    every defect in evidence.defects {
-      if is_cause(defect, rule, member, evidence) { grade >= rule.grade }
-    }
-  }
-
-  is_from_table = grade == best_grade or any rule in grading.rules {
-    rule.grade == grade
-      and any defect in evidence.defects { is_cause(defect, rule, member, evidence) }
-  }
-
-  is_bad_enough
-    and if is_all_checked(member, evidence.is_checked) {
-      is_from_table and report.grade is not none
-    } else {
-      grade >= (last_grade else best_grade) and (is_from_table or report.grade == last_grade)
-    }
-}
-
-// **Conditions.** A member is damaged if a defect reaches it, and otherwise sound once it's all
-// checked.
-pub spec fn is_labeled(report: MemberReport, member: Member, evidence: Evidence) -> Bool {
-  opaque
-  is_damaged = any defect in evidence.defects { reaches(defect, member) }
-  match report.condition {
-    :damaged => is_damaged
-    :sound => not is_damaged and is_all_checked(member, evidence.is_checked)
-    :unchecked => not is_damaged and not is_all_checked(member, evidence.is_checked)
-  }
-}
-
-// **Trends.** A member is `worse` whenever its grade is. The others, but for `unchecked`, need all
-// of it to be checked.
-pub spec fn is_compared(
-  report: MemberReport,
-  member: Member,
-  last_grade: Grade?,
-  evidence: Evidence,
-) -> Bool {
-  opaque
-  grade = report.grade else best_grade
-  is_complete = is_all_checked(member, evidence.is_checked)
-  report.last_grade == last_grade and report.is_complete == is_complete and match report.trend {
-    :worse => last_grade is some(last) and grade > last
-    :unchecked => not is_complete and grade == (last_grade else grade)
-    :new => is_complete and last_grade is none
-    :same => is_complete and last_grade == some(grade)
-    :improved => is_complete and last_grade is some(last) and grade < last
-  }
-}
 
 pub fn report_members(
   bridge: Bridge,
@@ -111,13 +40,13 @@ pub fn report_members(
   }
 
   claim every number, member in bridge.members {
-    is_all_checked(member, evidence.is_checked) or result[number].is_cautious(last_grades[number])
+    is_all_checked(member, evidence.is_checked) or is_cautious(result[number], last_grades[number])
   }
 
   on_member = defects_by_member(bridge, evidence.defects)
   List.filled_by(
     bridge.members.size,
-    number => report_on(
+    number => report_member(
       bridge.grading,
       bridge.members[number],
       last_grades[number],
@@ -126,6 +55,75 @@ pub fn report_members(
     ),
   )
 }
+
+// `positions` says which of the sheet's defects reach it.
+fn report_member(
+  grading: Grading,
+  member: Member,
+  last_grade: Grade?,
+  evidence: Evidence,
+  positions: [Size],
+) -> MemberReport {
+  proved require lists_defects_on(member, positions, evidence.defects)
+  claim is_graded(result, grading, member, last_grade, evidence)
+  claim is_labeled(result, member, evidence)
+  claim is_compared(result, member, last_grade, evidence)
+  claim is_all_checked(member, evidence.is_checked) or is_cautious(result, last_grade)
+
+  flaws = flaws_on(member, evidence, positions)
+  is_checked = evidence.is_checked[member.first_cell..member.end_cell]
+  prove is_all_checked(member, evidence.is_checked) == not is_checked.has(false)
+  MemberReport(grading, member, is_checked, flaws, last_grade)
+}
+
+// Gives a member its condition, grade and trend. `is_checked` has an item for each of the member's
+// cells.
+fn MemberReport.new(
+  grading: Grading,
+  member: Member,
+  is_checked: [Bool],
+  flaws: [Flaw],
+  last_grade: Grade?,
+) -> MemberReport {
+  // **Uninspected members.** One unchecked cell is enough to keep it from looking good.
+  claim if is_checked.has(false) { is_cautious(result, last_grade) }
+  claim (result.condition is :sound) == (flaws.is_empty() and not is_checked.has(false))
+
+  // It's never graded better than the table says, and gets just that grade once it's all checked.
+  claim (result.grade else best_grade) >= grading.grade(member.kind, flaws)
+  claim is_checked.has(false) or result.grade == some(grading.grade(member.kind, flaws))
+
+  // Until then, only its last grade can make it worse than the table says.
+  claim (result.grade else best_grade) == grading.grade(member.kind, flaws)
+    or result.grade == last_grade
+  claim (result.condition is :damaged) == not flaws.is_empty()
+
+  is_complete = is_checked.all(checked => checked)
+  by_table = grading.grade(member.kind, flaws)
+  grade = if is_complete { by_table } else { max(by_table, last_grade else best_grade) }
+  MemberReport {
+    condition: condition_of(not flaws.is_empty(), is_complete),
+    checked_cells: is_checked.count(checked => checked),
+    is_complete,
+    grade: if is_complete or grade != best_grade { grade } else { none },
+    last_grade,
+    trend: grade_trend(grade, last_grade, is_complete),
+  }
+}
+
+table condition_of(has_damage: Bool, is_complete: Bool) -> Condition {
+  true  | _     => :damaged
+  false | true  => :sound
+  false | false => :unchecked
+}
+
+fn grade_trend(grade: Grade, last_grade: Grade?, is_complete: Bool) -> Trend {
+  if last_grade is some(last) and grade > last { return :worse }
+  if not is_complete { return :unchecked }
+  if grade < (last_grade else return :new) { :improved } else { :same }
+}
+
+// ## The defects on a member
 
 spec fn lists_defects_on(member: Member, positions: [Size], defects: [DefectReport]) -> Bool {
   opaque
@@ -180,24 +178,19 @@ proof fn reaches_by_part(bridge: Bridge, defect: DefectReport, number: Size) {
     == any part in defect.extent.parts { bridge.faces[part.face].member == number }
 }
 
-fn report_on(
-  grading: Grading,
-  member: Member,
-  last_grade: Grade?,
-  evidence: Evidence,
-  positions: [Size],
-) -> MemberReport {
+// Puts these defects in the table's terms. Each counts in full against each member that it reaches.
+fn flaws_on(member: Member, evidence: Evidence, positions: [Size]) -> List<Flaw> {
   proved require lists_defects_on(member, positions, evidence.defects)
-  claim is_graded(result, grading, member, last_grade, evidence)
-  claim is_labeled(result, member, evidence)
-  claim is_compared(result, member, last_grade, evidence)
-  claim is_all_checked(member, evidence.is_checked) or result.is_cautious(last_grade)
+  claim result.size == positions.size
+  claim every rule: Rule {
+    every i, at in positions {
+      rule.applies(member.kind, result[i]) == is_cause(evidence.defects[at], rule, member, evidence)
+    }
+  }
 
   cracked = percent_damaged(member, evidence.cracks)
   rusty = percent_damaged(member, evidence.rust)
-
-  // A defect counts in full against each member that it reaches.
-  flaws = positions.map(at => {
+  positions.map(at => {
     defect = evidence.defects[at]
     Flaw {
       damage: defect.damage,
@@ -206,16 +199,6 @@ fn report_on(
       percent: if defect.damage is :crack { cracked } else { rusty },
     }
   })
-
-  prove every rule in grading.rules {
-    every i, at in positions {
-      rule.applies(member.kind, flaws[i]) == is_cause(evidence.defects[at], rule, member, evidence)
-    }
-  }
-
-  is_checked = evidence.is_checked[member.first_cell..member.end_cell]
-  prove is_all_checked(member, evidence.is_checked) == not is_checked.has(false)
-  report_member(grading, member, is_checked, flaws, last_grade)
 }
 
 // Rounds down, so that a row applies only once its share is reached.

@@ -1,11 +1,11 @@
 // The sheet as tablets receive it. README.md explains each kind of line.
 import ./bridge { Bridge, Member }
-import ./condition { MemberReport }
 import ./defect_reports { DefectReport }
 import ./extent { Part }
 import ./face { Face }
 import ./grading { Grade }
 import ./listings { area_text, point_text }
+import ./member_reports { MemberReport }
 import ./resolution_reports { ResolutionReport }
 import ./sheet { Sheet }
 import ./state { State }

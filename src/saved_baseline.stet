@@ -2,9 +2,9 @@
 // bridge's file is rearranged.
 import server/store
 import ./bridge { Bridge, has_face, Member }
-import ./condition { MemberReport }
 import ./face { Face }
 import ./grading { Grade, Grading }
+import ./member_reports { MemberReport }
 import ./names { Name }
 import ./survey { Level }
 

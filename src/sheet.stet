@@ -1,11 +1,11 @@
 // Works out what's known about the bridge from what has been saved.
 import ./baseline { Baseline, standing }
 import ./bridge { Bridge }
-import ./condition { MemberReport }
 import ./defect_reports { Comparison, DefectReport }
 import ./entries { Damage }
 import ./layer { Layer }
-import ./member_reports { Evidence, is_compared, is_graded, is_labeled, report_members }
+import ./member_reports { Evidence, MemberReport, report_members }
+import ./member_rules { is_cautious, is_compared, is_graded, is_labeled }
 import ./missed { counts_as_checked, find_missed, lists_missed, MissedCrack }
 import ./sheet_rules {
   counts_once, flatters_none, hides_no_advance, invents_nothing, keeps_cracks, lists_gone, only,
@@ -81,7 +81,7 @@ pub fn Sheet.new(bridge: Bridge, last: Baseline, survey: Survey) -> Sheet {
   // **Uninspected members.** If one of a member's cells isn't checked, it doesn't look good.
   claim every number, member in bridge.members {
     every cell in member.first_cell..member.end_cell {
-      result.is_checked[cell] or result.members[number].is_cautious(last.grades[number])
+      result.is_checked[cell] or is_cautious(result.members[number], last.grades[number])
     }
   }
 
