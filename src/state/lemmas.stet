@@ -1,0 +1,49 @@
+// Claims about closing and reopening that take several writes to state. The server never calls
+// these functions, and they aren't writes. A claim can't make a call that edits, so each makes the
+// calls in its body, and is `pub` only so that it's proved without a caller.
+part of state
+
+// **Reopening.** A lead can undo a close at once, which brings back the sheet, the labels and the
+// quotas as they were.
+pub fn reopening_undoes_close(edit state: State, bridge: Bridge, lead: Name) {
+  proved require bridge.leads.has(lead) and state.entries.count_under(state.inspection + 1) == 0
+  spec before = old state
+  claim succeeds
+  claim if state.sheet(bridge) returns now and before.sheet(bridge) returns was {
+    identical(now, was)
+  }
+
+  claim identical(state.entries, before.entries)
+  claim identical(state.withdrawn, before.withdrawn) and identical(state.usage, before.usage)
+
+  inspection = state.inspection
+  state.close(bridge, inspection, lead)
+  state.reopen(bridge, inspection, lead)
+  proof same_rows_give_same_sheet(state, before, bridge)
+}
+
+// **Closing again.** With nothing changed between, it gives the same old damage and last grades.
+pub fn closing_again_is_the_same(edit state: State, bridge: Bridge, lead: Name) -> Bool {
+  claim if succeeds { result }
+
+  inspection = state.inspection
+  state.close(bridge, inspection, lead)
+  first = state.baseline(bridge)
+  state.reopen(bridge, inspection, lead)
+  proof same_rows_give_same_sheet(state, old state, bridge)
+  state.close(bridge, inspection, lead)
+  state.baseline(bridge) == first
+}
+
+proof fn same_rows_give_same_sheet(a: State, b: State, bridge: Bridge) {
+  require a.inspection == b.inspection and identical(a.entries, b.entries)
+  require has_same_rows(a.last_damage, b.last_damage)
+    and has_same_rows(a.last_grades, b.last_grades)
+  claim if a.baseline(bridge) returns of_a and b.baseline(bridge) returns of_b {
+    identical(of_a, of_b)
+  }
+
+  claim if a.sheet(bridge) returns of_a and b.sheet(bridge) returns of_b { identical(of_a, of_b) }
+
+  saved_baseline.copied_damage_loads_alike(a.last_damage, b.last_damage, bridge)
+}
