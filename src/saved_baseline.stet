@@ -1,11 +1,14 @@
 // Saves the baseline by the names of faces, members and grades, which stay the same when the
 // bridge's file is rearranged.
 import server/store
+import ./baseline { Baseline }
 import ./bridge { Bridge, has_face, Member }
+import ./bridge_file { Mistake }
 import ./face { Face }
 import ./grading { Grade, Grading }
 import ./member_reports { MemberReport }
 import ./names { Name }
+import ./sheet { Sheet }
 import ./survey { Level }
 
 pub data FaceDamage { cracks: List<Level>, rust: List<Level> }
@@ -13,6 +16,86 @@ pub data LastGrade { name: Name }
 
 pub type LastDamage = store.Table<Name, FaceDamage>
 pub type LastGrades = store.Table<Name, LastGrade>
+
+// The last inspection's baseline, and the one that the latest close replaced. They can't be two
+// records of one type, since the store would then save their tables under other names.
+pub data SavedBaselines {
+  last_damage: LastDamage = store.Table(),
+  last_grades: LastGrades = store.Table(),
+  replaced_damage: LastDamage = store.Table(),
+  replaced_grades: LastGrades = store.Table(),
+  can_undo_close: Bool = false,
+}
+
+pub SavedBaselines is store.Tables
+
+pub fn SavedBaselines.last(self, bridge: Bridge) -> Baseline {
+  (cracks, rust) = load_damage(@last_damage, bridge)
+  Baseline { cracks, rust, grades: load_grades(@last_grades, bridge) }
+}
+
+// Makes this sheet the last baseline, and keeps the one that it replaces.
+pub fn SavedBaselines.advance(edit self, bridge: Bridge, sheet: Sheet) {
+  proved require sheet.cracks.size == sheet.rust.size == bridge.cell_count
+  proved require sheet.members.size == bridge.members.size
+
+  copy_rows(edit @replaced_damage, @last_damage)
+  copy_rows(edit @replaced_grades, @last_grades)
+  save_damage(edit @last_damage, bridge, sheet.cracks, sheet.rust)
+  save_grades(edit @last_grades, bridge, sheet.members)
+  @can_undo_close = true
+}
+
+// Undoes the latest `advance`.
+pub fn SavedBaselines.go_back(edit self) {
+  copy_rows(edit @last_damage, @replaced_damage)
+  copy_rows(edit @last_grades, @replaced_grades)
+  @can_undo_close = false
+}
+
+pub spec fn SavedBaselines.can_go_back_to(self, earlier: SavedBaselines) -> Bool {
+  @can_undo_close
+    and has_same_rows(@replaced_damage, earlier.last_damage)
+    and has_same_rows(@replaced_grades, earlier.last_grades)
+}
+
+pub spec fn SavedBaselines.has_same_last(self, other: SavedBaselines) -> Bool {
+  has_same_rows(@last_damage, other.last_damage) and has_same_rows(@last_grades, other.last_grades)
+}
+
+// `before` has to be from earlier in the same change to the store.
+pub fn SavedBaselines.is_unchanged_from(self, before: SavedBaselines) -> Bool {
+  is_unchanged(@last_damage, before.last_damage)
+    and is_unchanged(@last_grades, before.last_grades)
+    and is_unchanged(@replaced_damage, before.replaced_damage)
+    and is_unchanged(@replaced_grades, before.replaced_grades)
+    and @can_undo_close == before.can_undo_close
+}
+
+// Refuses a bridge that no longer has a grade which is saved here.
+pub fn SavedBaselines.check_fits(self, bridge: Bridge) {
+  check_listed(@last_grades, bridge.grading, why: "a member was last graded")
+
+  // Once a close has been undone, these are the same as the last grades.
+  check_listed(@replaced_grades, bridge.grading, why: "REOPEN would bring back")
+}
+
+pub spec fn SavedBaselines.was_cracked(self, face: Face, cell: Int) -> Bool {
+  @last_damage.row(face.name) is some(damage)
+    and (damage.cracks.get(cell - face.first_cell) else 0) > 0
+}
+
+// Whether the last inspection showed a crack on any of these cells of the face.
+pub fn SavedBaselines.has_old_crack(self, face: Face, cells: [Size]) -> Bool {
+  claim result == any cell in cells { @was_cracked(face, cell) }
+
+  @last_damage.read(
+    face.name,
+    damage => cells.any(cell => damage.cracks[cell - face.first_cell] > 0),
+  ) == some(true)
+}
+
+// ## Damage
 
 // Whether the table gives this face the damage that these lists give its cells.
 spec fn has_damage(saved: LastDamage, face: Face, cracks: [Level], rust: [Level]) -> Bool {
@@ -29,7 +112,7 @@ spec fn has_damage(saved: LastDamage, face: Face, cracks: [Level], rust: [Level]
   }
 }
 
-pub fn save_damage(edit saved: LastDamage, bridge: Bridge, cracks: [Level], rust: [Level]) {
+fn save_damage(edit saved: LastDamage, bridge: Bridge, cracks: [Level], rust: [Level]) {
   proved require cracks.size == rust.size == bridge.cell_count
   claim every face in bridge.faces { has_damage(saved, face, cracks, rust) }
   claim if load_damage(saved, bridge) returns loaded {
@@ -66,7 +149,7 @@ proof fn damage_reads_back(saved: LastDamage, bridge: Bridge, cracks: [Level], r
   }
 }
 
-pub fn load_damage(saved: LastDamage, bridge: Bridge) -> (List<Level>, List<Level>) {
+fn load_damage(saved: LastDamage, bridge: Bridge) -> (List<Level>, List<Level>) {
   claim result.0.size == result.1.size == bridge.cell_count
   claim every face in bridge.faces { has_damage(saved, face, result.0, result.1) }
 
@@ -94,17 +177,7 @@ pub fn load_damage(saved: LastDamage, bridge: Bridge) -> (List<Level>, List<Leve
   (cracks, rust)
 }
 
-pub spec fn was_cracked(saved: LastDamage, face: Face, cell: Int) -> Bool {
-  saved.row(face.name) is some(damage) and (damage.cracks.get(cell - face.first_cell) else 0) > 0
-}
-
-// Whether any of these cells of the face was cracked.
-pub fn has_old_crack(saved: LastDamage, face: Face, cells: [Size]) -> Bool {
-  claim result == any cell in cells { was_cracked(saved, face, cell) }
-
-  saved.read(face.name, damage => cells.any(cell => damage.cracks[cell - face.first_cell] > 0))
-    == some(true)
-}
+// ## Grades
 
 // Whether the table gives the member this grade.
 spec fn has_grade(saved: LastGrades, grading: Grading, member: Member, grade: Grade?) -> Bool {
@@ -115,7 +188,7 @@ spec fn has_grade(saved: LastGrades, grading: Grading, member: Member, grade: Gr
   }
 }
 
-pub fn save_grades(edit saved: LastGrades, bridge: Bridge, reports: [MemberReport]) {
+fn save_grades(edit saved: LastGrades, bridge: Bridge, reports: [MemberReport]) {
   proved require reports.size == bridge.members.size
 
   // What's saved is what will be loaded, and a member that has no grade keeps its last.
@@ -138,7 +211,7 @@ pub fn save_grades(edit saved: LastGrades, bridge: Bridge, reports: [MemberRepor
   }
 }
 
-pub fn load_grades(saved: LastGrades, bridge: Bridge) -> List<Grade?> {
+fn load_grades(saved: LastGrades, bridge: Bridge) -> List<Grade?> {
   claim result.size == bridge.members.size
   claim every number, member in bridge.members {
     has_grade(saved, bridge.grading, member, result[number])
@@ -150,10 +223,24 @@ pub fn load_grades(saved: LastGrades, bridge: Bridge) -> List<Grade?> {
   })
 }
 
-pub spec fn has_same_rows<V: Copy + Owned>(
-  a: store.Table<Name, V>,
-  b: store.Table<Name, V>,
+fn check_listed(saved: LastGrades, grading: Grading, why: Str) {
+  for grade in saved.all().values() {
+    if grading.grade_named(grade.name) is none {
+      fail Mistake { reason: "{why} {grade.name}, so that has to stay a grade" }
+    }
+  }
+}
+
+// ## Whole tables
+
+fn is_unchanged<V: Copy + Owned + Equal>(
+  after: store.Table<Name, V>,
+  before: store.Table<Name, V>,
 ) -> Bool {
+  after.all_changes(before, (_, _, _) => false)
+}
+
+spec fn has_same_rows<V: Copy + Owned>(a: store.Table<Name, V>, b: store.Table<Name, V>) -> Bool {
   every name: Name { identical(a.row(name), b.row(name)) }
 }
 
@@ -168,7 +255,7 @@ pub proof fn copied_damage_loads_alike(a: LastDamage, b: LastDamage, bridge: Bri
 
 // Leaves `target` with just the rows that `source` has. That includes any for a member that the
 // bridge's file no longer names.
-pub fn copy_rows<V: Copy + Owned>(edit target: store.Table<Name, V>, source: store.Table<Name, V>) {
+fn copy_rows<V: Copy + Owned>(edit target: store.Table<Name, V>, source: store.Table<Name, V>) {
   claim has_same_rows(target, source)
 
   target.clear()

@@ -3,7 +3,6 @@ part state/rules, state/writes, state/reading, state/lemmas
 
 import server/saved_state
 import server/store
-import ./baseline { Baseline }
 import ./bridge { Bridge }
 import ./bridge_file { Mistake }
 import ./entries { Damage, Entry, EntryKey, Severity }
@@ -12,10 +11,7 @@ import ./names { Name }
 import ./protocol { Write }
 import ./rejection { Rejection }
 import ./resolution_reports { is_state_of, NearCracks, report_resolution, ResolutionReport }
-import ./saved_baseline {
-  copy_rows, has_old_crack, has_same_rows, LastDamage, LastGrades, load_damage, load_grades,
-  save_damage, save_grades, was_cracked,
-}
+import ./saved_baseline { SavedBaselines }
 import ./sheet { Sheet }
 import ./survey { Survey }
 
@@ -42,22 +38,15 @@ pub type State {
   // These keys are kept so that a delayed retry can't bring an entry back.
   withdrawn: store.Table<EntryKey, Withdrawn> = store.Table(),
   usage: store.Table<(Int, Name), Usage> = store.Table(),
-
-  // The baseline, by the names of faces and members.
-  last_damage: LastDamage = store.Table(),
-  last_grades: LastGrades = store.Table(),
-
-  // The baseline that the latest close replaced, and whether that close can still be undone.
-  replaced_damage: LastDamage = store.Table(),
-  replaced_grades: LastGrades = store.Table(),
-  can_undo_close: Bool = false,
+  baselines: SavedBaselines = SavedBaselines {},
 
   // What the entries were drawn on, since the bridge's file can be edited between runs.
   bridge_name: Name? = none,
   drawings: store.Table<Name, Drawing> = store.Table(),
 }
 
-pub State is store.Tables
+// The baselines' tables are saved under their own names, which is how existing data has them.
+pub State is store.Tables { baselines as store.flat }
 
 pub fn State.new() -> State { State {} }
 
@@ -77,16 +66,5 @@ pub fn State.check_fits(self, bridge: Bridge) {
     }
   }
 
-  for grade in @last_grades.all().values() {
-    if bridge.grading.grade_named(grade.name) is none {
-      fail Mistake { reason: "a member was last graded {grade.name}, so that has to stay a grade" }
-    }
-  }
-
-  // Once a close has been undone, these are the same as the last grades.
-  for grade in @replaced_grades.all().values() {
-    if bridge.grading.grade_named(grade.name) is none {
-      fail Mistake { reason: "REOPEN would bring back {grade.name}, so that has to stay a grade" }
-    }
-  }
+  @baselines.check_fits(bridge)
 }

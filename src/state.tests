@@ -109,13 +109,18 @@ test "the store refuses to change the baseline during an inspection, or to skip 
   rule = "the last damage and grades change only by a close, or by undoing the latest"
   bridge = footbridge()
   expect rule_broken_by(state => state.close(bridge, 1, "ann")) == ""
-  expect rule_broken_by(state => state.last_damage.put("stem", damage_to_one_cell())) == rule
-  expect rule_broken_by(state => state.last_grades.put("brace", LastGrade { name: "A" })) == rule
-  expect rule_broken_by(state => state.inspection = each(0, 3)) == rule
-  expect rule_broken_by(state => state.replaced_damage.put("stem", damage_to_one_cell())) == rule
-  expect rule_broken_by(state => state.replaced_grades.put("brace", LastGrade { name: "A" }))
+  expect rule_broken_by(state => state.baselines.last_damage.put("stem", damage_to_one_cell()))
     == rule
-  expect rule_broken_by(state => state.can_undo_close = true) == rule
+  expect rule_broken_by(state => state.baselines.last_grades.put("brace", LastGrade { name: "A" }))
+    == rule
+  expect rule_broken_by(state => state.inspection = each(0, 3)) == rule
+  expect rule_broken_by(state => state.baselines.replaced_damage.put("stem", damage_to_one_cell()))
+    == rule
+  expect rule_broken_by(state => state.baselines.replaced_grades.put("brace", LastGrade {
+    name: "A",
+  })) == rule
+
+  expect rule_broken_by(state => state.baselines.can_undo_close = true) == rule
 }
 
 test "the store refuses to go back more than one close, or past an entry" {
@@ -135,7 +140,7 @@ test "the store refuses to go back more than one close, or past an entry" {
 
 fn State.force_back_to(edit self, inspection: Int) {
   @inspection = inspection
-  @can_undo_close = false
+  @baselines.can_undo_close = false
 }
 
 test "the store refuses a change that tablets wouldn't be told of" {
@@ -153,6 +158,6 @@ test "the store refuses an entry or damage on a face that the bridge's file coul
   expect rule_broken_by(state => state.drawings.remove("stem")) == rule
   expect rule_broken_by(state => {
     state.inspection = 2
-    state.last_damage.put("rib", damage_to_one_cell())
+    state.baselines.last_damage.put("rib", damage_to_one_cell())
   }) == rule
 }

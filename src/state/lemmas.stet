@@ -28,22 +28,21 @@ pub fn closing_again_is_the_same(edit state: State, bridge: Bridge, lead: Name) 
 
   inspection = state.inspection
   state.close(bridge, inspection, lead)
-  first = state.baseline(bridge)
+  first = state.baselines.last(bridge)
   state.reopen(bridge, inspection, lead)
   proof same_rows_give_same_sheet(state, old state, bridge)
   state.close(bridge, inspection, lead)
-  state.baseline(bridge) == first
+  state.baselines.last(bridge) == first
 }
 
 proof fn same_rows_give_same_sheet(a: State, b: State, bridge: Bridge) {
   require a.inspection == b.inspection and identical(a.entries, b.entries)
-  require has_same_rows(a.last_damage, b.last_damage)
-    and has_same_rows(a.last_grades, b.last_grades)
-  claim if a.baseline(bridge) returns of_a and b.baseline(bridge) returns of_b {
+  require a.baselines.has_same_last(b.baselines)
+  claim if a.baselines.last(bridge) returns of_a and b.baselines.last(bridge) returns of_b {
     identical(of_a, of_b)
   }
 
   claim if a.sheet(bridge) returns of_a and b.sheet(bridge) returns of_b { identical(of_a, of_b) }
 
-  saved_baseline.copied_damage_loads_alike(a.last_damage, b.last_damage, bridge)
+  saved_baseline.copied_damage_loads_alike(a.baselines.last_damage, b.baselines.last_damage, bridge)
 }

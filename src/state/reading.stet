@@ -43,7 +43,7 @@ pub fn State.sheet(self, bridge: Bridge) -> Sheet {
   claim every cell in 0..bridge.cell_count {
     if result.is_checked[cell] != @has_checked(bridge, cell) {
       not result.is_checked[cell]
-        and @baseline(bridge).cracks[cell] > 0
+        and @baselines.last(bridge).cracks[cell] > 0
         and not @has_accounted(bridge, cell)
     }
   }
@@ -56,9 +56,9 @@ pub fn State.sheet(self, bridge: Bridge) -> Sheet {
   }
 
   // So the claims on `Sheet.new` are about what's saved.
-  claim identical(result, Sheet(bridge, @baseline(bridge), @survey(bridge)))
+  claim identical(result, Sheet(bridge, @baselines.last(bridge), @survey(bridge)))
 
-  Sheet(bridge, @baseline(bridge), @survey(bridge))
+  Sheet(bridge, @baselines.last(bridge), @survey(bridge))
 }
 
 spec fn State.is_listed(self, key: EntryKey) -> Bool {
@@ -181,9 +181,4 @@ fn State.survey(self, bridge: Bridge) -> Survey {
   }
 
   survey
-}
-
-fn State.baseline(self, bridge: Bridge) -> Baseline {
-  (cracks, rust) = load_damage(@last_damage, bridge)
-  Baseline { cracks, rust, grades: load_grades(@last_grades, bridge) }
 }

@@ -26,15 +26,11 @@ pub State is saved_state.Stored {
     proved require kept_withdrawn
 
     is_same_inspection = after.inspection == before.inspection
-    is_same_baseline = after.last_damage.all_changes(before.last_damage, (_, _, _) => false)
-      and after.last_grades.all_changes(before.last_grades, (_, _, _) => false)
-      and after.replaced_damage.all_changes(before.replaced_damage, (_, _, _) => false)
-      and after.replaced_grades.all_changes(before.replaced_grades, (_, _, _) => false)
-      and after.can_undo_close == before.can_undo_close
+    is_same_baseline = after.baselines.is_unchanged_from(before.baselines)
     is_close = after.inspection - 1 == before.inspection
     is_undo = after.inspection + 1 == before.inspection
-      and before.can_undo_close
-      and not after.can_undo_close
+      and before.baselines.can_undo_close
+      and not after.baselines.can_undo_close
     kept_baseline = tx.keeps_rule(
       "the last damage and grades change only by a close, or by undoing the latest",
       if is_same_inspection { is_same_baseline } else { is_close or is_undo },
@@ -61,8 +57,8 @@ pub State is saved_state.Stored {
         entry => entry.face,
         face => after.drawings.has(face),
       )
-      and after.last_damage.all_changes(
-        before.last_damage,
+      and after.baselines.last_damage.all_changes(
+        before.baselines.last_damage,
         (face, _, later) => later is none or after.drawings.has(face),
       )
     tx.guard_rule("a face that has an entry or damage keeps its size", are_on_drawings)

@@ -66,7 +66,7 @@ fn State.record(edit self, bridge: Bridge, key: EntryKey, entry: Entry) {
       succeeds
         == (is_plain
           or (bridge.leads.has(key.1) and any cell: Size {
-            entry.finding.covers(face, cell) and was_cracked(old @last_damage, face, cell)
+            entry.finding.covers(face, cell) and (old @baselines).was_cracked(face, cell)
           }))
     }
   }
@@ -85,7 +85,7 @@ fn State.record(edit self, bridge: Bridge, key: EntryKey, entry: Entry) {
   }
 
   @add_usage(key, Usage { entry_count: 1, cost: entry.finding.cost() })
-  if is_resolution and not has_old_crack(@last_damage, face, entry.finding.cells(face)) {
+  if is_resolution and not @baselines.has_old_crack(face, entry.finding.cells(face)) {
     fail Rejection.uncracked
   }
 
@@ -119,9 +119,9 @@ fn State.close(edit self, bridge: Bridge, inspection: Int, inspector: Name) {
 
   // **Closing.** The next inspection starts from all the damage on the sheet, checked or not, and
   // from each member's grade. A member that has none keeps its last.
-  claim if succeeds and @baseline(bridge) returns next {
+  claim if succeeds and @baselines.last(bridge) returns next {
     closed = (old self).sheet(bridge)
-    earlier = (old self).baseline(bridge)
+    earlier = (old self).baselines.last(bridge)
     next.cracks == closed.cracks
       and next.rust == closed.rust
       and every number, report in closed.members {
@@ -130,22 +130,13 @@ fn State.close(edit self, bridge: Bridge, inspection: Int, inspector: Name) {
   }
 
   claim if succeeds { @inspection == inspection + 1 }
-
-  claim if succeeds {
-    @can_undo_close
-      and has_same_rows(@replaced_damage, old @last_damage)
-      and has_same_rows(@replaced_grades, old @last_grades)
-  }
+  claim if succeeds { @baselines.can_go_back_to(old @baselines) }
 
   if not bridge.leads.has(inspector) { fail Rejection.forbidden }
   @check_is_open(inspection)
 
   sheet = @sheet(bridge)
-  copy_rows(edit @replaced_damage, @last_damage)
-  copy_rows(edit @replaced_grades, @last_grades)
-  save_damage(edit @last_damage, bridge, sheet.cracks, sheet.rust)
-  save_grades(edit @last_grades, bridge, sheet.members)
-  @can_undo_close = true
+  @baselines.advance(bridge, sheet)
   @inspection += 1
   @revision += 1
 }
@@ -154,7 +145,7 @@ fn State.close(edit self, bridge: Bridge, inspection: Int, inspector: Name) {
 // retry.
 fn State.reopen(edit self, bridge: Bridge, inspection: Int, inspector: Name) {
   spec is_open = inspection == old @inspection
-  spec is_undoable = old @can_undo_close
+  spec is_undoable = old @baselines.can_undo_close
     and inspection + 1 == old @inspection
     and (old @entries).count_under(old @inspection) == 0
   claim succeeds == (bridge.leads.has(inspector) and (is_open or is_undoable))
@@ -163,14 +154,12 @@ fn State.reopen(edit self, bridge: Bridge, inspection: Int, inspector: Name) {
 
   if not bridge.leads.has(inspector) { fail Rejection.forbidden }
   if inspection == @inspection { return }
-  if not @can_undo_close or inspection != @inspection - 1 { fail Rejection.closed }
+  if not @baselines.can_undo_close or inspection != @inspection - 1 { fail Rejection.closed }
 
   // Going back would take these confirmed entries off the sheet.
   if @entries.count_under(@inspection) > 0 { fail Rejection.started }
 
-  copy_rows(edit @last_damage, @replaced_damage)
-  copy_rows(edit @last_grades, @replaced_grades)
-  @can_undo_close = false
+  @baselines.go_back()
   @inspection -= 1
   @revision += 1
 }
