@@ -1,13 +1,15 @@
 # Bridge Defect Sheet
 
-A TCP server for the tablets of several inspectors who examine one railway bridge at once. They mark
-cracks and rust on gridded drawings of its faces. The server merges marks of the same damage, follows
-it around corners, compares it with the last inspection, and grades each member by the railway's
-table. Every tablet is sent the merged damage, and the surfaces that nobody has checked. A crack stays
-on the sheet until a repair or a dismissal accounts for it.
+This is a TCP server for the tablets of several inspectors who examine one railway bridge at once. They
+mark cracks and rust on gridded drawings of its faces. The server merges marks of the same damage, follows
+it around corners, compares it with the last inspection, and grades each member by the railway's table.
 
-## Running it
-Build it with `stet release`, and start it with a name and a token for each inspector:
+The result is the *sheet*, which every tablet can watch. It shows the merged damage, and the surfaces that
+nobody has checked. A crack stays on it until a repair or a dismissal accounts for it.
+
+## Running an inspection
+Build the server with `stet release`. Start it with a file that describes the bridge, a folder for its data,
+and a name and a token for each inspector:
 
     TOKENS=ann:ann-0123456789abcdef,bob:bob-0123456789abcdef \
       out/main --listen 127.0.0.1:9000 --bridge examples/mill-lane.json --data data
@@ -15,8 +17,14 @@ Build it with `stet release`, and start it with a name and a token for each insp
 Real tokens should be 16 random bytes in hex. Nothing is encrypted, so beyond a private network, put
 the server behind a VPN or a TLS tunnel.
 
-In bash, Ann draws a crack down the web, and Bob draws the rest of it on the flange. Each tablet
-waits for a reply before it sends more, and stops at a refusal, so a check only follows a confirmed mark:
+An inspection has three steps:
+1. Each inspector *marks* the cracks and rust that they find.
+2. Each then sends a *check* of the areas that they've examined. Only a check counts as inspecting, so an
+   area isn't shown as sound without one, and a mark alone clears no old damage.
+3. A *lead* inspector closes the inspection. That opens the next, which is compared with it.
+
+To try this, paste this function into bash in a second terminal. It stands in for a tablet. It waits for
+each reply before it sends more, and stops at a refusal, so a check only follows a confirmed mark.
 
     tablet() {
       exec 3<>/dev/tcp/127.0.0.1/9000
@@ -29,6 +37,11 @@ waits for a reply before it sends more, and stops at a refusal, so a check only 
       timeout 1 cat <&3  # The lines of a listing, if that came last.
       exec 3>&-
     }
+
+In inspection 1, Ann draws a crack of severity 2 down the girder's web, and checks part of the web. Bob draws
+the rest of the crack on the flange, checks the beam's side, and asks for the sheet. `k1` and `c1` are labels
+that they choose for their entries.
+
     tablet 'HELLO ann-0123456789abcdef' 'CRACK 1 k1 web 2 3,0 4,2' 'CHECK 1 c1 web 0,0:7,2'
     tablet 'HELLO bob-0123456789abcdef' 'CRACK 1 k1 flange 3 4,0 4,1' 'CHECK 1 c1 side 0,0:5,1' SHEET
 
@@ -50,8 +63,11 @@ Bob's tablet prints:
     ROW side 0 crack=...... rust=......
     ROW side 1 crack=...... rust=......
 
+The two marks are one crack, 6 cells long, at the worse severity. The girder's grade has a `?` because
+only 24 of its 60 cells are checked.
+
 ### A repair, from start to end
-Ann closes that inspection. In the next, Bob checks the whole girder and draws nothing:
+Ann, who is the lead, closes that inspection. In the next, Bob checks the whole girder and draws nothing:
 
     tablet 'HELLO ann-0123456789abcdef' 'CLOSE 1'
     tablet 'HELLO bob-0123456789abcdef' 'CHECK 2 c1 web 0,0:11,2' 'CHECK 2 c2 flange 0,0:11,1' SHEET
@@ -61,7 +77,7 @@ Cracks don't heal, so among the sheet's lines are:
     MEMBER girder damaged grade=D? checked=55/60 trend=unchecked was=D
     MISSED crack@web:3,0 severity=3 size=6 at=web:3,0:4,2+flange:4,0:4,1 look=web:3,0:4,2+flange:4,0:4,1
 
-This one has been welded, which Ann records on each face:
+This crack has been welded, which Ann records on each face:
 
     tablet 'HELLO ann-0123456789abcdef' 'REPAIR 2 w1 web 3,0:4,2' 'REPAIR 2 w2 flange 4,0:4,1' SHEET
 
@@ -86,49 +102,86 @@ A crack that's found and repaired within one inspection has its repair recorded 
 repair that nobody checked before closing.
 
 ## The bridge's file
-examples/mill-lane.json shows each part. A name has 1 to 40 letters, digits, `-` or `_`.
-- `members` have a `kind`, and `faces` that are grids of equal cells. `0,0` is the top left.
-- `joins` are pairs of equally long stretches of a row or a column, whose cells meet in order from
-  `from` to `to`. A stretch has at least two cells, and may be in the middle of a face, where another
-  member abuts it. Cells also touch diagonally across a join, including just past its ends.
-  A join may have one cell on each side if each is an end cell of a face that's one cell high or wide,
-  and longer the other way. The two faces then continue in line.
+The file is JSON, and examples/mill-lane.json shows each part of it.
+- `name` is the bridge's name.
+- `members` each have a `name`, a `kind`, and `faces` that are grids of equal cells. `0,0` is a face's top left.
+- `joins` say where faces meet. Each is a pair of equally long stretches of a row or a column, whose cells
+  meet in order from `from` to `to`. A stretch may be in the middle of a face, where another member abuts it.
+  Cells also touch diagonally across a join, including just past its ends. A stretch has at least two cells,
+  with one exception: the end cells of two faces that are each one cell high or wide, and longer the other
+  way, can be joined. Those faces then continue in line.
 - `grades` go from best to worst. A member with no damage gets the first.
 - `table` has the railway's rows. One applies if the member (of that `kind`, if it's given) has a
   defect of that `damage` with at least that `severity` and `size`, and at least that `percent` of its
   cells have that kind of damage. The worst row that applies wins. The table has to cover even the
   slightest crack and rust on each kind of member.
 - `leads` are the inspectors who may close or reopen an inspection, and record repairs and dismissals.
-  If none of them has a token, the server refuses to start, with exit code 2.
+  At least one of them has to have a token.
+
+A name has 1 to 40 ASCII letters, digits, `-` or `_`, and begins with a letter or digit. That goes for
+every name in the file, for inspectors, and for labels.
+
+The file and the tokens are read at startup, and an edit applies from then on, even to the open inspection.
+The server refuses a file that renames the bridge, drops or resizes a face that has been drawn on, or drops
+a grade that a member was last given, including one that `REOPEN` would bring back.
 
 ## The protocol
-Each request is a line, and the first is `HELLO token`, which gets `OK inspector inspection`. A point
-is `x,y`, an area is a point or two corners as in `0,0:7,2`, and a severity goes from 1 to 5, the worst.
+Each request is a line. The first has to be `HELLO token`, which gets `OK inspector inspection`, with the
+number of the open inspection. A point is `x,y`, and an area is a point or two corners, as in `0,0:7,2`. A
+severity goes from 1 to 5, which is the worst.
 
 | Request | What it does |
 |-|-|
 | `CRACK inspection label face severity point…` | Marks a crack along straight lines between the points |
 | `RUST inspection label face severity area…` | Marks rust on the areas |
-| `CHECK inspection label face area…` | Says "I've examined these areas and drawn all that I found", so send it once the marks are confirmed. It stands even if one was refused |
-| `REPAIR inspection label face area…` | For a lead: says that the old cracks in the areas have been repaired |
-| `DISMISS inspection label face area…` | For a lead: says that they were drawn in error |
-| `WITHDRAW inspection label` | Takes back one of your own entries, which are those above |
-| `CLOSE inspection` | For a lead: ends the inspection, and opens the next |
-| `REOPEN inspection` | For a lead: undoes the latest `CLOSE`, which closed that inspection. It goes back only one step |
-| `ENTRIES inspection` | Lists your entries, as the requests that made them |
+| `CHECK inspection label face area…` | Says "I've examined these areas and drawn all that I found". Send it once the marks are confirmed, since it stands even if one was refused |
+| `REPAIR inspection label face area…` | Says that all the old cracks in the areas have been repaired. Only a lead may send it |
+| `DISMISS inspection label face area…` | Says that they were drawn in error. Only a lead may send it |
+| `WITHDRAW inspection label` | Takes back one of your own *entries*, which are the five requests above |
+| `CLOSE inspection` | Ends the inspection, even with surfaces unchecked, and opens the next. Only a lead may send it |
+| `REOPEN inspection` | Undoes the latest `CLOSE`, which closed that inspection. Only a lead may send it |
+| `ENTRIES inspection` | Lists your entries in any inspection, as the requests that made them |
 | `BRIDGE` | Lists the grades, and the faces with their sizes and members |
-| `SHEET` | Lists the sheet, including every write that has been confirmed |
+| `SHEET` | Lists the open inspection's sheet, including every write that has been confirmed |
 | `WATCH` | Lists the sheet, and from then on sends its changes |
 
 A write gets `OK revision` once it's on disk, and a listing is `OK n` followed by n lines. The tablet
-chooses each label, which is a name that's unique for that inspector and inspection. So a write whose
-reply was lost can safely be sent again.
+chooses each label, which has to be unique for that inspector and inspection. So an entry or a withdrawal
+whose reply was lost can safely be sent again.
 
-A refusal is `ERR word`, and changes nothing. src/rejection.stet explains the words, apart from these,
-which close the connection as `unknown` does: `hello` and `token` (not signed in), `long` (a line over
-4,096 bytes), `busy`, and `down` (the write may or may not have been saved, so send it again).
+After `WATCH`, `UPDATE n` and n lines can arrive before any reply, but never inside one. Each line
+replaces the one with its key, and `DROP key` removes one. A slow tablet skips revisions. Its copy
+is brought up to date before a later `SHEET` is listed, so it may keep either.
 
-### The sheet
+### Refusals
+A refusal is `ERR` and a word. After these, nothing has changed, and the connection stays open:
+
+| Word | What it means |
+|-|-|
+| `bad` | An argument is missing, extra, malformed or out of range. |
+| `forbidden` | Only a lead may send that. |
+| `closed` | That inspection isn't the open one, or for `REOPEN`, isn't one that can be reopened. |
+| `face` | The bridge has no such face. |
+| `outside` | Part of the entry is off the face. |
+| `exists` | You've already used that label for a different entry in this inspection. |
+| `withdrawn` | You've withdrawn the entry with that label, so it can't be used again in this inspection. |
+| `missing` | You have no entry with that label to withdraw. |
+| `quota` | You've made too many entries in this inspection, or they'd cover too many cells. |
+| `uncracked` | The repair or dismissal covers no cell of a crack that the last inspection showed. |
+| `started` | The next inspection has entries, which have to be withdrawn before a `REOPEN`. |
+
+After these, the server closes the connection:
+
+| Word | What it means |
+|-|-|
+| `hello` | The first line wasn't `HELLO` and a token. |
+| `token` | The token isn't anyone's. |
+| `unknown` | The line isn't one of the requests. |
+| `long` | The line is over 4,096 bytes. |
+| `busy` | The server has no room for the connection, or your address has tried too many wrong tokens. Try again later. |
+| `down` | The write may or may not have been saved, so send it again. |
+
+## Reading the sheet
 | A line's key | The rest of the line |
 |-|-|
 | `INSPECTION` | The open inspection, and the revision that the sheet shows |
@@ -140,25 +193,29 @@ which close the connection as `unknown` does: `hello` and `token` (not signed in
 | `DISMISS inspection/inspector/label` | The same for a dismissal, until its inspection closes. The two kinds are sorted together, by inspection, inspector and label |
 | `ROW face y` | A character for each cell. If it's checked, `.` is sound and `1` to `5` is a severity. If it isn't, `?` is unknown and `a` to `e` is a severity |
 
-Until all of a member is checked, its grade ends in `?`, and is never better than its last. It's just
-`?` if it would be the best grade. A `trend` is `new`, `worse`, `unchecked`, `same` or `improved`, and
-the last two need every cell concerned to be checked. If an old defect is now in several pieces, each
+### Defects, grades and trends
+Two cells *touch*, or are *beside* each other, if they meet at a side, at a corner or across a join. Damage
+of one kind on cells that touch is one *defect*, and an undamaged cell between two marks keeps them apart.
+Old damage stays on the sheet, and counts toward the grade, for as many inspections as it takes someone to
+check it. A whole defect has the worst severity of any mark or unchecked old damage in it.
+
+Until all of a member is checked in the open inspection, its grade ends in `?`, and is never better than
+its last. It's just `?` if it would be the best grade.
+
+A `trend` is `new`, `worse`, `unchecked`, `same` or `improved`, and the last two need every cell concerned
+to be checked. A member's trend goes by its grade alone. A defect is `worse` if it's larger or more severe
+than any one of the old defects that it overlaps or touches. If an old defect is now in several pieces, each
 one's trend goes by their total size.
 
-A crack that overlaps or touches an old one is also `worse` if it has reached *new steel*: a cell that's
-neither on nor beside any that the last inspection showed as cracked. "Beside" includes corners and
-joins. That holds whatever its size and severity, whoever drew the cell, and whether or not anything
-is checked. Old rust doesn't count as cracked. Of an old crack's pieces, this makes only the one with
-such a cell `worse`.
-
-After `WATCH`, `UPDATE n` and n lines can arrive before any reply, but never inside one. Each line
-replaces the one with its key, and `DROP key` removes one. A slow tablet skips revisions. Its copy
-is brought up to date before a later `SHEET` is listed, so it may keep either.
+A crack that overlaps or touches an old one is also `worse` if it has reached *new steel*, which is a cell
+that's neither on nor beside any that the last inspection showed as cracked. That holds whatever its size
+and severity, whoever drew the cell, and whether or not anything is checked. Old rust doesn't count as
+cracked. Of an old crack's pieces, this makes only the one with such a cell `worse`.
 
 ### Missed cracks and repairs
-An *old crack* is one that the last inspection showed. A repair or dismissal has to cover a cell of one,
-or it gets `ERR uncracked` if nothing else refuses it. Neither is a check, and neither affects any mark.
-A cell is *accounted for* if a repair or dismissal of the open inspection covers it.
+An *old crack* is one that the last inspection showed. A repair or dismissal has to cover a cell of one.
+Neither is a check, and neither affects any mark. A cell is *accounted for* if a repair or dismissal of the
+open inspection covers it.
 
 An old crack is *missed* while it has a cell that a check covers, that isn't accounted for, and that has
 no crack marked on or beside it in the open inspection. The order of the entries doesn't matter. While
@@ -167,13 +224,41 @@ the rust on them. The checks stay saved, and count again once it's no longer mis
 doesn't prevent `CLOSE`. Elsewhere, a check alone clears rust.
 
 A repair's or dismissal's `state` goes by the cells in its areas, and is the first of these that applies:
-1. `cracked`: a crack is marked on one of them in the open inspection, or the entry is from an earlier
-   inspection and one of them shows a crack. For a repair, a crack beside one of them counts too, including
-   at a corner or across a join. So one that stops short of a redrawn crack's end is `cracked`.
-2. `unchecked`: one of them isn't checked.
-3. `clear`.
+1. It's `cracked` if a crack is marked on one of them in the open inspection, or if the entry is from an
+   earlier inspection and one of them shows a crack. For a repair, a crack beside one of them counts too.
+   So one that stops short of a redrawn crack's end is `cracked`.
+2. It's `unchecked` if one of them isn't checked.
+3. Otherwise it's `clear`.
 
-### Reopening an inspection
+So a new repair can be `clear` beside an old crack that still shows, if nobody has marked that crack again.
+It becomes `cracked` when the inspection closes.
+
+### How a crack is measured
+A crack's length is the number of columns and rows that it passes through, less one, as if the faces were
+unfolded. So a second, slightly different drawing adds only the columns and rows that are new, and drawing a
+straight crack again, across a join that it runs along, adds a cell at most. A crack on one face, or on two
+that are joined, is measured by those faces' own joins alone.
+
+A straight or L-shaped crack is as long as it has cells, over any number of joins, unless it's on both sides
+of the same join in two places. A crack around a box girder counts in full while it stays on one ring of faces.
+
+These cracks can be measured short, and are graded on that length:
+- One that's on both sides of the same join in two places is taken for two drawings there. So 14 cells along
+  a patch plate's top weld, which are on the plate and on the web at both ends, measure 13.
+- One that doubles back or branches may count only as far as it reaches.
+- One that wanders from one ring of a girder's faces onto the next, or onto an end plate, may count as doubling
+  back, since it runs down one side and up the other.
+- One that slants or wavers over three or more faces can be short if joins make a loop near it, as a skew beam
+  or an end plate does. One such crack measures 9 with a skew beam, and 13 with a square one.
+
+These can be measured long:
+- A diagonal crack can be up to 41% too long.
+- Drawings on both sides of a join can count twice if the faces are also joined another way, as a patch plate's
+  or a stiffener's are. That happens where they spread over more than three rows, counting across the join,
+  since they could be a crack that goes out on one face and back on the other. On such faces, a crack can also
+  measure a cell less for having grown.
+
+## Reopening an inspection
 `REOPEN 1` makes inspection 1 the open one again, with its sheet, labels and quotas as they were before
 `CLOSE 1`. Closing it again starts inspection 2 from the corrected sheet. That can be done any number of
 times. Naming the inspection that's already open changes nothing, and gets `OK` and the current revision.
@@ -184,50 +269,65 @@ closed for good, even if 2 is reopened. So is an inspection that was closed befo
 While the next inspection has any entries, `REOPEN` gets `ERR started`, since it would take them off the
 sheet. Their senders have to withdraw them first, and can send them again later under new labels.
 
-### Limits
-A straight or L-shaped crack is as long as it has cells, over any number of joins, and one around a box
-girder counts in full. Drawing a straight one again, across a join that it runs along, adds a cell at most.
-A crack on one face, or on two that are joined, is measured by those faces' own joins alone.
+## Limits
+### Where the sheet can mislead
+- A crack that creeps a single cell without getting longer isn't `worse`, since that cell is beside the old
+  crack. One that's partly redrawn two cells off is `worse`, even if it hasn't moved.
+- Easing the table or removing joins can make a member `improved` with the same damage. That's because damage
+  is always measured and graded afresh, while last grades stay as they were given. For the same reason, a
+  member whose crack an earlier version measured wrongly can be `worse` or `improved` once.
+- Two faces that abut the same row or column of a third touch only if the file joins them too. Otherwise a
+  crack that crosses from one to the other shows as two.
+- The entries of someone whose token is removed still count, and can't be withdrawn until that name has a
+  token again.
+- A `WITHDRAW` that arrives before its entry gets `ERR missing`, and doesn't stop the entry.
+- The server can't tell a delayed `CLOSE` or `REOPEN` from a new one, so one that's sent again after the other
+  has undone it takes effect again.
 
-These can still be measured short, and are graded on that length:
-- A crack that doubles back, branches, or wanders from one girder segment to the next.
-- One that slants or wavers over three or more faces, if joins make a loop near it, as a skew beam or an
-  end plate does.
-- One that's on both sides of the same join in two places, which is taken for two drawings there.
-
-These can be measured long:
-- A diagonal, by up to 41%.
-- Drawings on both sides of a join, between faces that are also joined another way, as a patch plate or a
-  stiffener is. They can count twice wherever they spread over more than three rows, counting across the
-  join, since they could be a crack that goes out on one face and back on the other. On such faces, a crack
-  can also measure a cell less for having grown.
-
-A crack that creeps a single cell without getting longer isn't `worse`, since that cell is beside the
-old crack. One that's redrawn partly two cells off is `worse`, even if it hasn't moved.
-
-A bridge has up to 1,000,000 cells on 10,000 faces, with sides of up to 10,000. In one inspection,
+### Size, time and memory
+A bridge can have up to 1,000,000 cells on 10,000 faces, with sides of up to 10,000. In one inspection,
 an inspector may make 10,000 entries, and those not withdrawn may cover 4,000,000 cells between them.
-With a million cells and 600 entries, a change reached the sheet in under 0.1 s and the server used
-70 MB. Extreme cases, such as 250,000 separate defects or damage all over 10,000 faces, took up to 4 s
-and 1.2 GB. The quota is for each inspector, and 56 who had all used theirs took 17 s and 1.8 GB. The
-server stops if it runs out of memory while it's redrawing the sheet. Joins take memory too: with every
-one of a million cells on a join, the server used 350 MB at startup, and 610 MB and 1 s once all were cracked.
 
-Closed inspections stay in memory, and repeated points in a crack cost no quota, so one inspector can
-add about 170 MB in an inspection. Each redraw goes over the repairs of every inspection. With one
-lead's whole quota in single cells, that took 0.1 s, and the server used 520 MB after listing them.
+These figures were measured on large bridges:
 
-## What's proved
-These hold for every bridge. They follow a write from the saved entries to the sheet, and stop before
-the sheet is turned into lines of text. They take the store's word for how its tables behave.
+| Case | Time for a change to reach the sheet | Memory |
+|-|-|-|
+| A million cells, with 600 entries | Under 0.1 s | 70 MB |
+| One lead's whole quota in repairs of single cells | 0.1 s | 520 MB, after listing them |
+| A million cells, all on joins and all cracked | 1 s | Up to 610 MB, and 350 MB at startup |
+| 250,000 separate defects, or damage all over 10,000 faces | Up to 4 s | Up to 1.2 GB |
+| 56 inspectors who had all used their quotas | 17 s | 1.8 GB |
 
-Two things that they rest on are only tested:
-- Reading the bridge's file: its members, faces, joins, table and leads.
-- Measuring a crack's length, which trends and grades depend on. It can be short or long, as "Limits" says,
-  so a member can be graded better than its crack's true length calls for. Whether a crack has reached new
-  steel doesn't depend on its length.
+Closed inspections stay in memory, and repeated points in a crack cost no quota, so one inspector can add
+about 170 MB in an inspection. Each redraw of the sheet goes over the repairs of every inspection. The server
+stops if it runs out of memory during a redraw.
 
-**Entries** (src/state.stet)
+## Exit codes
+The server says why it stopped on standard error.
+
+| Code | What it means |
+|-|-|
+| 0 | It stopped cleanly, after SIGTERM or SIGINT. |
+| 1 | It failed for a reason that isn't listed here, such as a port that's in use. |
+| 2 | A flag, `TOKENS` or the bridge's file is invalid, no lead has a token, or the file or this build doesn't fit the saved data. |
+| 3 | Another process is using the data, or the data is older than its last backup. |
+| 4 | The data is damaged. |
+| 101 | It hit a bug outside a request, or ran out of memory while it was redrawing the sheet. |
+| 102 | It ran out of memory at some other time. |
+| 143 | A shutdown interrupted a write. |
+
+## What's proved, and what's only tested
+### Proved
+The compiler proves that the following hold for every bridge. The proofs follow a write from the saved
+entries to the sheet, and stop before the sheet is turned into lines of text. They take the store's word
+for how its tables behave.
+
+Two things that they rest on are only tested. One is reading the members, faces, joins, table and leads
+from the bridge's file. The other is measuring a crack's length, which trends and grades depend on. A crack
+can be measured short, so a member can be graded better than its crack's true length calls for. Whether a
+crack has reached new steel doesn't depend on its length.
+
+**Entries** (src/state/)
 - An entry is saved as it was sent, and stays so until it's withdrawn. A withdrawn one never comes back,
   and a closed inspection's never change unless it's reopened.
 - Nothing that one inspector sends adds, alters or removes another's entries, and a withdrawal removes
@@ -259,7 +359,7 @@ Two things that they rest on are only tested:
   the next one with no entries is only tested.
 - An old defect is `GONE` exactly when all of it is checked, and there's no such damage on or beside it.
 
-**Old cracks and repairs** (src/sheet.stet and src/state.stet)
+**Old cracks and repairs** (src/sheet.stet and src/state/reading.stet)
 - Every cell of an old crack still shows a crack on or beside it, unless it's both checked and accounted for.
   That doesn't keep its length or severity: one that's redrawn a cell short, as dots or as less severe can be
   `improved` with no repair, and so can its member.
@@ -279,13 +379,13 @@ Two things that they rest on are only tested:
   defects never make the table give a better grade.
 - A member with an unchecked cell is never `same` or `improved`, and never has the best grade.
 
-**Closing** (src/state.stet)
+**Closing** (src/state/)
 - Only a lead can close the open inspection, and a lead isn't refused.
 - The next inspection starts from just the damage that the sheet showed, checked or not, and from each
   member's grade. A member that had none keeps its last. Those change only when an inspection is closed
   or reopened. Carrying them over an edit of the bridge's file is only tested.
 
-**Reopening** (src/state.stet)
+**Reopening** (src/state/)
 - Only a lead's `REOPEN` goes back to a closed inspection. It goes back one step, never twice without a
   close between, and never while the inspection that it leaves has an entry.
 - A lead can undo a close straight away, if the next inspection has no entries. That gives the same sheet
@@ -294,9 +394,6 @@ Two things that they rest on are only tested:
   grades as the first close did.
 - A lead who names the open inspection isn't refused, and changes nothing.
 
-Reopening after a restart, an edit of the bridge's file, or the withdrawal of the next inspection's entries
-is only tested.
-
 ### Checked as it runs
 A write isn't saved if it would put an entry or damage on a face whose size hasn't been recorded, or
 change such a record. Overflow, indexes and the size of each face's saved damage are checked too, and
@@ -304,14 +401,20 @@ the proofs don't cover a call in which one of those fails. If that happens while
 redrawn, the server stops, so that no tablet goes on watching a stale one.
 
 ### Only tested
-A slow model checks the whole text of the sheet through random inspections of one small bridge, some of
-them reopened, and a watching tablet's copy of it. That's what covers a defect's id, bounds, `by` and `was`,
-the numbers on a `GONE` or `MISSED` line, where to `look`, a repair's word and bounds, and a member's count
-of checked cells.
-Random square-cornered boxes, cut into panels, test which cells touch across joins, how long a crack around a
-box is, and that no crack on one gets shorter by growing. Bridges whose faces are joined at random test the
-length of straight and L-shaped cracks, what a second drawing adds, and that other members make no difference
-to a crack on two faces. Examples cover joins of one cell, starting only with a lead, signing in, turning a
-line into the right write by the right inspector, which refusal comes first, the listings, the order of the
-sheet's lines, and refusing a bridge's file that doesn't fit the saved data. Simulations test that confirmed
-writes survive crashes, and that tablets which act at once end up with the same sheet.
+- A slow model checks the whole text of the sheet, and a watching tablet's copy of it, through random
+  inspections of one small bridge, some of them reopened. That's what covers a defect's id, bounds, `by` and
+  `was`, the numbers on a `GONE` or `MISSED` line, where to `look`, a repair's word and bounds, and a member's
+  count of checked cells.
+- Random square-cornered boxes, cut into panels, test which cells touch across joins, how long a crack around
+  a box is, and that no crack on one gets shorter by growing.
+- Bridges whose faces are joined at random test the length of straight and L-shaped cracks, what a second
+  drawing adds, and that other members make no difference to a crack on two faces.
+- Examples cover signing in, turning a line into the right write by the right inspector, which refusal comes
+  first, the listings, the order of the sheet's lines, joins of one cell, starting only with a lead, and
+  refusing a bridge's file that doesn't fit the saved data. They also cover reopening after a restart, after
+  an edit of that file, or after the next inspection's entries are withdrawn.
+- Simulations test that confirmed writes survive crashes, and that tablets which act at once end up with the
+  same sheet.
+- A script runs the built server on bridges of the largest size.
+
+To run the proofs and all of the tests, use `stet prove --thorough` and `stet test --thorough --scripts`.

@@ -161,7 +161,7 @@ test "a crack that winds around a box is as long as it has cells" (seed: u64) {
   while around < girth.size {
     cells.push(solid.cell_at(moved(girth[(start + around) % girth.size], unit(0), 2 * along)))
 
-    // One that leaves its ring of faces may count as having doubled back, as NOTES.md says.
+    // One that leaves its ring of faces may count as having doubled back, as README.md says.
     if cells.all(cell => ring.has(solid.bridge.face_of(cell))) {
       expect solid.crack_length(cells) == cells.size
     } else {
