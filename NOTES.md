@@ -26,53 +26,21 @@
     damage and last grades as the first close did.
 
 ## Other rules
-- Two marks of one kind are one defect if they overlap or touch, even at a corner of a cell or across a
-  join. A clear cell between them keeps them apart. The whole defect takes the worst severity that
-  anyone gave any part of it.
-- Only a check is inspecting, so a crack drawn over last year's rust doesn't clear the rust.
-- A check stands on its own, even if a mark before it was refused.
-- Old damage stays on the sheet, and counts toward the grade, for as many inspections as it takes
-  someone to check it. A crack also has to be redrawn or accounted for, in the same inspection as the check.
-- A well-formed repair or dismissal from anyone but a lead gets `ERR forbidden` before any other
-  refusal, as `CLOSE` does.
-- Only its sender can withdraw a repair or dismissal. If the bridge's file stops naming them as a lead,
-  it still stands, and they can withdraw it but not send it again.
-- A repair or dismissal accounts for every old crack in its areas, and any marked crack keeps the old
-  cells beside it from making theirs missed, even if it was meant as a different crack.
+These are the rules that neither SPEC.md nor README.md gives.
+- A well-formed request that only a lead may send gets `ERR forbidden` from anyone else, before any other
+  refusal. A repair or dismissal gets `ERR uncracked` only if nothing else refuses it.
+- If the bridge's file stops naming someone as a lead, their repairs and dismissals still stand. They can
+  withdraw one, but not send it again.
+- A withdrawn entry still counts toward the 10,000, and its label stays used, even if the inspection before
+  it is reopened and closed again.
+- Any marked crack keeps the old cells beside it from making their crack missed, even if it was meant as a
+  different crack.
 - A missed crack's old cells merge with whatever is drawn beside them, so one that's partly redrawn a
   cell off can measure longer, and be `worse`, until it's no longer missed.
-- A crack's length is the columns and rows that it passes through, less one, so a second, slightly
-  different drawing adds only those that are new. One that runs around a girder is counted in full
-  while it stays on one ring of faces. If it wanders onto the next ring, or an end plate, its way down
-  one side may count as doubling back on its way up the other. This measure isn't to be sharpened,
-  since a crack's cells can't tell a hook from a second person's drawing.
-- Where a crack's cells could be either one drawing or two, rule 1 makes them two. So one that runs along a
-  patch plate's top weld, on the plate and on the web at both ends, measures a cell less than it has.
-- Old cracks are measured as new ones are, but last grades stay as they were given. So a member can be
-  `worse` or `improved` with the same damage, once, if its crack was measured wrongly when it was graded.
-- A repair of the open inspection can be `clear` beside an old crack that still shows, if nobody has marked
-  that one again. It's `cracked` once the inspection closes.
-- The pieces of an old defect that has split are added up, so two patches of 6 cells where there was
-  one of 9 are both `worse`. That errs toward alarm: the two halves of a wide or hooked crack can measure
-  more than the whole did, and so be `worse` after a partial repair.
+- The two halves of a wide or hooked crack can add up to more than the whole did, and so be `worse` after a
+  partial repair.
 - A defect that spans several members counts against each of them with its whole size and severity.
-- While any cell of an old defect is unchecked, whatever is drawn touching that cell keeps at least the
-  old severity.
-- A defect that overlaps or touches several old ones is `worse` if it has outgrown any one of them, in
-  size or severity.
-- A member's trend compares only grades. Its defects' lines show growth within a grade, and cracks that
-  have reached new steel.
-- A member's grade can improve only if all of it is checked within one inspection.
-- A defect's id is its first cell, so it changes when the defect grows up or to the left.
-- An inspection can be closed with surfaces unchecked. Afterward its entries can be listed, but its
-  sheet can't, and a late write or a repeated `CLOSE` gets `ERR closed`, unless it has been reopened.
-- The server can't tell a delayed `CLOSE` or `REOPEN` from a new one, so one that's sent again after the
-  other has undone it takes effect again.
-- A withdrawn label can't be used again in that inspection, and still counts toward the 10,000. That
-  holds even if the inspection before it is reopened and closed again.
-- The bridge's file and the tokens are read at startup. The server refuses to start, with exit code 2,
-  if the file renames the bridge, drops or resizes a face that has been drawn on, or drops a member's
-  last grade from the list, including one that `REOPEN` would bring back. Other edits apply at once. A
-  renamed member keeps its damage, but loses its last grade.
+- A defect's id is its kind and its first cell, so it changes when the defect grows up or to the left.
+- A member that's renamed in the bridge's file keeps its damage, but loses its last grade.
 - A signed-in tablet is never dropped for being quiet, but is if it reads nothing that it's sent for a
   minute.
