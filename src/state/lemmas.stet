@@ -1,6 +1,6 @@
-// Claims about closing and reopening that take several writes to state. The server never calls
-// these functions, and they aren't writes. A claim can't make a call that edits, so each makes the
-// calls in its body, and is `pub` only so that it's proved without a caller.
+// These functions only carry claims about closing and reopening. They aren't writes, and the server
+// never calls them. A claim can't make a call that edits, so each makes its calls in its body, and
+// is `pub` only because it has no caller.
 part of state
 
 // **Reopening.** A lead can undo a close at once, which brings back the sheet, the labels and the
